@@ -1,5 +1,6 @@
 // Helpers that several modules' tests share.
 import ./request_log { RequestLog }
+import ./samples { Sample, Worker }
 import ./spans { Span }
 
 // The text of /proc/PID/stat for a process that has used `ticks` of user time.
@@ -16,4 +17,10 @@ pub fn log_of(text: Str) -> RequestLog {
   var log = RequestLog()
   for line in text.lines() { log.add_line(line) }
   log
+}
+
+pub fn worker(pid: Int, cpu: Duration) -> Worker { Worker { pid, started: 0s, cpu } }
+
+pub fn sample(at: Duration, take workers: List<Worker>) -> Sample {
+  Sample { at: Moment.epoch() + at, uptime: at, workers }
 }
