@@ -2,6 +2,7 @@
 import ./request_log { RequestLog }
 import ./samples { Sample, Worker }
 import ./spans { Span }
+import ./windows { Timeline }
 
 // The text of /proc/PID/stat for a process that has used `ticks` of user time.
 pub fn stat_text(pid: Int, parent: Int, ticks: Int, started: Int = 0, state: Str = "S") -> Text {
@@ -23,4 +24,9 @@ pub fn worker(pid: Int, cpu: Duration) -> Worker { Worker { pid, started: 0s, cp
 
 pub fn sample(at: Duration, take workers: List<Worker>) -> Sample {
   Sample { at: Moment.epoch() + at, uptime: at, workers }
+}
+
+// Windows of one second each, from 1970 on.
+pub fn idle_timeline(window_count: Size) -> Timeline {
+  Timeline(List.filled_by(window_count + 1, i => sample(1s * i, [])))
 }
