@@ -30,3 +30,5 @@ pub fn sample(at: Duration, take workers: List<Worker>) -> Sample {
 pub fn idle_timeline(window_count: Size) -> Timeline {
   Timeline(List.filled_by(window_count + 1, i => sample(1s * i, [])))
 }
+
+pub fn is_near(actual: F64, expected: F64) -> Bool { (actual - expected).abs() <= 1e-6 }
