@@ -1,0 +1,87 @@
+// Lines up the requests and the processor time of each window that wasn't excluded. The fit sees
+// nothing else.
+import math
+import ./request_log { Request, RequestLog }
+import ./shares { Tally, one_request }
+import ./windows { Timeline }
+
+// With no more windows than costs, any data fit perfectly. The rest show how uncertain that is.
+const spare_windows = 5
+
+pub data Kind { name: Text, counts: List<F64>, mean_seconds: F64 }
+
+pub fn Kind.total(self) -> F64 { math.sum(@counts) }
+
+// Each list of numbers has one for each window that's used.
+pub data Observations {
+  seconds: List<F64>,
+  cpu_seconds: List<F64>,
+  kinds: List<Kind>,
+  unmeasured: List<Text> = [],  // These are in the log, but in none of those windows.
+}
+
+pub fn Observations.total_seconds(self) -> F64 { math.sum(@seconds) }
+
+pub fn Observations.window_seconds(self) -> F64 { @total_seconds() / F64(@seconds.size) }
+
+pub data TooFewWindows { usable: Int, needed: Int, kind_count: Int }
+
+TooFewWindows is Shown {
+  fn text(self) -> LogLine {
+    "too few usable windows: have {@usable}, need {@needed} (kinds of request: {@kind_count})"
+  }
+}
+
+pub fn Observations.new(timeline: Timeline, log: RequestLog) -> Observations {
+  var used = List<Int>(), seen = Observations { seconds: [], cpu_seconds: [], kinds: [] }
+  for index, reading in timeline.readings {
+    :cpu(time) = reading else continue
+    used.push(index)
+    seen.seconds.push(timeline.window(index).length().float_seconds())
+    seen.cpu_seconds.push(time.float_seconds())
+  }
+
+  by_kind = requests_by_kind(timeline, log)
+  needed = by_kind.size + 1 + spare_windows
+  if used.size < needed {
+    fail TooFewWindows { usable: used.size, needed, kind_count: by_kind.size }
+  }
+
+  for number, name in log.kind_names() {
+    kind = by_kind.get(number).map(requests => measure(name, requests, timeline, used))
+    if kind is some(found) and found.total() > 0.0 {
+      seen.kinds.push(found)
+    } else {
+      seen.unmeasured.push(name)
+    }
+  }
+
+  seen.kinds.sort_by(kind => kind.name[..])
+  seen.unmeasured.sort()
+  seen
+}
+
+// A log may cover far more than the recording, so this leaves out the rest.
+fn requests_by_kind(timeline: Timeline, log: RequestLog) -> Map<Int, List<Request>> {
+  recording = timeline.span()
+  var by_kind = Map<Int, List<Request>>()
+  for request in log.requests {
+    if recording.start <= request.span.end and request.span.start < recording.end {
+      by_kind.get_or_insert(request.kind, []).push(request)
+    }
+  }
+
+  by_kind
+}
+
+fn measure(name: Str, requests: [Request], timeline: Timeline, used: [Int]) -> Kind {
+  var tally = Tally(timeline)
+  for request in requests { tally.add(request.span, timeline) }
+
+  total_seconds = math.sum_of(requests, request => request.span.length().float_seconds())
+  Kind {
+    name,
+    counts: used.map(window => F64(tally.by_window[window]) / F64(one_request)),
+    mean_seconds: total_seconds / F64(requests.size),
+  }
+}
