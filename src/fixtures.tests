@@ -1,4 +1,6 @@
 // Helpers that several modules' tests share.
+import random
+import ./observations { Kind, Observations }
 import ./request_log { RequestLog }
 import ./samples { Sample, Worker }
 import ./spans { Span }
@@ -32,3 +34,26 @@ pub fn idle_timeline(window_count: Size) -> Timeline {
 }
 
 pub fn is_near(actual: F64, expected: F64) -> Bool { (actual - expected).abs() <= 1e-6 }
+
+// Numbers of requests for 40 windows. They add up to 400.
+pub fn traffic(seed: Int) -> List<F64> {
+  var counts = List.filled_by(40, i => F64(i % 5 * 5)), rng = random.new(seed)
+  rng.shuffle(edit counts)
+  counts
+}
+
+pub fn sum_of_traffic(a: [F64], b: [F64]) -> List<F64> { List.filled_by(a.size, i => a[i] + b[i]) }
+
+// A server that idles at 0.05 cores. Each kind has a name, a cost in seconds and its counts.
+pub fn exact_server(kinds: [(Str, F64, List<F64>)]) -> Observations {
+  var cpu_seconds = List.filled(40, 0.05)
+  for (_, cost, counts) in kinds {
+    for i, count in counts { cpu_seconds[i] += cost * count }
+  }
+
+  Observations {
+    seconds: List.filled(40, 1.0),
+    cpu_seconds,
+    kinds: kinds.map(((name, _, counts)) => Kind { name, counts, mean_seconds: 0.01 }),
+  }
+}

@@ -24,6 +24,8 @@ pub fn Observations.total_seconds(self) -> F64 { math.sum(@seconds) }
 
 pub fn Observations.window_seconds(self) -> F64 { @total_seconds() / F64(@seconds.size) }
 
+pub fn Observations.mean_load(self) -> F64 { math.sum(@cpu_seconds) / @total_seconds() }
+
 pub data TooFewWindows { usable: Int, needed: Int, kind_count: Int }
 
 TooFewWindows is Shown {

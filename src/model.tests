@@ -1,0 +1,62 @@
+import ./fixtures { exact_server, is_near, sum_of_traffic, traffic }
+
+fn Row.names(self) -> Text { @bundle.kinds.map(kind => kind.name).join(" ") }
+
+fn Row.costs(self, seconds: F64) -> Bool { @cost() is some(cost) and is_near(cost.value, seconds) }
+
+test "recovers each cost and the baseline, heaviest first" {
+  model = Model(exact_server([("search", 0.002, traffic(1)), ("invoice", 0.04, traffic(2))]))
+  expect model.rows.map(row => row.names()) == ["invoice", "", "search"]
+  expect model.rows[0].costs(0.04) and model.rows[2].costs(0.002)
+  expect is_near(model.rows[1].load.value, 0.05) and is_near(model.explained, 1.0)
+}
+
+test "a long window counts for its length" {
+  var seen = exact_server([("search", 0.02, traffic(1))])
+  seen.seconds[3] += 9.0
+  seen.cpu_seconds[3] += 0.45
+  rows = Model(seen).rows
+  expect rows[0].costs(0.02) and is_near(rows[1].load.value, 0.05)
+}
+
+test "kinds in proportion have one cost between them" {
+  tripled = traffic(1).map(count => 3.0 * count)
+  rows = Model(exact_server([("stock", 0.001, tripled), ("basket", 0.01, traffic(1))])).rows
+  expect rows.map(row => row.names()) == ["basket stock", ""]
+  expect rows[0].costs(0.013)
+}
+
+test "a steady kind shares the baseline's load, and has no cost of its own" {
+  rows = Model(exact_server([("health", 0.01, List.filled(40, 2.0))])).rows
+  expect rows.size == 1 and rows[0].cost() is none and is_near(rows[0].load.value, 0.07)
+}
+
+test "kinds that are tied by a sum share a row, and don't disturb the others" {
+  rows = Model(exact_server([
+    ("search", 0.002, traffic(1)),
+    ("basket", 0.01, traffic(2)),
+    ("auth", 0.001, sum_of_traffic(traffic(1), traffic(2))),
+    ("invoice", 0.04, traffic(3)),
+  ])).rows
+  expect rows.map(row => row.names()) == ["invoice", "search basket auth", ""]
+  expect rows[0].costs(0.04) and is_near(rows[1].load.value, 0.14)
+}
+
+// Few windows and few kinds make exact ties and sums common.
+test "any traffic gives each kind one row, and no negative load" (
+  requests: List<(u8, u8)>,
+  work: List<u8>,
+) {
+  var counts = List.filled(6, List.filled(40, 0.0))
+  for (kind, window) in requests { counts[kind % 6][window % 4] += 1.0 }
+  names: [Str; 6] = ["a", "b", "c", "d", "e", "f"]
+  var seen = exact_server(List.filled_by(6, kind => (names[kind], 0.0, counts[kind])))
+  seen.kinds.retain(kind => kind.total() > 0.0)
+  seen.cpu_seconds = List.filled_by(40, i => F64(work.get(i) else 0) / 100.0)
+
+  rows = Model(seen).rows
+  expect rows.flat_map(row => row.bundle.kinds).map(kind => kind.name).sorted()
+    == seen.kinds.map(kind => kind.name)
+  expect rows.count(row => row.bundle.has_baseline) == 1
+  expect rows.all(row => row.load.low >= 0.0)
+}
