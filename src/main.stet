@@ -2,12 +2,18 @@
 import cli
 import io
 import sockets
+import ./gaps
+import ./inputs
+import ./model { Model }
+import ./observations { Observations }
 import ./recorder
+import ./report
 import ./samples { Pid }
 
 // Works out the processor cost of each kind of request that a server handles.
 type Command =
   | record(pids: Pids, Record)  // print samples of these processes and their descendants
+  | fit(recording: cli.File, log: cli.FileOrDash, Fit)  // fit costs to a log of KIND START END
 
 type Pids = List<Pid> where it.size > 0
 type Interval = Duration where it >= 10ms, "has to be at least 10ms, which /proc counts in"
@@ -18,14 +24,34 @@ data Record {
   length: Length?,          // how long to record (until Ctrl-C by default)
 }
 
+data Fit {
+  max_silence: Length?,  // a longer silence is a gap (by default, judged from the log's rate)
+}
+
 Command is cli.Cli
 Record is cli.Cli { interval as "--every TIME", length as "--for TIME" }
+Fit is cli.Cli { max_silence as "--max-silence TIME" }
+
+fn fit(recording: Path, log_path: Path?, options: Fit) {
+  var timeline = inputs.read_timeline(recording)
+  log = inputs.read_log(log_path)
+  max_silence = options.max_silence else gaps.default_max_silence(log, timeline.span())
+  timeline.exclude_all(gaps.find(log, timeline.span(), max_silence), :log_gap)
+
+  // This is printed first because, if too few windows are left, it says where they went.
+  io.write_stdout(report.window_summary(timeline, log, max_silence))
+
+  seen = Observations(timeline, log)
+  model = Model(seen)
+  io.write_stdout(report.costs(model, seen))
+}
 
 fn run(command: Command) {
   match command {
     :record(pids, options) => sockets.receive_signals([:int, :term], signals => {
       recorder.record(pids, options.interval, options.length, signals)
     })
+    :fit(recording, log, options) => fit(recording.path(), log.path(), options)
   }
 }
 

@@ -1,7 +1,7 @@
 // These tests run the real main on a simulated machine.
 import json
 import server/scenarios { CommandResult, remove_file, run_command, start_command, wait, write_file }
-import ./fixtures { stat_text }
+import ./fixtures { sample, stat_text, traffic, worker }
 
 fn with_server(scene: fn()) {
   stat = stat_text(10, parent: 1, ticks: 7)
@@ -56,5 +56,97 @@ test "refuses a missing process and wrong options" with scenarios {
     for arguments in ["record", "record 0", "record 10 --every 1ms", "record 10 --for 0s"] {
       expect run_command(arguments).exit_code == 2
     }
+  })
+}
+
+// Forty seconds at a pharmacy that idles at 0.05 cores. A search costs 2 ms, an invoice 40 ms, and
+// a basket with its two stock checks 10 ms. A worker dies in window 10, and the log loses windows
+// 20 to 22. Those four windows get `stray` processor time as well.
+fn with_pharmacy(stray: Duration, scene: fn()) {
+  kinds: List<(Str, Duration, List<F64>)> = [
+    ("search", 2ms, traffic(1).map(count => count + 1.0)),
+    ("invoice", 40ms, traffic(2)),
+    ("basket", 8ms, traffic(3)),
+    ("stock", 1ms, traffic(3).map(count => 2.0 * count)),
+  ]
+  var recording = sample(0s, [worker(1, 0s), worker(2, 0s)]).line(), log = "", cpu = 0s
+  for second in 0..40 {
+    is_lost = 20 <= second <= 22
+    cpu += if is_lost or second == 10 { 50ms + stray } else { 50ms }
+    for (name, cost, counts) in kinds {
+      count = counts[second].to_int() else panic("a count is whole")
+      cpu += cost * count
+      if not is_lost { log += "{name} {second}.5 {second}.51\n".repeat(count) }
+    }
+
+    if second == 10 { log += "refund 10.6 10.61\n" }
+    workers = [worker(1, cpu), worker(2, 0s)]
+    recording += sample(1s * (second + 1), workers[..if second < 10 { 2 } else { 1 }]).line()
+  }
+
+  scenarios.run(main, autostart: false, files: [("samples", recording), ("log", log)], scene)
+}
+
+const pharmacy_report: Str = embed "../test/pharmacy.txt"
+
+test "reports the true costs, whatever happened in the excluded windows" with scenarios {
+  with_pharmacy(each(0s, 1h), () => {
+    expect run_command("fit samples log") == CommandResult { stdout: pharmacy_report }
+  })
+}
+
+test "takes a log in any order, from standard input" with scenarios {
+  with_pharmacy(0s, () => {
+    backward = contents("log").lines().reversed().join("\n")
+    expect run_command("fit samples -", input: backward).stdout == pharmacy_report
+  })
+}
+
+fn contents(name: Str) -> Text { scenarios.read_file(name) else panic("the file exists") }
+
+test "a silence that's allowed is used, and spoils the fit if it was really a gap" with scenarios {
+  with_pharmacy(1h, () => {
+    output = run_command("fit samples log --max-silence 10s").stdout
+    expect output.contains("37 used") and output.contains("The fit is poor")
+  })
+}
+
+test "points out damaged lines and slow kinds" with scenarios {
+  with_pharmacy(0s, () => {
+    write_file("log", "# top\n???\nexport 2 6\n" + contents("log"))
+    output = run_command("fit samples log").stdout
+    expect output.contains("Damaged lines in the log: 1, from line 2")
+    expect output.contains("the cost may be low: export.")
+  })
+}
+
+test "a recording may be cut short, but not damaged in the middle" with scenarios {
+  with_pharmacy(0s, () => {
+    whole = contents("samples")
+    write_file("samples", whole + whole[..20])
+    expect run_command("fit samples log") == CommandResult {
+      stdout: pharmacy_report,
+      stderr: "reqcost: the recording's last line is incomplete, and is left out\n",
+    }
+
+    write_file("samples", whole + whole[..20] + whole)
+    expect refusal("fit samples log") == "line 42 of the recording isn't a sample"
+  })
+}
+
+fn refusal(arguments: Str, input: Str = "") -> Text {
+  outcome = run_command(arguments, input: input)
+  expect outcome.exit_code == 1
+  outcome.stderr.trim_prefix("reqcost: ").trim()
+}
+
+test "says why it can't fit" with scenarios {
+  with_pharmacy(0s, () => {
+    write_file("empty", "")
+    expect refusal("fit empty log") == "the recording has fewer than two samples"
+    expect refusal("fit samples empty").starts_with("no line of the log is KIND START END")
+    expect refusal("fit samples absent") == `"absent": no such file or folder`
+    expect refusal("fit samples -", input: "search 900 901")
+      == "too few usable windows: have 0, need 6 (kinds of request: 0)"
   })
 }

@@ -56,6 +56,18 @@ pub fn Timeline.window(self, index: Int) -> Span {
 
 pub fn Timeline.span(self) -> Span { Span { start: @edges[0], end: @edges[@readings.size] } }
 
+pub fn Timeline.used_count(self) -> Int {
+  // Every window is used, or is counted under exactly one reason.
+  claim result
+      + @excluded_count(:worker_disappeared)
+      + @excluded_count(:counters_jumped)
+      + @excluded_count(:clock_changed)
+      + @excluded_count(:log_gap)
+    == @readings.size
+
+  @readings.count(reading => reading is :cpu(_))
+}
+
 pub fn Timeline.excluded_count(self, reason: Exclusion) -> Int {
   @readings.count(reading => reading == :excluded(reason))
 }

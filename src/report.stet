@@ -1,0 +1,108 @@
+// Words the results for the developer who reads them.
+import unicode
+import ./model { Bundle, Model, Row }
+import ./observations { Observations }
+import ./regression { Estimate }
+import ./request_log { RequestLog }
+import ./windows { Exclusion, Timeline }
+
+pub fn window_summary(timeline: Timeline, log: RequestLog, max_silence: Duration) -> Text {
+  total = timeline.readings.size
+  used = timeline.used_count()
+  var text = "Windows: {total} sampled, {used} used, {total - used} excluded\n"
+  for reason in Exclusion.all {
+    count = timeline.excluded_count(reason)
+    if count == 0 { continue }
+    text += "  {reason.phrase}: {count}"
+    if reason == :log_gap {
+      text += " (its two ends, a damaged line or a silence over {max_silence})"
+    }
+
+    text += "\n"
+  }
+
+  if log.damaged_lines.first() is some(first) {
+    text += "Damaged lines in the log: {log.damaged_lines.size}, from line {first.line_number}\n"
+  }
+
+  text
+}
+
+pub fn costs(model: Model, seen: Observations) -> Text {
+  heading: List<Text> = ["kind", "per second", "ms each", "95% interval", "cores", "95% interval"]
+  rows = [heading] + model.rows.map(cells)
+  percent = (100.0 * model.explained).to_fixed(1)
+  "Measured load: {figure(seen.mean_load())} cores. The requests explain {percent}% of its variance.\n\n"
+    + unicode.format_table(rows, [:left, :right, :right, :right, :right, :right])
+    + as_notes(model.rows.filter_map(grouping_note) + cautions(model, seen))
+}
+
+fn cells(row: Row) -> List<Text> {
+  name = label(row.bundle)
+  load = row.load
+  cost =
+    row.cost()?.times(1000.0) else return [name, "", "", "", figure(load.value), interval(load)]
+  rate = row.bundle.kinds[0].per_second
+  [name, figure(rate), figure(cost.value), interval(cost), figure(load.value), interval(load)]
+}
+
+// Returns a name such as "basket + 3 stock" or "(idle) + health".
+fn label(bundle: Bundle) -> Text {
+  if bundle.has_baseline {
+    return "(idle)" + bundle.kinds.map(kind => " + {kind.name}").join("")
+  }
+
+  parts = bundle.kinds.map(kind => {
+    multiple = (10.0 * kind.per_second / bundle.kinds[0].per_second).round() / 10.0
+    if multiple == 1.0 { "{kind.name}" } else { "{multiple} {kind.name}" }
+  })
+
+  parts.join(" + ")
+}
+
+fn grouping_note(row: Row) -> Text? {
+  name = label(row.bundle)
+  if row.terms.size > 1 {
+    "{name}: some of these always add up to the others, so only their total is known."
+  } else if row.bundle.has_baseline and row.bundle.kinds.size > 0 {
+    "{name}: requests at a steady rate can't be told from the idle load."
+  } else if row.bundle.kinds.size > 1 {
+    "{name}: these always come in this proportion, so the cost is for the whole set."
+  } else {
+    none
+  }
+}
+
+fn cautions(model: Model, seen: Observations) -> List<Text> {
+  var notes = List<Text>()
+  if not seen.unmeasured.is_empty() {
+    notes.push("Not measured, since no usable window has any: {seen.unmeasured.join(", ")}.")
+  }
+
+  // A request's work is taken to be spread evenly over its length, which matters more if it's long.
+  slow = seen.kinds.filter(kind => kind.mean_seconds > seen.window_seconds())
+  if not slow.is_empty() {
+    names = slow.map(kind => kind.name).join(", ")
+    notes.push("Longer than a window, so the cost may be low: {names}. Try a longer --every.")
+  }
+
+  if model.explained < 0.5 {
+    notes.push("The fit is poor. The server may be saturated, or doing work that isn't logged.")
+  }
+
+  notes
+}
+
+fn as_notes(notes: [Text]) -> Text {
+  if notes.is_empty() { return "" }
+  "\n" + notes.map(note => "* {note}\n").join("")
+}
+
+fn interval(estimate: Estimate) -> Text { "{figure(estimate.low)} to {figure(estimate.high)}" }
+
+// Gives about three significant digits, down to a thousandth.
+fn figure(value: F64) -> Text {
+  if value >= 99.95 { return value.to_fixed(0) }
+  if value >= 9.995 { return value.to_fixed(1) }
+  value.to_fixed(if value >= 0.9995 { 2 } else { 3 })
+}
