@@ -6,6 +6,7 @@ import ./gaps
 import ./inputs
 import ./model { Model }
 import ./observations { Observations }
+import ./prediction { Rate, predict }
 import ./recorder
 import ./report
 import ./samples { Pid }
@@ -18,6 +19,7 @@ type Command =
 type Pids = List<Pid> where it.size > 0
 type Interval = Duration where it >= 10ms, "has to be at least 10ms, which /proc counts in"
 type Length = Duration where it > 0s, "has to be more than 0s"
+type Rates = List<(Text, Rate)> where Map.of_pairs(it).size == it.size, "names a kind twice"
 
 data Record {
   interval: Interval = 1s,  // the length of a window
@@ -25,12 +27,17 @@ data Record {
 }
 
 data Fit {
+  // predict the load with this many requests a second. Give one for each kind to change
+  mix: Rates,
   max_silence: Length?,  // a longer silence is a gap (by default, judged from the log's rate)
 }
 
 Command is cli.Cli
 Record is cli.Cli { interval as "--every TIME", length as "--for TIME" }
-Fit is cli.Cli { max_silence as "--max-silence TIME" }
+
+Fit is cli.Cli {
+  mix as "--mix KIND=RATE", max_silence as "--max-silence TIME"
+}
 
 fn fit(recording: Path, log_path: Path?, options: Fit) {
   var timeline = inputs.read_timeline(recording)
@@ -44,6 +51,9 @@ fn fit(recording: Path, log_path: Path?, options: Fit) {
   seen = Observations(timeline, log)
   model = Model(seen)
   io.write_stdout(report.costs(model, seen))
+  if not options.mix.is_empty() {
+    io.write_stdout(report.proposal(predict(model, Map.of_pairs(options.mix)), seen))
+  }
 }
 
 fn run(command: Command) {

@@ -150,3 +150,31 @@ test "says why it can't fit" with scenarios {
       == "too few usable windows: have 0, need 6 (kinds of request: 0)"
   })
 }
+
+fn proposal_lines(options: Str) -> List<Text> {
+  output = run_command("fit samples log {options}").stdout
+  output.trim_prefix(pharmacy_report).trim().lines().map(line => copy line)
+}
+
+test "predicts the load of a proposed mix" with scenarios {
+  with_pharmacy(0s, () => {
+    expect proposal_lines("--mix search=500 --mix invoice=5 --mix basket=20 --mix stock=40") == [
+      "Proposed requests per second: invoice 5.00, basket 20.0, stock 40.0, search 500",
+      "Predicted load: 1.45 cores (95% interval 1.45 to 1.45)",
+      "",
+      "* The busiest window had 1.09 cores, and costs may differ above that.",
+    ]
+    expect proposal_lines("--mix search=0 --mix invoice=0 --mix basket=20 --mix stock=0")[1]
+      == "Predicted load: 0.050 to 0.250 cores"
+  })
+}
+
+test "refuses a mix that it can't predict" with scenarios {
+  with_pharmacy(0s, () => {
+    expect refusal("fit samples log --mix refund=1")
+      == "can't predict a load for refund, since no usable window has any"
+    for mix in ["search", "search=-1", "search=nan", "search=1e300", "search=1 --mix search=2"] {
+      expect run_command("fit samples log --mix {mix}").exit_code == 2
+    }
+  })
+}

@@ -26,6 +26,12 @@ pub fn Observations.window_seconds(self) -> F64 { @total_seconds() / F64(@second
 
 pub fn Observations.mean_load(self) -> F64 { math.sum(@cpu_seconds) / @total_seconds() }
 
+pub fn Observations.peak_load(self) -> F64 {
+  var peak = 0.0
+  for i, cpu in @cpu_seconds { peak = max(peak, cpu / @seconds[i]) }
+  peak
+}
+
 pub data TooFewWindows { usable: Int, needed: Int, kind_count: Int }
 
 TooFewWindows is Shown {

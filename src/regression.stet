@@ -106,7 +106,10 @@ fn Regression.drifting_margin(self, influence: [F64]) -> F64 {
 }
 
 // An estimate that rests mostly on a few observations has only those to judge its noise by.
-fn effective_count(weights: [F64]) -> F64 { math.sum(weights).powi(2) / math.dot(weights, weights) }
+fn effective_count(weights: [F64]) -> F64 {
+  total = math.sum(weights)
+  1.0 / math.sum_of(weights, weight => (weight / total).powi(2))
+}
 
 // The 97.5th percentile of Student's t distribution. From 3 on, the series is good to 1%.
 fn student_t(freedom: F64) -> F64 {

@@ -2,6 +2,7 @@
 import unicode
 import ./model { Bundle, Model, Row }
 import ./observations { Observations }
+import ./prediction { Prediction }
 import ./regression { Estimate }
 import ./request_log { RequestLog }
 import ./windows { Exclusion, Timeline }
@@ -91,6 +92,25 @@ fn cautions(model: Model, seen: Observations) -> List<Text> {
   }
 
   notes
+}
+
+pub fn proposal(predicted: Prediction, seen: Observations) -> Text {
+  rates = predicted.rates.map(kind => "{kind.name} {figure(kind.per_second)}").join(", ")
+  load = predicted.load
+  var text = "\nProposed requests per second: {rates}\n", notes = List<Text>()
+  if predicted.splits_a_group {
+    text += "Predicted load: {interval(load)} cores\n"
+    notes.push("The mix separates things that were only measured together, so this is a range.")
+  } else {
+    text += "Predicted load: {figure(load.value)} cores (95% interval {interval(load)})\n"
+  }
+
+  if load.value > seen.peak_load() {
+    peak = figure(seen.peak_load())
+    notes.push("The busiest window had {peak} cores, and costs may differ above that.")
+  }
+
+  text + as_notes(notes)
 }
 
 fn as_notes(notes: [Text]) -> Text {

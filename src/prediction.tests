@@ -1,0 +1,63 @@
+import ./fixtures { exact_server, is_near, sum_of_traffic, traffic }
+
+fn predicted(kinds: [(Str, F64, List<F64>)], mix: [(Text, Rate)]) -> Prediction {
+  predict(Model(exact_server(kinds)), Map.of_pairs(mix))
+}
+
+fn Prediction.is_exactly(self, cores: F64) -> Bool {
+  not @splits_a_group and is_near(@load.value, cores)
+}
+
+fn Prediction.is_only_between(self, low: F64, high: F64) -> Bool {
+  @splits_a_group and is_near(@load.low, low) and is_near(@load.high, high)
+}
+
+test "a kind that isn't named keeps its rate, and one that wasn't measured is refused" {
+  kinds: List<(Str, F64, List<F64>)> = [
+    ("search", 0.002, traffic(1)),
+    ("invoice", 0.04, traffic(2)),
+  ]
+  expect predicted(kinds, [("search", 100.0)]).is_exactly(0.05 + 0.2 + 0.4)
+  expect predicted(kinds, [("search", 0.0), ("invoice", 0.0)]).is_exactly(0.05)
+  expect predicted(kinds, [("refund", 1.0)]) fails UnmeasuredKind { name: "refund" }
+}
+
+test "a mix that breaks a proportion gets only a range" {
+  kinds: List<(Str, F64, List<F64>)> = [("basket", 0.009, traffic(1)), ("stock", 0.001, traffic(1))]
+  expect predicted(kinds, [("basket", 30.0), ("stock", 30.0)]).is_exactly(0.35)
+  expect predicted(kinds, [("basket", 30.0)]).is_only_between(0.15, 0.35)
+}
+
+test "a steady kind may account for all of the baseline, or none" {
+  expect predicted([("health", 0.01, List.filled(40, 2.0))], [("health", 4.0)])
+    .is_only_between(0.07, 0.14)
+}
+
+fn tangled_server() -> List<(Str, F64, List<F64>)> {
+  [
+    ("search", 0.002, traffic(1)),
+    ("basket", 0.01, traffic(2)),
+    ("stock", 0.003, traffic(2)),
+    ("auth", 0.001, sum_of_traffic(traffic(1), traffic(2))),
+    ("health", 0.01, List.filled(40, 2.0)),
+  ]
+}
+
+test "a mix that keeps a sum is predicted exactly" {
+  expect predicted(tangled_server(), [("search", 100.0), ("auth", 110.0)]).is_exactly(0.51)
+}
+
+test "the interval holds the true load of any mix" (rates: [u8; 5]) {
+  kinds = tangled_server()
+  mix: List<(Text, Rate)> = List.filled_by(5, i => (kinds[i].0, F64(rates[i])))
+  var truth = 0.05
+  for i, rate in rates { truth += kinds[i].1 * F64(rate) }
+
+  load = predicted(kinds, mix).load
+  expect load.low - 1e-6 <= truth <= load.high + 1e-6
+}
+
+test "the most extreme rates give a finite load" {
+  rate = each(5e-324, 1e-160, 1e-100, 1e12)
+  expect predicted([("health", 0.01, List.filled(40, 2.0))], [("health", rate)]).load.high < 1e12
+}
