@@ -27,7 +27,7 @@ data Record {
 }
 
 data Fit {
-  // predict the load with this many requests a second. Give one for each kind to change
+  // predict the load with this many requests a second of this kind
   mix: Rates,
   max_silence: Length?,  // a longer silence is a gap (by default, judged from the log's rate)
 }

@@ -165,7 +165,7 @@ test "predicts the load of a proposed mix" with scenarios {
       "* The busiest window had 1.09 cores, and costs may differ above that.",
     ]
     expect proposal_lines("--mix search=0 --mix invoice=0 --mix basket=20 --mix stock=0")[1]
-      == "Predicted load: 0.050 to 0.250 cores"
+      == "Predicted load: 0.0500 to 0.250 cores"
   })
 }
 

@@ -120,9 +120,15 @@ fn as_notes(notes: [Text]) -> Text {
 
 fn interval(estimate: Estimate) -> Text { "{figure(estimate.low)} to {figure(estimate.high)}" }
 
-// Gives about three significant digits, down to a thousandth.
+// Gives three significant digits, down to a millionth. A light kind uses only thousandths of a
+// core.
 fn figure(value: F64) -> Text {
-  if value >= 99.95 { return value.to_fixed(0) }
-  if value >= 9.995 { return value.to_fixed(1) }
-  value.to_fixed(if value >= 0.9995 { 2 } else { 3 })
+  for places in 0..6 {
+    if (value * F64(10.pow(places))).round() >= 100.0 { return value.to_fixed(places) }
+  }
+
+  if value < 5e-7 { "0" } else { value.to_fixed(6) }
 }
+
+expect [0.0, 0.000463, 0.05, 9.999, 12_345.6].map(figure)
+  == ["0", "0.000463", "0.0500", "10.0", "12346"]
