@@ -21,13 +21,15 @@ fn take_sample(known: [Worker]) -> Sample {
   Sample { at: Clock.now(), uptime: 1us * (Process.read_clock(:since_boot) / 1000), workers }
 }
 
-// Samples are due at whole intervals from the start, so a late one neither delays the rest nor
-// causes a burst of them.
-fn time_to_next_sample(elapsed: Duration, interval: Duration) -> Duration {
+// Samples are due at whole intervals from the start. One that's early or late stands for the
+// nearest of those, so that the next doesn't follow at once and make a window of nothing but noise.
+fn nearest_due_time(elapsed: Duration, interval: Duration) -> Duration {
   require interval > 0s
 
-  elapsed.round_down(interval) + interval - elapsed
+  (elapsed + interval / 2).round_down(interval)
 }
+
+expect [999ms, 1001ms, 7900ms].map(elapsed => nearest_due_time(elapsed, 1s)) == [1s, 1s, 8s]
 
 // Prints samples until `length` has passed, the server has exited or a signal arrives.
 pub fn record(pids: [Pid], interval: Duration, length: Duration?, signals: sockets.SignalQueue) {
@@ -44,7 +46,8 @@ pub fn record(pids: [Pid], interval: Duration, length: Duration?, signals: socke
     }
 
     elapsed = Clock.monotonic() - began
-    if length is some(limit) and elapsed >= limit { return }
-    if signals.next(wait: time_to_next_sample(elapsed, interval)) is not none { return }
+    due = nearest_due_time(elapsed, interval)
+    if length is some(limit) and due >= limit { return }
+    if signals.next(wait: due + interval - elapsed) is not none { return }
   }
 }
