@@ -100,7 +100,7 @@ fn Regression.drifting_margin(self, influence: [F64]) -> F64 {
     block_weights.push(math.dot(influence[start..end], influence[start..end]))
   }
 
-  if variance == 0.0 { return 0.0 }
+  if math.sum(block_weights) == 0.0 { return 0.0 }
   freedom = max(effective_count(block_weights) - 1.0, 1.0)
   student_t(freedom) * (variance * (freedom + 1.0) / freedom).sqrt()
 }

@@ -27,6 +27,10 @@ test "a column that's the sum of two others leaves only some totals determined" 
   expect is_near(fit.estimate([1.0, 0.0, 1.0]).value, 2.0)
 }
 
+test "a weight whose square underflows still has an interval" {
+  expect Regression([[1.0, 1.0]], [0.0, 1e6]).estimate([1e-165]).high < 1e-150
+}
+
 const window_count = 200
 
 // Fits 400 series whose true slope is 10, and returns the percentage of intervals that hold it.
