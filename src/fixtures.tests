@@ -1,6 +1,6 @@
 // Helpers that several modules' tests share.
 import random
-import ./observations { Kind, Observations }
+import ./observations { Kind, Observations, Stretch }
 import ./request_log { RequestLog }
 import ./samples { Sample, Worker }
 import ./spans { Span }
@@ -44,6 +44,12 @@ pub fn traffic(seed: Int) -> List<F64> {
 
 pub fn sum_of_traffic(a: [F64], b: [F64]) -> List<F64> { List.filled_by(a.size, i => a[i] + b[i]) }
 
+// A kind whose requests are each within one window.
+pub fn brief_kind(name: Str, counts: [F64]) -> Kind {
+  starts = counts.map(count => u32(count.to_int() else panic("a count is finite")))
+  Kind { name, counts, starts, mean_seconds: 0.01 }
+}
+
 // A server that idles at 0.05 cores. Each kind has a name, a cost in seconds and its counts.
 pub fn exact_server(kinds: [(Str, F64, List<F64>)]) -> Observations {
   var cpu_seconds = List.filled(40, 0.05)
@@ -54,6 +60,7 @@ pub fn exact_server(kinds: [(Str, F64, List<F64>)]) -> Observations {
   Observations {
     seconds: List.filled(40, 1.0),
     cpu_seconds,
-    kinds: kinds.map(((name, _, counts)) => Kind { name, counts, mean_seconds: 0.01 }),
+    kinds: kinds.map(((name, _, counts)) => brief_kind(name, counts)),
+    stretches: [Stretch { first: 0, last: 39 }],
   }
 }

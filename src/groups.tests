@@ -1,5 +1,5 @@
 import random { Rng }
-import ./fixtures { idle_timeline, span }
+import ./fixtures { brief_kind, idle_timeline, span }
 import ./model { Model }
 import ./request_log { RequestLog }
 import ./windows { Timeline }
@@ -8,8 +8,9 @@ const window_count = 60
 
 fn groups_of(counts_by_kind: [List<F64>]) -> Groups {
   seconds = List.filled(window_count, 1.0)
-  kinds = counts_by_kind.map(counts => Kind { name: "", counts, mean_seconds: 0.01 })
-  Groups(Observations { seconds, cpu_seconds: seconds, kinds })
+  kinds = counts_by_kind.map(counts => brief_kind("", counts))
+  stretches = [observations.Stretch { first: 0, last: window_count - 1 }]
+  Groups(Observations { seconds, cpu_seconds: seconds, kinds, stretches })
 }
 
 // Counts that vary about as much as random arrivals do.

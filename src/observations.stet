@@ -8,15 +8,24 @@ import ./windows { Timeline }
 // With no more windows than costs, any data fit perfectly. The rest show how uncertain that is.
 const spare_windows = 5
 
-pub data Kind { name: Text, counts: List<F64>, mean_seconds: F64 }
+pub data Kind {
+  name: Text,
+  counts: List<F64>,  // Each request is spread over the windows that it spans.
+  starts: List<u32>,  // Each request is in the window where it began.
+  mean_seconds: F64,
+}
 
 pub fn Kind.total(self) -> F64 { math.sum(@counts) }
+
+// Used windows with no excluded one between them. These are positions among the used windows.
+pub data Stretch { first: Size, last: Size } where first <= last
 
 // Each list of numbers has one for each window that's used.
 pub data Observations {
   seconds: List<F64>,
   cpu_seconds: List<F64>,
   kinds: List<Kind>,
+  stretches: List<Stretch>,
   unmeasured: List<Text> = [],  // These are in the log, but in none of those windows.
 }
 
@@ -41,9 +50,16 @@ TooFewWindows is Shown {
 }
 
 pub fn Observations.new(timeline: Timeline, log: RequestLog) -> Observations {
-  var used = List<Int>(), seen = Observations { seconds: [], cpu_seconds: [], kinds: [] }
+  var used = List<Int>()
+  var seen = Observations { seconds: [], cpu_seconds: [], kinds: [], stretches: [] }
   for index, reading in timeline.readings {
     :cpu(time) = reading else continue
+    if used.last() == index - 1 {
+      seen.stretches[seen.stretches.size - 1].last = used.size
+    } else {
+      seen.stretches.push(Stretch { first: used.size, last: used.size })
+    }
+
     used.push(index)
     seen.seconds.push(timeline.window(index).length().float_seconds())
     seen.cpu_seconds.push(time.float_seconds())
@@ -83,13 +99,17 @@ fn requests_by_kind(timeline: Timeline, log: RequestLog) -> Map<Int, List<Reques
 }
 
 fn measure(name: Str, requests: [Request], timeline: Timeline, used: [Int]) -> Kind {
-  var tally = Tally(timeline)
-  for request in requests { tally.add(request.span, timeline) }
+  var tally = Tally(timeline), starts = List.filled(timeline.readings.size, u32(0))
+  for request in requests {
+    tally.add(request.span, timeline)
+    if timeline.window_at(request.span.start) is some(window) { starts[window] += 1 }
+  }
 
   total_seconds = math.sum_of(requests, request => request.span.length().float_seconds())
   Kind {
     name,
     counts: used.map(window => F64(tally.by_window[window]) / F64(one_request)),
+    starts: used.map(window => starts[window]),
     mean_seconds: total_seconds / F64(requests.size),
   }
 }

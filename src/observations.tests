@@ -6,9 +6,22 @@ test "a request's share in an excluded window is left out, and isn't moved to an
   seen = Observations(timeline, log_of("search 0.5 2.5\nrefund 1.2 1.3\nexport 50 51"))
   expect seen.seconds == List.filled(8, 1.0)
   expect seen.kinds == [
-    Kind { name: "search", counts: [0.25, 0.25, 0.0, 0.0, 0.0, 0.0, 0.0, 0.0], mean_seconds: 2.0 },
+    Kind {
+      name: "search",
+      counts: [0.25, 0.25, 0.0, 0.0, 0.0, 0.0, 0.0, 0.0],
+      starts: [1, 0, 0, 0, 0, 0, 0, 0],
+      mean_seconds: 2.0,
+    },
   ]
+  expect seen.stretches == [Stretch { first: 0, last: 0 }, Stretch { first: 1, last: 7 }]
   expect seen.unmeasured == ["export", "refund"]
+}
+
+test "a request starts in the window that holds its first moment, if that one is used" {
+  var timeline = idle_timeline(9)
+  timeline.exclude_all([span(1s, 2s)], :log_gap)
+  log = log_of("a 1.9 2.5\na 3 3\na 3.9 6\na 8.9 12\na 9 9")
+  expect Observations(timeline, log).kinds[0].starts == [0, 0, 2, 0, 0, 0, 0, 1]
 }
 
 test "refuses to fit too few windows" {

@@ -56,6 +56,17 @@ pub fn Timeline.window(self, index: Int) -> Span {
 
 pub fn Timeline.span(self) -> Span { Span { start: @edges[0], end: @edges[@readings.size] } }
 
+// Returns none for a moment outside the recording.
+pub fn Timeline.window_at(self, moment: Moment) -> Int? {
+  claim (result is none) == (moment < @edges[0] or moment >= @edges[@readings.size])
+  claim if result is some(i) {
+    0 <= i < @readings.size and @edges[i] <= moment < @edges[i + 1]
+  }
+
+  window = @edges[1..].partition_point(end => end <= moment)
+  if moment < @edges[0] or window == @readings.size { none } else { window }
+}
+
 pub fn Timeline.used_count(self) -> Int {
   // Every window is used, or is counted under exactly one reason.
   claim result
