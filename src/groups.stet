@@ -2,8 +2,10 @@
 //
 // No real pair is exact, since a window's edge sometimes falls between a basket and its stock
 // check. And with heavy traffic, even unrelated kinds are within a percent of a fixed proportion.
-// So a mismatch is judged against what unrelated arrivals would give.
+// So a mismatch is judged against what unrelated arrivals would give. Where edges often split a
+// pair, it's the companions module that finds it.
 import math
+import ./companions { Companions }
 import ./observations { Kind, Observations }
 
 // Kinds are in proportion if their mismatch is at most this fraction of that.
@@ -23,8 +25,13 @@ data Pattern {
 
 pub fn Groups.new(seen: Observations) -> Groups {
   patterns = seen.kinds.map(kind => pattern_of(kind, seen))
+  companions = Companions(seen)
+  sets = linked_sets(patterns.size, (a, b) => {
+    are_in_proportion(patterns[a], patterns[b]) or companions.has(a, b)
+  })
+
   var groups = Groups { steady: [], varying: [] }
-  for members in take linked_sets(patterns) {
+  for members in take sets {
     if members.all(kind => is_steady(patterns[kind])) {
       groups.steady.append(members)
     } else {
@@ -67,17 +74,13 @@ fn are_in_proportion(a: Pattern, b: Pattern) -> Bool {
     <= tolerance * min(a.chance + b.chance, a.variation + b.variation)
 }
 
-// Two kinds that are in proportion always share a set, even if each is also close to a third.
-fn linked_sets(patterns: [Pattern]) -> List<List<Int>> {
+// Two kinds that are linked always share a set, even if each is also close to a third.
+fn linked_sets(kind_count: Size, are_linked: fn(Int, Int) -> Bool) -> List<List<Int>> {
   var sets = List<List<Int>>()
-  for kind, pattern in patterns {
+  for kind in 0..kind_count {
     var joined: List<Int> = [kind], apart = List<List<Int>>()
     for set in take sets {
-      if set.any(other => are_in_proportion(pattern, patterns[other])) {
-        joined.append(set)
-      } else {
-        apart.push(set)
-      }
+      if set.any(other => are_linked(kind, other)) { joined.append(set) } else { apart.push(set) }
     }
 
     sets = apart + [joined.sorted()]

@@ -20,6 +20,12 @@ pub fn Kind.total(self) -> F64 { math.sum(@counts) }
 // Used windows with no excluded one between them. These are positions among the used windows.
 pub data Stretch { first: Size, last: Size } where first <= last
 
+pub fn Stretch.size(self) -> Int { @last - @first + 1 }
+
+pub fn Kind.starts_in(self, stretch: Stretch) -> Int {
+  @starts[stretch.first..stretch.last + 1].sum(count => Int(count))
+}
+
 // Each list of numbers has one for each window that's used.
 pub data Observations {
   seconds: List<F64>,
