@@ -7,9 +7,9 @@ import ./windows { Timeline }
 const window_count = 60
 
 fn groups_of(counts_by_kind: [List<F64>]) -> Groups {
-  seconds = List.filled(window_count, 1.0)
+  seconds = List.filled(counts_by_kind[0].size, 1.0)
   kinds = counts_by_kind.map(counts => brief_kind("", counts))
-  stretches = [observations.Stretch { first: 0, last: window_count - 1 }]
+  stretches = [observations.Stretch { first: 0, last: seconds.size - 1 }]
   Groups(Observations { seconds, cpu_seconds: seconds, kinds, stretches })
 }
 
@@ -37,6 +37,33 @@ test "a pair is grouped though a window's edge sometimes splits it" {
   }
 
   expect groups_of([baskets, checks]).varying == [[0, 1]]
+}
+
+test "a split pair is grouped even in a recording too short for running totals" {
+  baskets: List<F64> = [2.0, 7.0, 3.0, 5.0, 1.0, 4.0, 8.0, 2.0, 6.0, 3.0]
+  checks: List<F64> = [2.0, 6.0, 4.0, 5.0, 1.0, 4.0, 7.0, 3.0, 6.0, 3.0]
+  expect groups_of([baskets, checks]).varying == [[0, 1]]
+}
+
+test "a check that most baskets make at once, but not all, is kept apart" {
+  var rng = random.new(1)
+  likelihood = each(0.7, 0.8, 0.85, 0.9)
+  baskets =
+    List.filled_by(600, _ => List.filled_by(rng.between(4, 14), _ => rng.chance(likelihood)))
+  counts = baskets.map(window => F64(window.size))
+  checks = baskets.map(window => F64(window.count(has_check => has_check)))
+  expect groups_of([counts, checks]).varying == [[0], [1]]
+}
+
+test "a long request is grouped with the companions that are spread along it" {
+  var rng = random.new(1), log = RequestLog()
+  for _ in 0..30 {
+    start = rng.below(110)
+    log.add_line("export {start}.5 {start + 8}.5")
+    for second in start..start + 8 { log.add_line("page {second}.5 {second + 1}.5") }
+  }
+
+  expect Groups(Observations(idle_timeline(120), log)).varying == [[0, 1]]
 }
 
 test "kinds that only share a rush hour are kept apart" {
