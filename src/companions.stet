@@ -28,7 +28,12 @@ const negligible_variation = 1e-4
 const trial_stretches = 12
 const trial_tolerance = 4.0 * tolerance
 
-pub type Companions { seen: read Observations, stretches: List<Stretch>, trials: List<Trial> }
+pub type Companions {
+  seen: read Observations,
+  stretches: List<Stretch>,
+  window_count: Int,
+  trials: List<Trial>,  // Each kind has one.
+}
 
 // Some stretches in which a kind occurs, and the number of its requests in all of them.
 data Trial { stretches: List<Stretch>, start_count: Int }
@@ -36,12 +41,16 @@ data Trial { stretches: List<Stretch>, start_count: Int }
 pub fn Companions.new(seen: Observations) -> Companions {
   // It takes three windows to see whether a difference lasts.
   stretches = seen.stretches.filter(stretch => stretch.size() >= 3).flat_map(shortened)
-  Companions { seen, trials: seen.kinds.map(kind => trial_of(kind, stretches)), stretches }
+  window_count = stretches.sum(stretch => stretch.size())
+  trials = seen.kinds.map(kind => trial_of(kind, stretches))
+  Companions { seen, stretches, window_count, trials }
 }
+
+pub fn Companions.has_enough_windows(self) -> Bool { @window_count >= min_windows }
 
 // Kinds are given by their positions in the observations.
 pub fn Companions.has(self, a: Int, b: Int) -> Bool {
-  if @stretches.sum(stretch => stretch.size()) < min_windows { return false }
+  if not @has_enough_windows() { return false }
 
   rarer = if @trials[a].start_count <= @trials[b].start_count { a } else { b }
   @keep_pace(a, b, @trials[rarer].stretches, trial_tolerance)

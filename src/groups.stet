@@ -11,6 +11,10 @@ import ./observations { Kind, Observations }
 // Kinds are in proportion if their mismatch is at most this fraction of that.
 const tolerance = 0.1
 
+// Where running totals can find the pairs that edges split, no room has to be left for those. This
+// is the mismatch of a companion that's missing one time in twenty.
+const strict_tolerance = 0.025
+
 // Kinds are given by their positions in the observations, and each is listed once.
 pub data Groups {
   steady: List<Int>,  // These are in proportion to time itself, as the idle baseline is.
@@ -26,8 +30,9 @@ data Pattern {
 pub fn Groups.new(seen: Observations) -> Groups {
   patterns = seen.kinds.map(kind => pattern_of(kind, seen))
   companions = Companions(seen)
+  allowed = if companions.has_enough_windows() { strict_tolerance } else { tolerance }
   sets = linked_sets(patterns.size, (a, b) => {
-    are_in_proportion(patterns[a], patterns[b]) or companions.has(a, b)
+    are_in_proportion(patterns[a], patterns[b], allowed) or companions.has(a, b)
   })
 
   var groups = Groups { steady: [], varying: [] }
@@ -69,9 +74,9 @@ fn is_steady(pattern: Pattern) -> Bool {
 
 // The variation matters for a kind that's rare but regular, whose chance is large enough to hide
 // all of a busy kind's ups and downs.
-fn are_in_proportion(a: Pattern, b: Pattern) -> Bool {
+fn are_in_proportion(a: Pattern, b: Pattern, allowed: F64) -> Bool {
   mismatch(a.fractions, b.fractions)
-    <= tolerance * min(a.chance + b.chance, a.variation + b.variation)
+    <= allowed * min(a.chance + b.chance, a.variation + b.variation)
 }
 
 // Two kinds that are linked always share a set, even if each is also close to a third.
