@@ -1,4 +1,4 @@
-import ./fixtures { exact_server, is_near, sum_of_traffic, traffic }
+import ./fixtures { exact_server, idle_timeline, is_near, log_of, span, sum_of_traffic, traffic }
 
 fn Row.names(self) -> Text { @bundle.kinds.map(kind => kind.name).join(" ") }
 
@@ -59,4 +59,14 @@ test "any traffic gives each kind one row, and no negative load" (
     == seen.kinds.map(kind => kind.name)
   expect rows.count(row => row.bundle.has_baseline) == 1
   expect rows.all(row => row.load.low >= 0.0)
+}
+
+test "a request that hangs in an excluded window doesn't change the rows" {
+  var timeline = idle_timeline(41), text = "health 7.9 7.91\n"
+  timeline.exclude_all([span(40s, 41s)], :log_gap)
+  for second in 0..40 { text += "health {second}.5 {second}.51\n" }
+
+  hung = each("", "health 40.5 900")
+  expect Model(Observations(timeline, log_of(text + hung))).rows.map(row => row.names())
+    == ["health"]
 }
