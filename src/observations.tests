@@ -31,3 +31,30 @@ test "refuses to fit too few windows" {
     kind_count: 1,
   }
 }
+
+test "the fit sees nothing of requests that reach no used window" (
+  excluded: List<u8>,
+  requests: List<(u8, u8)>,
+) {
+  var timeline = idle_timeline(16)
+  lost = excluded.first_items(8).map(window => Int(window % 16))
+  timeline.exclude_all(lost.map(window => span(1s * window, 1s * (window + 1))), :log_gap)
+
+  // Times are in halves of a second, so that many fall on an edge.
+  var whole = "", reaching = ""
+  for (offset, length) in requests {
+    start = Int(offset % 36)
+    end = start + Int(length % 8)
+    line = "search {F64(start) / 2.0} {F64(end) / 2.0}\n"
+    whole += line
+    for window in start / 2..=max(start, end - 1) / 2 {
+      if window < 16 and not lost.has(window) {
+        reaching += line
+        break
+      }
+    }
+  }
+
+  expect Observations(timeline, log_of(whole)).kinds
+    == Observations(timeline, log_of(reaching)).kinds
+}
