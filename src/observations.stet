@@ -3,6 +3,7 @@
 import math
 import ./request_log { Request, RequestLog }
 import ./shares { Tally, one_request }
+import ./spans { Span }
 import ./windows { Timeline }
 
 // With no more windows than costs, any data fit perfectly. The rest show how uncertain that is.
@@ -77,8 +78,16 @@ pub fn Observations.new(timeline: Timeline, log: RequestLog) -> Observations {
     fail TooFewWindows { usable: used.size, needed, kind_count: by_kind.size }
   }
 
+  used_times = seen.stretches.map(stretch => Span {
+    start: timeline.window(used[stretch.first]).start,
+    end: timeline.window(used[stretch.last]).end,
+  })
+
   for number, name in log.kind_names() {
-    kind = by_kind.get(number).map(requests => measure(name, requests, timeline, used))
+    kind = by_kind.get(number).map(requests => {
+      measure(name, requests.filter(request => reaches(request.span, used_times)), timeline, used)
+    })
+
     if kind is some(found) and found.total() > 0.0 {
       seen.kinds.push(found)
     } else {
@@ -102,6 +111,12 @@ fn requests_by_kind(timeline: Timeline, log: RequestLog) -> Map<Int, List<Reques
   }
 
   by_kind
+}
+
+// Says whether any share of the request is in one of the spans, which are in order.
+fn reaches(request: Span, spans: [Span]) -> Bool {
+  next = spans.get(spans.partition_point(span => span.end <= request.start)) else return false
+  next.start <= request.start or next.start < request.end
 }
 
 fn measure(name: Str, requests: [Request], timeline: Timeline, used: [Int]) -> Kind {
