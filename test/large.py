@@ -1,5 +1,8 @@
 #!/usr/bin/env python3
-"""Fits a made-up day of one-second windows, with 50 kinds and about two million requests."""
+"""Fits a made-up day of one-second windows, with 50 kinds and about two million requests.
+
+Beside those, each page is followed by two images, up to a second later.
+"""
 import json
 import math
 import os
@@ -25,6 +28,11 @@ with open("samples.jsonl", "w") as samples, open("requests.log", "w") as log:
             start = MIDNIGHT + second + rng.random()
             cpu_ms += rng.expovariate(1 / cost_ms[kind])
             log.write(f"{kind} {start:.3f} {start + 0.002:.3f}\n")
+            if kind in kinds[:2]:
+                page = MIDNIGHT + second + rng.random()
+                log.write(f"page {page:.3f} {page + 0.4:.3f}\n")
+                for image in [page + rng.random(), page + rng.random()]:
+                    log.write(f"image {image:.3f} {image + 0.002:.3f}\n")
 
 fit = [os.environ["PROGRAM"], "fit", "samples.jsonl", "requests.log"]
 report = subprocess.run(fit, stdout=subprocess.PIPE, text=True, check=True).stdout
@@ -34,3 +42,4 @@ rows = [row for row in map(str.split, report.splitlines()) if row and row[0] in 
 assert len(rows) == 50
 assert sum(float(row[3]) <= cost_ms[row[0]] <= float(row[5]) for row in rows) >= 44
 assert all(float(row[5]) - float(row[3]) < 0.2 for row in rows)
+assert "\npage + 2 image " in report
