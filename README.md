@@ -40,6 +40,27 @@ core is one second of processor time each second.
 Repeat `--mix KIND=RATE` for each rate that you want to change. **The other kinds keep their measured
 rates.** If the server really does go quiet at times, raise `--max-silence` to use those windows.
 
+A window is excluded if any of the server's processes disappears in it, or if the log has a gap. A
+gap is a long silence, a damaged line or either end of the log. **A few dropped lines go unnoticed.**
+
+## Kinds that share a row
+Two kinds share a row if their numbers keep a fixed proportion, either window by window or after
+allowing for a delay. Requests may be slow, and a companion may start up to a window after its
+request does. Kinds stay apart if they're unrelated, only share a rush hour, or come together just
+some of the time. The tool has only the counts to go by, so there are limits:
+- **Record 100 windows or more.** With 40, a few pairs in a hundred are judged wrongly. With under
+  20, a delay isn't allowed for at all.
+- **Exclusions shorten what can be compared.** If every fifth window is excluded, a delayed pair is
+  missed about one time in five. One or two windows between exclusions don't count toward the 20.
+- **A companion that starts over a window later** may get its own row, and both costs may then be
+  wrong. Use a longer `--every`.
+- **Nearly always counts as always.** A companion that's missing under one time in twenty usually
+  shares the row. One that's missing one time in ten may, unless you record for several minutes. In
+  large bursts, so may a delayed one that comes only half the time.
+- **Rare kinds** with a handful of requests can share a row by coincidence.
+- **Requests that come like clockwork,** as from a timer or a fixed-rate load test, have too few ups
+  and downs to follow, so a delayed companion may get its own row. Vary the rate.
+
 ## What's proved
 - Spreading a request adds exactly one request's worth, divided by the time that it spent in each
   window. Any part from outside the recording is set aside.
@@ -52,10 +73,11 @@ rates.** If the server really does go quiet at times, raise `--max-silence` to u
 
 ## What's only tested
 - Reading /proc and the log, passing just the usable windows to the fit, and the report's wording.
-- That the fit is the best nonnegative one, that kinds in proportion are grouped, and the predictions.
+- That the fit is the best nonnegative one, and the predictions.
+- Which kinds share a row. The tests draw light, heavy, bursty and rush-hour traffic, with delays.
 - The intervals. In simulations about 95% hold the truth, and nearer 90% if traffic and background
   work both drift. They can't allow for unlogged work that follows the traffic, or for a saturated
   server, whose load doesn't vary.
 
 A day of one-second windows with 2 million requests of 50 kinds is fitted in under a second. With
-20 million of 500 kinds, it takes half a minute and 1.3 GB.
+20 million of 500 kinds, it takes half a minute and 1.6 GB.
