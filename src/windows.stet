@@ -1,5 +1,5 @@
 // Turns samples into windows, each of which has a processor time or a reason to be excluded.
-import ./samples { Sample, Worker }
+import ./samples { Sample, Worker, WorkerId }
 import ./spans { Span }
 
 // The two clocks are read one after the other, and a busy machine may pause in between.
@@ -34,8 +34,46 @@ pub fn Timeline.new(samples: [Sample]) -> Timeline {
     }
   }
 
+  // A used window runs from one sample to the next, and has all that the counters gained.
+  claim every i in 0..result.readings.size {
+    if result.readings[i] is :cpu(time) {
+      result.edges[i] == samples[i].at
+        and result.edges[i + 1] == samples[i + 1].at
+        and time.micros() == work_micros(samples[i], samples[i + 1])
+    }
+  }
+
+  // A window is used exactly when there's no reason to exclude it.
+  claim every i in 0..result.readings.size {
+    (result.readings[i] is :cpu(_))
+      == (not loses_worker(samples[i], samples[i + 1])
+        and not counters_jump(samples[i], samples[i + 1])
+        and is_in_order(samples, i)
+        and not is_misdated(samples, i))
+  }
+
   var edges: List<Moment> = [samples[0].at], readings = List<Reading>(), misdated = List<Span>()
   for i in 1..samples.size {
+    invariant every k in 0..i {
+      every j in 0..k + 1 { samples[j].at <= edges[k] }
+    }
+
+    invariant every k in 0..i {
+      any j in 0..k + 1 { samples[j].at == edges[k] }
+    }
+
+    invariant every k in 0..i - 1 {
+      readings[k] == read_window(samples[k], samples[k + 1], edges[k])
+    }
+
+    invariant every span in misdated {
+      any k in 0..i - 1 { misdated_span(samples[k], samples[k + 1]) == span }
+    }
+
+    invariant every k in 0..i - 1 {
+      if misdated_span(samples[k], samples[k + 1]) is some(span) { misdated.has(span) }
+    }
+
     before = samples[i - 1]
     after = samples[i]
     readings.push(read_window(before, after, start: edges[i - 1]))
@@ -43,6 +81,25 @@ pub fn Timeline.new(samples: [Sample]) -> Timeline {
     // After the clock is set back, windows are empty until it has caught up.
     edges.push(max(edges[i - 1], after.at))
     if misdated_span(before, after) is some(span) { misdated.push(span) }
+  }
+
+  prove every i in 0..readings.size {
+    if readings[i] is :cpu(_) {
+      edges[i] == samples[i].at and edges[i + 1] == samples[i + 1].at
+    }
+  }
+
+  prove every i in 0..readings.size {
+    (readings[i] is :cpu(_))
+      == (not loses_worker(samples[i], samples[i + 1])
+        and not counters_jump(samples[i], samples[i + 1])
+        and is_in_order(samples, i))
+  }
+
+  prove every i in 0..readings.size {
+    every span in misdated {
+      if readings[i] is :cpu(_) and overlaps(edges, i, span) { is_misdated(samples, i) }
+    }
   }
 
   var timeline = Timeline { edges, readings }
@@ -99,6 +156,10 @@ pub fn Timeline.exclude_all(edit self, spans: [Span], reason: Exclusion) {
     }
   }
 
+  claim every i in 0..@readings.size {
+    @readings[i] == (old @readings)[i] or @readings[i] == :excluded(reason)
+  }
+
   for span in spans { @exclude(span, reason) }
 }
 
@@ -121,6 +182,12 @@ fn Timeline.exclude(edit self, span: Span, reason: Exclusion) {
 
 fn read_window(before: Sample, after: Sample, start: Moment) -> Reading {
   claim (result is :excluded(:worker_disappeared)) == loses_worker(before, after)
+  claim (result is :cpu(_))
+    == (not loses_worker(before, after)
+      and not counters_jump(before, after)
+      and before.at == start
+      and start < after.at)
+  claim if result is :cpu(time) { time.micros() == work_micros(before, after) }
 
   if has_disappearance(before, after) { return :excluded(:worker_disappeared) }
   if before.at != start or after.at <= start { return :excluded(:clock_changed) }
@@ -136,9 +203,15 @@ fn has_disappearance(before: Sample, after: Sample) -> Bool {
 
 // Returns none if a counter went backward, or a newcomer brings time from before the window.
 fn cpu_between(before: Sample, after: Sample) -> Duration? {
-  earlier = Map.of(before.workers, worker => (worker.id(), worker.cpu))
+  claim (result is none) == counters_jump(before, after)
+  claim if result is some(time) { time.micros() == work_micros(before, after) }
+
+  earlier = counters_by_worker(before)
   var total = 0s
-  for worker in after.workers {
+  for done, worker in after.workers {
+    invariant total.micros()
+      == min(after.workers[..done].sum(now => gain_micros(before, now)), 1 << 60)
+
     if earlier.get(worker.id()) is some(cpu) {
       if worker.cpu < cpu { return none }
       total += worker.cpu - cpu
@@ -151,9 +224,22 @@ fn cpu_between(before: Sample, after: Sample) -> Duration? {
   total
 }
 
+fn counters_by_worker(sample: Sample) -> Map<WorkerId, Duration> {
+  claim every id: WorkerId { result.get(id) == counter_of(sample.workers, id) }
+
+  Map.of(sample.workers, worker => (worker.id(), worker.cpu))
+}
+
 // If the clock was set between two samples, returns the times that it skipped or showed twice,
 // along with the window itself. The log can't say which window a request at such a time was in.
 fn misdated_span(before: Sample, after: Sample) -> Span? {
+  claim every start: Moment {
+    every end: Moment {
+      misdates(before, after, start, end)
+        == (result is some(span) and span.start < end and start < span.end)
+    }
+  }
+
   elapsed = after.uptime - before.uptime
   if (after.at - before.at - elapsed).abs() <= clock_tolerance { return none }
 
@@ -167,6 +253,49 @@ spec fn loses_worker(before: Sample, after: Sample) -> Bool {
       now.pid != was.pid or now.started != was.started or now.is_zombie != was.is_zombie
     }
   }
+}
+
+spec fn counter_of(workers: [Worker], id: WorkerId) -> Duration? {
+  workers.last_where(worker => worker.pid == id.pid and worker.started == id.started)?.cpu
+}
+
+spec fn counters_jump(before: Sample, after: Sample) -> Bool {
+  any now in after.workers {
+    if counter_of(before.workers, now.id()) is some(cpu) {
+      now.cpu < cpu
+    } else {
+      now.started < before.uptime - 1s
+    }
+  }
+}
+
+spec fn gain_micros(before: Sample, now: Worker) -> Int {
+  now.cpu.micros() - (counter_of(before.workers, now.id()) else 0s).micros()
+}
+
+// A Duration stops at 2^60 microseconds, which is 36,000 years.
+spec fn work_micros(before: Sample, after: Sample) -> Int {
+  min(after.workers.sum(now => gain_micros(before, now)), 1 << 60)
+}
+
+spec fn is_in_order(samples: [Sample], window: Int) -> Bool {
+  samples[window].at < samples[window + 1].at
+    and every k in 0..window { samples[k].at <= samples[window].at }
+}
+
+spec fn is_misdated(samples: [Sample], window: Int) -> Bool {
+  any k in 0..samples.size - 1 {
+    misdates(samples[k], samples[k + 1], samples[window].at, samples[window + 1].at)
+  }
+}
+
+// The clock was set between the samples, and by its old setting or its new one, they overlap the
+// time from `start` to `end`.
+spec fn misdates(before: Sample, after: Sample, start: Moment, end: Moment) -> Bool {
+  elapsed = after.uptime - before.uptime
+  (after.at - before.at - elapsed).abs() > 50ms
+    and min(min(before.at, after.at), after.at - elapsed) < end
+    and start < max(max(before.at, after.at), before.at + elapsed)
 }
 
 spec fn overlaps(edges: [Moment], window: Int, span: Span) -> Bool {

@@ -60,3 +60,43 @@ test "a span excludes the windows that it overlaps, and each is counted once" {
   timeline.exclude_all([span(1s, 3s), span(1500ms, 2s), span(4500ms, 4500ms)], :log_gap)
   expect timeline.readings == [idle, :excluded(:log_gap), lost, idle, :excluded(:log_gap)]
 }
+
+// Each number picks one of the processes. The first is the parent of the rest, and never exits.
+type Event = work(u8, u8) | fork | exit(u8) | wait_for(u8)
+
+test "a used window has just the work that was done in it" (windows: List<List<Event>>) {
+  var workers: List<Worker> = [worker(1, 1h), worker(2, 1h)], next_pid = 3
+  var taken: List<Sample> = [sample(0s, workers)], expected = List<Reading>()
+  for second, events in windows {
+    first_unseen = next_pid
+    var work = 0s, is_lost = false
+    for event in events {
+      match event {
+        :work(pick, ticks) => if not workers[pick % workers.size].is_zombie {
+          workers[pick % workers.size].cpu += 10ms * ticks
+          work += 10ms * ticks
+        }
+        :fork => {
+          workers.push(Worker { pid: next_pid, started: 1s * second, cpu: 0s })
+          next_pid += 1
+        }
+        :exit(pick) => {
+          child = pick % workers.size
+          if child == 0 or workers[child].is_zombie { continue }
+          workers[child].is_zombie = true
+          is_lost = is_lost or workers[child].pid < first_unseen
+        }
+        :wait_for(pick) => if workers[pick % workers.size].is_zombie {
+          child = workers.remove(pick % workers.size)
+          workers[0].cpu += child.cpu
+          is_lost = is_lost or child.pid < first_unseen
+        }
+      }
+    }
+
+    taken.push(sample(1s * (second + 1), workers))
+    expected.push(if is_lost { lost } else { :cpu(work) })
+  }
+
+  expect Timeline(taken).readings == expected
+}
