@@ -10,37 +10,102 @@ const spacings_in_a_gap = 20
 // Even a very busy server may pause for this long, as for garbage collection.
 const shortest_gap = 2s
 
+// How long before a gap its lost requests may have begun.
+type Reach = Duration where it >= 0s
+
 pub fn default_max_silence(log: RequestLog, recording: Span) -> Duration {
   line_count = log.requests.count(request => recording.start <= request.span.end <= recording.end)
   max(shortest_gap, (recording.length() * spacings_in_a_gap / (line_count + 1)).round_up(1s))
 }
 
 pub fn find(log: RequestLog, recording: Span, max_silence: Duration) -> List<Span> {
-  if log.requests.is_empty() { return [recording] }
+  require max_silence > 0s
 
-  var ends = log.requests.map(request => request.span.end)
-  ends.sort()
+  claim if log.requests.is_empty() { result == [recording] }
 
-  // Nothing says that the log was being kept before its first line, or after its last.
-  first = ends[0]
-  last = ends[ends.size - 1]
-  var unlogged: List<Span> = [
-    Span { start: min(recording.start, first), end: first },
-    Span { start: last, end: max(recording.end, last) },
-  ]
-
-  for i in 1..ends.size {
-    if ends[i] - ends[i - 1] > max_silence { unlogged.push(Span.between(ends[i - 1], ends[i])) }
+  // Every time that wasn't logged is in a gap, which reaches back by a slow request's length.
+  claim every span: Span {
+    if is_unlogged(span, log, recording, max_silence) {
+      any gap in result { reaches_back(gap, span, slow_request_length(log.requests)) }
+    }
   }
 
-  for line in log.damaged_lines { unlogged.push(between_neighbors(line, log.requests)) }
+  // There are no other gaps.
+  claim if not log.requests.is_empty() {
+    every gap in result {
+      any span: Span {
+        is_unlogged(span, log, recording, max_silence)
+          and reaches_back(gap, span, slow_request_length(log.requests))
+      }
+    }
+  }
+
+  if log.requests.is_empty() { return [recording] }
+
+  unlogged = silences(log.requests, recording, max_silence)
+    + log.damaged_lines.map(line => between_neighbors(line, log.requests))
+  prove every span in unlogged { is_unlogged(span, log, recording, max_silence) }
 
   // A request whose line is missing was already running before the gap began.
   reach = slow_request_length(log.requests)
   unlogged.map(span => Span { start: span.start - reach, end: span.end })
 }
 
+fn silences(requests: [Request], recording: Span, max_silence: Duration) -> List<Span> {
+  require requests.size > 0, max_silence > 0s
+
+  claim every span in result {
+    is_beyond_log(span, requests, recording) or is_long_silence(span, requests, max_silence)
+  }
+
+  claim every span: Span {
+    if is_beyond_log(span, requests, recording) { result.has(span) }
+  }
+
+  claim every span: Span {
+    if is_long_silence(span, requests, max_silence) { result.has(span) }
+  }
+
+  ends = sorted_ends(requests)
+
+  // Nothing says that the log was being kept before its first line, or after its last.
+  first = ends[0]
+  last = ends[ends.size - 1]
+  var found: List<Span> = [
+    Span { start: min(recording.start, first), end: first },
+    Span { start: last, end: max(recording.end, last) },
+  ]
+
+  for i in 1..ends.size {
+    invariant every span: Span {
+      if is_long_silence(span, requests, max_silence) and span.end <= ends[i - 1] {
+        found.has(span)
+      }
+    }
+
+    if ends[i] - ends[i - 1] > max_silence { found.push(Span.between(ends[i - 1], ends[i])) }
+  }
+
+  found
+}
+
+fn sorted_ends(requests: [Request]) -> List<Moment> {
+  claim result.size == requests.size
+  claim every j in 0..result.size {
+    every i in 0..j { result[i] <= result[j] }
+  }
+
+  claim every end in result { has_line_at(end, requests) }
+  claim every request in requests { result.has(request.span.end) }
+
+  var ends = requests.map(request => request.span.end)
+  ends.sort()
+  ends
+}
+
 fn between_neighbors(line: DamagedLine, requests: [Request]) -> Span {
+  claim every span: Span { surrounds(span, line, requests) == (span == result) }
+
   above = requests[max(line.position - 1, 0)].span.end
   below = requests[min(line.position, requests.size - 1)].span.end
 
@@ -49,9 +114,49 @@ fn between_neighbors(line: DamagedLine, requests: [Request]) -> Span {
 }
 
 // This is the 99th percentile, so that one stuck request can't stretch every gap.
-fn slow_request_length(requests: [Request]) -> Duration {
+fn slow_request_length(requests: [Request]) -> Reach {
   var lengths = requests.map(request => request.span.length())
   rank = lengths.size * 99 / 100
   sorted.select_nth(edit lengths, rank, (a, b) => a < b)
   lengths[rank]
+}
+
+spec fn reaches_back(gap: Span, unlogged: Span, reach: Reach) -> Bool {
+  gap.start == unlogged.start - reach and gap.end == unlogged.end
+}
+
+spec fn is_unlogged(span: Span, log: RequestLog, recording: Span, max_silence: Duration) -> Bool {
+  is_beyond_log(span, log.requests, recording)
+    or is_long_silence(span, log.requests, max_silence)
+    or any line in log.damaged_lines { surrounds(span, line, log.requests) }
+}
+
+// The span runs from the recording's start to the earliest line, or from the latest to its end.
+spec fn is_beyond_log(span: Span, requests: [Request], recording: Span) -> Bool {
+  is_before = has_line_at(span.end, requests)
+    and span.start == min(recording.start, span.end)
+    and every request in requests { request.span.end >= span.end }
+  is_after = has_line_at(span.start, requests)
+    and span.end == max(recording.end, span.start)
+    and every request in requests { request.span.end <= span.start }
+  is_before or is_after
+}
+
+spec fn is_long_silence(span: Span, requests: [Request], max_silence: Duration) -> Bool {
+  span.end - span.start > max_silence
+    and has_line_at(span.start, requests)
+    and has_line_at(span.end, requests)
+    and not any request in requests { span.start < request.span.end < span.end }
+}
+
+spec fn has_line_at(moment: Moment, requests: [Request]) -> Bool {
+  any request in requests { request.span.end == moment }
+}
+
+// A damaged line at the top or the bottom of the log has just one neighbor.
+spec fn surrounds(span: Span, line: DamagedLine, requests: [Request]) -> Bool {
+  (requests.get(line.position - 1) else requests.first()) is some(above)
+    and (requests.get(line.position) else requests.last()) is some(below)
+    and span.start == min(above.span.end, below.span.end)
+    and span.end == max(above.span.end, below.span.end) + 1us
 }

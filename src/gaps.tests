@@ -1,3 +1,4 @@
+import random
 import ./fixtures { idle_timeline, log_of, span }
 
 // Shows eight windows, with an x for each that has a gap. The lines are separated by commas.
@@ -39,4 +40,74 @@ test "a quiet log may be silent for longer" {
   recording = span(0s, 100s)
   expect default_max_silence(log_of("a 1 1\n".repeat(99)), recording) == 20s
   expect default_max_silence(log_of("a 1 1\n".repeat(5000)), recording) == 2s
+}
+
+test "the default silence is rounded up, and ignores lines from outside the recording" {
+  log = log_of("a 1 1\n".repeat(500) + "a 150 150\n".repeat(299) + "a 201 201\n".repeat(500))
+  expect default_max_silence(log, span(100s, 200s)) == 7s
+}
+
+test "a gap's reach leaves out just the slowest hundredth of the requests" (seed: u32) {
+  var rng = random.new(seed)
+  lengths = List.filled_by(1 + rng.below(500), _ => 1ms * rng.below(1000))
+  reach = slow_request_length(lengths.map(length => Request { kind: 0, span: span(0s, length) }))
+  expect 100 * lengths.count(length => length > reach) < lengths.size
+  expect 100 * lengths.count(length => length >= reach) >= lengths.size
+}
+
+// Times are in halves of a second, so that many are equal or fall on an edge.
+type Half = Int where 0 <= it <= 18
+type HalfLength = Int where 0 <= it <= 3
+type Line = request(start: Half, length: HalfLength) | damaged
+type ShortLog = List<Line> where it.size <= 100  // So its slowest request sets the reach.
+
+test "the gaps are those of a plain model" (lines: ShortLog, allowed: Half) {
+  var text = "", ends = List<Int>(), damaged_after = List<Int>(), reach = 0
+  for line in lines {
+    if line is :request(start, length) {
+      text += "a {F64(start) / 2.0} {F64(start + length) / 2.0},"
+      ends.push(start + length)
+      reach = max(reach, length)
+    } else {
+      text += "???,"
+      damaged_after.push(ends.size)
+    }
+  }
+
+  // This says whether the half second that begins at each time is unlogged.
+  is_unlogged = List.filled_by(20, half => {
+    previous = ends.filter(end => end <= half).max() else return true
+    next = ends.filter(end => end > half).min() else return true
+    next - previous > allowed + 1 or damaged_after.any(count => {
+      neighbors = ends[..count].last_items(1) + ends[count..].first_items(1)
+      neighbors.any(end => end <= half) and neighbors.any(end => end >= half)
+    })
+  })
+
+  expected = List.filled_by(8, window => {
+    if is_unlogged[2 * window..2 * window + 2 + reach].has(true) { "x" } else { "." }
+  })
+
+  expect picture(text, 500ms * (allowed + 1)) == expected.join("")
+}
+
+test "no window that a lost request ran in is used" (from: u8, count: u8, is_garbled: Bool) {
+  // A request of 1.5 seconds begins every half second. A silence has to be long to be noticed.
+  first_lost = Int(from % 60)
+  last_lost = first_lost + Int(count % 10) + if is_garbled { 0 } else { 3 }
+  var log = RequestLog(), timeline = idle_timeline(32)
+  for half in 0..60 {
+    if half < first_lost or half > last_lost {
+      log.add_line("a {F64(half) / 2.0} {F64(half + 3) / 2.0}")
+    } else if is_garbled {
+      log.add_line("???")
+    }
+  }
+
+  timeline.exclude_all(find(log, timeline.span(), 2s), :log_gap)
+  for window in first_lost / 2..=(min(last_lost, 59) + 2) / 2 {
+    expect timeline.readings[window] == :excluded(:log_gap)
+  }
+
+  expect timeline.used_count() >= 18
 }
