@@ -57,21 +57,34 @@ TooFewWindows is Shown {
 }
 
 pub fn Observations.new(timeline: Timeline, log: RequestLog) -> Observations {
+  // The fit gets the used windows and no others, each with its own length and processor time.
+  claim if succeeds {
+    spec windows = timeline.used_windows()
+    result.seconds.size == windows.size
+      and result.cpu_seconds.size == windows.size
+      and are_stretches_of(result.stretches, windows)
+      and every i, window in windows {
+        identical(
+          result.seconds[i],
+          (timeline.edges[window + 1] - timeline.edges[window]).float_seconds(),
+        )
+          and timeline.readings[window] is :cpu(time)
+          and identical(result.cpu_seconds[i], time.float_seconds())
+      }
+  }
+
   var used = List<Int>()
   var seen = Observations { seconds: [], cpu_seconds: [], kinds: [], stretches: [] }
   for index, reading in timeline.readings {
-    :cpu(time) = reading else continue
-    if used.last() == index - 1 {
-      seen.stretches[seen.stretches.size - 1].last = used.size
-    } else {
-      seen.stretches.push(Stretch { first: used.size, last: used.size })
-    }
+    invariant used == range_list(0, index).filter(window => timeline.readings[window] is :cpu(_))
 
+    :cpu(time) = reading else continue
     used.push(index)
     seen.seconds.push(timeline.window(index).length().float_seconds())
     seen.cpu_seconds.push(time.float_seconds())
   }
 
+  seen.stretches = stretches_of(used)
   by_kind = requests_by_kind(timeline, log)
   needed = by_kind.size + 1 + spare_windows
   if used.size < needed {
@@ -98,6 +111,23 @@ pub fn Observations.new(timeline: Timeline, log: RequestLog) -> Observations {
   seen.kinds.sort_by(kind => kind.name[..])
   seen.unmeasured.sort()
   seen
+}
+
+fn stretches_of(used: [Int]) -> List<Stretch> {
+  claim are_stretches_of(result, used)
+
+  var stretches = List<Stretch>()
+  for i, window in used {
+    invariant are_stretches_of(stretches, used[..i])
+
+    if i > 0 and used[i - 1] + 1 == window {
+      stretches[stretches.size - 1].last = i
+    } else {
+      stretches.push(Stretch { first: i, last: i })
+    }
+  }
+
+  stretches
 }
 
 // A log may cover far more than the recording, so this leaves out the rest.
@@ -133,4 +163,18 @@ fn measure(name: Str, requests: [Request], timeline: Timeline, used: [Int]) -> K
     starts: used.map(window => starts[window]),
     mean_seconds: total_seconds / F64(requests.size),
   }
+}
+
+// The stretches follow one another through the used windows, and part just where one is skipped.
+spec fn are_stretches_of(stretches: [Stretch], used: [Int]) -> Bool {
+  (stretches.first()?.first else 0) == 0
+    and (if stretches.last() is some(final) { final.last + 1 } else { 0 }) == used.size
+    and every k, stretch in stretches {
+      stretch.last < used.size
+        and (every i in stretch.first..stretch.last { used[i] + 1 == used[i + 1] })
+        and if k > 0 {
+          stretch.first == stretches[k - 1].last + 1
+            and used[stretch.first - 1] + 1 != used[stretch.first]
+        }
+    }
 }

@@ -124,6 +124,15 @@ pub fn Timeline.window_at(self, moment: Moment) -> Int? {
   if moment < @edges[0] or window == @readings.size { none } else { window }
 }
 
+pub spec fn Timeline.used_windows(self) -> [Int] {
+  claim every window in result { 0 <= window < @readings.size }
+  claim every j in 0..result.size {
+    every i in 0..j { result[i] < result[j] }
+  }
+
+  range_list(0, @readings.size).filter(window => @readings[window] is :cpu(_))
+}
+
 pub fn Timeline.used_count(self) -> Int {
   // Every window is used, or is counted under exactly one reason.
   claim result
