@@ -2,7 +2,7 @@
 // nothing else.
 import math
 import ./request_log { Request, RequestLog }
-import ./shares { Tally, one_request }
+import ./shares { Tally, one_request, share_in, touches }
 import ./spans { Span }
 import ./windows { Timeline }
 
@@ -73,11 +73,30 @@ pub fn Observations.new(timeline: Timeline, log: RequestLog) -> Observations {
       }
   }
 
+  // A kind's numbers in each of those windows come from its own requests there, and from them all.
+  claim if succeeds {
+    every kind in result.kinds { is_measured_from(kind, log, timeline) }
+  }
+
+  // Each kind in the log is listed once, and is measured if it has a share in a used window.
+  claim if succeeds {
+    every name: Text {
+      result.kinds.count(kind => kind.name == name) + result.unmeasured.count_of(name)
+        == log.kind_names().count_of(name)
+    }
+  }
+
+  claim if succeeds {
+    every number, name in log.kind_names() {
+      if occurs(requests_of(number, log), timeline) {
+        any kind in result.kinds { kind.name == name }
+      }
+    }
+  }
+
   var used = List<Int>()
   var seen = Observations { seconds: [], cpu_seconds: [], kinds: [], stretches: [] }
   for index, reading in timeline.readings {
-    invariant used == range_list(0, index).filter(window => timeline.readings[window] is :cpu(_))
-
     :cpu(time) = reading else continue
     used.push(index)
     seen.seconds.push(timeline.window(index).length().float_seconds())
@@ -91,18 +110,25 @@ pub fn Observations.new(timeline: Timeline, log: RequestLog) -> Observations {
     fail TooFewWindows { usable: used.size, needed, kind_count: by_kind.size }
   }
 
-  used_times = seen.stretches.map(stretch => Span {
-    start: timeline.window(used[stretch.first]).start,
-    end: timeline.window(used[stretch.last]).end,
-  })
+  used_times = times_of(seen.stretches, timeline, used)
+  names = log.kind_names()
+  for number, name in names {
+    invariant every kind in seen.kinds { is_measured_from(kind, log, timeline) }
+    invariant every other in 0..number {
+      if occurs(requests_of(other, log), timeline) {
+        any kind in seen.kinds { kind.name == names[other] }
+      }
+    }
 
-  for number, name in log.kind_names() {
-    kind = by_kind.get(number).map(requests => {
-      measure(name, requests.filter(request => reaches(request.span, used_times)), timeline, used)
-    })
+    invariant every other: Text {
+      seen.kinds.count(kind => kind.name == other) + seen.unmeasured.count_of(other)
+        == names[..number].count_of(other)
+    }
 
-    if kind is some(found) and found.total() > 0.0 {
-      seen.kinds.push(found)
+    requests = reaching(by_kind.get(number) else [], used_times)
+    proof unused_requests_add_nothing(requests, number, log, timeline, used_times)
+    if measure(name, requests, timeline, used) is some(kind) {
+      seen.kinds.push(kind)
     } else {
       seen.unmeasured.push(name)
     }
@@ -111,6 +137,28 @@ pub fn Observations.new(timeline: Timeline, log: RequestLog) -> Observations {
   seen.kinds.sort_by(kind => kind.name[..])
   seen.unmeasured.sort()
   seen
+}
+
+fn times_of(stretches: [Stretch], timeline: Timeline, used: [Int]) -> List<Span> {
+  proved require used == timeline.used_windows(), are_stretches_of(stretches, used)
+  claim are_in_order(result), cover_used_windows(result, timeline)
+
+  prove every n in 0..stretches.size {
+    every i in 0..stretches[n].last + 1 {
+      any stretch in stretches { stretch.first <= i <= stretch.last }
+    }
+  }
+
+  prove every i in 0..used.size {
+    any stretch in stretches {
+      stretch.first <= i <= stretch.last and used[stretch.first] <= used[i] <= used[stretch.last]
+    }
+  }
+
+  stretches.map(stretch => Span {
+    start: timeline.window(used[stretch.first]).start,
+    end: timeline.window(used[stretch.last]).end,
+  })
 }
 
 fn stretches_of(used: [Int]) -> List<Stretch> {
@@ -132,6 +180,12 @@ fn stretches_of(used: [Int]) -> List<Stretch> {
 
 // A log may cover far more than the recording, so this leaves out the rest.
 fn requests_by_kind(timeline: Timeline, log: RequestLog) -> Map<Int, List<Request>> {
+  claim every kind: Int {
+    (result.get(kind) else []) == log.requests.filter(
+      request => request.kind == kind and is_recorded(request.span, timeline)
+    )
+  }
+
   recording = timeline.span()
   var by_kind = Map<Int, List<Request>>()
   for request in log.requests {
@@ -143,18 +197,47 @@ fn requests_by_kind(timeline: Timeline, log: RequestLog) -> Map<Int, List<Reques
   by_kind
 }
 
+fn reaching(requests: [Request], spans: [Span]) -> List<Request> {
+  proved require are_in_order(spans)
+  claim result == requests.filter(request => touches_any(request.span, spans))
+
+  requests.filter(request => reaches(request.span, spans))
+}
+
 // Says whether any share of the request is in one of the spans, which are in order.
 fn reaches(request: Span, spans: [Span]) -> Bool {
+  claim if are_in_order(spans) { result == touches_any(request, spans) }
+
   next = spans.get(spans.partition_point(span => span.end <= request.start)) else return false
   next.start <= request.start or next.start < request.end
 }
 
-fn measure(name: Str, requests: [Request], timeline: Timeline, used: [Int]) -> Kind {
+// Returns none if no used window has a share of the requests.
+fn measure(name: Str, requests: [Request], timeline: Timeline, used: [Int]) -> Kind? {
+  proved require used == timeline.used_windows()
+  claim (result is not none) == occurs(requests, timeline)
+  claim if result is some(kind) {
+    kind.name == name and has_counts_of(kind, requests, timeline)
+  }
+
+  if requests.is_empty() { return none }
+
   var tally = Tally(timeline), starts = List.filled(timeline.readings.size, u32(0))
-  for request in requests {
+  for done, request in requests {
+    invariant tally.by_window.size == timeline.readings.size, starts.size == timeline.readings.size
+    invariant every i in 0..starts.size {
+      tally.by_window[i] == total_share(timeline.window(i), requests[..done])
+    }
+
+    invariant every i in 0..starts.size {
+      starts[i] == start_count(timeline.window(i), requests[..done])
+    }
+
     tally.add(request.span, timeline)
     if timeline.window_at(request.span.start) is some(window) { starts[window] += 1 }
   }
+
+  if used.all(window => tally.by_window[window] == 0) { return none }
 
   total_seconds = math.sum_of(requests, request => request.span.length().float_seconds())
   Kind {
@@ -177,4 +260,80 @@ spec fn are_stretches_of(stretches: [Stretch], used: [Int]) -> Bool {
             and used[stretch.first - 1] + 1 != used[stretch.first]
         }
     }
+}
+
+spec fn has_counts_of(kind: Kind, requests: [Request], timeline: Timeline) -> Bool {
+  used = timeline.used_windows()
+  kind.counts.size == used.size and kind.starts.size == used.size and every i, window in used {
+    Int.of(total_share(timeline.window(window), requests)) is some(total)
+      and identical(kind.counts[i], F64(total) / F64(one_request))
+      and kind.starts[i] == start_count(timeline.window(window), requests)
+  }
+}
+
+spec fn total_share(window: Span, requests: [Request]) -> Int {
+  requests.sum(request => share_in(window, request.span))
+}
+
+spec fn start_count(window: Span, requests: [Request]) -> Int {
+  requests.count(request => window.start <= request.span.start < window.end)
+}
+
+spec fn is_recorded(request: Span, timeline: Timeline) -> Bool {
+  timeline.edges[0] <= request.end and request.start < timeline.edges[timeline.readings.size]
+}
+
+spec fn requests_of(kind: Int, log: RequestLog) -> [Request] {
+  log.requests.filter(request => request.kind == kind)
+}
+
+spec fn occurs(requests: [Request], timeline: Timeline) -> Bool {
+  any window in timeline.used_windows() { total_share(timeline.window(window), requests) > 0 }
+}
+
+spec fn is_measured_from(kind: Kind, log: RequestLog, timeline: Timeline) -> Bool {
+  any number, name in log.kind_names() {
+    name == kind.name
+      and occurs(requests_of(number, log), timeline)
+      and has_counts_of(kind, requests_of(number, log), timeline)
+  }
+}
+
+spec fn are_in_order(spans: [Span]) -> Bool {
+  every j in 0..spans.size {
+    every i in 0..j { spans[i].end <= spans[j].start }
+  }
+}
+
+spec fn touches_any(request: Span, spans: [Span]) -> Bool {
+  any span in spans { touches(request, span) }
+}
+
+spec fn cover_used_windows(spans: [Span], timeline: Timeline) -> Bool {
+  every window in timeline.used_windows() {
+    any span in spans {
+      span.start <= timeline.edges[window] and timeline.edges[window + 1] <= span.end
+    }
+  }
+}
+
+proof fn unused_requests_add_nothing(
+  kept: [Request],
+  kind: Int,
+  log: RequestLog,
+  timeline: Timeline,
+  spans: [Span],
+) {
+  require cover_used_windows(spans, timeline)
+  require kept
+    == log.requests
+      .filter(request => request.kind == kind and is_recorded(request.span, timeline))
+      .filter(request => touches_any(request.span, spans))
+
+  claim every window in timeline.used_windows() {
+    total_share(timeline.window(window), kept)
+        == total_share(timeline.window(window), requests_of(kind, log))
+      and start_count(timeline.window(window), kept)
+        == start_count(timeline.window(window), requests_of(kind, log))
+  }
 }

@@ -59,6 +59,38 @@ fn share_before(moment: Moment, request: Span) -> Int {
     else never
 }
 
+// The part of a request that ran in a window.
+pub spec fn share_in(window: Span, request: Span) -> Int {
+  claim result >= 0
+  claim if not touches(request, window) { result == 0 }
+
+  share_before(window.end, request) - share_before(window.start, request)
+}
+
+// A request of no length touches the span that holds its moment.
+pub spec fn touches(request: Span, span: Span) -> Bool {
+  request.start < span.end and (span.start <= request.start or span.start < request.end)
+}
+
+// The shares of a request that the recording covers add up to exactly one request.
+pub proof fn shares_add_up(request: Span, timeline: Timeline) {
+  require timeline.edges[0] <= request.start, request.end < timeline.edges[timeline.readings.size]
+
+  claim share_in_first(timeline.readings.size, request, timeline) == one_request
+}
+
+spec fn share_in_first(window_count: Int, request: Span, timeline: Timeline) -> Int {
+  require 0 <= window_count <= timeline.readings.size
+
+  claim result
+    == share_before(timeline.edges[window_count], request)
+      - share_before(timeline.edges[0], request)
+
+  if window_count == 0 { return 0 }
+  share_in_first(window_count - 1, request, timeline)
+    + share_in(timeline.window(window_count - 1), request)
+}
+
 // No share is negative, and none goes to a window that the request didn't reach.
 pub proof fn shares_stay_within_the_request(window: Span, request: Span) {
   claim share_before(window.end, request) >= share_before(window.start, request)
