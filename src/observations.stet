@@ -57,6 +57,9 @@ TooFewWindows is Shown {
 }
 
 pub fn Observations.new(timeline: Timeline, log: RequestLog) -> Observations {
+  // It isn't refused if it has six more windows than the log has kinds.
+  claim if timeline.used_windows().size >= log.kind_names().size + 6 { succeeds }
+
   // The fit gets the used windows and no others, each with its own length and processor time.
   claim if succeeds {
     spec windows = timeline.used_windows()
@@ -105,6 +108,7 @@ pub fn Observations.new(timeline: Timeline, log: RequestLog) -> Observations {
 
   seen.stretches = stretches_of(used)
   by_kind = requests_by_kind(timeline, log)
+  proof pigeonhole_in_range(by_kind.keys(), kind => kind, 0, log.kind_names().size)
   needed = by_kind.size + 1 + spare_windows
   if used.size < needed {
     fail TooFewWindows { usable: used.size, needed, kind_count: by_kind.size }
@@ -114,11 +118,6 @@ pub fn Observations.new(timeline: Timeline, log: RequestLog) -> Observations {
   names = log.kind_names()
   for number, name in names {
     invariant every kind in seen.kinds { is_measured_from(kind, log, timeline) }
-    invariant every other in 0..number {
-      if occurs(requests_of(other, log), timeline) {
-        any kind in seen.kinds { kind.name == names[other] }
-      }
-    }
 
     invariant every other: Text {
       seen.kinds.count(kind => kind.name == other) + seen.unmeasured.count_of(other)
@@ -180,6 +179,10 @@ fn stretches_of(used: [Int]) -> List<Stretch> {
 
 // A log may cover far more than the recording, so this leaves out the rest.
 fn requests_by_kind(timeline: Timeline, log: RequestLog) -> Map<Int, List<Request>> {
+  claim every kind, _ in result {
+    any request in log.requests { request.kind == kind }
+  }
+
   claim every kind: Int {
     (result.get(kind) else []) == log.requests.filter(
       request => request.kind == kind and is_recorded(request.span, timeline)

@@ -32,6 +32,11 @@ test "refuses to fit too few windows" {
   }
 }
 
+test "kinds from outside the recording don't call for more windows" {
+  seen = Observations(idle_timeline(7), log_of("search 1 2\nexport 7 8\nrefund 50 51"))
+  expect seen.kinds.size == 1 and seen.unmeasured == ["export", "refund"]
+}
+
 test "the fit sees nothing of requests that reach no used window" (
   excluded: List<u8>,
   requests: List<(u8, u8)>,

@@ -14,12 +14,39 @@ pub type RequestLog {
   kinds: Map<Text, Size> = Map(),
   line_count: Int = 0,
 }
+  // Every request is of a kind that has a name, so going through the kinds reaches them all.
+  claim every request in @requests { request.kind < @kinds.size }
+  claim every position, entry in @kinds.entry_list() { entry.value == position }
 
 pub fn RequestLog.new() -> RequestLog { RequestLog {} }
 
-pub fn RequestLog.kind_names(self) -> List<Text> { @kinds.keys() }
+pub fn RequestLog.kind_names(self) -> List<Text> {
+  claim every name in result { result.count_of(name) == 1 }
+  claim every request in @requests { request.kind < result.size }
+
+  @kinds.keys()
+}
 
 pub fn RequestLog.add_line(edit self, line: [u8]) {
+  // A line is skipped, or is one request of the kind that it names, or is noted as damaged.
+  claim if line.trim().is_empty() or line.trim().starts_with("#") {
+    @requests == old @requests and @damaged_lines == old @damaged_lines
+  } else if parse_line(line.trim()) is some((name, span)) {
+    @requests.last() is some(added)
+      and @requests == old @requests + [added]
+      and added.span == span
+      and @kind_names()[added.kind] == name
+      and @damaged_lines == old @damaged_lines
+  } else {
+    @damaged_lines.last() is some(added)
+      and @damaged_lines == old @damaged_lines + [added]
+      and added.position == @requests.size
+      and @requests == old @requests
+  }
+
+  // Earlier requests keep their kinds.
+  claim (old self).kind_names().is_prefix_of(@kind_names())
+
   @line_count += 1
   content = line.trim()
   if content.is_empty() or content.starts_with("#") { return }
