@@ -27,22 +27,73 @@ data Pattern {
   chance: F64,           // The mismatch that arriving at random would cause.
 }
 
-pub fn Groups.new(seen: Observations) -> Groups {
-  patterns = seen.kinds.map(kind => pattern_of(kind, seen))
-  companions = Companions(seen)
-  allowed = if companions.has_enough_windows() { strict_tolerance } else { tolerance }
-  sets = linked_sets(patterns.size, (a, b) => {
-    are_in_proportion(patterns[a], patterns[b], allowed) or companions.has(a, b)
-  })
+// Judges which pairs of kinds keep a fixed proportion, and which kinds keep one to time itself.
+pub type Links { patterns: List<Pattern>, companions: Companions }
 
+pub fn Links.new(seen: Observations) -> Links {
+  Links { patterns: seen.kinds.map(kind => pattern_of(kind, seen)), companions: Companions(seen) }
+}
+
+pub fn Links.has(self, a: Int, b: Int) -> Bool {
+  allowed = if @companions.has_enough_windows() { strict_tolerance } else { tolerance }
+  are_in_proportion(@patterns[a], @patterns[b], allowed) or @companions.has(a, b)
+}
+
+pub fn Groups.new(seen: Observations) -> Groups {
+  claim lists_each_once([result.steady] + result.varying, seen.kinds.size)
+
+  // Kinds that are linked share a group.
+  claim every a in 0..seen.kinds.size {
+    every b in 0..a {
+      if Links(seen).has(a, b) { are_together([result.steady] + result.varying, a, b) }
+    }
+  }
+
+  // Kinds that vary share a group only if a chain of links joins them.
+  claim every side: List<Int> {
+    if no_link_leaves(side, seen.kinds.size, (a, b) => Links(seen).has(a, b)) {
+      every group in result.varying { is_on_one_side(group, side) }
+    }
+  }
+
+  // Only steady kinds go with the baseline, and no group of just those is kept from it.
+  claim every kind in result.steady { Links(seen).is_steady(kind) }
+  claim every group in result.varying {
+    any kind in group { not Links(seen).is_steady(kind) }
+  }
+
+  links = Links(seen)
+  sets = linked_sets(seen.kinds.size, (a, b) => links.has(a, b))
   var groups = Groups { steady: [], varying: [] }
-  for members in take sets {
-    if members.all(kind => is_steady(patterns[kind])) {
+  for done, members in sets {
+    invariant every kind: Int {
+      groups.steady.count_of(kind) + times_listed(kind, groups.varying)
+        == times_listed(kind, sets[..done])
+    }
+
+    invariant every set in sets[..done] {
+      groups.varying.has(set) or every kind in set { groups.steady.has(kind) }
+    }
+
+    invariant every group in groups.varying { sets.has(group) }
+
+    if members.all(kind => links.is_steady(kind)) {
       groups.steady.append(members)
     } else {
       groups.varying.push(members)
     }
   }
+
+  prove every a in 0..seen.kinds.size {
+    every b in 0..a {
+      if are_together(sets, a, b) {
+        (groups.steady.has(a) and groups.steady.has(b)) or are_together(groups.varying, a, b)
+      }
+    }
+  }
+
+  prove every group in groups.varying { ([groups.steady] + groups.varying).has(group) }
+  prove ([groups.steady] + groups.varying).has(groups.steady)
 
   groups
 }
@@ -66,7 +117,9 @@ fn pattern_of(kind: Kind, seen: Observations) -> Pattern {
 
 fn mismatch(a: [F64], b: [F64]) -> F64 { math.sum_of_pairs(a, b, (x, y) => (x - y) * (x - y)) }
 
-fn is_steady(pattern: Pattern) -> Bool {
+pub fn Links.is_steady(self, kind: Int) -> Bool {
+  pattern = @patterns[kind]
+
   // Where only a sliver of one request was seen, chance would excuse any pattern at all.
   pattern.variation
     <= tolerance * min(pattern.chance, math.dot(pattern.fractions, pattern.fractions))
@@ -81,15 +134,97 @@ fn are_in_proportion(a: Pattern, b: Pattern, allowed: F64) -> Bool {
 
 // Two kinds that are linked always share a set, even if each is also close to a third.
 fn linked_sets(kind_count: Size, are_linked: fn(Int, Int) -> Bool) -> List<List<Int>> {
+  claim lists_each_once(result, kind_count)
+  claim every a in 0..kind_count {
+    every b in 0..a {
+      if are_linked(a, b) { are_together(result, a, b) }
+    }
+  }
+
+  claim every side: List<Int> {
+    if no_link_leaves(side, kind_count, are_linked) {
+      every set in result { is_on_one_side(set, side) }
+    }
+  }
+
   var sets = List<List<Int>>()
   for kind in 0..kind_count {
-    var joined: List<Int> = [kind], apart = List<List<Int>>()
-    for set in take sets {
-      if set.any(other => are_linked(kind, other)) { joined.append(set) } else { apart.push(set) }
+    invariant lists_each_once(sets, kind)
+    invariant every a in 0..kind {
+      every b in 0..a {
+        if are_linked(a, b) { are_together(sets, a, b) }
+      }
     }
 
-    sets = apart + [joined.sorted()]
+    prove every other in 0..kind {
+      any set in sets { set.has(other) }
+    }
+
+    sets = with_kind(sets, kind, other => are_linked(kind, other))
   }
 
   sets
+}
+
+// Adds a kind, and joins it with each set that it's linked to.
+fn with_kind(sets: [List<Int>], kind: Int, is_linked: fn(Int) -> Bool) -> List<List<Int>> {
+  claim every member: Int {
+    times_listed(member, result) == times_listed(member, sets) + if member == kind { 1 } else { 0 }
+  }
+
+  claim result.size > 0
+  claim every set in result[..result.size - 1] { sets.has(set) }
+  claim every set in sets { set.any(is_linked) or result.has(set) }
+  claim every member: Int {
+    result[result.size - 1].has(member)
+      == (member == kind or any set in sets { set.has(member) and set.any(is_linked) })
+  }
+
+  var joined: List<Int> = [kind], apart = List<List<Int>>()
+  for done, set in sets {
+    invariant every other in sets[..done] { other.any(is_linked) or apart.has(other) }
+    invariant every member: Int {
+      times_listed(member, apart) + joined.count_of(member)
+        == times_listed(member, sets[..done]) + if member == kind { 1 } else { 0 }
+    }
+
+    invariant every member: Int {
+      joined.has(member)
+        == (member == kind
+          or any other in sets[..done] { other.has(member) and other.any(is_linked) })
+    }
+
+    if set.any(is_linked) { joined.extend(set) } else { apart.push(set) }
+  }
+
+  apart + [joined.sorted()]
+}
+
+// The sets have each number below `count` once between them, and no other.
+pub spec fn lists_each_once(sets: [List<Int>], count: Int) -> Bool {
+  (every set in sets {
+    every member in set { 0 <= member < count }
+  }) and every member in 0..count { times_listed(member, sets) == 1 }
+}
+
+pub spec fn times_listed(member: Int, sets: [List<Int>]) -> Int {
+  sets.sum(set => set.count_of(member))
+}
+
+pub spec fn are_together(sets: [List<Int>], a: Int, b: Int) -> Bool {
+  any set in sets { set.has(a) and set.has(b) }
+}
+
+spec fn no_link_leaves(side: [Int], kind_count: Int, are_linked: fn(Int, Int) -> Bool) -> Bool {
+  every a in 0..kind_count {
+    every b in 0..a {
+      if are_linked(a, b) { side.has(a) == side.has(b) }
+    }
+  }
+}
+
+spec fn is_on_one_side(set: [Int], side: [Int]) -> Bool {
+  every a in set {
+    every b in set { side.has(a) == side.has(b) }
+  }
 }

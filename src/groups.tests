@@ -84,6 +84,11 @@ test "a sliver of one request is in proportion to nothing" {
   expect groups_of([sliver, arrivals(edit rng, 50.0)]) == Groups { steady: [], varying: [[0], [1]] }
 }
 
+test "a later kind joins two sets that weren't linked to each other" {
+  links: List<(Int, Int)> = [(1, 0), (4, 1), (4, 2), (5, 3)]
+  expect linked_sets(7, (a, b) => links.has((a, b))) == [[0, 1, 2, 4], [3, 5], [6]]
+}
+
 // The rest of these tests draw whole logs. The rule is statistical, so their seeds are fixed.
 const drawn_seconds = 240
 
