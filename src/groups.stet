@@ -7,6 +7,7 @@
 import math
 import ./companions { Companions }
 import ./observations { Kind, Observations }
+import ./partitions { are_together, lists_each_once, times_listed }
 
 // Kinds are in proportion if their mismatch is at most this fraction of that.
 const tolerance = 0.1
@@ -198,21 +199,6 @@ fn with_kind(sets: [List<Int>], kind: Int, is_linked: fn(Int) -> Bool) -> List<L
   }
 
   apart + [joined.sorted()]
-}
-
-// The sets have each number below `count` once between them, and no other.
-pub spec fn lists_each_once(sets: [List<Int>], count: Int) -> Bool {
-  (every set in sets {
-    every member in set { 0 <= member < count }
-  }) and every member in 0..count { times_listed(member, sets) == 1 }
-}
-
-pub spec fn times_listed(member: Int, sets: [List<Int>]) -> Int {
-  sets.sum(set => set.count_of(member))
-}
-
-pub spec fn are_together(sets: [List<Int>], a: Int, b: Int) -> Bool {
-  any set in sets { set.has(a) and set.has(b) }
 }
 
 spec fn no_link_leaves(side: [Int], kind_count: Int, are_linked: fn(Int, Int) -> Bool) -> Bool {

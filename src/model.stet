@@ -1,8 +1,11 @@
 // Fits a load to each group of kinds, and to the idle baseline. A load is in cores, which is
 // processor seconds each second.
 import math
-import ./groups { Groups, as_fractions }
+import ./groups { Groups, Links, as_fractions }
 import ./observations { Observations }
+import ./partitions {
+  are_together, is_in_one_set, lists_each_once, regrouped_sum, sum_at, times_listed,
+}
 import ./regression { Estimate, Regression }
 
 pub data KindRate { name: Text, per_second: F64 }
@@ -11,6 +14,11 @@ pub data KindRate { name: Text, per_second: F64 }
 pub data Bundle { has_baseline: Bool, kinds: List<KindRate> }
 
 fn Bundle.new(has_baseline: Bool, kinds: [KindRate]) -> Bundle {
+  claim result.has_baseline == has_baseline, is_permutation(result.kinds, kinds)
+  claim every name: Text {
+    result.times_named(name) == kinds.count(kind => kind.name == name)
+  }
+
   Bundle { has_baseline, kinds: kinds.sorted_by(kind => kind.per_second) }
 }
 
@@ -33,17 +41,83 @@ pub type Model {
 }
 
 pub fn Model.new(seen: Observations) -> Model {
-  groups = Groups(seen)
-  var terms = List<Bundle>(), columns = List<List<F64>>()
-  for index, members in [groups.steady] + groups.varying {
-    has_baseline = index == 0
-    terms.push(Bundle(has_baseline, members.map(kind => rate_of(kind, seen))))
-    columns.push(weighted(column_of(members, has_baseline, seen), seen))
+  // Each kind is in exactly one row, and so is the idle baseline.
+  claim every name: Text {
+    result.rows.sum(row => row.bundle.times_named(name))
+      == seen.kinds.count(kind => kind.name == name)
   }
 
+  claim result.rows.count(row => row.bundle.has_baseline) == 1
+
+  // Kinds that are linked share a row.
+  claim every a in 0..seen.kinds.size {
+    every b in 0..a {
+      if Links(seen).has(a, b) {
+        any row in result.rows {
+          row.bundle.has(seen.kinds[a].name) and row.bundle.has(seen.kinds[b].name)
+        }
+      }
+    }
+  }
+
+  // The terms, which a prediction goes by, also have each kind once.
+  claim every name: Text {
+    result.terms.sum(term => term.times_named(name)) == seen.kinds.count(kind => kind.name == name)
+  }
+
+  groups = Groups(seen)
+  sets = [groups.steady] + groups.varying
+  terms = terms_of(sets, seen)
+  columns =
+    List.filled_by(sets.size, i => weighted(column_of(sets[i], terms[i].has_baseline, seen), seen))
   regression = Regression(columns, weighted(seen.cpu_seconds, seen))
   rows = rows_of(terms, regression)
+  prove every a in 0..seen.kinds.size {
+    every b in 0..a {
+      if are_together(sets, a, b) {
+        any term in terms {
+          term.has(seen.kinds[a].name) and term.has(seen.kinds[b].name)
+        }
+      }
+    }
+  }
+
   Model { explained: explained_fraction(regression, seen), terms, regression, rows }
+}
+
+// The first set of kinds goes with the baseline.
+fn terms_of(sets: [List<Int>], seen: Observations) -> List<Bundle> {
+  proved require lists_each_once(sets, seen.kinds.size)
+  claim result.size == sets.size
+  claim every i, term in result {
+    term.has_baseline == (i == 0) and every kind in sets[i] { term.has(seen.kinds[kind].name) }
+  }
+
+  claim every name: Text {
+    result.sum(term => term.times_named(name)) == seen.kinds.count(kind => kind.name == name)
+  }
+
+  terms = List.filled_by(sets.size, i => term_of(sets[i], i == 0, seen))
+  prove every name: Text {
+    terms.sum(term => term.times_named(name)) == seen.kinds.count(kind => kind.name == name)
+  } by {
+    regrouped_sum(sets, name_marks(seen, name))
+  }
+
+  terms
+}
+
+fn term_of(members: [Int], has_baseline: Bool, seen: Observations) -> Bundle {
+  claim result.has_baseline == has_baseline
+  claim every kind in members {
+    0 <= kind < seen.kinds.size and result.has(seen.kinds[kind].name)
+  }
+
+  claim every name: Text {
+    result.times_named(name) == sum_at(members, name_marks(seen, name))
+  }
+
+  Bundle(has_baseline, members.map(kind => rate_of(kind, seen)))
 }
 
 fn rate_of(kind: Int, seen: Observations) -> KindRate {
@@ -68,9 +142,52 @@ fn weighted(amounts: [F64], seen: Observations) -> List<F64> {
 }
 
 fn rows_of(terms: [Bundle], regression: Regression) -> List<Row> {
+  proved require terms.size > 0, every i, term in terms { term.has_baseline == (i == 0) }
+  claim result.count(row => row.bundle.has_baseline) == 1
+  claim every name: Text {
+    result.sum(row => row.bundle.times_named(name)) == terms.sum(term => term.times_named(name))
+  }
+
+  claim every term in terms {
+    any row in result { row.bundle.includes(term) }
+  }
+
+  sets = separable_sets(terms.size, regression)
+  rows = sets.map(set => row_of(set, terms, regression))
+
+  prove every name: Text {
+    rows.sum(row => row.bundle.times_named(name)) == terms.sum(term => term.times_named(name))
+  } by {
+    regrouped_sum(sets, terms.map(term => term.times_named(name)))
+    prove every i in 0..sets.size {
+      rows[i].bundle.times_named(name) == sum_at(sets[i], terms.map(term => term.times_named(name)))
+    }
+  }
+
+  prove every i in 0..sets.size { rows[i].bundle.has_baseline == sets[i].has(0) }
+  proof is_in_one_set(0, sets)
+
+  prove rows.count(row => row.bundle.has_baseline) == 1
+  prove every i in 0..terms.size {
+    any row in rows { row.bundle.includes(terms[i]) }
+  } by {
+    is_in_one_set(i, sets)
+  }
+
+  rows.sorted_by(row => -row.load.value)
+}
+
+// Each term whose load the data determine has a set of its own, and the rest share one.
+fn separable_sets(term_count: Size, regression: Regression) -> List<List<Int>> {
+  claim lists_each_once(result, term_count)
+
   var sets = List<List<Int>>(), tied = List<Int>()
-  for term in 0..terms.size {
-    if regression.determines(selecting([term], terms.size)) {
+  for term in 0..term_count {
+    invariant every other: Int {
+      times_listed(other, sets) + tied.count_of(other) == if 0 <= other < term { 1 } else { 0 }
+    }
+
+    if regression.determines(selecting([term], term_count)) {
       sets.push([term])
     } else {
       tied.push(term)
@@ -79,17 +196,24 @@ fn rows_of(terms: [Bundle], regression: Regression) -> List<Row> {
 
   // The whole load is always determined, and so is what's left of it after the other rows.
   if not tied.is_empty() { sets.push(tied) }
+  sets
+}
 
-  rows = sets.map(set => Row {
-    terms: set,
-    bundle: Bundle(
-      set.any(term => terms[term].has_baseline),
-      set.flat_map(term => terms[term].kinds),
-    ),
-    load: regression.estimate(selecting(set, terms.size)),
-  })
+fn row_of(set: [Int], terms: [Bundle], regression: Regression) -> Row {
+  claim result.terms == set, identical(result.bundle, combined(set, terms))
 
-  rows.sorted_by(row => -row.load.value)
+  load = regression.estimate(selecting(set, terms.size))
+  Row { terms: set, bundle: combined(set, terms), load }
+}
+
+fn combined(set: [Int], terms: [Bundle]) -> Bundle {
+  claim every term in set { 0 <= term < terms.size and result.includes(terms[term]) }
+  claim result.has_baseline == any term in set { terms[term].has_baseline }
+  claim every name: Text {
+    result.times_named(name) == sum_at(set, terms.map(term => term.times_named(name)))
+  }
+
+  Bundle(set.any(term => terms[term].has_baseline), set.flat_map(term => terms[term].kinds))
 }
 
 fn selecting(chosen: [Int], term_count: Size) -> List<F64> {
@@ -104,4 +228,20 @@ fn explained_fraction(regression: Regression, seen: Observations) -> F64 {
 
   unexplained = math.dot(regression.residuals, regression.residuals)
   if unexplained < variation { 1.0 - unexplained / variation } else { 0.0 }
+}
+
+pub spec fn Bundle.times_named(self, name: Str) -> Int { @kinds.count(kind => kind.name == name) }
+
+pub spec fn Bundle.has(self, name: Str) -> Bool {
+  any kind in @kinds { kind.name == name }
+}
+
+pub spec fn Bundle.includes(self, other: Bundle) -> Bool {
+  (@has_baseline or not other.has_baseline) and every kind in other.kinds {
+    any own in @kinds { identical(own, kind) }
+  }
+}
+
+spec fn name_marks(seen: Observations, name: Str) -> [Int] {
+  seen.kinds.map(kind => if kind.name == name { 1 } else { 0 })
 }
