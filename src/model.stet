@@ -60,6 +60,14 @@ pub fn Model.new(seen: Observations) -> Model {
     }
   }
 
+  // Each term is one of the groups. A row has several only if the data determine none of them.
+  claim are_terms_of(result.terms, [Groups(seen).steady] + Groups(seen).varying, seen)
+  claim every row in result.rows {
+    row.bundle.is_drawn_from(row.terms, result.terms) and every term in row.terms {
+      row.terms.size == 1 or not determines_term(result.regression, term, result.terms.size)
+    }
+  }
+
   // The terms, which a prediction goes by, also have each kind once.
   claim every name: Text {
     result.terms.sum(term => term.times_named(name)) == seen.kinds.count(kind => kind.name == name)
@@ -88,11 +96,7 @@ pub fn Model.new(seen: Observations) -> Model {
 // The first set of kinds goes with the baseline.
 fn terms_of(sets: [List<Int>], seen: Observations) -> List<Bundle> {
   proved require lists_each_once(sets, seen.kinds.size)
-  claim result.size == sets.size
-  claim every i, term in result {
-    term.has_baseline == (i == 0) and every kind in sets[i] { term.has(seen.kinds[kind].name) }
-  }
-
+  claim are_terms_of(result, sets, seen)
   claim every name: Text {
     result.sum(term => term.times_named(name)) == seen.kinds.count(kind => kind.name == name)
   }
@@ -109,6 +113,10 @@ fn terms_of(sets: [List<Int>], seen: Observations) -> List<Bundle> {
 
 fn term_of(members: [Int], has_baseline: Bool, seen: Observations) -> Bundle {
   claim result.has_baseline == has_baseline
+  claim every own in result.kinds {
+    any kind in members { seen.kinds.get(kind)?.name == own.name }
+  }
+
   claim every kind in members {
     0 <= kind < seen.kinds.size and result.has(seen.kinds[kind].name)
   }
@@ -152,6 +160,12 @@ fn rows_of(terms: [Bundle], regression: Regression) -> List<Row> {
     any row in result { row.bundle.includes(term) }
   }
 
+  claim every row in result {
+    row.bundle.is_drawn_from(row.terms, terms) and every term in row.terms {
+      row.terms.size == 1 or not determines_term(regression, term, terms.size)
+    }
+  }
+
   sets = separable_sets(terms.size, regression)
   rows = sets.map(set => row_of(set, terms, regression))
 
@@ -180,6 +194,11 @@ fn rows_of(terms: [Bundle], regression: Regression) -> List<Row> {
 // Each term whose load the data determine has a set of its own, and the rest share one.
 fn separable_sets(term_count: Size, regression: Regression) -> List<List<Int>> {
   claim lists_each_once(result, term_count)
+  claim every set in result {
+    every term in set {
+      set.size == 1 or not determines_term(regression, term, term_count)
+    }
+  }
 
   var sets = List<List<Int>>(), tied = List<Int>()
   for term in 0..term_count {
@@ -187,16 +206,16 @@ fn separable_sets(term_count: Size, regression: Regression) -> List<List<Int>> {
       times_listed(other, sets) + tied.count_of(other) == if 0 <= other < term { 1 } else { 0 }
     }
 
-    if regression.determines(selecting([term], term_count)) {
-      sets.push([term])
-    } else {
-      tied.push(term)
-    }
+    if determines_term(regression, term, term_count) { sets.push([term]) } else { tied.push(term) }
   }
 
   // The whole load is always determined, and so is what's left of it after the other rows.
   if not tied.is_empty() { sets.push(tied) }
   sets
+}
+
+fn determines_term(regression: Regression, term: Int, term_count: Size) -> Bool {
+  regression.determines(selecting([term], term_count))
 }
 
 fn row_of(set: [Int], terms: [Bundle], regression: Regression) -> Row {
@@ -208,6 +227,7 @@ fn row_of(set: [Int], terms: [Bundle], regression: Regression) -> Row {
 
 fn combined(set: [Int], terms: [Bundle]) -> Bundle {
   claim every term in set { 0 <= term < terms.size and result.includes(terms[term]) }
+  claim result.is_drawn_from(set, terms)
   claim result.has_baseline == any term in set { terms[term].has_baseline }
   claim every name: Text {
     result.times_named(name) == sum_at(set, terms.map(term => term.times_named(name)))
@@ -239,6 +259,22 @@ pub spec fn Bundle.has(self, name: Str) -> Bool {
 pub spec fn Bundle.includes(self, other: Bundle) -> Bool {
   (@has_baseline or not other.has_baseline) and every kind in other.kinds {
     any own in @kinds { identical(own, kind) }
+  }
+}
+
+spec fn Bundle.is_drawn_from(self, set: [Int], terms: [Bundle]) -> Bool {
+  every kind in @kinds {
+    any i in set { terms.get(i) is some(term) and term.has(kind.name) }
+  }
+}
+
+spec fn are_terms_of(terms: [Bundle], sets: [List<Int>], seen: Observations) -> Bool {
+  terms.size == sets.size and every i, term in terms {
+    term.has_baseline == (i == 0)
+      and (every member in sets[i] { seen.kinds.get(member) is some(kind) and term.has(kind.name) })
+      and every kind in term.kinds {
+        any member in sets[i] { seen.kinds.get(member)?.name == kind.name }
+      }
   }
 }
 
