@@ -39,6 +39,7 @@ pub type Model {
   pub readonly rows: List<Row>,  // The heaviest comes first.
   pub readonly explained: F64,   // The fraction of the load's variance that the requests explain.
 }
+  claim rows_hold_terms(@rows, @terms)
 
 pub fn Model.new(seen: Observations) -> Model {
   // Each kind is in exactly one row, and so is the idle baseline.
@@ -156,6 +157,7 @@ fn rows_of(terms: [Bundle], regression: Regression) -> List<Row> {
     result.sum(row => row.bundle.times_named(name)) == terms.sum(term => term.times_named(name))
   }
 
+  claim rows_hold_terms(result, terms)
   claim every term in terms {
     any row in result { row.bundle.includes(term) }
   }
@@ -183,7 +185,7 @@ fn rows_of(terms: [Bundle], regression: Regression) -> List<Row> {
 
   prove rows.count(row => row.bundle.has_baseline) == 1
   prove every i in 0..terms.size {
-    any row in rows { row.bundle.includes(terms[i]) }
+    any row in rows { row.terms.has(i) }
   } by {
     is_in_one_set(i, sets)
   }
@@ -266,6 +268,15 @@ spec fn Bundle.is_drawn_from(self, set: [Int], terms: [Bundle]) -> Bool {
   every kind in @kinds {
     any i in set { terms.get(i) is some(term) and term.has(kind.name) }
   }
+}
+
+spec fn rows_hold_terms(rows: [Row], terms: [Bundle]) -> Bool {
+  (every i in 0..terms.size {
+    any row in rows { row.terms.has(i) }
+  })
+    and every row in rows {
+      every i in row.terms { 0 <= i < terms.size and row.bundle.includes(terms[i]) }
+    }
 }
 
 spec fn are_terms_of(terms: [Bundle], sets: [List<Int>], seen: Observations) -> Bool {

@@ -36,12 +36,46 @@ pub fn predict(model: Model, mix: Mix) -> Prediction {
     }
   }
 
+  // The load is midway between those at the least scales and the most, and its interval has both.
+  claim if succeeds {
+    spec bounds = determined_scales(model, mix)
+    spec lower = model.regression.estimate(bounds.map(scale => scale.least))
+    spec upper = model.regression.estimate(bounds.map(scale => scale.most))
+    result.load.value == (lower.value + upper.value) / 2.0
+      and result.load.low == min(lower.low, upper.low)
+      and result.load.high == max(lower.high, upper.high)
+      and result.splits_a_group == (upper.value - lower.value > 0.05 * upper.value)
+  }
+
+  // If a mix keeps the proportions in each row, it gets one figure, from each load times its
+  // factor.
+  claim every factors: List<F64> {
+    if succeeds and scales_rows_by(factors, model, mix) {
+      spec scaled = model.regression.estimate(factors)
+      not result.splits_a_group
+        and result.load.value == (scaled.value + scaled.value) / 2.0
+        and result.load.low == scaled.low
+        and result.load.high == scaled.high
+    }
+  }
+
   for name, _ in mix {
     is_measured = model.terms.any(term => term.kinds.any(kind => kind.name == name))
     if not is_measured { fail UnmeasuredKind { name } }
   }
 
   scales = determined_scales(model, mix)
+  prove every factors: List<F64> {
+    if scales_rows_by(factors, model, mix) {
+      identical(scales.map(scale => scale.least), factors)
+        and identical(scales.map(scale => scale.most), factors)
+    }
+  } by {
+    prove every i, scale in scales {
+      identical(scale.least, factors[i]) and identical(scale.most, factors[i])
+    }
+  }
+
   least = model.regression.estimate(scales.map(scale => scale.least))
   most = model.regression.estimate(scales.map(scale => scale.most))
   Prediction {
@@ -62,6 +96,8 @@ fn proposed(measured: KindRate, mix: Mix) -> KindRate {
 data Scale { least: F64, most: F64 }
 
 fn scale_of(bundle: Bundle, mix: Mix) -> Scale {
+  claim result.encloses(bundle, mix), result.is_reached_by(bundle, mix)
+
   var factors = bundle.kinds.map(kind => proposed(kind, mix).per_second / kind.per_second)
   if bundle.has_baseline { factors.push(1.0) }
   factors.sort()
@@ -71,6 +107,13 @@ fn scale_of(bundle: Bundle, mix: Mix) -> Scale {
 // Returns a scale for each term. Terms that are tied by a sum can have their own only if the mix
 // keeps that sum. Otherwise they're treated as one group.
 fn determined_scales(model: Model, mix: Mix) -> List<Scale> {
+  // Each scale allows for all of its term, and for nothing outside that term's row.
+  claim result.size == model.terms.size
+  claim every i, scale in result { scale.encloses(model.terms[i], mix) }
+  claim every i, scale in result {
+    any row in model.rows { row.terms.has(i) and scale.is_reached_by(row.bundle, mix) }
+  }
+
   var scales = model.terms.map(term => scale_of(term, mix))
   keeps_sums = model.regression.determines(scales.map(scale => scale.least))
     and model.regression.determines(scales.map(scale => scale.most))
@@ -81,4 +124,35 @@ fn determined_scales(model: Model, mix: Mix) -> List<Scale> {
   }
 
   scales
+}
+
+spec fn factor_of(kind: KindRate, mix: Mix) -> F64 {
+  (if mix.get(kind.name) is some(rate) { F64(rate) } else { kind.per_second }) / kind.per_second
+}
+
+// No mix changes the baseline.
+spec fn is_factor_of(factor: F64, bundle: Bundle, mix: Mix) -> Bool {
+  (bundle.has_baseline and identical(factor, 1.0))
+    or any kind in bundle.kinds { identical(factor, factor_of(kind, mix)) }
+}
+
+spec fn Scale.encloses(self, bundle: Bundle, mix: Mix) -> Bool {
+  not any factor: F64 {
+    is_factor_of(factor, bundle, mix) and (factor < @least or factor > @most)
+  }
+}
+
+spec fn Scale.is_reached_by(self, bundle: Bundle, mix: Mix) -> Bool {
+  is_factor_of(@least, bundle, mix) and is_factor_of(@most, bundle, mix)
+}
+
+// Each term has a factor, by which the mix scales everything in that term's row.
+spec fn scales_rows_by(factors: [F64], model: Model, mix: Mix) -> Bool {
+  factors.size == model.terms.size and every row in model.rows {
+    every term in row.terms {
+      every factor: F64 {
+        if is_factor_of(factor, row.bundle, mix) { identical(factor, factors[term]) }
+      }
+    }
+  }
 }

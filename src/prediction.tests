@@ -1,3 +1,4 @@
+import random
 import ./fixtures { exact_server, is_near, sum_of_traffic, traffic }
 
 fn predicted(kinds: [(Str, F64, List<F64>)], mix: [(Text, Rate)]) -> Prediction {
@@ -60,4 +61,39 @@ test "the interval holds the true load of any mix" (rates: [u8; 5]) {
 test "the most extreme rates give a finite load" {
   rate = each(5e-324, 1e-160, 1e-100, 1e12)
   expect predicted([("health", 0.01, List.filled(40, 2.0))], [("health", rate)]).load.high < 1e12
+}
+
+test "a mix that's within a twentieth of a proportion still gets one figure" {
+  kinds: List<(Str, F64, List<F64>)> = [("basket", 0.09, traffic(1)), ("stock", 0.01, traffic(1))]
+  expect predicted(kinds, [("basket", 10.5)]).is_exactly(1.075)
+  expect predicted(kinds, [("basket", 10.6)]).is_only_between(1.05, 1.11)
+}
+
+const names: [Str; 6] = ["a", "b", "c", "d", "e", "f"]
+
+test "even with noise, a prediction is the reported baseline plus each cost times its rate" (
+  seed: u32,
+  rates: [u8; 6],
+) {
+  var rng = random.new(seed)
+  var seen = exact_server(List.filled_by(6, i => (names[i], 0.001 * F64(i), traffic(i))))
+  for edit cpu in seen.cpu_seconds { cpu += 0.1 * rng.float() }
+
+  model = Model(seen)
+  var mix = Mix(), expected = 0.0, proposals = List<KindRate>()
+  for row in model.rows {
+    cost = row.cost() else {
+      expected += row.load.value
+      continue
+    }
+
+    proposal = KindRate { name: row.bundle.kinds[0].name, per_second: F64(rates[mix.size]) }
+    mix[proposal.name] = proposal.per_second
+    expected += cost.value * proposal.per_second
+    proposals.push(proposal)
+  }
+
+  prediction = predict(model, mix)
+  expect prediction.is_exactly(expected) and prediction.rates == proposals
+  expect prediction.load.high > prediction.load.value
 }

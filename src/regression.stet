@@ -22,6 +22,7 @@ pub type Regression {
   columns: Matrix,
   factor: Cholesky,
 }
+  claim every coefficient in @coefficients { coefficient >= 0.0 }
 
 // No column may be all zeros.
 pub fn Regression.new(take columns: Matrix, observed: [F64]) -> Regression {
@@ -67,6 +68,8 @@ pub fn Regression.determines(self, weights: [F64]) -> Bool {
 // Estimates a sum of the coefficients, whose weights aren't negative. The interval only means
 // something if the data determine that sum.
 pub fn Regression.estimate(self, weights: [F64]) -> Estimate {
+  claim identical(result.value, math.dot(weights, @coefficients))
+
   influence = @influence(weights)
   margin = max(@independent_margin(influence), @drifting_margin(influence))
   value = math.dot(weights, @coefficients)
