@@ -1,12 +1,12 @@
 // Fits a load to each group of kinds, and to the idle baseline. A load is in cores, which is
 // processor seconds each second.
-import math
-import ./groups { Groups, Links, as_fractions }
+import ./groups { Groups, Links }
+import ./loads { Loads }
 import ./observations { Observations }
 import ./partitions {
   are_together, is_in_one_set, lists_each_once, regrouped_sum, sum_at, times_listed,
 }
-import ./regression { Estimate, Regression }
+import ./regression { Estimate }
 
 pub data KindRate { name: Text, per_second: F64 }
 
@@ -32,10 +32,10 @@ pub fn Row.cost(self) -> Estimate? {
   @load.times(1.0 / @bundle.kinds[0].per_second)
 }
 
-// Each term has a coefficient in the regression, which is its load at the measured rates.
+// A term is a group of kinds, and has one load. The first is the baseline's.
 pub type Model {
   pub readonly terms: List<Bundle>,
-  pub readonly regression: Regression,
+  pub readonly loads: Loads,
   pub readonly rows: List<Row>,  // The heaviest comes first.
   pub readonly explained: F64,   // The fraction of the load's variance that the requests explain.
 }
@@ -65,7 +65,7 @@ pub fn Model.new(seen: Observations) -> Model {
   claim are_terms_of(result.terms, [Groups(seen).steady] + Groups(seen).varying, seen)
   claim every row in result.rows {
     row.bundle.is_drawn_from(row.terms, result.terms) and every term in row.terms {
-      row.terms.size == 1 or not determines_term(result.regression, term, result.terms.size)
+      row.terms.size == 1 or not determines_term(result.loads, term, result.terms.size)
     }
   }
 
@@ -77,10 +77,8 @@ pub fn Model.new(seen: Observations) -> Model {
   groups = Groups(seen)
   sets = [groups.steady] + groups.varying
   terms = terms_of(sets, seen)
-  columns =
-    List.filled_by(sets.size, i => weighted(column_of(sets[i], terms[i].has_baseline, seen), seen))
-  regression = Regression(columns, weighted(seen.cpu_seconds, seen))
-  rows = rows_of(terms, regression)
+  loads = Loads(sets, seen)
+  rows = rows_of(terms, loads)
   prove every a in 0..seen.kinds.size {
     every b in 0..a {
       if are_together(sets, a, b) {
@@ -91,7 +89,7 @@ pub fn Model.new(seen: Observations) -> Model {
     }
   }
 
-  Model { explained: explained_fraction(regression, seen), terms, regression, rows }
+  Model { explained: loads.explained_fraction(seen), terms, loads, rows }
 }
 
 // The first set of kinds goes with the baseline.
@@ -136,21 +134,7 @@ fn rate_of(kind: Int, seen: Observations) -> KindRate {
   }
 }
 
-// Returns how many seconds' worth of the group's average traffic each window had.
-fn column_of(members: [Int], has_baseline: Bool, seen: Observations) -> List<F64> {
-  var patterns = members.map(kind => as_fractions(seen.kinds[kind].counts))
-  if has_baseline { patterns.push(as_fractions(seen.seconds)) }
-
-  scale = seen.total_seconds() / F64(patterns.size)
-  List.filled_by(seen.seconds.size, i => scale * math.sum_of(patterns, pattern => pattern[i]))
-}
-
-// Noise grows with a window's length. Without this, one late sample would dominate the fit.
-fn weighted(amounts: [F64], seen: Observations) -> List<F64> {
-  List.filled_by(amounts.size, i => amounts[i] / seen.seconds[i].sqrt())
-}
-
-fn rows_of(terms: [Bundle], regression: Regression) -> List<Row> {
+fn rows_of(terms: [Bundle], loads: Loads) -> List<Row> {
   proved require terms.size > 0, every i, term in terms { term.has_baseline == (i == 0) }
   claim result.count(row => row.bundle.has_baseline) == 1
   claim every name: Text {
@@ -164,12 +148,12 @@ fn rows_of(terms: [Bundle], regression: Regression) -> List<Row> {
 
   claim every row in result {
     row.bundle.is_drawn_from(row.terms, terms) and every term in row.terms {
-      row.terms.size == 1 or not determines_term(regression, term, terms.size)
+      row.terms.size == 1 or not determines_term(loads, term, terms.size)
     }
   }
 
-  sets = separable_sets(terms.size, regression)
-  rows = sets.map(set => row_of(set, terms, regression))
+  sets = separable_sets(terms.size, loads)
+  rows = sets.map(set => row_of(set, terms, loads))
 
   prove every name: Text {
     rows.sum(row => row.bundle.times_named(name)) == terms.sum(term => term.times_named(name))
@@ -194,11 +178,11 @@ fn rows_of(terms: [Bundle], regression: Regression) -> List<Row> {
 }
 
 // Each term whose load the data determine has a set of its own, and the rest share one.
-fn separable_sets(term_count: Size, regression: Regression) -> List<List<Int>> {
+fn separable_sets(term_count: Size, loads: Loads) -> List<List<Int>> {
   claim lists_each_once(result, term_count)
   claim every set in result {
     every term in set {
-      set.size == 1 or not determines_term(regression, term, term_count)
+      set.size == 1 or not determines_term(loads, term, term_count)
     }
   }
 
@@ -208,7 +192,7 @@ fn separable_sets(term_count: Size, regression: Regression) -> List<List<Int>> {
       times_listed(other, sets) + tied.count_of(other) == if 0 <= other < term { 1 } else { 0 }
     }
 
-    if determines_term(regression, term, term_count) { sets.push([term]) } else { tied.push(term) }
+    if determines_term(loads, term, term_count) { sets.push([term]) } else { tied.push(term) }
   }
 
   // The whole load is always determined, and so is what's left of it after the other rows.
@@ -216,14 +200,14 @@ fn separable_sets(term_count: Size, regression: Regression) -> List<List<Int>> {
   sets
 }
 
-fn determines_term(regression: Regression, term: Int, term_count: Size) -> Bool {
-  regression.determines(selecting([term], term_count))
+fn determines_term(loads: Loads, term: Int, term_count: Size) -> Bool {
+  loads.determines(selecting([term], term_count))
 }
 
-fn row_of(set: [Int], terms: [Bundle], regression: Regression) -> Row {
+fn row_of(set: [Int], terms: [Bundle], loads: Loads) -> Row {
   claim result.terms == set, identical(result.bundle, combined(set, terms))
 
-  load = regression.estimate(selecting(set, terms.size))
+  load = loads.estimate(selecting(set, terms.size))
   Row { terms: set, bundle: combined(set, terms), load }
 }
 
@@ -240,16 +224,6 @@ fn combined(set: [Int], terms: [Bundle]) -> Bundle {
 
 fn selecting(chosen: [Int], term_count: Size) -> List<F64> {
   List.filled_by(term_count, term => if chosen.has(term) { 1.0 } else { 0.0 })
-}
-
-fn explained_fraction(regression: Regression, seen: Observations) -> F64 {
-  mean_load = seen.mean_load()
-  variation = math.sum_of_pairs(seen.cpu_seconds, seen.seconds, (cpu, seconds) => {
-    (cpu - mean_load * seconds).powi(2) / seconds
-  })
-
-  unexplained = math.dot(regression.residuals, regression.residuals)
-  if unexplained < variation { 1.0 - unexplained / variation } else { 0.0 }
 }
 
 pub spec fn Bundle.times_named(self, name: Str) -> Int { @kinds.count(kind => kind.name == name) }

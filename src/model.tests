@@ -42,6 +42,38 @@ test "kinds that are tied by a sum share a row, and don't disturb the others" {
   expect rows[0].costs(0.04) and is_near(rows[1].load.value, 0.14)
 }
 
+test "a sum is still seen when it's nearly in proportion to its larger part" {
+  searches = traffic(1).map(count => 9.0 * count)
+  rows = Model(exact_server([
+    ("visit", 0.003, traffic(1)),
+    ("search", 0.008, searches),
+    ("invoice", 0.005, traffic(2)),
+    ("auth", 0.003, sum_of_traffic(searches, traffic(2))),
+  ])).rows
+  expect rows.map(row => row.bundle.kinds.size) == [4, 0]
+  expect is_near(rows[0].load.value, 1.1)
+}
+
+test "a rare kind isn't charged for the difference between two that share a row" {
+  // Each search and each invoice makes a sign-in check, and an edge falls just after a few of
+  // those.
+  searches = traffic(1).map(count => count + 50.0)
+  invoices = List.filled_by(40, i => F64(i % 3))
+  var checks = sum_of_traffic(searches, invoices)
+  for window in [5, 25] {
+    checks[window] += 1.0
+    checks[window + 1] -= 1.0
+  }
+
+  rows = Model(exact_server([
+    ("search", 0.01, searches),
+    ("invoice", 0.006, invoices),
+    ("auth", 0.001, checks),
+  ])).rows
+  expect rows.map(row => row.names()) == ["search auth", "", "invoice"]
+  expect rows[2].costs(0.006)
+}
+
 // Few windows and few kinds make exact ties and sums common.
 test "any traffic gives each kind one row, and no negative load" (
   requests: List<(u8, u8)>,

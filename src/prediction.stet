@@ -39,8 +39,8 @@ pub fn predict(model: Model, mix: Mix) -> Prediction {
   // The load is midway between those at the least scales and the most, and its interval has both.
   claim if succeeds {
     spec bounds = determined_scales(model, mix)
-    spec lower = model.regression.estimate(bounds.map(scale => scale.least))
-    spec upper = model.regression.estimate(bounds.map(scale => scale.most))
+    spec lower = model.loads.estimate(bounds.map(scale => scale.least))
+    spec upper = model.loads.estimate(bounds.map(scale => scale.most))
     result.load.value == (lower.value + upper.value) / 2.0
       and result.load.low == min(lower.low, upper.low)
       and result.load.high == max(lower.high, upper.high)
@@ -51,7 +51,7 @@ pub fn predict(model: Model, mix: Mix) -> Prediction {
   // factor.
   claim every factors: List<F64> {
     if succeeds and scales_rows_by(factors, model, mix) {
-      spec scaled = model.regression.estimate(factors)
+      spec scaled = model.loads.estimate(factors)
       not result.splits_a_group
         and result.load.value == (scaled.value + scaled.value) / 2.0
         and result.load.low == scaled.low
@@ -76,8 +76,8 @@ pub fn predict(model: Model, mix: Mix) -> Prediction {
     }
   }
 
-  least = model.regression.estimate(scales.map(scale => scale.least))
-  most = model.regression.estimate(scales.map(scale => scale.most))
+  least = model.loads.estimate(scales.map(scale => scale.least))
+  most = model.loads.estimate(scales.map(scale => scale.most))
   Prediction {
     rates: model.rows.flat_map(row => row.bundle.kinds).map(kind => proposed(kind, mix)),
     load: Estimate {
@@ -115,8 +115,8 @@ fn determined_scales(model: Model, mix: Mix) -> List<Scale> {
   }
 
   var scales = model.terms.map(term => scale_of(term, mix))
-  keeps_sums = model.regression.determines(scales.map(scale => scale.least))
-    and model.regression.determines(scales.map(scale => scale.most))
+  keeps_sums = model.loads.determines(scales.map(scale => scale.least))
+    and model.loads.determines(scales.map(scale => scale.most))
   if keeps_sums { return scales }
 
   for row in model.rows {

@@ -1,4 +1,5 @@
-import random
+import math
+import random { Rng }
 import ./fixtures { exact_server, is_near, sum_of_traffic, traffic }
 
 fn predicted(kinds: [(Str, F64, List<F64>)], mix: [(Text, Rate)]) -> Prediction {
@@ -70,6 +71,51 @@ test "a mix that's within a twentieth of a proportion still gets one figure" {
 }
 
 const names: [Str; 6] = ["a", "b", "c", "d", "e", "f"]
+
+// Each kind is unrelated to the earlier ones, is steady, or is a multiple or a sum of some.
+fn draw_server(edit rng: Rng) -> List<(Str, F64, List<F64>)> {
+  var counts: List<List<F64>> = [traffic(0)]
+  for number in 1..=rng.below(6) {
+    one = counts[rng.below(number)]
+    other = counts[rng.below(number)]
+    counts.push(match rng.below(5) {
+      0 => List.filled(40, 2.0)
+      1 => one.map(count => 3.0 * count)
+      2 => sum_of_traffic(one, other)
+      else => traffic(number)
+    })
+  }
+
+  List.filled_by(counts.size, i => (names[i], 0.001 * F64(rng.below(10)), counts[i]))
+}
+
+test "the interval holds the true load of any server, and a single figure is near it" (seed: u32) {
+  var rng = random.new(seed), mix = List<(Text, Rate)>(), truth = 0.05
+  kinds = draw_server(edit rng)
+  for (name, cost, counts) in kinds {
+    is_named = rng.chance(0.5)
+    rate = if is_named { F64(rng.below(100)) } else { math.sum(counts) / 40.0 }
+    if is_named { mix.push((name, rate)) }
+    truth += cost * rate
+  }
+
+  prediction = predicted(kinds, mix)
+  expect prediction.load.low - 1e-5 <= truth <= prediction.load.high + 1e-5
+  expect prediction.splits_a_group or (prediction.load.value - truth).abs() <= 0.03 * truth
+}
+
+test "each row of any server has the true load of its kinds" (seed: u32) {
+  var rng = random.new(seed)
+  kinds = draw_server(edit rng)
+  for row in Model(exact_server(kinds)).rows {
+    var truth = if row.bundle.has_baseline { 0.05 } else { 0.0 }
+    for (name, cost, counts) in kinds {
+      if row.bundle.kinds.any(kind => kind.name == name) { truth += cost * math.sum(counts) / 40.0 }
+    }
+
+    expect (row.load.value - truth).abs() <= 1e-5
+  }
+}
 
 test "even with noise, a prediction is the reported baseline plus each cost times its rate" (
   seed: u32,
