@@ -28,7 +28,7 @@ pub type Regression {
 pub fn Regression.new(take columns: Matrix, observed: [F64]) -> Regression {
   require observed.size > columns.size
 
-  var gram = columns.map(a => columns.map(b => math.dot(a, b)))
+  var gram = dot_products(columns)
   for i in 0..gram.size { gram[i][i] *= 1.0 + ridge }
 
   coefficients = nonnegative.solve(gram, columns.map(column => math.dot(column, observed)))
@@ -37,6 +37,12 @@ pub fn Regression.new(take columns: Matrix, observed: [F64]) -> Regression {
   factor = Cholesky(gram, List.filled_by(gram.size, i => i))
   variances = estimate_variances(columns, factor, residuals)
   Regression { residuals, coefficients, variances, columns, factor }
+}
+
+// The result is symmetric, and the columns are long, so each pair is multiplied just once.
+fn dot_products(columns: Matrix) -> Matrix {
+  lower = List.filled_by(columns.size, i => columns[..=i].map(other => math.dot(columns[i], other)))
+  List.filled_by(lower.size, i => List.filled_by(lower.size, j => lower[max(i, j)][min(i, j)]))
 }
 
 fn combine(columns: Matrix, weights: [F64]) -> List<F64> {
