@@ -40,6 +40,19 @@ Fit is cli.Cli {
 }
 
 fn fit(recording: Path, log_path: Path?, options: Fit) {
+  // The fit is made from observations that were taken after the log's gaps were excluded.
+  claim before Observations.new(windows, requests) {
+    any gaps.find(searched, span, _) returned found {
+      identical(searched, requests)
+        and span == windows.span()
+        and every gap in found { windows.excludes(gap) }
+    }
+  }
+
+  claim before Model.new(fitted) {
+    last Observations.new returned observed and identical(observed, fitted)
+  }
+
   var timeline = inputs.read_timeline(recording)
   log = inputs.read_log(log_path)
   max_silence = options.max_silence else gaps.default_max_silence(log, timeline.span())

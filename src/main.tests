@@ -1,5 +1,6 @@
 // These tests run the real main on a simulated machine.
 import json
+import random
 import server/scenarios { CommandResult, remove_file, run_command, start_command, wait, write_file }
 import ./fixtures { sample, stat_text, traffic, worker }
 
@@ -176,6 +177,40 @@ test "refuses a mix that it can't predict" with scenarios {
     for mix in ["search", "search=-1", "search=nan", "search=1e300", "search=1 --mix search=2"] {
       expect run_command("fit samples log --mix {mix}").exit_code == 2
     }
+  })
+}
+
+// Draws a noisy minute, and returns its report. Window 10 loses a worker, and window 20's counter
+// goes backward. Whatever `stray_seed` draws is in just those two.
+fn noisy_report(seed: Int, stray_seed: Int) -> Text {
+  var rng = random.new(seed), stray_rng = random.new(stray_seed)
+  var recording = "", log = "", cpu = 1h
+  for second in 0..=60 {
+    workers = [worker(1, cpu), worker(2, 0s)]
+    recording += sample(1s * second, workers[..if second > 10 { 1 } else { 2 }]).line()
+    edit source = if second is 10 | 20 { stray_rng } else { rng }
+    log += "health {second}.5 {second}.51\n"
+    for visit in ["search", "invoice", "basket stock"] {
+      for _ in 0..source.below(9) {
+        at = Moment.from_seconds(second) + 1ms * source.below(990)
+        for name in visit.words() { log += "{name} {at} {at + 10ms}\n" }
+        cpu += 1ms * source.below(40)
+      }
+    }
+
+    if second == 20 { cpu -= 1m }
+  }
+
+  write_file("samples", recording)
+  write_file("log", log)
+  outcome = run_command("fit samples log --mix search=50 --mix basket=9")
+  expect outcome.exit_code == 0 and outcome.stdout.contains("57 used")
+  outcome.stdout
+}
+
+test "nothing that happens in an excluded window changes a report" (seed: u32) with scenarios {
+  scenarios.run(main, autostart: false, () => {
+    expect noisy_report(seed, stray_seed: 1) == noisy_report(seed, stray_seed: 2)
   })
 }
 

@@ -1,4 +1,10 @@
-import ./fixtures { exact_server, idle_timeline, is_near, log_of, span, sum_of_traffic, traffic }
+import random
+import ./fixtures {
+  exact_server, idle_timeline, is_near, log_of, sample, span, sum_of_traffic, traffic, worker,
+}
+import ./prediction
+import ./samples
+import ./windows
 
 fn Row.names(self) -> Text { @bundle.kinds.map(kind => kind.name).join(" ") }
 
@@ -101,4 +107,39 @@ test "a request that hangs in an excluded window doesn't change the rows" {
   hung = each("", "health 40.5 900")
   expect Model(Observations(timeline, log_of(text + hung))).rows.map(row => row.names())
     == ["health"]
+}
+
+// Windows run from a microsecond to an hour, and requests from no time at all to far past the end.
+test "any recording and log give finite figures, or too few windows" (seed: u32) {
+  var rng = random.new(seed), at = 0s, cpu = 0s, log = ""
+  lengths = [0s, 1us, 10ms, 1s, 1s + 1us, 1h, 100_000h]
+  var taken = List<samples.Sample>()
+  for _ in 0..8 + rng.below(30) {
+    taken.push(sample(at, [worker(1, cpu)]))
+    for visit in ["a", "b c", "a d", "e"] {
+      if rng.chance(0.7) { continue }
+      start = Moment.epoch() + at + lengths[rng.below(4)]
+      end = start + lengths[rng.below(7)]
+      for name in visit.words() { log += "{name} {start} {end}\n" }
+    }
+
+    at += lengths[1 + rng.below(5)]
+    cpu += lengths[rng.below(7)]
+  }
+
+  seen = Observations(windows.Timeline(taken), log_of(log)) catch e {
+    expect e.usable < e.needed <= 11
+    return
+  }
+
+  model = Model(seen)
+  expect model.rows.all(row => (row.cost() else row.load).high < F64.infinity())
+  expect 0.0 <= model.explained <= 1.0
+
+  var mix = prediction.Mix()
+  for kind in seen.kinds {
+    mix[kind.name] = if rng.chance(0.5) { 1e12 } else { 0.0 }
+  }
+
+  expect prediction.predict(model, mix).load.high < F64.infinity()
 }

@@ -307,6 +307,12 @@ spec fn misdates(before: Sample, after: Sample, start: Moment, end: Moment) -> B
     and start < max(max(before.at, after.at), before.at + elapsed)
 }
 
+pub spec fn Timeline.excludes(self, span: Span) -> Bool {
+  every i, reading in @readings {
+    if overlaps(@edges, i, span) { reading is :excluded(_) }
+  }
+}
+
 spec fn overlaps(edges: [Moment], window: Int, span: Span) -> Bool {
   edges[window] < span.end and span.start < edges[window + 1]
 }
