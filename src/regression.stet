@@ -19,6 +19,7 @@ pub type Regression {
   pub readonly residuals: List<F64>,
   coefficients: List<F64>,
   variances: List<F64>,  // Each observation has its own, since busier windows are noisier.
+  ridges: List<F64>,     // What was added to the diagonal for each column.
   columns: Matrix,
   factor: Cholesky,
 }
@@ -29,14 +30,15 @@ pub fn Regression.new(take columns: Matrix, observed: [F64]) -> Regression {
   require observed.size > columns.size
 
   var gram = dot_products(columns)
-  for i in 0..gram.size { gram[i][i] *= 1.0 + ridge }
+  ridges = List.filled_by(gram.size, i => ridge * gram[i][i])
+  for i, added in ridges { gram[i][i] += added }
 
   coefficients = nonnegative.solve(gram, columns.map(column => math.dot(column, observed)))
   fitted = combine(columns, coefficients)
   residuals = List.filled_by(observed.size, i => observed[i] - fitted[i])
   factor = Cholesky(gram, List.filled_by(gram.size, i => i))
   variances = estimate_variances(columns, factor, residuals)
-  Regression { residuals, coefficients, variances, columns, factor }
+  Regression { residuals, coefficients, variances, ridges, columns, factor }
 }
 
 // The result is symmetric, and the columns are long, so each pair is multiplied just once.
@@ -67,8 +69,8 @@ fn estimate_variances(columns: Matrix, factor: Cholesky, residuals: [F64]) -> Li
 // Says whether the data fix this weighted sum of the coefficients. If they don't, most of its
 // variance is held in only by the ridge.
 pub fn Regression.determines(self, weights: [F64]) -> Bool {
-  influence = @influence(weights)
-  @factor.inverse_form(weights) <= 2.0 * math.dot(influence, influence)
+  held_in = math.sum_of_pairs(@factor.solve(weights), @ridges, (x, added) => added * x * x)
+  2.0 * held_in <= @factor.inverse_form(weights)
 }
 
 // Estimates a sum of the coefficients, whose weights aren't negative. The interval only means
