@@ -3,6 +3,7 @@ import json
 import random
 import server/scenarios { CommandResult, remove_file, run_command, start_command, wait, write_file }
 import ./fixtures { sample, stat_text, traffic, worker }
+import ./windows
 
 fn with_server(scene: fn()) {
   stat = stat_text(10, parent: 1, ticks: 7)
@@ -23,6 +24,7 @@ test "records a sample at each interval" with scenarios {
     taken = printed_samples(tool.stdout())
     expect taken.map(sample => sample.workers[0].cpu) == [70ms, 70ms, 500ms]
     expect taken.map(sample => (sample.at - taken[0].at).seconds()) == [0, 2, 4]
+    expect windows.Timeline(taken).readings == [:cpu(0s), :cpu(430ms)]
   })
 }
 

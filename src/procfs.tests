@@ -61,3 +61,18 @@ test "a parent is read again if its child vanishes partway through a reading" {
   parent = Worker { pid: 10, started: 0s, cpu: 0s }
   expect read_workers([parent], recorder: 99) == [Worker { ..parent, cpu: 1050ms }]
 }
+
+test "a stranger that takes a worker's pid just after the scan isn't read as that worker" {
+  spawn(10, parent: 1, started: 500)
+  Fs.read.answer_next(:ok(copy stat_text(10, 1, 5).bytes))
+  expect followed([10]) == []
+}
+
+test "a process that can't be read is an error, and not a disappearance" {
+  spawn(10, parent: 1)
+  Fs.read.answer_next(:failed(:busy))
+  expect followed([10]) fails io.Error { reason: :busy, .. }
+
+  io.save("/proc/10/stat", "10 (server)")
+  expect followed([10]) fails UnreadableStat { pid: 10 }
+}
