@@ -1,7 +1,9 @@
 # Notes
 
 ## Open questions
-None.
+- Should rule 5 also cover which windows get excluded? Today a gap's reach is judged from the whole
+  log, and the default silence from all its lines during the recording, excluded windows included.
+  So many slow requests in an excluded window can widen a gap, and leave fewer windows to fit.
 
 ## Rules that must always hold
 1. Each request counts as exactly one request, across the windows that it spans and no others.
@@ -33,7 +35,10 @@ None.
 - A shared row's cost is for one of the rarest kind, with the others that go with it. That kind is
   named first, so an edge of the recording can turn `basket + stock` into `stock + basket`.
 - A kind with a steady rate, such as a health check, is reported with the idle baseline.
-- Kinds that always add up to other kinds share a row too.
+- Kinds that always add up to other kinds share a row too. If there are several such sums, they all
+  share that one row.
+- A shared row's load is the total of its kinds' loads, which needn't be equal.
+- A kind's mean length is that of its requests that reach a used window, each taken whole.
 - A mix that separates things that share a row gets a range, and no single figure.
 - A fit needs six more usable windows than the recording has kinds.
 - A recording's last line may be incomplete. Any other bad line in it is an error.

@@ -62,22 +62,60 @@ some of the time. The tool has only the counts to go by, so there are limits:
   and downs to follow, so a delayed companion may get its own row. Vary the rate.
 
 ## What's proved
-- Spreading a request adds exactly one request's worth, divided by the time that it spent in each
-  window. Any part from outside the recording is set aside.
-- A window is excluded if a worker in its first sample is gone, or has exited, in its second.
-- Each window that overlaps a gap that was found is excluded. Finding the gaps is only tested.
+The proofs are about runs that finish. They don't rule out a crash, and one that refers to a tested
+part, such as the judgment of a pair of kinds, supposes that the part gives an answer.
+
+**Windows**
+- A window is used unless a worker disappeared, the counters jumped, the clock was set or stood
+  still, or it overlaps a gap in the log. In each of those cases it's excluded.
+- A used window runs from one sample to the next, and its processor time is what the workers'
+  counters gained. Reading /proc and the recording is only tested.
 - The numbers of used and excluded windows add up to the number sampled.
-- The solver never returns a negative load. That no reported cost or interval is negative is checked
-  on every run.
-- A mix is refused exactly when it names a kind that isn't in the fit.
+
+**The log**
+- Each line that isn't blank or a comment becomes one request of its kind, or is noted as damaged.
+  Reading the kind and the times from a line is only tested.
+- The gaps are the long silences, the damaged lines and the log's two ends, and nothing else. They're
+  excluded before the fit. How far a gap reaches back, and how long a silence is allowed, are only
+  tested.
+
+**What the fit sees**
+- A request adds exactly one request's worth, divided by the time that it spent in each window. Any
+  part from outside the recording is set aside.
+- The fit gets the used windows and no others. Each has its own length and processor time, and for
+  each kind, the sum of its requests' shares there and the number that started there.
+- A kind is measured exactly when it has a share in a used window. The rest are listed as unmeasured.
+- Six more used windows than the log has kinds are never called too few.
+
+**Rows**
+- Each measured kind is in exactly one row, and so is the idle baseline.
+- Two kinds that are judged to keep a proportion share a row. Kinds share one only if a chain of such
+  pairs joins them, they're judged steady, or the data are judged not to fix their loads. Those three
+  judgments are only tested.
+- The solver never returns a negative load.
+
+**Predictions**
+- A mix is refused exactly when it names a kind that wasn't measured.
+- A kind's factor is its proposed rate over its measured one, and the baseline's is 1. If all the
+  factors in each row are equal, there's one figure: the fit's estimate for those factors.
+- For any mix, the interval covers the fit's estimates for a low and a high set of factors. Each
+  kind's own is between its two, and both belong to something in its row. That the estimates are near
+  the server's true load is only tested.
+
+## What's checked on every run
+No reported cost, load or interval is negative, and each figure is inside its interval. No gap's
+reach is negative.
 
 ## What's only tested
-- Reading /proc and the log, passing just the usable windows to the fit, and the report's wording.
-- That the fit is the best nonnegative one, and the predictions.
-- Which kinds share a row. The tests draw light, heavy, bursty and rush-hour traffic, with delays.
+- The parts named above, the measured rates, and the report's wording and figures.
+- That the fit is the best nonnegative one. Drawn servers with multiples, sums and steady kinds
+  compare each row and each prediction with the true load.
+- That a kind's mean length, which is used in judging rows, leaves out requests that reach no used
+  window. Drawn runs also check that a whole report ignores what happens in excluded windows.
+- Which kinds keep a proportion. The tests draw light, heavy, bursty and rush-hour traffic, with delays.
 - The intervals. In simulations about 95% hold the truth, and nearer 90% if traffic and background
   work both drift. They can't allow for unlogged work that follows the traffic, or for a saturated
   server, whose load doesn't vary.
 
 A day of one-second windows with 2 million requests of 50 kinds is fitted in under a second. With
-20 million of 500 kinds, it takes half a minute and 1.6 GB.
+20 million of 500 kinds, it takes about 40 seconds and 1.6 GB.
