@@ -108,6 +108,7 @@ reach is negative.
 
 ## What's only tested
 - The parts named above, the measured rates, and the report's wording and figures.
+- How the command joins the proved parts, beyond excluding the gaps before the fit.
 - That the fit is the best nonnegative one. Drawn servers with multiples, sums and steady kinds
   compare each row and each prediction with the true load.
 - That a kind's mean length, which is used in judging rows, leaves out requests that reach no used
