@@ -57,7 +57,8 @@ some of the time. The tool has only the counts to go by, so there are limits:
 - **Nearly always counts as always.** A companion that's missing under one time in twenty usually
   shares the row. One that's missing one time in ten may, unless you record for several minutes. In
   large bursts, so may a delayed one that comes only half the time.
-- **Rare kinds** with a handful of requests can share a row by coincidence.
+- **Rare kinds** with a handful of requests can share a row by coincidence. With 60 windows, so does
+  about one pair of busier kinds in 20,000.
 - **Requests that come like clockwork,** as from a timer or a fixed-rate load test, have too few ups
   and downs to follow, so a delayed companion may get its own row. Vary the rate.
 
