@@ -1,14 +1,16 @@
 import random
 import ./fixtures { idle_timeline, log_of, span }
 
-// Shows eight windows, with an x for each that has a gap. The lines are separated by commas.
-fn picture(lines: Str, max_silence: Duration = 5s) -> Text {
-  var timeline = idle_timeline(8)
-  timeline.exclude_all(
-    find(log_of(lines.replace(",", "\n")), timeline.span(), max_silence),
-    :log_gap,
-  )
+// Shows the windows, with an x for each that has a gap.
+fn picture_of(log: RequestLog, window_count: Size, max_silence: Duration) -> Text {
+  var timeline = idle_timeline(window_count)
+  timeline.exclude_all(find(log, timeline.span(), max_silence), :log_gap)
   timeline.readings.map(reading => if reading is :cpu(_) { "." } else { "x" }).join("")
+}
+
+// Shows eight windows. The lines are separated by commas.
+fn picture(lines: Str, max_silence: Duration = 5s) -> Text {
+  picture_of(log_of(lines.replace(",", "\n")), 8, max_silence)
 }
 
 test "a long silence is a gap, in whatever order the lines come" {
@@ -45,6 +47,25 @@ test "a quiet log may be silent for longer" {
 test "the default silence is rounded up, and ignores lines from outside the recording" {
   log = log_of("a 1 1\n".repeat(500) + "a 150 150\n".repeat(299) + "a 201 201\n".repeat(500))
   expect default_max_silence(log, span(100s, 200s)) == 7s
+}
+
+fn picture_by_default(log: RequestLog, window_count: Size) -> Text {
+  picture_of(log, window_count, default_max_silence(log, span(0s, 1s * window_count)))
+}
+
+// A line for each second from `first` to `last`.
+fn each_second(first: Int, last: Int) -> Text {
+  List.filled_by(last - first + 1, i => "a {first + i} {first + i}\n").join("")
+}
+
+test "a gap is found in a log that covers just the end of the recording" {
+  log = log_of(each_second(900, 930) + each_second(970, 1000))
+  expect picture_by_default(log, 1000)[900..] == ".".repeat(30) + "x".repeat(40) + ".".repeat(30)
+}
+
+test "a recording that's all inside a gap has no usable window" {
+  log = log_of("a 1969-12-31T23:59:59Z 1969-12-31T23:59:59Z\n" + each_second(31, 100))
+  expect picture_by_default(log, 30) == "x".repeat(30)
 }
 
 test "a gap's reach leaves out just the slowest hundredth of the requests" (seed: u32) {
