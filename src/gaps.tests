@@ -68,6 +68,17 @@ test "a recording that's all inside a gap has no usable window" {
   expect picture_by_default(log, 30) == "x".repeat(30)
 }
 
+test "the default finds every outage and no other, however much of the log is lost" (seed: u32) {
+  var rng = random.new(seed), text = "", expected = "x".repeat(rng.below(3) * 1000)
+  for _ in 0..=rng.below(5) {
+    logged = rng.between(100, 200)
+    text += each_second(expected.size, expected.size + logged)
+    expected += ".".repeat(logged) + "x".repeat(20 + 2.pow(rng.below(13)))
+  }
+
+  expect picture_by_default(log_of(text), expected.size) == expected
+}
+
 test "a gap's reach leaves out just the slowest hundredth of the requests" (seed: u32) {
   var rng = random.new(seed)
   lengths = List.filled_by(1 + rng.below(500), _ => 1ms * rng.below(1000))
