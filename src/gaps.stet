@@ -4,7 +4,7 @@ import sorted
 import ./request_log { DamagedLine, Request, RequestLog }
 import ./spans { Span }
 
-// Requests that arrive at random leave a silence of 20 mean spacings once in 500 million.
+// Requests that arrive at random leave a silence of 20 mean spacings once in 150 million.
 const spacings_in_a_gap = 20
 
 // Even a very busy server may pause for this long, as for garbage collection.
@@ -14,8 +14,19 @@ const shortest_gap = 2s
 type Reach = Duration where it >= 0s
 
 pub fn default_max_silence(log: RequestLog, recording: Span) -> Duration {
-  line_count = log.requests.count(request => recording.start <= request.span.end <= recording.end)
-  max(shortest_gap, (recording.length() * spacings_in_a_gap / (line_count + 1)).round_up(1s))
+  ends = sorted_ends(logged_during(recording, log))
+  if ends.size < 3 { return shortest_gap }  // A lone silence has no other to be judged by.
+
+  // The longest hundredth are left out of the mean, or one long gap would hide the others.
+  var spacings = List.filled_by(ends.size - 1, i => ends[i + 1] - ends[i])
+  kept = spacings.size * 99 / 100
+  sorted.select_nth(edit spacings, kept, (a, b) => a < b)
+  total = 1us * spacings[..kept].sum(spacing => spacing.micros())
+  max(shortest_gap, (total * spacings_in_a_gap / kept).round_up(1s))
+}
+
+fn logged_during(recording: Span, log: RequestLog) -> List<Request> {
+  log.requests.filter(request => recording.start <= request.span.end <= recording.end)
 }
 
 pub fn find(log: RequestLog, recording: Span, max_silence: Duration) -> List<Span> {

@@ -40,12 +40,12 @@ test "a gap reaches back to when its lost requests would have begun" {
 
 test "a quiet log may be silent for longer" {
   recording = span(0s, 100s)
-  expect default_max_silence(log_of("a 1 1\n".repeat(99)), recording) == 20s
-  expect default_max_silence(log_of("a 1 1\n".repeat(5000)), recording) == 2s
+  expect default_max_silence(log_of(each_second(0, 100)), recording) == 20s
+  expect default_max_silence(log_of(each_second(0, 100).repeat(50)), recording) == 2s
 }
 
 test "the default silence is rounded up, and ignores lines from outside the recording" {
-  log = log_of("a 1 1\n".repeat(500) + "a 150 150\n".repeat(299) + "a 201 201\n".repeat(500))
+  log = log_of("a 1 1\n".repeat(500) + each_second(100, 200).repeat(3) + "a 201 201\n".repeat(500))
   expect default_max_silence(log, span(100s, 200s)) == 7s
 }
 
