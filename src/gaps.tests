@@ -79,6 +79,10 @@ test "the default finds every outage and no other, however much of the log is lo
   expect picture_by_default(log_of(text), expected.size) == expected
 }
 
+test "a slow request from hours later doesn't make the log's end reach the recording" {
+  expect picture("a 0 0, a 4 4, a 8 8, a 12 12, export 9000 9900") == "........"
+}
+
 test "a gap's reach leaves out just the slowest hundredth of the requests" (seed: u32) {
   var rng = random.new(seed)
   lengths = List.filled_by(1 + rng.below(500), _ => 1ms * rng.below(1000))
