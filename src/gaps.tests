@@ -83,6 +83,18 @@ test "a slow request from hours later doesn't make the log's end reach the recor
   expect picture("a 0 0, a 4 4, a 8 8, a 12 12, export 9000 9900") == "........"
 }
 
+test "requests from other times, slow or quick, don't change which windows have gaps" (seed: u32) {
+  var rng = random.new(seed)
+  text = each_second(0, 20) + "slow {rng.between(15, 20)} 20\n???\n" + each_second(21, 50)
+  var others = ""
+  for _ in 0..rng.below(500) {
+    start = Moment.epoch() + (if rng.chance(0.5) { 2h } else { -2h }) + 1ms * rng.below(1000)
+    others += "other {start} {start + if seed % 2 == 0 { 0s } else { 1s * rng.below(3600) }}\n"
+  }
+
+  expect picture_by_default(log_of(text + others), 40) == picture_by_default(log_of(text), 40)
+}
+
 test "a gap's reach leaves out just the slowest hundredth of the requests" (seed: u32) {
   var rng = random.new(seed)
   lengths = List.filled_by(1 + rng.below(500), _ => 1ms * rng.below(1000))
