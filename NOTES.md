@@ -1,8 +1,8 @@
 # Notes
 
 ## Open questions
-- Should rule 5 also cover which windows get excluded? Today a gap's reach is judged from the whole
-  log, and the default silence from all its lines during the recording, excluded windows included.
+- Should rule 5 also cover which windows get excluded? Today a gap's reach and the default silence
+  are judged from all the log's lines during the recording, excluded windows included.
   So many slow requests in an excluded window can widen a gap, and leave fewer windows to fit.
 
 ## Rules that must always hold
@@ -21,8 +21,8 @@
   over 2 seconds. A silence is a time in which no request ends. The mean is of the lines during the
   recording, without their longest hundredth of spacings. With under three lines, 2 seconds is enough.
 - A damaged line is a gap between the lines on each side of it. Blank lines and `#` lines are skipped.
-- Each gap reaches back by the 99th percentile of the requests' lengths, since lost requests began
-  before it.
+- Each gap reaches back by the 99th percentile of the lengths of the requests that end during the
+  recording, since lost requests began before it.
 - Every process of the server's is a worker, even a short-lived helper that was sampled.
 - A worker's exit excludes a window, and so does its parent's wait for it, if that comes later. A
   child that no sample saw is counted through the parent that waits for it.

@@ -37,7 +37,7 @@ pub fn find(log: RequestLog, recording: Span, max_silence: Duration) -> List<Spa
   // Every time that wasn't logged is in a gap, which reaches back by a slow request's length.
   claim every span: Span {
     if is_unlogged(span, log, recording, max_silence) {
-      any gap in result { reaches_back(gap, span, slow_request_length(log.requests)) }
+      any gap in result { reaches_back(gap, span, reach_during(recording, log)) }
     }
   }
 
@@ -46,7 +46,7 @@ pub fn find(log: RequestLog, recording: Span, max_silence: Duration) -> List<Spa
     every gap in result {
       any span: Span {
         is_unlogged(span, log, recording, max_silence)
-          and reaches_back(gap, span, slow_request_length(log.requests))
+          and reaches_back(gap, span, reach_during(recording, log))
       }
     }
   }
@@ -58,7 +58,7 @@ pub fn find(log: RequestLog, recording: Span, max_silence: Duration) -> List<Spa
   prove every span in unlogged { is_unlogged(span, log, recording, max_silence) }
 
   // A request whose line is missing was already running before the gap began.
-  reach = slow_request_length(log.requests)
+  reach = reach_during(recording, log)
   unlogged.map(span => Span { start: span.start - reach, end: span.end })
 }
 
@@ -122,6 +122,12 @@ fn between_neighbors(line: DamagedLine, requests: [Request]) -> Span {
 
   // A span stops short of its end, and the lost request may have ended at that very moment.
   Span { start: min(above, below), end: max(above, below) + 1us }
+}
+
+// A log may cover far more than the recording, and the traffic may be quite different there.
+fn reach_during(recording: Span, log: RequestLog) -> Reach {
+  requests = logged_during(recording, log)
+  if requests.is_empty() { 0s } else { slow_request_length(requests) }
 }
 
 // This is the 99th percentile, so that one stuck request can't stretch every gap.

@@ -115,7 +115,7 @@ test "the gaps are those of a plain model" (lines: ShortLog, allowed: Half) {
     if line is :request(start, length) {
       text += "a {F64(start) / 2.0} {F64(start + length) / 2.0},"
       ends.push(start + length)
-      reach = max(reach, length)
+      if start + length <= 16 { reach = max(reach, length) }
     } else {
       text += "???,"
       damaged_after.push(ends.size)
