@@ -1,3 +1,4 @@
+import random
 import ./fixtures { idle_timeline, log_of, span }
 
 test "a request's share in an excluded window is left out, and isn't moved to another" {
@@ -69,4 +70,27 @@ test "the fit sees nothing of requests that reach no used window" (
 
   expect Observations(timeline, log_of(whole)).kinds
     == Observations(timeline, log_of(reaching)).kinds
+}
+
+test "a fit is refused just if its used windows are too few for the kinds in them" (seed: u32) {
+  var rng = random.new(seed), timeline = idle_timeline(16), text = "", present = Set<Int>()
+  lost = List.filled_by(rng.below(12), _ => rng.below(16))
+  timeline.exclude_all(lost.map(window => span(1s * window, 1s * (window + 1))), :log_gap)
+  for _ in 0..rng.below(20) {
+    kind = rng.below(12)
+    window = rng.below(18)
+    text += "kind{kind} {window} {window + rng.below(2)}\n"
+    if window < 16 and not lost.has(window) { present.add(kind) }
+  }
+
+  usable = timeline.used_count()
+  needed = present.size + 6
+  var refusal: TooFewWindows? = none
+  _ = Observations(timeline, log_of(text)) catch e { refusal = e }
+  expect refusal
+    == if usable < needed {
+      TooFewWindows { usable, needed, kind_count: present.size }
+    } else {
+      none
+    }
 }
