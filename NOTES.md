@@ -41,6 +41,6 @@
 - A shared row's load is the total of its kinds' loads, which needn't be equal.
 - A kind's mean length is that of its requests that reach a used window, each taken whole.
 - A mix that separates things that share a row gets a range, and no single figure.
-- A fit needs six more usable windows than the recording has kinds.
+- A fit needs six more usable windows than there are kinds in them.
 - A recording's last line may be incomplete. Any other bad line in it is an error.
 - The exit code is 2 for a wrong command line, and 1 if the work can't be done.

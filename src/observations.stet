@@ -107,14 +107,14 @@ pub fn Observations.new(timeline: Timeline, log: RequestLog) -> Observations {
   }
 
   seen.stretches = stretches_of(used)
-  by_kind = requests_by_kind(timeline, log)
+  used_times = times_of(seen.stretches, timeline, used)
+  by_kind = requests_by_kind(log, used_times)
   proof pigeonhole_in_range(by_kind.keys(), kind => kind, 0, log.kind_names().size)
   needed = by_kind.size + 1 + spare_windows
   if used.size < needed {
     fail TooFewWindows { usable: used.size, needed, kind_count: by_kind.size }
   }
 
-  used_times = times_of(seen.stretches, timeline, used)
   names = log.kind_names()
   for number, name in names {
     invariant every kind in seen.kinds { is_measured_from(kind, log, timeline) }
@@ -124,7 +124,7 @@ pub fn Observations.new(timeline: Timeline, log: RequestLog) -> Observations {
         == names[..number].count_of(other)
     }
 
-    requests = reaching(by_kind.get(number) else [], used_times)
+    requests = by_kind.get(number) else []
     proof unused_requests_add_nothing(requests, number, log, timeline, used_times)
     if measure(name, requests, timeline, used) is some(kind) {
       seen.kinds.push(kind)
@@ -177,34 +177,24 @@ fn stretches_of(used: [Int]) -> List<Stretch> {
   stretches
 }
 
-// A log may cover far more than the recording, so this leaves out the rest.
-fn requests_by_kind(timeline: Timeline, log: RequestLog) -> Map<Int, List<Request>> {
+// Leaves out the requests that reach none of the spans.
+fn requests_by_kind(log: RequestLog, spans: [Span]) -> Map<Int, List<Request>> {
+  proved require are_in_order(spans)
   claim every kind, _ in result {
     any request in log.requests { request.kind == kind }
   }
 
   claim every kind: Int {
-    (result.get(kind) else []) == log.requests.filter(
-      request => request.kind == kind and is_recorded(request.span, timeline)
-    )
+    (result.get(kind) else [])
+      == log.requests.filter(request => request.kind == kind and touches_any(request.span, spans))
   }
 
-  recording = timeline.span()
   var by_kind = Map<Int, List<Request>>()
   for request in log.requests {
-    if recording.start <= request.span.end and request.span.start < recording.end {
-      by_kind.get_or_insert(request.kind, []).push(request)
-    }
+    if reaches(request.span, spans) { by_kind.get_or_insert(request.kind, []).push(request) }
   }
 
   by_kind
-}
-
-fn reaching(requests: [Request], spans: [Span]) -> List<Request> {
-  proved require are_in_order(spans)
-  claim result == requests.filter(request => touches_any(request.span, spans))
-
-  requests.filter(request => reaches(request.span, spans))
 }
 
 // Says whether any share of the request is in one of the spans, which are in order.
@@ -282,10 +272,6 @@ spec fn start_count(window: Span, requests: [Request]) -> Int {
   requests.count(request => window.start <= request.span.start < window.end)
 }
 
-spec fn is_recorded(request: Span, timeline: Timeline) -> Bool {
-  timeline.edges[0] <= request.end and request.start < timeline.edges[timeline.readings.size]
-}
-
 spec fn requests_of(kind: Int, log: RequestLog) -> [Request] {
   log.requests.filter(request => request.kind == kind)
 }
@@ -329,9 +315,7 @@ proof fn unused_requests_add_nothing(
 ) {
   require cover_used_windows(spans, timeline)
   require kept
-    == log.requests
-      .filter(request => request.kind == kind and is_recorded(request.span, timeline))
-      .filter(request => touches_any(request.span, spans))
+    == log.requests.filter(request => request.kind == kind and touches_any(request.span, spans))
 
   claim every window in timeline.used_windows() {
     total_share(timeline.window(window), kept)
