@@ -3,6 +3,7 @@
 import fcntl
 import json
 import os
+import random
 import select
 import signal
 import subprocess
@@ -29,4 +30,9 @@ def stop_after(seconds, kind, interval):
     assert samples and all(len(sample["workers"]) == 1 for sample in samples)
 
 
-stop_after(2, signal.SIGINT, "10ms")
+rng = random.Random(1)
+for kind in [signal.SIGINT, signal.SIGTERM]:
+    stop_after(0.1, kind, "1h")  # It's waiting for the next sample.
+    for _ in range(50):
+        stop_after(rng.uniform(0, 0.03), kind, "10ms")  # It may be partway through /proc.
+    stop_after(2, kind, "10ms")  # It's waiting for the pipe.
