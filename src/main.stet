@@ -2,6 +2,7 @@
 import cli
 import io
 import sockets
+import tasks
 import ./gaps
 import ./inputs
 import ./model { Model }
@@ -39,6 +40,17 @@ Fit is cli.Cli {
   mix as "--mix KIND=RATE", max_silence as "--max-silence TIME"
 }
 
+// A signal is the usual way to end a recording, so it isn't a failure, whatever it interrupts.
+fn record(pids: Pids, options: Record) {
+  sockets.receive_signals(
+    [:int, :term],
+    signals => tasks.cancel_when(
+      () => recorder.record(pids, options.interval, options.length),
+      () => { _ = signals.next() },
+    ),
+  ) catch io.Error { reason: :canceled, .. } {}
+}
+
 fn fit(recording: Path, log_path: Path?, options: Fit) {
   // The fit is made from observations that were taken after the log's gaps were excluded.
   claim before Observations.new(windows, requests) {
@@ -71,9 +83,7 @@ fn fit(recording: Path, log_path: Path?, options: Fit) {
 
 fn run(command: Command) {
   match command {
-    :record(pids, options) => sockets.receive_signals([:int, :term], signals => {
-      recorder.record(pids, options.interval, options.length, signals)
-    })
+    :record(pids, options) => record(pids, options)
     :fit(recording, log, options) => fit(recording.path(), log.path(), options)
   }
 }

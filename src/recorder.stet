@@ -1,6 +1,6 @@
 // Samples a running server at a regular interval.
 import io
-import sockets
+import tasks
 import unix { Process }
 import ./procfs
 import ./samples { Pid, Sample, Worker }
@@ -31,8 +31,8 @@ fn nearest_due_time(elapsed: Duration, interval: Duration) -> Duration {
 
 expect [999ms, 1001ms, 7900ms].map(elapsed => nearest_due_time(elapsed, 1s)) == [1s, 1s, 8s]
 
-// Prints samples until `length` has passed, the server has exited or a signal arrives.
-pub fn record(pids: [Pid], interval: Duration, length: Duration?, signals: sockets.SignalQueue) {
+// Prints samples until `length` has passed, the server has exited or the task is canceled.
+pub fn record(pids: [Pid], interval: Duration, length: Duration?) {
   require interval > 0s
 
   var workers = find_workers(pids)
@@ -48,6 +48,6 @@ pub fn record(pids: [Pid], interval: Duration, length: Duration?, signals: socke
     elapsed = Clock.monotonic() - began
     due = nearest_due_time(elapsed, interval)
     if length is some(limit) and due >= limit { return }
-    if signals.next(wait: due + interval - elapsed) is not none { return }
+    if tasks.sleep(due + interval - elapsed) != :woke { return }
   }
 }
