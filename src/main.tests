@@ -172,6 +172,18 @@ test "predicts the load of a proposed mix" with scenarios {
   })
 }
 
+fn expect_mix_can_name(name: Str) {
+  with_pharmacy(0s, () => {
+    write_file("log", contents("log").replace("search", name))
+    outcome = run_command("fit samples log --mix {name}=100")
+    expect outcome.stderr == "" and outcome.stdout.contains("Predicted load: 0.748 cores")
+  })
+}
+
+test "a mix can name a kind that has an equals sign" with scenarios {
+  expect_mix_can_name("/index.php?page=search")
+}
+
 test "refuses a mix that it can't predict" with scenarios {
   with_pharmacy(0s, () => {
     expect refusal("fit samples log --mix refund=1")
