@@ -184,6 +184,13 @@ test "a mix can name a kind that has an equals sign" with scenarios {
   expect_mix_can_name("/index.php?page=search")
 }
 
+test "a mix can name any kind that a log can" (seed: u32) with scenarios {
+  var rng = random.new(seed), name = ""
+  letters = "aZ1é=,:;/?&%+-.@()[]".char_list()
+  for _ in 0..=rng.below(8) { name.push_char(letters[rng.below(letters.size)]) }
+  expect_mix_can_name(name)
+}
+
 test "refuses a mix that it can't predict" with scenarios {
   with_pharmacy(0s, () => {
     expect refusal("fit samples log --mix refund=1")
