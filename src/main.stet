@@ -7,7 +7,7 @@ import ./gaps
 import ./inputs
 import ./model { Model }
 import ./observations { Observations }
-import ./prediction { Rate, predict }
+import ./prediction { Mix, Rate, predict }
 import ./recorder
 import ./report
 import ./samples { Pid }
@@ -20,7 +20,26 @@ type Command =
 type Pids = List<Pid> where it.size > 0
 type Interval = Duration where it >= 10ms, "has to be at least 10ms, which /proc counts in"
 type Length = Duration where it > 0s, "has to be more than 0s"
-type Rates = List<(Text, Rate)> where Map.of_pairs(it).size == it.size, "names a kind twice"
+type Rates = List<ProposedRate> where mix_of(it).size == it.size, "names a kind twice"
+
+data ProposedRate { kind: Text, rate: Rate }
+
+ProposedRate is Shown {
+  fn text(self) -> Text { "{@kind}={@rate}" }
+}
+
+ProposedRate is FromText {
+  misfit = "has to be KIND=RATE, with 0 to 1e12 requests a second"
+
+  // A kind may have an equals sign of its own, as a URL does.
+  fn read(text: Str) -> ProposedRate? {
+    (kind, some(number)) = text.cut_last('=') else return none
+    if kind.is_empty() { return none }
+    ProposedRate { kind, rate: try Rate.of(try number.to_float()) }
+  }
+}
+
+fn mix_of(rates: [ProposedRate]) -> Mix { Map.of(rates, given => (given.kind, given.rate)) }
 
 data Record {
   interval: Interval = 1s,  // the length of a window
@@ -77,7 +96,7 @@ fn fit(recording: Path, log_path: Path?, options: Fit) {
   model = Model(seen)
   io.write_stdout(report.costs(model, seen))
   if not options.mix.is_empty() {
-    io.write_stdout(report.proposal(predict(model, Map.of_pairs(options.mix)), seen))
+    io.write_stdout(report.proposal(predict(model, mix_of(options.mix)), seen))
   }
 }
 

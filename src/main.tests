@@ -195,7 +195,14 @@ test "refuses a mix that it can't predict" with scenarios {
   with_pharmacy(0s, () => {
     expect refusal("fit samples log --mix refund=1")
       == "can't predict a load for refund, since no usable window has any"
-    for mix in ["search", "search=-1", "search=nan", "search=1e300", "search=1 --mix search=2"] {
+    for mix in [
+      "search",
+      "=1",
+      "search=-1",
+      "search=nan",
+      "search=1e300",
+      "search=1 --mix search=2",
+    ] {
       expect run_command("fit samples log --mix {mix}").exit_code == 2
     }
   })

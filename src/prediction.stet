@@ -10,7 +10,7 @@ import ./regression { Estimate }
 // mismatch can move the load by no more than this fraction.
 const proportion_slack = 0.05
 
-pub type Rate = F64 where 0.0 <= it <= 1e12, "has to be from 0 to 1e12 requests a second"
+pub type Rate = F64 where 0.0 <= it <= 1e12
 
 // A kind that isn't named keeps its measured rate.
 pub type Mix = Map<Text, Rate>
