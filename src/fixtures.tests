@@ -7,8 +7,16 @@ import ./spans { Span }
 import ./windows { Timeline }
 
 // The text of /proc/PID/stat for a process that has used `ticks` of user time.
-pub fn stat_text(pid: Int, parent: Int, ticks: Int, started: Int = 0, state: Str = "S") -> Text {
-  "{pid} (server) {state} {parent} 1 1 0 -1 0 0 0 0 0 {ticks} 0 0 0 20 0 1 0 {started} 0 0\n"
+pub fn stat_text(
+  pid: Int,
+  parent: Int,
+  ticks: Int,
+  started: Int = 0,
+  state: Str = "S",
+  ignored_signals: u32 = 0,
+) -> Text {
+  "{pid} (server) {state} {parent} 1 1 0 -1 0 0 0 0 0 {ticks} 0 0 0 20 0 1 0 {started} 0 0"
+    + " 18446744073709551615 0 0 0 0 0 0 0 {ignored_signals} 0 0 0 0 17\n"
 }
 
 // Tests give their times as offsets from 1970.

@@ -49,6 +49,18 @@ test "a recording ends when the server does" with scenarios {
   })
 }
 
+fn lost_children_warning(pid: Int) -> Text {
+  "reqcost: process {pid} ignores SIGCHLD, so the work of any short-lived children isn't counted\n"
+}
+
+test "warns of a server whose children's time Linux throws away" with scenarios {
+  with_server(() => {
+    write_file("/proc/10/stat", stat_text(10, parent: 1, ticks: 7, ignored_signals: 16_846_848))
+    outcome = run_command("record 10 --for 3s")
+    expect outcome.exit_code == 0 and outcome.stderr == lost_children_warning(10)
+  })
+}
+
 test "refuses a missing process and wrong options" with scenarios {
   with_server(() => {
     expect run_command("record 10 11") == CommandResult {
