@@ -61,6 +61,24 @@ test "warns of a server whose children's time Linux throws away" with scenarios 
   })
 }
 
+test "warns once, just if some process of the server's ever ignores SIGCHLD" (seed: u32)
+    with scenarios {
+  var rng = random.new(seed), ignored_signals: u32 = 0
+  numbers = List.filled_by(rng.below(40), _ => 1 + rng.below(31))
+  for number in numbers { ignored_signals |= u32(1) << (number - 1) }
+
+  // The process is the server, its child or a stranger.
+  (pid, parent) = [(10, 1), (11, 10), (12, 1)][rng.below(3)]
+  with_server(() => {
+    tool = start_command("record 10 --for 4s")
+    wait(500ms + 1s * rng.below(4))
+    write_file("/proc/{pid}/stat", stat_text(pid, parent, 7, ignored_signals: ignored_signals))
+    expect tool.wait_for_exit(5s) == 0
+    expect tool.stderr()
+      == if numbers.has(17) and pid != 12 { lost_children_warning(pid) } else { "" }
+  })
+}
+
 test "refuses a missing process and wrong options" with scenarios {
   with_server(() => {
     expect run_command("record 10 11") == CommandResult {
