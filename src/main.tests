@@ -205,7 +205,7 @@ test "predicts the load of a proposed mix" with scenarios {
 fn expect_mix_can_name(name: Str) {
   with_pharmacy(0s, () => {
     write_file("log", contents("log").replace("search", name))
-    outcome = run_command("fit samples log --mix {name}=100")
+    outcome = run_command("fit samples log --mix={name}=100")
     expect outcome.stderr == "" and outcome.stdout.contains("Predicted load: 0.748 cores")
   })
 }
