@@ -12,6 +12,10 @@ Build it with `stet release -o out/reqcost`. Then, if the server's main process 
 second (`--every`) until the time is up, the server exits or you press Ctrl-C. Windows should be
 longer than requests, and the mix of traffic has to vary between them.
 
+**If a process ignores SIGCHLD, Linux throws away the time of its children as they end,** so requests
+that it forks for look nearly free. `record` warns of this. It can't see the same loss from
+`SA_NOCLDWAIT`, or from a helper that's orphaned before any sample sees it.
+
 The log has a line for each request, with a one-word kind, a start and an end. Times are Unix seconds
 or RFC 3339, by the same machine's clock. Give `-` to read it from standard input.
 

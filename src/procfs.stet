@@ -5,13 +5,20 @@ import ./samples { Pid, Worker }
 // /proc counts in USER_HZ, which is 100 whatever the kernel's own timer is.
 const tick = 10ms
 
+// A mask of signals starts at signal 1, and SIGCHLD is 17.
+const child_signal_bit = 1 << 16
+
 pub data UnreadableStat { pid: Pid }
 
 UnreadableStat is Shown {
   fn text(self) -> LogLine { "/proc/{@pid}/stat isn't in Linux's format" }
 }
 
-pub data Entry { parent: Int, worker: Worker }
+pub data Entry {
+  parent: Int,
+  worker: Worker,
+  ignores_children: Bool = false,  // If so, its children's time isn't added to its own as they end.
+}
 
 // Reads the text of /proc/PID/stat. The fields are numbered as in proc(5).
 fn parse_stat(pid: Pid, stat: [u8]) -> Entry? {
@@ -26,7 +33,11 @@ fn parse_stat(pid: Pid, stat: [u8]) -> Entry? {
   is_zombie = fields[0] == "Z".bytes and thread_count <= 1
 
   started = tick * (try number_at(fields, 22))
-  Entry { parent: try number_at(fields, 4), worker: Worker { pid, started, cpu, is_zombie } }
+  Entry {
+    parent: try number_at(fields, 4),
+    worker: Worker { pid, started, cpu, is_zombie },
+    ignores_children: ((try number_at(fields, 33)) & child_signal_bit) != 0,
+  }
 }
 
 fn number_at(fields_from_third: [[u8]], position: Int) -> Size? {
@@ -57,30 +68,30 @@ pub fn list_processes() -> List<Entry> {
 
 // Returns those of `known` that still exist, and all their descendants but the recorder. So a
 // worker stays in the family when its parent dies.
-fn family(processes: [Entry], known: [Worker], recorder: Pid) -> List<Worker> {
+fn family(processes: [Entry], known: [Worker], recorder: Pid) -> List<Entry> {
   known_ids = Set.of(known.map(worker => worker.id()))
-  var found = List<Worker>(), children = Map<Int, List<Worker>>()
+  var found = List<Entry>(), children = Map<Int, List<Entry>>()
   for process in processes {
     if known_ids.has(process.worker.id()) {
-      found.push(process.worker)
+      found.push(process)
     } else if process.worker.pid != recorder {
-      children.get_or_insert(process.parent, []).push(process.worker)
+      children.get_or_insert(process.parent, []).push(process)
     }
   }
 
   var visited = 0
   while visited < found.size {
-    if children.swap_remove(found[visited].pid) is some(born) { found.extend(born) }
+    if children.swap_remove(found[visited].worker.pid) is some(born) { found.extend(born) }
     visited += 1
   }
 
   found
 }
 
-fn read_again(workers: [Worker]) -> List<Worker> {
-  workers.filter_map(worker => {
-    now = (try read_process(worker.pid)).worker
-    if now.id() == worker.id() { now } else { none }
+fn read_again(processes: [Entry]) -> List<Entry> {
+  processes.filter_map(process => {
+    now = try read_process(process.worker.pid)
+    if now.worker.id() == process.worker.id() { now } else { none }
   })
 }
 
@@ -89,7 +100,7 @@ fn read_again(workers: [Worker]) -> List<Worker> {
 // A parent that waits for a child gains the child's whole time. If that happened partway through
 // a reading, the gain could land in a different window from the disappearance, and look like work.
 // So a reading only counts if nobody vanished during it.
-pub fn read_workers(known: [Worker], recorder: Pid) -> List<Worker> {
+pub fn read_workers(known: [Worker], recorder: Pid) -> List<Entry> {
   var workers = family(list_processes(), known, recorder)
   loop {
     reading = read_again(workers)

@@ -10,11 +10,11 @@ fn spawn(pid: Int, parent: Int, ticks: Int = 0, started: Int = 0, state: Str = "
 
 fn followed(pids: [Pid]) -> List<Pid> {
   known = pids.map(pid => Worker { pid, started: 0s, cpu: 0s })
-  read_workers(known, recorder: 99).map(worker => worker.pid)
+  read_workers(known, recorder: 99).map(process => process.worker.pid)
 }
 
 test "adds up user, system and children's time, whatever the program is called" {
-  stat = "7 (a) R (b\n) S 3 1 1 0 -1 0 0 0 0 0 1 20 300 4000 20 0 8 0 55 0 0\n"
+  stat = "7 (a) R (b\n) S 3 1 1 0 -1 0 0 0 0 0 1 20 300 4000 20 0 8 0 55 0 0 0 0 0 0 0 0 0 0 0\n"
   expect parse_stat(7, stat)
     == Entry { parent: 3, worker: Worker { pid: 7, started: 550ms, cpu: 43_210ms } }
   expect parse_stat(7, each("", "7 (a)", "7 (a) S 3 1")) is none
@@ -59,7 +59,8 @@ test "a parent is read again if its child vanishes partway through a reading" {
   }
 
   parent = Worker { pid: 10, started: 0s, cpu: 0s }
-  expect read_workers([parent], recorder: 99) == [Worker { ..parent, cpu: 1050ms }]
+  expect read_workers([parent], recorder: 99).map(process => process.worker)
+    == [Worker { ..parent, cpu: 1050ms }]
 }
 
 test "a stranger that takes a worker's pid just after the scan isn't read as that worker" {

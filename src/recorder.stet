@@ -16,9 +16,14 @@ fn find_workers(pids: [Pid]) -> List<Worker> {
   pids.map(pid => running.first_where(worker => worker.pid == pid) else fail NoSuchProcess { pid })
 }
 
-fn take_sample(known: [Worker]) -> Sample {
-  workers = procfs.read_workers(known, recorder: Process.pid())
+fn sample_now(take workers: List<Worker>) -> Sample {
   Sample { at: Clock.now(), uptime: 1us * (Process.read_clock(:since_boot) / 1000), workers }
+}
+
+fn warn_of_lost_children(pid: Pid) {
+  Log.line(
+    "reqcost: process {pid} ignores SIGCHLD, so the work of any short-lived children isn't counted"
+  )
 }
 
 // Samples are due at whole intervals from the start. One that's early or late stands for the
@@ -35,11 +40,18 @@ expect [999ms, 1001ms, 7900ms].map(elapsed => nearest_due_time(elapsed, 1s)) == 
 pub fn record(pids: [Pid], interval: Duration, length: Duration?) {
   require interval > 0s
 
-  var workers = find_workers(pids)
+  var workers = find_workers(pids), has_warned = false
   began = Clock.monotonic()
   loop {
-    sample = take_sample(workers)
+    processes = procfs.read_workers(workers, recorder: Process.pid())
+    sample = sample_now(processes.map(process => process.worker))
     io.write_stdout(sample.line())
+    if not has_warned
+        and processes.first_where(process => process.ignores_children) is some(parent) {
+      warn_of_lost_children(parent.worker.pid)
+      has_warned = true
+    }
+
     workers = sample.workers
     if workers.all(worker => worker.is_zombie) {
       return Log.line("reqcost: the server has exited, so the recording ends here")
