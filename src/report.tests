@@ -1,4 +1,4 @@
-import ./fixtures { exact_server, sum_of_traffic, traffic }
+import ./fixtures { exact_server, log_of, sample, sum_of_traffic, traffic }
 import ./model { KindRate }
 
 test "a row gives its cost and its load, each with its own interval" {
@@ -34,4 +34,13 @@ test "says why kinds share a row" {
     * (idle) + health: requests at a steady rate can't be told from the idle load.
 
     """)
+}
+
+fn warns_of_whole_seconds(log: Str, first_sample: Duration, window: Duration) -> Bool {
+  timeline = Timeline(List.filled_by(30, i => sample(first_sample + window * i, [])))
+  window_summary(timeline, log_of(log), 2s).contains("The log's times are whole seconds")
+}
+
+test "warns of a log that's in whole seconds" {
+  expect warns_of_whole_seconds("search 1 1\ninvoice 2 3", first_sample: 800ms, window: 1s)
 }
