@@ -44,3 +44,22 @@ fn warns_of_whole_seconds(log: Str, first_sample: Duration, window: Duration) ->
 test "warns of a log that's in whole seconds" {
   expect warns_of_whole_seconds("search 1 1\ninvoice 2 3", first_sample: 800ms, window: 1s)
 }
+
+test "that warning comes just when over a twentieth of the requests are in the wrong window" {
+  offset = each(0s, 2ms, 300ms, 800ms, 990ms)
+  window = each(250ms, 1s, 1500ms, 5s, 60s)
+  (cuts_start, cuts_end) = (each(false, true), each(false, true))
+  var log = "", misplaced = 0
+  for i in 0..1009 {
+    at = offset + window * 12 * i / 1009
+    cut = at.round_down(1s)
+    start = Moment.epoch() + if cuts_start { cut } else { at }
+    end = Moment.epoch() + 1s + if cuts_end { cut } else { at }
+    log += "search {start} {end}\n"
+    if (cuts_start or cuts_end) and cut < offset + (at - offset).round_down(window) {
+      misplaced += 1
+    }
+  }
+
+  expect warns_of_whole_seconds(log, offset, window) == (20 * misplaced > 1009)
+}
