@@ -17,7 +17,8 @@ that it forks for look nearly free. `record` warns of this. It can't see the sam
 `SA_NOCLDWAIT`, or from a helper that's orphaned before any sample sees it.
 
 The log has a line for each request, with a one-word kind, a start and an end. Times are Unix seconds
-or RFC 3339, by the same machine's clock. Give `-` to read it from standard input.
+or RFC 3339, by the same machine's clock. Give `-` to read it from standard input. Times in whole
+seconds need windows of 20 seconds, or the costs come out too low, and the report warns of that.
 
     search 1799353200.125 1799353200.131
     invoice 2027-01-07T20:00:00.200Z 2027-01-07T20:00:00.245Z

@@ -7,6 +7,9 @@ import ./regression { Estimate }
 import ./request_log { RequestLog }
 import ./windows { Exclusion, Timeline }
 
+// Costs are low by about the fraction of requests that are counted in the wrong window.
+const max_misplaced_percent = 5
+
 pub fn window_summary(timeline: Timeline, log: RequestLog, max_silence: Duration) -> Text {
   total = timeline.readings.size
   used = timeline.used_count()
@@ -26,7 +29,27 @@ pub fn window_summary(timeline: Timeline, log: RequestLog, max_silence: Duration
     text += "Damaged lines in the log: {log.damaged_lines.size}, from line {first.line_number}\n"
   }
 
+  if is_too_coarse(log, timeline) {
+    text += "The log's times are whole seconds, so costs may be far too low. Log fractions of a second, or use --every 20s.\n"
+  }
+
   text
+}
+
+// A request that comes after an edge, but in the same second, is logged as coming before it.
+fn is_too_coarse(log: RequestLog, timeline: Timeline) -> Bool {
+  is_in_whole_seconds = log.requests.all(
+    request => time_until_whole_second(request.span.start) == 0s
+  ) or log.requests.all(request => time_until_whole_second(request.span.end) == 0s)
+  if not is_in_whole_seconds { return false }
+
+  var misplaced = 0s
+  for edge in timeline.edges[1..] { misplaced += time_until_whole_second(edge) }
+  misplaced > timeline.span().length() * max_misplaced_percent / 100
+}
+
+fn time_until_whole_second(moment: Moment) -> Duration {
+  1us * (-moment.micros()).floor_mod(1_000_000)
 }
 
 pub fn costs(model: Model, seen: Observations) -> Text {
