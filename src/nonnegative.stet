@@ -4,6 +4,7 @@ import ./cholesky { Cholesky, Matrix }
 
 // Returns the x >= 0 that brings Ax closest to y. `gram` is A'A, and `target` is A'y.
 pub fn solve(gram: Matrix, target: [F64]) -> List<F64> {
+  claim result.size == target.size
   claim every value in result { value >= 0.0 }
 
   var best = List.filled(target.size, 0.0), free = Cholesky(gram, [])
@@ -36,6 +37,7 @@ fn steepest_variable(gram: Matrix, target: [F64], point: [F64], free: [Int]) -> 
 
 // Moves toward the best values of the free variables. One that reaches 0 on the way is held there.
 fn descend(gram: Matrix, target: [F64], take point: List<F64>, edit free: Cholesky) -> List<F64> {
+  claim result.size == target.size
   claim every value in result { value >= 0.0 }
 
   loop {
