@@ -18,8 +18,9 @@
 ## Other rules
 - A gap in the log is a long silence, a damaged line or either end of the log.
 - By default, a silence is a gap if it's over 20 times the mean spacing of the log's lines, and
-  over 2 seconds. A silence is a time in which no request ends. The mean is of the lines during the
-  recording, without their longest hundredth of spacings. With under three lines, 2 seconds is enough.
+  over 2 seconds. A silence is a time in which no request ends. The mean is over the recording, but is
+  at most twice what it would be without the log's ends and its longest hundredth of spacings. With
+  under three lines in the recording, 2 seconds is enough.
 - A damaged line is a gap between the lines on each side of it. Blank lines and `#` lines are skipped.
 - Each gap reaches back by the 99th percentile of the lengths of the requests that end during the
   recording, since lost requests began before it.

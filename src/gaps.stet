@@ -4,7 +4,7 @@ import sorted
 import ./request_log { DamagedLine, Request, RequestLog }
 import ./spans { Span }
 
-// Requests that arrive at random leave a silence of 20 mean spacings once in 150 million.
+// Requests that arrive at random leave a silence of 20 mean spacings once in 500 million.
 const spacings_in_a_gap = 20
 
 // Even a very busy server may pause for this long, as for garbage collection.
@@ -17,12 +17,19 @@ pub fn default_max_silence(log: RequestLog, recording: Span) -> Duration {
   ends = sorted_ends(logged_during(recording, log))
   if ends.size < 3 { return shortest_gap }  // A lone silence has no other to be judged by.
 
-  // The longest hundredth are left out of the mean, or one long gap would hide the others.
+  // Lulls raise the mean, as they should. But so do gaps, and a long one would hide the others.
+  mean_spacing = min(recording.length() / (ends.size + 1), usual_spacing(ends) * 2)
+  max(shortest_gap, (mean_spacing * spacings_in_a_gap).round_up(1s))
+}
+
+// Returns the mean time between lines, without the longest hundredth.
+fn usual_spacing(ends: [Moment]) -> Duration {
+  require ends.size >= 3
+
   var spacings = List.filled_by(ends.size - 1, i => ends[i + 1] - ends[i])
   kept = spacings.size * 99 / 100
   sorted.select_nth(edit spacings, kept, (a, b) => a < b)
-  total = 1us * spacings[..kept].sum(spacing => spacing.micros())
-  max(shortest_gap, (total * spacings_in_a_gap / kept).round_up(1s))
+  1us * spacings[..kept].sum(spacing => spacing.micros()) / kept
 }
 
 fn logged_during(recording: Span, log: RequestLog) -> List<Request> {

@@ -59,8 +59,8 @@ fn each_second(first: Int, last: Int) -> Text {
 }
 
 test "a gap is found in a log that covers just the end of the recording" {
-  log = log_of(each_second(900, 930) + each_second(970, 1000))
-  expect picture_by_default(log, 1000)[900..] == ".".repeat(30) + "x".repeat(40) + ".".repeat(30)
+  log = log_of(each_second(900, 930) + each_second(971, 1000))
+  expect picture_by_default(log, 1000)[900..] == ".".repeat(30) + "x".repeat(41) + ".".repeat(29)
 }
 
 test "a recording that's all inside a gap has no usable window" {
@@ -73,10 +73,16 @@ test "the default finds every outage and no other, however much of the log is lo
   for _ in 0..=rng.below(5) {
     logged = rng.between(100, 200)
     text += each_second(expected.size, expected.size + logged)
-    expected += ".".repeat(logged) + "x".repeat(20 + 2.pow(rng.below(13)))
+    expected += ".".repeat(logged) + "x".repeat(40 + 2.pow(rng.below(13)))
   }
 
   expect picture_by_default(log_of(text), expected.size) == expected
+}
+
+test "the short lulls between bursts still count toward the default silence" {
+  // These 400 lines have three spacings of 31 seconds, which is under a hundredth of them.
+  log = log_of([0, 130, 260, 390].map(first => each_second(first, first + 99)).join(""))
+  expect default_max_silence(log, span(0s, 489s)) == 25s
 }
 
 test "a slow request from hours later doesn't make the log's end reach the recording" {
