@@ -3,7 +3,20 @@
 ## Open questions
 - Should rule 5 also cover which windows get excluded? Today a gap's reach and the default silence
   are judged from all the log's lines during the recording, excluded windows included.
-  So many slow requests in an excluded window can widen a gap, and leave fewer windows to fit.
+  So many slow requests in an excluded window can widen a gap, and leave fewer windows to fit. A
+  60-second stall cost 163 of 600 windows, though the costs stayed right. Leaving those requests out
+  would save windows, but would miss lost ones that were as slow.
+- Should a gap reach back by the slowest kind's length? Today a kind that's under 1% of the requests
+  doesn't count, so its lost work can be in used windows. With ten gaps in five minutes, a rare
+  5-second invoice that cost 500 ms read 441 (400 to 483). But if it counted, one hour-long
+  connection could exclude a whole recording.
+- Should kinds that add up to another after a delay share a row? The spec only names proportions, and
+  a sum is found only if it's exact in every window, which a real log's seldom is. If requests work
+  evenly, their separate costs are right. If they work and then wait, they can be far out: a 1 ms
+  sign-in check, made by each 0.3-second search and 0.5-second basket, read 16 (12 to 21). One row
+  would always be safe, but would hide which of them is responsible.
+- Should the recorder read a control group's counter too? That would count the children whose time
+  Linux throws away (README.md), but the server would need a group of its own.
 
 ## Rules that must always hold
 1. Each request counts as exactly one request, across the windows that it spans and no others.
@@ -37,11 +50,12 @@
 - A shared row's cost is for one of the rarest kind, with the others that go with it. That kind is
   named first, so an edge of the recording can turn `basket + stock` into `stock + basket`.
 - A kind with a steady rate, such as a health check, is reported with the idle baseline.
-- Kinds that always add up to other kinds share a row too. If there are several such sums, they all
-  share that one row.
+- Kinds that add up to other kinds exactly, in every window, share a row too. If there are several
+  such sums, they all share that one row.
 - A shared row's load is the total of its kinds' loads, which needn't be equal.
 - A kind's mean length is that of its requests that reach a used window, each taken whole.
 - A mix that separates things that share a row gets a range, and no single figure.
 - A fit needs six more usable windows than there are kinds in them.
+- `--for` is rounded up to a whole number of windows.
 - A recording's last line may be incomplete. Any other bad line in it is an error.
 - The exit code is 2 for a wrong command line, and 1 if the work can't be done.

@@ -47,6 +47,7 @@ rates.** If the server really does go quiet at times, raise `--max-silence` to u
 
 A window is excluded if any of the server's processes disappears in it, or if the log has a gap. A
 gap is a long silence, a damaged line or either end of the log. **A few dropped lines go unnoticed.**
+A damaged line excludes all the time between its two neighbors, so keep a log that has any in order.
 
 ## Kinds that share a row
 Two kinds share a row if their numbers keep a fixed proportion, either window by window or after
@@ -62,6 +63,8 @@ some of the time. The tool has only the counts to go by, so there are limits:
 - **Nearly always counts as always.** A companion that's missing under one time in twenty usually
   shares the row. One that's missing one time in ten may, unless you record for several minutes. In
   large bursts, so may a delayed one that comes only half the time.
+- **A kind that several others each make,** such as a sign-in check, usually gets its own row. Their
+  costs may then be wrong, unless windows are much longer than requests.
 - **Rare kinds** with a handful of requests can share a row by coincidence. With 60 windows, so does
   about one pair of busier kinds in 20,000.
 - **Requests that come like clockwork,** as from a timer or a fixed-rate load test, have too few ups
@@ -98,10 +101,11 @@ part, such as the judgment of a pair of kinds, supposes that the part gives an a
 - Two kinds that are judged to keep a proportion share a row. Kinds share one only if a chain of such
   pairs joins them, they're judged steady, or the data are judged not to fix their loads. Those three
   judgments are only tested.
-- The solver never returns a negative load.
+- The solver returns all the loads that it's asked for, and none is negative.
 
 **Predictions**
-- A mix is refused exactly when it names a kind that wasn't measured.
+- A mix is refused exactly when it names a kind that wasn't measured. Reading it from the command
+  line, which refuses a bad rate or a kind that's named twice, is only tested.
 - A kind's factor is its proposed rate over its measured one, and the baseline's is 1. If all the
   factors in each row are equal, there's one figure: the fit's estimate for those factors.
 - For any mix, the interval covers the fit's estimates for a low and a high set of factors. Each
@@ -122,7 +126,10 @@ reach is negative.
 - Which kinds keep a proportion. The tests draw light, heavy, bursty and rush-hour traffic, with delays.
 - The intervals. In simulations about 95% hold the truth, and nearer 90% if traffic and background
   work both drift. They can't allow for unlogged work that follows the traffic, or for a saturated
-  server, whose load doesn't vary.
+  server, whose load doesn't vary. Nor do they allow for a request that does its work and then waits.
+  If that takes 0.9 of a window, its cost is a fifth too low, so make windows ten times as long.
+- That a fit is refused exactly when the used windows are too few for the kinds in them.
 
 A day of one-second windows with 2 million requests of 50 kinds is fitted in under a second. With
-20 million of 500 kinds, it takes about 40 seconds and 1.6 GB.
+20 million of 500 kinds, it takes about 40 seconds and 1.6 GB. The time grows at least as the square
+of the number of kinds, so an hour with 2,000 takes about a minute. Leave ids out of their names.
