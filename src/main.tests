@@ -3,6 +3,7 @@ import json
 import random
 import server/scenarios { CommandResult, remove_file, run_command, start_command, wait, write_file }
 import ./fixtures { sample, stat_text, traffic, worker }
+import ./two_minutes
 import ./windows
 
 fn with_server(scene: fn()) {
@@ -433,5 +434,147 @@ test "unrelated kinds with equal totals have their own costs" with scenarios {
     basket        1.00     40.0  40.0 to 40.0  0.0400  0.0400 to 0.0400
     stock         1.00     20.0  20.0 to 20.0  0.0200  0.0200 to 0.0200
     search        1.50     10.0  10.0 to 10.0  0.0150  0.0150 to 0.0150
+    """)
+}
+
+// Fits two minutes of a server that idles at 0.05 cores. Starts are in twentieths of a second. If
+// it loses a worker, that's in an extra window halfway, with stray checks and processor time.
+fn expect_long_report(
+  kinds: [Traffic],
+  options: Str = "",
+  loses_worker: Bool = false,
+  report: Str,
+) {
+  window_count = if loses_worker { 121 } else { 120 }
+  var work = List.filled(window_count + 1, 50ms)
+  var log = "invoice 9.9 9.91\n"
+  for kind in kinds {
+    ticks = kind.length.ms().ceil_div(50)
+    for planned in kind.starts {
+      start = if loses_worker and planned >= 1200 { planned + 20 } else { planned }
+      at = Moment.from_seconds(10) + 50ms * start
+      log += "{kind.name} {at} {at + kind.length}\n"
+      for tick in start..start + ticks { work[tick / 20] += kind.cost / ticks }
+    }
+  }
+
+  log += "invoice {window_count + 10}.1 {window_count + 10}.11\n"
+  log += "invoice {window_count + 11}.6 {window_count + 11}.61\n"
+  if loses_worker {
+    work[60] += 700ms
+    for stray in 0..40 {
+      at = Moment.from_ms(70_100 + 20 * stray)
+      log += "signin {at} {at + 2ms}\n"
+    }
+  }
+
+  var recording = "", cpu = 0s
+  for second in 0..=window_count {
+    workers = [worker(1, cpu), worker(2, 0s)]
+    worker_count = if loses_worker and second <= 60 { 2 } else { 1 }
+    recording += sample(10s + 1s * second, workers[..worker_count]).line()
+    cpu += work[second]
+  }
+
+  scenarios.run(main, autostart: false, files: [("samples", recording), ("log", log)], () => {
+    expect run_command("fit samples log {options}") == CommandResult { stdout: "{report}\n" }
+  })
+}
+
+// Searches and baskets do all their work while their checks run, and then wait.
+fn waiting_traffic(take checks: List<Int>) -> List<Traffic> {
+  [
+    Traffic { name: "search", starts: two_minutes.searches, length: 300ms, cost: 0s },
+    Traffic { name: "basket", starts: two_minutes.baskets, length: 500ms, cost: 0s },
+    Traffic { name: "signin", starts: checks, length: 2ms, cost: 30ms },
+    Traffic { name: "invoice", starts: two_minutes.invoices, length: 40ms, cost: 40ms },
+  ]
+}
+
+const one_check_each: List<Int> = two_minutes.searches + two_minutes.baskets
+
+const sign_in_costs = """
+  Measured load: 0.160 cores. The requests explain 100.0% of its variance.
+
+  kind                          per second  ms each  95% interval   cores      95% interval
+  basket + 2 search + 3 signin        1.00     90.0  90.0 to 90.0  0.0900  0.0900 to 0.0900
+  (idle)                                                           0.0500  0.0500 to 0.0500
+  invoice                            0.500     40.0  40.0 to 40.0  0.0200  0.0200 to 0.0200
+
+  * basket + 2 search + 3 signin: some of these always add up to the others, so only their total is known.
+  """
+
+const sign_in_report = "Windows: 120 sampled, 120 used, 0 excluded\n{sign_in_costs}"
+
+test "a sign-in check shares a row with the slow requests that make it" with scenarios {
+  delay = each(0, 1)
+  kinds = waiting_traffic(one_check_each.map(start => start + delay))
+  expect_long_report(kinds, report: sign_in_report)
+}
+
+test "a mix that keeps the sign-in checks gets a figure, and one that drops them a range"
+    with scenarios {
+  kinds = waiting_traffic(one_check_each)
+  expect_long_report(kinds, "--mix search=4 --mix signin=5", report: """
+    {sign_in_report}
+
+    Proposed requests per second: basket 1.00, search 4.00, signin 5.00, invoice 0.500
+    Predicted load: 0.220 cores (95% interval 0.220 to 0.220)
+    """)
+  expect_long_report(kinds, "--mix signin=0", report: """
+    {sign_in_report}
+
+    Proposed requests per second: basket 1.00, search 2.00, signin 0, invoice 0.500
+    Predicted load: 0.0700 to 0.160 cores
+
+    * The mix separates things that were only measured together, so this is a range.
+    """)
+}
+
+test "a basket may make two sign-in checks" with scenarios {
+  expect_long_report(waiting_traffic(one_check_each + two_minutes.baskets), report: """
+    Windows: 120 sampled, 120 used, 0 excluded
+    Measured load: 0.190 cores. The requests explain 100.0% of its variance.
+
+    kind                          per second  ms each  95% interval   cores      95% interval
+    basket + 2 search + 4 signin        1.00      120    120 to 120   0.120    0.120 to 0.120
+    (idle)                                                           0.0500  0.0500 to 0.0500
+    invoice                            0.500     40.0  40.0 to 40.0  0.0200  0.0200 to 0.0200
+
+    * basket + 2 search + 4 signin: some of these always add up to the others, so only their total is known.
+    """)
+}
+
+test "stray sign-in checks in an excluded window don't break the sum" with scenarios {
+  expect_long_report(waiting_traffic(one_check_each), loses_worker: true, report: """
+    Windows: 121 sampled, 120 used, 1 excluded
+      a worker disappeared: 1
+    {sign_in_costs}
+    """)
+}
+
+fn evenly_working_traffic() -> List<Traffic> {
+  [
+    Traffic { name: "search", starts: two_minutes.searches, length: 300ms, cost: 30ms },
+    Traffic { name: "basket", starts: two_minutes.baskets, length: 500ms, cost: 40ms },
+  ]
+}
+
+test "a sign-in check that only half the requests make has its own cost" with scenarios {
+  checks = two_minutes.half_of_searches_and_baskets
+  kinds = evenly_working_traffic() + [
+    Traffic { name: "signin", starts: checks, length: 2ms, cost: 10ms },
+    Traffic { name: "invoice", starts: two_minutes.invoices, length: 40ms, cost: 40ms },
+  ]
+  expect_long_report(kinds, report: """
+    Windows: 120 sampled, 120 used, 0 excluded
+    Measured load: 0.185 cores. The requests explain 100.0% of its variance.
+
+    kind     per second  ms each  95% interval   cores      95% interval
+    search         2.00     30.0  30.0 to 30.0  0.0600  0.0600 to 0.0600
+    (idle)                                      0.0500  0.0500 to 0.0500
+    basket         1.00     40.0  40.0 to 40.0  0.0400  0.0400 to 0.0400
+    invoice       0.500     40.0  40.0 to 40.0  0.0200  0.0200 to 0.0200
+    signin         1.50     10.0  10.0 to 10.0  0.0150  0.0150 to 0.0150
     """)
 }
