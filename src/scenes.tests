@@ -1,0 +1,86 @@
+// Draws whole logs, for the tests of which kinds share a row.
+import random { Rng }
+import ./fixtures { idle_timeline, span }
+import ./model { Model }
+import ./observations { Observations }
+import ./request_log { RequestLog }
+import ./windows { Timeline }
+
+const drawn_seconds = 240
+
+pub type Shape = level | rush_hour | swell | uneven
+
+fn Shape.factor(self, edit rng: Rng, second: Int) -> F64 {
+  match self {
+    :level => 1.0
+    :rush_hour => if 100 <= second < 130 { 5.0 } else { 0.5 }
+    :swell => 1.0 + 0.8 * (F64(second) / 10.0).sin()
+    :uneven => 0.5 + rng.float()
+  }
+}
+
+// A server's traffic. Every kind follows the same `rates`, which begin before the recording does.
+pub data Scene { timeline: Timeline, rates: List<F64>, largest_burst: Int }
+
+pub fn draw_scene(edit rng: Rng, shape: Shape, rate: F64) -> Scene {
+  var timeline = idle_timeline(drawn_seconds)
+  for _ in 0..rng.below(10) {
+    second = rng.below(drawn_seconds)
+    timeline.exclude_all([span(1s * second, 1s * (second + 1))], :log_gap)
+  }
+
+  rates = List.filled_by(drawn_seconds + 4, second => rate * shape.factor(edit rng, second))
+  Scene { timeline, rates, largest_burst: if rate > 1.0 and rng.chance(0.3) { 6 } else { 1 } }
+}
+
+pub fn Scene.draw_starts(self, edit rng: Rng) -> List<Duration> {
+  var starts = List<Duration>()
+  for second, rate in @rates {
+    var fraction = 0.0
+    loop {
+      fraction -= (1.0 - rng.float()).ln() / rate
+      if fraction >= 1.0 { break }
+      start = 1s * (second - 3) + 1us * (1e6 * fraction).to_int_clamped(0, 999_999)
+      starts.grow_by(1 + rng.below(@largest_burst), start)
+    }
+  }
+
+  starts
+}
+
+// A length or a delay, of up to a window.
+type Timing = fixed(Duration) | varying
+
+fn draw_timing(edit rng: Rng) -> Timing {
+  match rng.below(4) {
+    0 => :fixed(0s)
+    1 => :fixed(1s)
+    2 => :fixed(1ms * rng.below(1000))
+    else => :varying
+  }
+}
+
+fn Timing.draw(self, edit rng: Rng) -> Duration {
+  if self is :fixed(time) { time } else { 1ms * rng.below(1001) }
+}
+
+// Returns the kinds of each row of the report, given when each kind's requests start.
+pub fn Scene.rows(self, edit rng: Rng, kinds: [(Str, List<Duration>)]) -> List<Text> {
+  var log = RequestLog()
+  for (name, starts) in kinds {
+    length = draw_timing(edit rng)
+    for start in starts {
+      at = Moment.epoch() + start
+      log.add_line("{name} {at} {at + length.draw(edit rng)}")
+    }
+  }
+
+  rows = Model(Observations(@timeline, log)).rows
+  rows.map(row => row.bundle.kinds.map(kind => kind.name).sorted().join(" ")).sorted()
+}
+
+// Each of the leaders is followed by `count` companions.
+pub fn draw_companions(edit rng: Rng, leaders: [Duration], count: Size) -> List<Duration> {
+  delay = draw_timing(edit rng)
+  leaders.flat_map(start => List.filled_by(count, _ => start + delay.draw(edit rng)))
+}
