@@ -1,9 +1,10 @@
-import random
+import random { Rng }
 import ./fixtures {
   exact_server, idle_timeline, is_near, log_of, sample, span, sum_of_traffic, traffic, worker,
 }
 import ./prediction
 import ./samples
+import ./scenes { Scene, Shape, draw_checks, draw_companions, draw_scene }
 import ./windows
 
 fn Row.names(self) -> Text { @bundle.kinds.map(kind => kind.name).join(" ") }
@@ -142,4 +143,129 @@ test "any recording and log give finite figures, or too few windows" (seed: u32)
   }
 
   expect prediction.predict(model, mix).load.high < F64.infinity()
+}
+
+// The rest of these tests draw whole logs. The rule is statistical, so their seeds are fixed.
+fn each_scene() -> (Scene, Rng) {
+  shape = each(Shape.all)
+  var rng = random.new(each(0..4) + 1000 * Int(shape))
+  scene = draw_scene(edit rng, shape, each(1.0, 9.0))
+  (scene, rng)
+}
+
+// Each search and each basket makes from one to three sign-in checks. An invoice makes none.
+fn draw_shop(edit rng: Rng, scene: Scene) -> List<(Str, List<Duration>)> {
+  searches = scene.draw_starts(edit rng)
+  baskets = scene.times(0.5).draw_starts(edit rng)
+  checks = [searches, baskets].flat_map(starts => draw_checks(edit rng, starts, 1 + rng.below(3)))
+  [
+    ("search", searches),
+    ("basket", baskets),
+    ("signin", checks),
+    ("invoice", scene.draw_starts(edit rng)),
+  ]
+}
+
+test "kinds that add up to another share a row, with any 100 windows, and no others join" {
+  set_time_limit(120s)
+  var (scene, rng) = each_scene()
+  (run, period) = each((240, 240), (100, 240), (4, 9), (1, 2))
+  scene = scene.using(window => (window + 190) % period < run)
+  kinds = draw_shop(edit rng, scene)
+  expect scene.rows(edit rng, kinds) == ["", "basket search signin", "invoice"]
+}
+
+test "a sum is found among pairs, second checks and sums of sums" {
+  set_time_limit(120s)
+  var (scene, rng) = each_scene()
+  var kinds = draw_shop(edit rng, scene)
+  (baskets, checks) = (copy kinds[1].1, copy kinds[2].1)
+  refunds = scene.draw_starts(edit rng)
+  (others, expected): (List<Duration>, List<Text>) = match each(0..3) {
+    0 => (
+      draw_companions(edit rng, baskets, 2),
+      ["", "basket other search signin", "invoice", "refund"],
+    )
+    1 => (
+      draw_companions(edit rng, checks, 1),
+      ["", "basket other search signin", "invoice", "refund"],
+    )
+    else => (
+      draw_checks(edit rng, checks + refunds),
+      ["", "basket other refund search signin", "invoice"],
+    )
+  }
+
+  kinds.append([("other", others), ("refund", refunds)])
+  expect scene.rows(edit rng, kinds) == expected
+}
+
+test "a check keeps its own row unless it's the sum of other kinds" {
+  set_time_limit(120s)
+  var (scene, rng) = each_scene()
+  scene = scene.using(window => 50 <= window < 150)
+  searches = scene.draw_starts(edit rng)
+  baskets = scene.draw_starts(edit rng)
+  makers = match each(0..4) {
+    0 => (searches + baskets).filter(_ => rng.chance(0.5))
+    1 => searches + baskets.filter(_ => rng.chance(0.5))
+    2 => searches + baskets + scene.times(0.5).draw_starts(edit rng)
+    else => scene.times(2.0).draw_starts(edit rng)
+  }
+
+  kinds: List<(Str, List<Duration>)> = [
+    ("search", searches),
+    ("basket", baskets),
+    ("signin", draw_checks(edit rng, makers)),
+    ("health", health_checks()),
+  ]
+  expect scene.rows(edit rng, kinds) == ["basket", "health", "search", "signin"]
+}
+
+fn health_checks() -> List<Duration> { List.filled_by(244, second => 1s * second - 2700ms) }
+
+test "a sum that has a steady kind in it shares the baseline's row" {
+  var rng = random.new(each(0..8))
+  scene = draw_scene(edit rng, each(Shape.all), 1.0)
+  searches = scene.draw_starts(edit rng)
+  kinds: List<(Str, List<Duration>)> = [
+    ("search", searches),
+    ("health", health_checks()),
+    ("signin", draw_checks(edit rng, searches + health_checks())),
+    ("invoice", scene.draw_starts(edit rng)),
+  ]
+  expect scene.rows(edit rng, kinds) == ["health search signin", "invoice"]
+}
+
+test "twenty kinds may make the check, while twenty more don't" {
+  set_time_limit(120s)
+  var rng = random.new(each(0..4))
+  scene = draw_scene(edit rng, each(Shape.all), 1.0).using(window => 50 <= window < 150)
+  names = List.filled_by(40, i => "kind{i.zero_pad(2)}")
+  var kinds = List<(Str, List<Duration>)>()
+  for name in names { kinds.push((name, scene.draw_starts(edit rng))) }
+  kinds.push(("signin", kinds[..20].flat_map(((_, starts)) => draw_checks(edit rng, starts))))
+  expect scene.rows(edit rng, kinds) == ["", names[..20].join(" ") + " signin"] + names[20..]
+}
+
+test "no request in an excluded window changes what the rows are judged by" (
+  seed: u32,
+  strays: List<(u8, u16)>,
+) {
+  var rng = random.new(seed)
+  scene = draw_scene(edit rng, :level, 1.0).using(window => window % 8 != 3)
+  var kinds = draw_shop(edit rng, scene), log = "", stray_log = ""
+  for (name, starts) in kinds {
+    for start in starts {
+      log += "{name} {Moment.epoch() + start} {Moment.epoch() + start + 1ms}\n"
+    }
+  }
+
+  for (which, ms) in strays {
+    at = Moment.from_seconds(which % 30 * 8 + 3) + 1ms * (ms % 1000)
+    stray_log += "{kinds[which % 4].0} {at} {at}\n".repeat(100)
+  }
+
+  expect Observations(scene.timeline, log_of(log + stray_log))
+    == Observations(scene.timeline, log_of(log))
 }

@@ -1,6 +1,7 @@
 import math
 import random { Rng }
 import ./fixtures { exact_server, is_near, sum_of_traffic, traffic }
+import ./scenes { draw_checks, draw_scene }
 
 fn predicted(kinds: [(Str, F64, List<F64>)], mix: [(Text, Rate)]) -> Prediction {
   predict(Model(exact_server(kinds)), Map.of_pairs(mix))
@@ -142,4 +143,42 @@ test "even with noise, a prediction is the reported baseline plus each cost time
   prediction = predict(model, mix)
   expect prediction.is_exactly(expected) and prediction.rates == proposals
   expect prediction.load.high > prediction.load.value
+}
+
+// Each search makes one sign-in check, and each basket `per_basket`. Every request does its work
+// as it starts, and then waits.
+fn draw_waiting_server(seed: Int, basket_rate: F64, per_basket: Size) -> Model {
+  var rng = random.new(seed)
+  scene = draw_scene(edit rng, :level, 1.0)
+  searches = scene.times(10.0).draw_starts(edit rng)
+  baskets = scene.times(basket_rate).draw_starts(edit rng)
+  checks = draw_checks(edit rng, searches) + draw_checks(edit rng, baskets, per_basket)
+  var seen =
+    scene.observe(edit rng, [("basket", baskets), ("search", searches), ("signin", checks)])
+  seen.cpu_seconds = List.filled_by(seen.seconds.size, window => {
+    starts = seen.kinds.map(kind => F64(kind.starts[window]))
+    true_load(basket: starts[0], search: starts[1], signin: starts[2])
+  })
+
+  Model(seen)
+}
+
+fn true_load(basket: F64, search: F64, signin: F64) -> F64 {
+  0.05 + 0.03 * basket + 0.02 * search + 0.001 * signin
+}
+
+test "if requests work and then wait, only a mix that keeps their sum gets one figure" {
+  set_time_limit(120s)
+  per_basket = each(1, 2)
+  model = draw_waiting_server(seed: each(0..8), basket_rate: each(5.0, 0.4), per_basket: per_basket)
+  for (basket, search) in [(5.0, 20.0), (5.0, 5.0), (0.0, 10.0)] {
+    for checks_kept in [1.0, 0.0, 0.9, 2.0] {
+      signin = checks_kept * (search + F64(per_basket) * basket)
+      mix: List<(Text, Rate)> = [("basket", basket), ("search", search), ("signin", signin)]
+      prediction = predict(model, Map.of_pairs(mix))
+      truth = true_load(basket, search, signin)
+      expect prediction.splits_a_group == (checks_kept != 1.0)
+      expect prediction.load.low <= 1.1 * truth and prediction.load.high >= 0.9 * truth
+    }
+  }
 }

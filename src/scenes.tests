@@ -64,8 +64,8 @@ fn Timing.draw(self, edit rng: Rng) -> Duration {
   if self is :fixed(time) { time } else { 1ms * rng.below(1001) }
 }
 
-// Returns the kinds of each row of the report, given when each kind's requests start.
-pub fn Scene.rows(self, edit rng: Rng, kinds: [(Str, List<Duration>)]) -> List<Text> {
+// Each kind is given by its name, and when its requests start.
+pub fn Scene.observe(self, edit rng: Rng, kinds: [(Str, List<Duration>)]) -> Observations {
   var log = RequestLog()
   for (name, starts) in kinds {
     length = draw_timing(edit rng)
@@ -75,7 +75,12 @@ pub fn Scene.rows(self, edit rng: Rng, kinds: [(Str, List<Duration>)]) -> List<T
     }
   }
 
-  rows = Model(Observations(@timeline, log)).rows
+  Observations(@timeline, log)
+}
+
+// Returns the kinds of each row of the report.
+pub fn Scene.rows(self, edit rng: Rng, kinds: [(Str, List<Duration>)]) -> List<Text> {
+  rows = Model(@observe(edit rng, kinds)).rows
   rows.map(row => row.bundle.kinds.map(kind => kind.name).sorted().join(" ")).sorted()
 }
 
@@ -83,4 +88,24 @@ pub fn Scene.rows(self, edit rng: Rng, kinds: [(Str, List<Duration>)]) -> List<T
 pub fn draw_companions(edit rng: Rng, leaders: [Duration], count: Size) -> List<Duration> {
   delay = draw_timing(edit rng)
   leaders.flat_map(start => List.filled_by(count, _ => start + delay.draw(edit rng)))
+}
+
+// Each of the requests makes `count` checks, up to a tenth of a window after it starts.
+pub fn draw_checks(edit rng: Rng, requests: [Duration], count: Size = 1) -> List<Duration> {
+  delay = draw_timing(edit rng)
+  requests.flat_map(start => List.filled_by(count, _ => start + delay.draw(edit rng) / 10))
+}
+
+// Returns the same traffic, with just these of its windows used.
+pub fn Scene.using(self, is_used: fn(Int) -> Bool) -> Scene {
+  var timeline = idle_timeline(drawn_seconds)
+  for second in 0..drawn_seconds {
+    if not is_used(second) { timeline.exclude_all([timeline.window(second)], :log_gap) }
+  }
+
+  Scene { ..self, timeline }
+}
+
+pub fn Scene.times(self, factor: F64) -> Scene {
+  Scene { ..self, rates: @rates.map(rate => factor * rate) }
 }
