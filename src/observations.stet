@@ -11,8 +11,9 @@ const spare_windows = 5
 
 pub data Kind {
   name: Text,
-  counts: List<F64>,  // Each request is spread over the windows that it spans.
-  starts: List<u32>,  // Each request is in the window where it began.
+  counts: List<F64>,       // Each request is spread over the windows that it spans.
+  starts: List<u32>,       // Each request is in the window where it began.
+  soft_starts: List<F32>,  // Each request is divided between the two windows nearest its start.
   mean_seconds: F64,
 }
 
@@ -22,6 +23,8 @@ pub fn Kind.total(self) -> F64 { math.sum(@counts) }
 pub data Stretch { first: Size, last: Size } where first <= last
 
 pub fn Stretch.size(self) -> Int { @last - @first + 1 }
+
+fn Stretch.has(self, position: Int) -> Bool { @first <= position <= @last }
 
 pub fn Kind.starts_in(self, stretch: Stretch) -> Int {
   @starts[stretch.first..stretch.last + 1].sum(count => Int(count))
@@ -126,7 +129,7 @@ pub fn Observations.new(timeline: Timeline, log: RequestLog) -> Observations {
 
     requests = by_kind.get(number) else []
     proof unused_requests_add_nothing(requests, number, log, timeline, used_times)
-    if measure(name, requests, timeline, used) is some(kind) {
+    if measure(name, requests, timeline, used, seen.stretches) is some(kind) {
       seen.kinds.push(kind)
     } else {
       seen.unmeasured.push(name)
@@ -206,7 +209,13 @@ fn reaches(request: Span, spans: [Span]) -> Bool {
 }
 
 // Returns none if no used window has a share of the requests.
-fn measure(name: Str, requests: [Request], timeline: Timeline, used: [Int]) -> Kind? {
+fn measure(
+  name: Str,
+  requests: [Request],
+  timeline: Timeline,
+  used: [Int],
+  stretches: [Stretch],
+) -> Kind? {
   proved require used == timeline.used_windows()
   claim (result is not none) == occurs(requests, timeline)
   claim if result is some(kind) {
@@ -216,6 +225,7 @@ fn measure(name: Str, requests: [Request], timeline: Timeline, used: [Int]) -> K
   if requests.is_empty() { return none }
 
   var tally = Tally(timeline), starts = List.filled(timeline.readings.size, u32(0))
+  var soft_starts = List.filled(used.size, F32(0.0))
   for done, request in requests {
     invariant tally.by_window.size == timeline.readings.size, starts.size == timeline.readings.size
     invariant every i in 0..starts.size {
@@ -227,7 +237,10 @@ fn measure(name: Str, requests: [Request], timeline: Timeline, used: [Int]) -> K
     }
 
     tally.add(request.span, timeline)
-    if timeline.window_at(request.span.start) is some(window) { starts[window] += 1 }
+    window = timeline.window_at(request.span.start) else continue
+    starts[window] += 1
+    fraction = timeline.window(window).fraction_before(request.span.start)
+    add_soft_start(edit soft_starts, window, fraction, used, stretches)
   }
 
   if used.all(window => tally.by_window[window] == 0) { return none }
@@ -237,8 +250,38 @@ fn measure(name: Str, requests: [Request], timeline: Timeline, used: [Int]) -> K
     name,
     counts: used.map(window => F64(tally.by_window[window]) / F64(one_request)),
     starts: used.map(window => starts[window]),
+    soft_starts,
     mean_seconds: total_seconds / F64(requests.size),
   }
+}
+
+// A short delay can move a whole start across an edge, but moves only a little of a soft start.
+// Each window of a stretch has a mark, and a request counts toward a mark by how near it starts.
+// The marks are evenly spaced between the stretch's ends, where a request counts for nothing, since
+// a delay could have moved it from or to a window that isn't used.
+fn add_soft_start(
+  edit soft_starts: [F32],
+  window: Int,
+  fraction: F64,
+  used: [Int],
+  stretches: [Stretch],
+) {
+  stretch =
+    stretches.get(stretches.partition_point(earlier => used[earlier.last] < window)) else return
+  if window < used[stretch.first] { return }
+
+  spaces_per_window = F64(stretch.size() + 1) / F64(stretch.size())
+  place = spaces_per_window * (F64(window - used[stretch.first]) + fraction)
+  marks_passed = place.floor().to_int() else panic("a used window has a length")
+  toward_next = place - F64(marks_passed)
+
+  // The factor makes up for what's lost at the ends, so that an even rate looks even.
+  next = stretch.first + marks_passed
+  if stretch.has(next - 1) {
+    soft_starts[next - 1] += F32(spaces_per_window * (1.0 - toward_next))
+  }
+
+  if stretch.has(next) { soft_starts[next] += F32(spaces_per_window * toward_next) }
 }
 
 // The stretches follow one another through the used windows, and part just where one is skipped.
