@@ -3,6 +3,12 @@ import math
 
 pub type Matrix = List<List<F64>>
 
+// The result is symmetric, and the columns are long, so each pair is multiplied just once.
+pub fn dot_products(columns: Matrix) -> Matrix {
+  lower = List.filled_by(columns.size, i => columns[..=i].map(other => math.dot(columns[i], other)))
+  List.filled_by(lower.size, i => List.filled_by(lower.size, j => lower[max(i, j)][min(i, j)]))
+}
+
 // The Cholesky factor for some of a matrix's variables. Row i of it has i + 1 numbers.
 pub type Cholesky { pub readonly variables: List<Int> = [], rows: Matrix = [] }
 

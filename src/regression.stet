@@ -1,6 +1,6 @@
 // A nonnegative linear fit to a series of observations, with 95% confidence intervals.
 import math
-import ./cholesky { Cholesky, Matrix }
+import ./cholesky { Cholesky, Matrix, dot_products }
 import ./nonnegative
 
 // The diagonal is raised by this fraction, so that columns that add up to another can still be
@@ -39,12 +39,6 @@ pub fn Regression.new(take columns: Matrix, observed: [F64]) -> Regression {
   factor = Cholesky(gram, List.filled_by(gram.size, i => i))
   variances = estimate_variances(columns, factor, residuals)
   Regression { residuals, coefficients, variances, ridges, columns, factor }
-}
-
-// The result is symmetric, and the columns are long, so each pair is multiplied just once.
-fn dot_products(columns: Matrix) -> Matrix {
-  lower = List.filled_by(columns.size, i => columns[..=i].map(other => math.dot(columns[i], other)))
-  List.filled_by(lower.size, i => List.filled_by(lower.size, j => lower[max(i, j)][min(i, j)]))
 }
 
 fn combine(columns: Matrix, weights: [F64]) -> List<F64> {

@@ -1,0 +1,187 @@
+// Finds the kinds that are sums of others, as when each search and each basket makes a sign-in
+// check. It goes by soft starts, so neither the requests' lengths nor a short delay matter.
+//
+// There are too many possible sums to try them all. So a least-squares fit proposes one for each
+// kind, and `confirmed` decides whether it holds.
+import math
+import ./cholesky { Cholesky, Matrix, dot_products }
+import ./observations { Kind, Observations }
+
+// The two sides of a sum may differ by this fraction in all.
+const max_surplus = 0.05
+
+// Their ups and downs may differ by this fraction of the variance that its parts have by chance. A
+// delay of a tenth of a window causes under 0.01, or 0.11 if no two used windows are neighbors.
+const tolerance = 0.25
+
+// The fit has at least this many more points than kinds, to judge its own errors by.
+const spare_points = 40
+
+// A kind is proposed as a part if its multiple is this many standard errors above 0.
+const min_significance = 4.5
+
+// A kind that makes a check just half the time is proposed too, and so gets the sum refused.
+const min_multiple = 0.35
+
+// If the fit leaves under this fraction of a kind unexplained, that's only rounding.
+const rounding = 1e-10
+
+// Kinds are given by their positions in the observations.
+pub data Sum {
+  whole: Int,
+  parts: List<Part>,
+  steady_rate: F64 = 0.0,  // The whole has this many more requests each second, as from a timer.
+}
+
+pub data Part { kind: Int, multiple: F64 }
+
+pub fn find(seen: Observations) -> List<Sum> {
+  kinds = candidates(seen)
+  if kinds.size < 2 { return [] }
+
+  var search = Search(kinds, seen), sums = List<Sum>()
+  for column, whole in kinds {
+    if confirmed(Sum { whole, parts: search.parts_of(column) }, seen) is some(sum) {
+      sums.push(sum)
+    } else {
+      // A sum is never a part, since the fit couldn't choose between it and its own parts.
+      search.allow_as_part(column)
+    }
+  }
+
+  sums
+}
+
+// Returns as many of the busiest kinds as can be fitted. The rarest is first, so that parts come
+// before their sums.
+fn candidates(seen: Observations) -> List<Int> {
+  totals = seen.kinds.map(kind => math.sum_of(kind.soft_starts, amount => F64(amount)))
+  started = List.filled_by(totals.size, kind => kind).filter(kind => totals[kind] > 0.0)
+  started.sorted_by(kind => totals[kind]).last_items(max(seen.seconds.size - spare_points, 0))
+}
+
+// Returns none unless the whole keeps pace with its parts, or with those and a steady rate.
+fn confirmed(take sum: Sum, seen: Observations) -> Sum? {
+  if sum.parts.is_empty() { return none }
+
+  // Taking the windows in twos leaves room for a delay to move a whole burst of requests.
+  point_count = seen.seconds.size / 2
+  time = pooled_time(seen, point_count)
+  whole = pooled_starts(seen.kinds[sum.whole], point_count)
+  var rest = copy whole, chance = 0.0
+  for part in sum.parts {
+    starts = pooled_starts(seen.kinds[part.kind], point_count)
+    for i, amount in starts { rest[i] -= part.multiple * amount }
+
+    // A timer varies less than random arrivals do, and so excuses less.
+    variance = min(random_variance(math.sum(starts), seen), departure(starts, time))
+    chance += part.multiple.powi(2) * variance
+  }
+
+  // Anything rarer than a request at each point can't look steady.
+  surplus = math.sum(rest)
+  if surplus >= F64(point_count)
+      and departure(rest, time) <= tolerance * min(chance, random_variance(surplus, seen)) {
+    return Sum { ..sum, steady_rate: surplus / seen.total_seconds() }
+  }
+
+  if surplus.abs() > max_surplus * math.sum(whole) { return none }
+  if departure(rest, whole) <= tolerance * chance { sum } else { none }
+}
+
+// The departure that this many random arrivals would have, once their windows are taken in twos.
+// Soft starts vary more in short stretches.
+fn random_variance(count: F64, seen: Observations) -> F64 {
+  0.55 * count * (1.0 + F64(seen.stretches.size) / F64(seen.seconds.size))
+}
+
+// Says how far the amounts are from being in proportion to `shape`, as a sum of squares.
+fn departure(amounts: [F64], shape: [F64]) -> F64 {
+  scale = math.sum(amounts) / math.sum(shape)
+  math.sum_of_pairs(amounts, shape, (amount, share) => (amount - scale * share).powi(2))
+}
+
+// Fits a kind to those that are allowed as parts. Each kind has a column, and the last is time's.
+type Search {
+  kinds: List<Int>,
+  point_count: Int,
+  gram: Matrix,
+  factor: Cholesky,
+  uncertainties: List<F64>,  // The variance of each column's multiple, for each unit of noise.
+}
+
+fn Search.new(kinds: [Int], seen: Observations) -> Search {
+  // With fewer points than windows, the fit is quicker and a delay matters less.
+  point_count = min(3 * kinds.size + spare_points, seen.seconds.size)
+  var columns = kinds.map(kind => pooled_starts(seen.kinds[kind], point_count))
+  traffic = List.filled_by(point_count, i => math.sum_of(columns, column => column[i]))
+  columns.push(pooled_time(seen, point_count))
+
+  // Busier points are noisier, so they get less say.
+  for edit column in columns {
+    for i, amount in traffic { column[i] /= (1.0 + amount).sqrt() }
+  }
+
+  gram = dot_products(columns)
+  factor = Cholesky(gram, [kinds.size])
+  Search { kinds, point_count, uncertainties: List.filled(gram.size, 0.0), gram, factor }
+}
+
+fn Search.parts_of(self, column: Int) -> List<Part> {
+  noise = @unexplained(column) / F64(@point_count - @factor.variables.size)
+  var parts = List<Part>()
+  for other, multiple in @factor.solve(@gram[column])[..column] {
+    is_significant = (multiple / min_significance).powi(2) >= noise * @uncertainties[other]
+    if is_significant and multiple >= min_multiple {
+      parts.push(Part { kind: @kinds[other], multiple: max(multiple.round(), 1.0) })
+    }
+  }
+
+  parts
+}
+
+fn Search.allow_as_part(edit self, column: Int) {
+  // A kind that adds nothing to the others would make the fit's equations singular.
+  unexplained = @unexplained(column)
+  if unexplained <= rounding * @gram[column][column] { return }
+
+  for other, multiple in @factor.solve(@gram[column]) {
+    @uncertainties[other] += multiple.powi(2) / unexplained
+  }
+
+  @uncertainties[column] = 1.0 / unexplained
+  @factor.add(@gram, column)
+}
+
+fn Search.unexplained(self, column: Int) -> F64 {
+  @gram[column][column] - @factor.inverse_form(@gram[column])
+}
+
+fn pooled_starts(kind: Kind, point_count: Size) -> List<F64> {
+  pooled(kind.soft_starts.map(amount => F64(amount)), point_count)
+}
+
+fn pooled_time(seen: Observations, point_count: Size) -> List<F64> {
+  pooled(seen.seconds, point_count)
+}
+
+// Divides each window's amount between the two nearest of some evenly spaced points.
+fn pooled(amounts: [F64], point_count: Size) -> List<F64> {
+  require 2 <= point_count <= amounts.size
+
+  steps = amounts.size - 1
+  var points = List.filled(point_count, 0.0), point = 0, beyond = 0
+  for amount in amounts {
+    if beyond > steps {
+      point += 1
+      beyond -= steps
+    }
+
+    passed_on = amount * F64(beyond) / F64(steps)
+    points[point] += amount - passed_on
+    points[point + 1] += passed_on
+    beyond += point_count - 1
+  }
+
+  points
+}

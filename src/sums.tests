@@ -1,0 +1,89 @@
+import random { Rng }
+import ./fixtures { brief_kind, sum_of_traffic }
+import ./observations { Stretch }
+
+fn sums_of(counts_by_kind: [List<F64>]) -> List<Sum> {
+  seconds = List.filled(counts_by_kind[0].size, 1.0)
+  kinds = counts_by_kind.map(counts => brief_kind("", counts))
+  stretches = [Stretch { first: 0, last: seconds.size - 1 }]
+  find(Observations { seconds, cpu_seconds: seconds, kinds, stretches })
+}
+
+// Counts that vary about as much as random arrivals do.
+fn arrivals(edit rng: Rng, rate: F64, window_count: Size = 100) -> List<F64> {
+  List.filled_by(window_count, _ => max(rate + rate.sqrt() * rng.normal(), 0.0).round())
+}
+
+fn sum_of_first_two(whole: Int, first: F64 = 1.0, second: F64 = 1.0) -> Sum {
+  Sum { whole, parts: [Part { kind: 0, multiple: first }, Part { kind: 1, multiple: second }] }
+}
+
+expect pooled([1.0, 2.0, 4.0], 3) == [1.0, 2.0, 4.0]
+expect pooled([1.0, 2.0, 4.0, 8.0, 16.0], 3) == [2.0, 9.0, 20.0]
+
+test "finds how many checks each kind makes" (seed: u32, first: u8, second: u8) {
+  var rng = random.new(seed)
+  (per_basket, per_search) = (F64(first) + 1.0, F64(second) + 1.0)
+  baskets = arrivals(edit rng, 0.5)
+  searches = arrivals(edit rng, 500.0)
+  checks = List.filled_by(100, i => per_basket * baskets[i] + per_search * searches[i])
+  expect sums_of([baskets, searches, arrivals(edit rng, 5.0), checks])
+    == [sum_of_first_two(3, per_basket, per_search)]
+}
+
+test "a few dropped lines don't hide a sum, but a tenth of the checks missing does" {
+  var rng = random.new(each(0..20))
+  baskets = arrivals(edit rng, 5.0)
+  searches = arrivals(edit rng, 10.0)
+  loss = each(0.01, 0.1)
+  checks = sum_of_traffic(baskets, searches).map(count => {
+    math.sum(List.filled_by(count.to_int_clamped(0, 100), _ => if rng.chance(loss) {
+      0.0
+    } else {
+      1.0
+    }))
+  })
+
+  expect sums_of([baskets, searches, checks])
+    == if loss < 0.05 { [sum_of_first_two(2)] } else { [] }
+}
+
+test "a steady rate on top of a sum is measured" {
+  var rng = random.new(1)
+  baskets = arrivals(edit rng, 5.0)
+  searches = arrivals(edit rng, 10.0)
+  checks = sum_of_traffic(baskets, searches).map(count => count + 2.0)
+  [sum] = sums_of([baskets, searches, checks]) else panic("there's one sum")
+  expect sum.parts == sum_of_first_two(2).parts and fixtures.is_near(sum.steady_rate, 2.0)
+}
+
+test "timers whose rates add up aren't a sum" {
+  timers =
+    [6, 3, 2].map(period => List.filled_by(600, i => if i % period == 0 { 1.0 } else { 0.0 }))
+  expect sums_of(timers) == []
+}
+
+// The fit's points are too far apart to tell these kinds' ups and downs from each other's.
+test "unrelated kinds that only share two batches aren't a sum" {
+  var rng = random.new(each(0..20))
+  quiet = List.filled(3000, 0.0)
+  kinds = [(9.0, 0.0), (0.0, 9.0), (9.0, 9.0)].map(((early, late)) => {
+    quiet + arrivals(edit rng, early, 40) + quiet + arrivals(edit rng, late, 40)
+  })
+
+  expect sums_of(kinds) == []
+}
+
+test "the search leaves out the rarest kinds, to keep 40 more windows than kinds" {
+  var rng = random.new(1)
+  window_count = each(42, 43)
+  baskets = arrivals(edit rng, 5.0, window_count)
+  searches = arrivals(edit rng, 10.0, window_count)
+  found = sums_of([
+    baskets,
+    searches,
+    sum_of_traffic(baskets, searches),
+    arrivals(edit rng, 1.0, window_count),
+  ])
+  expect found == if window_count == 43 { [sum_of_first_two(2)] } else { [] }
+}
