@@ -1,6 +1,6 @@
 // Helpers that several modules' tests share.
 import random
-import ./observations { Kind, Observations, Stretch }
+import ./observations { Kind, Observations, SoftCount, Stretch }
 import ./request_log { RequestLog }
 import ./samples { Sample, Worker }
 import ./spans { Span }
@@ -55,7 +55,8 @@ pub fn sum_of_traffic(a: [F64], b: [F64]) -> List<F64> { List.filled_by(a.size, 
 // A kind whose requests are each within one window.
 pub fn brief_kind(name: Str, counts: [F64]) -> Kind {
   starts = counts.map(count => u32(count.to_int() else panic("a count is finite")))
-  Kind { name, counts, starts, soft_starts: counts.map(count => F32(count)), mean_seconds: 0.01 }
+  soft_starts = counts.map(count => SoftCount { amount: F32(count) })
+  Kind { name, counts, starts, soft_starts, mean_seconds: 0.01 }
 }
 
 // A server that idles at 0.05 cores. Each kind has a name, a cost in seconds and its counts.

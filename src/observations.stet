@@ -9,11 +9,20 @@ import ./windows { Timeline }
 // With no more windows than costs, any data fit perfectly. The rest show how uncertain that is.
 const spare_windows = 5
 
+// A count of starts that a short delay hardly changes. The slope is how fast it would, by the
+// window.
+pub data SoftCount { amount: F32 = 0.0, slope: F32 = 0.0 }
+
+fn SoftCount.add(edit self, amount: F64, slope: F64) {
+  @amount += F32(amount)
+  @slope += F32(slope)
+}
+
 pub data Kind {
   name: Text,
-  counts: List<F64>,       // Each request is spread over the windows that it spans.
-  starts: List<u32>,       // Each request is in the window where it began.
-  soft_starts: List<F32>,  // Each request is divided between the two windows nearest its start.
+  counts: List<F64>,             // Each request is spread over the windows that it spans.
+  starts: List<u32>,             // Each request is in the window where it began.
+  soft_starts: List<SoftCount>,  // Each start is divided between the two nearest windows.
   mean_seconds: F64,
 }
 
@@ -225,7 +234,7 @@ fn measure(
   if requests.is_empty() { return none }
 
   var tally = Tally(timeline), starts = List.filled(timeline.readings.size, u32(0))
-  var soft_starts = List.filled(used.size, F32(0.0))
+  var soft_starts = List.filled(used.size, SoftCount {})
   for done, request in requests {
     invariant tally.by_window.size == timeline.readings.size, starts.size == timeline.readings.size
     invariant every i in 0..starts.size {
@@ -260,7 +269,7 @@ fn measure(
 // The marks are evenly spaced between the stretch's ends, where a request counts for nothing, since
 // a delay could have moved it from or to a window that isn't used.
 fn add_soft_start(
-  edit soft_starts: [F32],
+  edit soft_starts: [SoftCount],
   window: Int,
   fraction: F64,
   used: [Int],
@@ -277,11 +286,14 @@ fn add_soft_start(
 
   // The factor makes up for what's lost at the ends, so that an even rate looks even.
   next = stretch.first + marks_passed
+  slope = spaces_per_window.powi(2)
   if stretch.has(next - 1) {
-    soft_starts[next - 1] += F32(spaces_per_window * (1.0 - toward_next))
+    soft_starts[next - 1].add(spaces_per_window * (1.0 - toward_next), -slope)
   }
 
-  if stretch.has(next) { soft_starts[next] += F32(spaces_per_window * toward_next) }
+  if stretch.has(next) {
+    soft_starts[next].add(spaces_per_window * toward_next, slope)
+  }
 }
 
 // The stretches follow one another through the used windows, and part just where one is skipped.

@@ -11,7 +11,7 @@ test "a request's share in an excluded window is left out, and isn't moved to an
       name: "search",
       counts: [0.25, 0.25, 0.0, 0.0, 0.0, 0.0, 0.0, 0.0],
       starts: [1, 0, 0, 0, 0, 0, 0, 0],
-      soft_starts: [2.0, 0.0, 0.0, 0.0, 0.0, 0.0, 0.0, 0.0],
+      soft_starts: [SoftCount { amount: 2.0, slope: -4.0 }] + List.filled(7, SoftCount {}),
       mean_seconds: 2.0,
     },
   ]
@@ -97,18 +97,26 @@ test "a fit is refused just if its used windows are too few for the kinds in the
 }
 
 // Windows 0 to 3 are one stretch, with a mark each 0.8 seconds, and window 5 is another.
-fn soft_starts_of(start: Str) -> List<F32> {
+fn soft_starts_of(start: Str) -> List<SoftCount> {
   var timeline = idle_timeline(9)
   timeline.exclude_all([span(4s, 5s), span(6s, 7s)], :log_gap)
   Observations(timeline, log_of("search {start} 9")).kinds[0].soft_starts
 }
 
+fn soft_amounts_of(start: Str) -> List<F32> { soft_starts_of(start).map(count => count.amount) }
+
 test "a soft start is divided between the nearest marks, and fades at a stretch's ends" {
-  expect soft_starts_of("0") == [0.0, 0.0, 0.0, 0.0, 0.0, 0.0, 0.0]
-  expect soft_starts_of("0.8") == [1.25, 0.0, 0.0, 0.0, 0.0, 0.0, 0.0]
-  expect soft_starts_of("1") == [0.9375, 0.3125, 0.0, 0.0, 0.0, 0.0, 0.0]
-  expect soft_starts_of("3.6") == [0.0, 0.0, 0.0, 0.625, 0.0, 0.0, 0.0]
-  expect soft_starts_of("4.5") == [0.0, 0.0, 0.0, 0.0, 0.0, 0.0, 0.0]
-  expect soft_starts_of("5.25") == [0.0, 0.0, 0.0, 0.0, 1.0, 0.0, 0.0]
-  expect soft_starts_of("5.5") == [0.0, 0.0, 0.0, 0.0, 2.0, 0.0, 0.0]
+  expect soft_amounts_of("0") == [0.0, 0.0, 0.0, 0.0, 0.0, 0.0, 0.0]
+  expect soft_amounts_of("0.8") == [1.25, 0.0, 0.0, 0.0, 0.0, 0.0, 0.0]
+  expect soft_amounts_of("1") == [0.9375, 0.3125, 0.0, 0.0, 0.0, 0.0, 0.0]
+  expect soft_amounts_of("3.6") == [0.0, 0.0, 0.0, 0.625, 0.0, 0.0, 0.0]
+  expect soft_amounts_of("4.5") == [0.0, 0.0, 0.0, 0.0, 0.0, 0.0, 0.0]
+  expect soft_amounts_of("5.25") == [0.0, 0.0, 0.0, 0.0, 1.0, 0.0, 0.0]
+  expect soft_amounts_of("5.5") == [0.0, 0.0, 0.0, 0.0, 2.0, 0.0, 0.0]
+}
+
+test "a soft start's slope says what a delay would do, short of the next mark" {
+  second = each(0, 1, 2, 4, 5)
+  expect soft_starts_of("{second}").map(count => count.amount + 0.125 * count.slope)
+    == soft_amounts_of("{second}.125")
 }

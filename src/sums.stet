@@ -10,9 +10,11 @@ import ./observations { Kind, Observations }
 // The two sides of a sum may differ by this fraction in all.
 const max_surplus = 0.05
 
-// Their ups and downs may differ by this fraction of the variance that its parts have by chance. A
-// delay of a tenth of a window causes under 0.01, or 0.11 if no two used windows are neighbors.
-const tolerance = 0.25
+// Their ups and downs may differ by this fraction of the variance that its parts have by chance.
+const tolerance = 0.15
+
+// A check may start this part of a window after its request.
+const max_delay = 0.1
 
 // The fit has at least this many more points than kinds, to judge its own errors by.
 const spare_points = 40
@@ -55,7 +57,7 @@ pub fn find(seen: Observations) -> List<Sum> {
 // Returns as many of the busiest kinds as can be fitted. The rarest is first, so that parts come
 // before their sums.
 fn candidates(seen: Observations) -> List<Int> {
-  totals = seen.kinds.map(kind => math.sum_of(kind.soft_starts, amount => F64(amount)))
+  totals = seen.kinds.map(kind => math.sum_of(kind.soft_starts, count => F64(count.amount)))
   started = List.filled_by(totals.size, kind => kind).filter(kind => totals[kind] > 0.0)
   started.sorted_by(kind => totals[kind]).last_items(max(seen.seconds.size - spare_points, 0))
 }
@@ -64,9 +66,9 @@ fn candidates(seen: Observations) -> List<Int> {
 fn confirmed(take sum: Sum, seen: Observations) -> Sum? {
   if sum.parts.is_empty() { return none }
 
-  // Taking the windows in twos leaves room for a delay to move a whole burst of requests.
+  // Taking the windows in twos leaves room for each part to have its own delay.
   point_count = seen.seconds.size / 2
-  time = pooled_time(seen, point_count)
+  time = pooled(seen.seconds, point_count)
   whole = pooled_starts(seen.kinds[sum.whole], point_count)
   var rest = copy whole, chance = 0.0
   for part in sum.parts {
@@ -78,6 +80,11 @@ fn confirmed(take sum: Sum, seen: Observations) -> Sum? {
     chance += part.multiple.powi(2) * variance
   }
 
+  // A delay moves a whole burst or rush at once, which chance wouldn't excuse.
+  slopes = pooled_slopes(seen.kinds[sum.whole], point_count)
+  delay = best_delay(math.dot(rest, slopes), math.dot(slopes, slopes))
+  for i, slope in slopes { rest[i] -= delay * slope }
+
   // Anything rarer than a request at each point can't look steady.
   surplus = math.sum(rest)
   if surplus >= F64(point_count)
@@ -87,6 +94,12 @@ fn confirmed(take sum: Sum, seen: Observations) -> Sum? {
 
   if surplus.abs() > max_surplus * math.sum(whole) { return none }
   if departure(rest, whole) <= tolerance * chance { sum } else { none }
+}
+
+// Returns the delay, among those allowed, that best explains a difference. It takes the slopes' dot
+// products with that difference, and with themselves.
+fn best_delay(overlap: F64, size: F64) -> F64 {
+  if size > 0.0 { (overlap / size).clamp(0.0, max_delay) } else { 0.0 }
 }
 
 // The departure that this many random arrivals would have, once their windows are taken in twos.
@@ -104,7 +117,8 @@ fn departure(amounts: [F64], shape: [F64]) -> F64 {
 // Fits a kind to those that are allowed as parts. Each kind has a column, and the last is time's.
 type Search {
   kinds: List<Int>,
-  point_count: Int,
+  columns: Matrix,
+  slopes: Matrix,
   gram: Matrix,
   factor: Cholesky,
   uncertainties: List<F64>,  // The variance of each column's multiple, for each unit of noise.
@@ -113,24 +127,37 @@ type Search {
 fn Search.new(kinds: [Int], seen: Observations) -> Search {
   // With fewer points than windows, the fit is quicker and a delay matters less.
   point_count = min(3 * kinds.size + spare_points, seen.seconds.size)
-  var columns = kinds.map(kind => pooled_starts(seen.kinds[kind], point_count))
-  traffic = List.filled_by(point_count, i => math.sum_of(columns, column => column[i]))
-  columns.push(pooled_time(seen, point_count))
-
-  // Busier points are noisier, so they get less say.
-  for edit column in columns {
-    for i, amount in traffic { column[i] /= (1.0 + amount).sqrt() }
-  }
-
+  starts = kinds.map(kind => pooled_starts(seen.kinds[kind], point_count))
+  traffic = List.filled_by(point_count, i => math.sum_of(starts, column => column[i]))
+  columns = (starts + [pooled(seen.seconds, point_count)]).map(column => weighted(column, traffic))
+  slopes = kinds.map(kind => weighted(pooled_slopes(seen.kinds[kind], point_count), traffic))
   gram = dot_products(columns)
   factor = Cholesky(gram, [kinds.size])
-  Search { kinds, point_count, uncertainties: List.filled(gram.size, 0.0), gram, factor }
+  Search { kinds, uncertainties: List.filled(gram.size, 0.0), columns, slopes, gram, factor }
 }
 
+// Busier points are noisier, so they get less say.
+fn weighted(column: [F64], traffic: [F64]) -> List<F64> {
+  List.filled_by(column.size, i => column[i] / (1.0 + traffic[i]).sqrt())
+}
+
+// This fits the kind's delay along with its parts' multiples.
 fn Search.parts_of(self, column: Int) -> List<Part> {
-  noise = @unexplained(column) / F64(@point_count - @factor.variables.size)
+  slopes = @slopes[column]
+  var overlaps = List.filled(@columns.size, 0.0)
+  for other in @factor.variables + [column] { overlaps[other] = math.dot(@columns[other], slopes) }
+
+  for_starts = @factor.solve(@gram[column])
+  for_slopes = @factor.solve(overlaps)
+  overlap = overlaps[column] - math.dot(for_starts, overlaps)
+  size = math.dot(slopes, slopes) - math.dot(for_slopes, overlaps)
+  delay = best_delay(overlap, size)
+  unexplained = @unexplained(column) - delay * (2.0 * overlap - delay * size)
+  noise = unexplained / F64(slopes.size - @factor.variables.size - 1)
+
   var parts = List<Part>()
-  for other, multiple in @factor.solve(@gram[column])[..column] {
+  for other in 0..column {
+    multiple = for_starts[other] - delay * for_slopes[other]
     is_significant = (multiple / min_significance).powi(2) >= noise * @uncertainties[other]
     if is_significant and multiple >= min_multiple {
       parts.push(Part { kind: @kinds[other], multiple: max(multiple.round(), 1.0) })
@@ -158,11 +185,11 @@ fn Search.unexplained(self, column: Int) -> F64 {
 }
 
 fn pooled_starts(kind: Kind, point_count: Size) -> List<F64> {
-  pooled(kind.soft_starts.map(amount => F64(amount)), point_count)
+  pooled(kind.soft_starts.map(count => F64(count.amount)), point_count)
 }
 
-fn pooled_time(seen: Observations, point_count: Size) -> List<F64> {
-  pooled(seen.seconds, point_count)
+fn pooled_slopes(kind: Kind, point_count: Size) -> List<F64> {
+  pooled(kind.soft_starts.map(count => F64(count.slope)), point_count)
 }
 
 // Divides each window's amount between the two nearest of some evenly spaced points.

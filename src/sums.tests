@@ -1,6 +1,7 @@
 import random { Rng }
 import ./fixtures { brief_kind, sum_of_traffic }
 import ./observations { Stretch }
+import ./scenes { Scene, Shape, draw_scene }
 
 fn sums_of(counts_by_kind: [List<F64>]) -> List<Sum> {
   seconds = List.filled(counts_by_kind[0].size, 1.0)
@@ -86,4 +87,16 @@ test "the search leaves out the rarest kinds, to keep 40 more windows than kinds
     arrivals(edit rng, 1.0, window_count),
   ])
   expect found == if window_count == 43 { [sum_of_first_two(2)] } else { [] }
+}
+
+test "a delay doesn't hide a sum in heavy traffic that swings, or in large bursts" {
+  set_time_limit(120s)
+  var rng = random.new(1)
+  (rate, largest_burst) = each((200.0, 1), (1.0, 20))
+  scene = Scene { ..draw_scene(edit rng, each(Shape.all), rate), largest_burst }
+  baskets = scene.times(0.5).draw_starts(edit rng)
+  searches = scene.draw_starts(edit rng)
+  checks = (baskets + searches).map(start => start + 100ms)
+  seen = scene.observe(edit rng, [("basket", baskets), ("search", searches), ("signin", checks)])
+  expect find(seen) == [sum_of_first_two(2)]
 }
