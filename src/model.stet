@@ -7,6 +7,7 @@ import ./partitions {
   are_together, is_in_one_set, lists_each_once, regrouped_sum, sum_at, times_listed,
 }
 import ./regression { Estimate }
+import ./sums { Sum }
 
 pub data KindRate { name: Text, per_second: F64 }
 
@@ -22,6 +23,25 @@ fn Bundle.new(has_baseline: Bool, kinds: [KindRate]) -> Bundle {
   Bundle { has_baseline, kinds: kinds.sorted_by(kind => kind.per_second) }
 }
 
+// A sum of kinds, by their names. Each part has its multiple.
+pub data Tie { whole: KindRate, parts: List<(F64, KindRate)>, steady_rate: F64 }
+
+fn Tie.new(sum: Sum, seen: Observations) -> Tie {
+  Tie {
+    whole: rate_of(sum.whole, seen),
+    parts: sum.parts.map(part => (part.multiple, rate_of(part.kind, seen))),
+    steady_rate: sum.steady_rate,
+  }
+}
+
+fn Tie.involves(self, term: Bundle) -> Bool {
+  (term.has_baseline and @steady_rate > 0.0) or term.kinds.any(kind => @has(kind.name))
+}
+
+fn Tie.has(self, name: Str) -> Bool {
+  @whole.name == name or @parts.any(((_, kind)) => kind.name == name)
+}
+
 // A line of the results. It has one term, unless several are tied by a sum, as when each search and
 // each basket makes one sign-in check. The data then fix only their total.
 pub data Row { terms: List<Int>, bundle: Bundle, load: Estimate }
@@ -35,6 +55,7 @@ pub fn Row.cost(self) -> Estimate? {
 // A term is a group of kinds, and has one load. The first is the baseline's.
 pub type Model {
   pub readonly terms: List<Bundle>,
+  pub readonly ties: List<Tie>,
   pub readonly loads: Loads,
   pub readonly rows: List<Row>,  // The heaviest comes first.
   pub readonly explained: F64,   // The fraction of the load's variance that the requests explain.
@@ -61,11 +82,23 @@ pub fn Model.new(seen: Observations) -> Model {
     }
   }
 
-  // Each term is one of the groups. A row has several only if the data determine none of them.
+  // Each sum that spans several terms is a tie, and one row has all of the terms that it involves.
+  claim identical(result.ties, ties_between(result.terms, sums.find(seen), seen))
+  claim every tie in result.ties {
+    every a, one in result.terms {
+      every b, other in result.terms {
+        if tie.involves(one) and tie.involves(other) {
+          any row in result.rows { row.terms.has(a) and row.terms.has(b) }
+        }
+      }
+    }
+  }
+
+  // Each term is one of the groups. A row has several only if none of them is separable.
   claim are_terms_of(result.terms, [Groups(seen).steady] + Groups(seen).varying, seen)
   claim every row in result.rows {
     row.bundle.is_drawn_from(row.terms, result.terms) and every term in row.terms {
-      row.terms.size == 1 or not determines_term(result.loads, term, result.terms.size)
+      row.terms.size == 1 or not is_separable(term, result.terms, result.ties, result.loads)
     }
   }
 
@@ -78,7 +111,8 @@ pub fn Model.new(seen: Observations) -> Model {
   sets = [groups.steady] + groups.varying
   terms = terms_of(sets, seen)
   loads = Loads(sets, seen)
-  rows = rows_of(terms, loads)
+  ties = ties_between(terms, sums.find(seen), seen)
+  rows = rows_of(terms, ties, loads)
   prove every a in 0..seen.kinds.size {
     every b in 0..a {
       if are_together(sets, a, b) {
@@ -89,7 +123,12 @@ pub fn Model.new(seen: Observations) -> Model {
     }
   }
 
-  Model { explained: loads.explained_fraction(seen), terms, loads, rows }
+  Model { explained: loads.explained_fraction(seen), terms, ties, loads, rows }
+}
+
+// A sum that's all in one term says no more than that term's proportion does.
+fn ties_between(terms: [Bundle], found: [Sum], seen: Observations) -> List<Tie> {
+  found.map(sum => Tie(sum, seen)).filter(tie => terms.count(term => tie.involves(term)) > 1)
 }
 
 // The first set of kinds goes with the baseline.
@@ -134,7 +173,7 @@ fn rate_of(kind: Int, seen: Observations) -> KindRate {
   }
 }
 
-fn rows_of(terms: [Bundle], loads: Loads) -> List<Row> {
+fn rows_of(terms: [Bundle], ties: [Tie], loads: Loads) -> List<Row> {
   proved require terms.size > 0, every i, term in terms { term.has_baseline == (i == 0) }
   claim result.count(row => row.bundle.has_baseline) == 1
   claim every name: Text {
@@ -148,11 +187,19 @@ fn rows_of(terms: [Bundle], loads: Loads) -> List<Row> {
 
   claim every row in result {
     row.bundle.is_drawn_from(row.terms, terms) and every term in row.terms {
-      row.terms.size == 1 or not determines_term(loads, term, terms.size)
+      row.terms.size == 1 or not is_separable(term, terms, ties, loads)
     }
   }
 
-  sets = separable_sets(terms.size, loads)
+  claim every a in 0..terms.size {
+    every b in 0..terms.size {
+      if not is_separable(a, terms, ties, loads) and not is_separable(b, terms, ties, loads) {
+        any row in result { row.terms.has(a) and row.terms.has(b) }
+      }
+    }
+  }
+
+  sets = separable_sets(terms.size, term => is_separable(term, terms, ties, loads))
   rows = sets.map(set => row_of(set, terms, loads))
 
   prove every name: Text {
@@ -177,12 +224,16 @@ fn rows_of(terms: [Bundle], loads: Loads) -> List<Row> {
   rows.sorted_by(row => -row.load.value)
 }
 
-// Each term whose load the data determine has a set of its own, and the rest share one.
-fn separable_sets(term_count: Size, loads: Loads) -> List<List<Int>> {
+// Each term that can stand alone has a set of its own, and the rest share one.
+fn separable_sets(term_count: Size, stands_alone: fn(Int) -> Bool) -> List<List<Int>> {
   claim lists_each_once(result, term_count)
   claim every set in result {
-    every term in set {
-      set.size == 1 or not determines_term(loads, term, term_count)
+    every term in set { set.size == 1 or not stands_alone(term) }
+  }
+
+  claim every a in 0..term_count {
+    every b in 0..term_count {
+      if not stands_alone(a) and not stands_alone(b) { are_together(result, a, b) }
     }
   }
 
@@ -192,7 +243,7 @@ fn separable_sets(term_count: Size, loads: Loads) -> List<List<Int>> {
       times_listed(other, sets) + tied.count_of(other) == if 0 <= other < term { 1 } else { 0 }
     }
 
-    if determines_term(loads, term, term_count) { sets.push([term]) } else { tied.push(term) }
+    if stands_alone(term) { sets.push([term]) } else { tied.push(term) }
   }
 
   // The whole load is always determined, and so is what's left of it after the other rows.
@@ -200,8 +251,10 @@ fn separable_sets(term_count: Size, loads: Loads) -> List<List<Int>> {
   sets
 }
 
-fn determines_term(loads: Loads, term: Int, term_count: Size) -> Bool {
-  loads.determines(selecting([term], term_count))
+// The fit can seem to determine a tied term, since window edges divide long and short requests
+// differently. But that only shows when in a request the work is done, and not which kind does it.
+fn is_separable(term: Int, terms: [Bundle], ties: [Tie], loads: Loads) -> Bool {
+  not ties.any(tie => tie.involves(terms[term])) and loads.determines(selecting([term], terms.size))
 }
 
 fn row_of(set: [Int], terms: [Bundle], loads: Loads) -> Row {

@@ -3,12 +3,16 @@
 // Each kind's rate is scaled by some factor. If a group's kinds are all scaled alike, so is its
 // load. If they aren't, nobody knows which of them the load belongs to. But no cost is negative, so
 // it's scaled by something between their least factor and their greatest.
-import ./model { Bundle, KindRate, Model }
+import math
+import ./model { Bundle, KindRate, Model, Tie }
 import ./regression { Estimate }
 
 // Typed rates never match a measured proportion exactly. A single figure is still given if the
 // mismatch can move the load by no more than this fraction.
 const proportion_slack = 0.05
+
+// Rates that are copied from the report have three digits, so a sum can be out by this fraction.
+const sum_slack = 0.01
 
 pub type Rate = F64 where 0.0 <= it <= 1e12
 
@@ -114,8 +118,16 @@ fn determined_scales(model: Model, mix: Mix) -> List<Scale> {
     any row in model.rows { row.terms.has(i) and scale.is_reached_by(row.bundle, mix) }
   }
 
+  // If the mix breaks a tie, each scale allows for all of its row.
+  claim if model.ties.any(tie => not keeps(mix, tie)) {
+    every i, scale in result {
+      any row in model.rows { row.terms.has(i) and scale.encloses(row.bundle, mix) }
+    }
+  }
+
   var scales = model.terms.map(term => scale_of(term, mix))
-  keeps_sums = model.loads.determines(scales.map(scale => scale.least))
+  keeps_sums = model.ties.all(tie => keeps(mix, tie))
+    and model.loads.determines(scales.map(scale => scale.least))
     and model.loads.determines(scales.map(scale => scale.most))
   if keeps_sums { return scales }
 
@@ -124,6 +136,16 @@ fn determined_scales(model: Model, mix: Mix) -> List<Scale> {
   }
 
   scales
+}
+
+// The measured rates are a little out too, since the recording's ends cut through some requests.
+fn keeps(mix: Mix, tie: Tie) -> Bool {
+  imbalance(tie, mix) <= imbalance(tie, Mix()) + sum_slack * proposed(tie.whole, mix).per_second
+}
+
+fn imbalance(tie: Tie, mix: Mix) -> F64 {
+  made = math.sum_of(tie.parts, ((multiple, kind)) => multiple * proposed(kind, mix).per_second)
+  (made + tie.steady_rate - proposed(tie.whole, mix).per_second).abs()
 }
 
 spec fn factor_of(kind: KindRate, mix: Mix) -> F64 {

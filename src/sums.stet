@@ -45,8 +45,8 @@ pub fn find(seen: Observations) -> List<Sum> {
   for column, whole in kinds {
     if confirmed(Sum { whole, parts: search.parts_of(column) }, seen) is some(sum) {
       sums.push(sum)
-    } else {
-      // A sum is never a part, since the fit couldn't choose between it and its own parts.
+    } else if not is_even(seen.kinds[whole], seen) {
+      // The fit couldn't choose between a sum and its own parts, or an even kind and time.
       search.allow_as_part(column)
     }
   }
@@ -60,6 +60,12 @@ fn candidates(seen: Observations) -> List<Int> {
   totals = seen.kinds.map(kind => math.sum_of(kind.soft_starts, count => F64(count.amount)))
   started = List.filled_by(totals.size, kind => kind).filter(kind => totals[kind] > 0.0)
   started.sorted_by(kind => totals[kind]).last_items(max(seen.seconds.size - spare_points, 0))
+}
+
+fn is_even(kind: Kind, seen: Observations) -> Bool {
+  starts = pooled_starts(kind, seen.seconds.size / 2)
+  departure(starts, pooled(seen.seconds, starts.size))
+    <= tolerance * random_variance(math.sum(starts), seen)
 }
 
 // Returns none unless the whole keeps pace with its parts, or with those and a steady rate.
