@@ -8,6 +8,7 @@ import math
 import ./companions { Companions }
 import ./observations { Kind, Observations }
 import ./partitions { are_together, lists_each_once, times_listed }
+import ./sums { Sum }
 
 // Kinds are in proportion if their mismatch is at most this fraction of that.
 const tolerance = 0.1
@@ -29,41 +30,53 @@ data Pattern {
 }
 
 // Judges which pairs of kinds keep a fixed proportion, and which kinds keep one to time itself.
-pub type Links { patterns: List<Pattern>, companions: Companions }
+pub type Links { patterns: List<Pattern>, companions: Companions, known_sums: [Sum] }
 
-pub fn Links.new(seen: Observations) -> Links {
-  Links { patterns: seen.kinds.map(kind => pattern_of(kind, seen)), companions: Companions(seen) }
+pub fn Links.new(seen: Observations, known_sums: [Sum]) -> Links {
+  patterns = seen.kinds.map(kind => pattern_of(kind, seen))
+  Links { patterns, companions: Companions(seen), known_sums }
 }
 
 pub fn Links.has(self, a: Int, b: Int) -> Bool {
+  @look_alike(a, b) and not @has_more_parts(a, b) and not @has_more_parts(b, a)
+}
+
+fn Links.look_alike(self, a: Int, b: Int) -> Bool {
   allowed = if @companions.has_enough_windows() { strict_tolerance } else { tolerance }
   are_in_proportion(@patterns[a], @patterns[b], allowed) or @companions.has(a, b)
 }
 
-pub fn Groups.new(seen: Observations) -> Groups {
+// A sum looks like its main part if the others are rare, but a mix needn't keep that proportion.
+// It's the sum that puts them in one row.
+fn Links.has_more_parts(self, whole: Int, kind: Int) -> Bool {
+  sum = @known_sums.first_where(known => known.whole == whole) else return false
+  0 < sum.parts.count(part => @look_alike(part.kind, kind)) < sum.parts.size
+}
+
+pub fn Groups.new(seen: Observations, known_sums: [Sum]) -> Groups {
   claim lists_each_once([result.steady] + result.varying, seen.kinds.size)
 
   // Kinds that are linked share a group.
   claim every a in 0..seen.kinds.size {
     every b in 0..a {
-      if Links(seen).has(a, b) { are_together([result.steady] + result.varying, a, b) }
+      if Links(seen, known_sums).has(a, b) { are_together([result.steady] + result.varying, a, b) }
     }
   }
 
   // Kinds that vary share a group only if a chain of links joins them.
   claim every side: List<Int> {
-    if no_link_leaves(side, seen.kinds.size, (a, b) => Links(seen).has(a, b)) {
+    if no_link_leaves(side, seen.kinds.size, (a, b) => Links(seen, known_sums).has(a, b)) {
       every group in result.varying { is_on_one_side(group, side) }
     }
   }
 
   // Only steady kinds go with the baseline, and no group of just those is kept from it.
-  claim every kind in result.steady { Links(seen).is_steady(kind) }
+  claim every kind in result.steady { Links(seen, known_sums).is_steady(kind) }
   claim every group in result.varying {
-    any kind in group { not Links(seen).is_steady(kind) }
+    any kind in group { not Links(seen, known_sums).is_steady(kind) }
   }
 
-  links = Links(seen)
+  links = Links(seen, known_sums)
   sets = linked_sets(seen.kinds.size, (a, b) => links.has(a, b))
   var groups = Groups { steady: [], varying: [] }
   for done, members in sets {

@@ -9,7 +9,8 @@ fn groups_of(counts_by_kind: [List<F64>]) -> Groups {
   seconds = List.filled(counts_by_kind[0].size, 1.0)
   kinds = counts_by_kind.map(counts => brief_kind("", counts))
   stretches = [observations.Stretch { first: 0, last: seconds.size - 1 }]
-  Groups(Observations { seconds, cpu_seconds: seconds, kinds, stretches })
+  seen = Observations { seconds, cpu_seconds: seconds, kinds, stretches }
+  Groups(seen, sums.find(seen))
 }
 
 // Counts that vary about as much as random arrivals do.
@@ -78,7 +79,8 @@ test "a long request is grouped with the companions that are spread along it" {
     for second in start..start + 8 { log.add_line("page {second}.5 {second + 1}.5") }
   }
 
-  expect Groups(Observations(idle_timeline(120), log)).varying == [[0, 1]]
+  seen = Observations(idle_timeline(120), log)
+  expect Groups(seen, sums.find(seen)).varying == [[0, 1]]
 }
 
 test "kinds that only share a rush hour are kept apart" {

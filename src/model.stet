@@ -74,7 +74,7 @@ pub fn Model.new(seen: Observations) -> Model {
   // Kinds that are linked share a row.
   claim every a in 0..seen.kinds.size {
     every b in 0..a {
-      if Links(seen).has(a, b) {
+      if Links(seen, sums.find(seen)).has(a, b) {
         any row in result.rows {
           row.bundle.has(seen.kinds[a].name) and row.bundle.has(seen.kinds[b].name)
         }
@@ -95,7 +95,8 @@ pub fn Model.new(seen: Observations) -> Model {
   }
 
   // Each term is one of the groups. A row has several only if none of them is separable.
-  claim are_terms_of(result.terms, [Groups(seen).steady] + Groups(seen).varying, seen)
+  spec grouped = Groups(seen, sums.find(seen))
+  claim are_terms_of(result.terms, [grouped.steady] + grouped.varying, seen)
   claim every row in result.rows {
     row.bundle.is_drawn_from(row.terms, result.terms) and every term in row.terms {
       row.terms.size == 1 or not is_separable(term, result.terms, result.ties, result.loads)
@@ -107,11 +108,12 @@ pub fn Model.new(seen: Observations) -> Model {
     result.terms.sum(term => term.times_named(name)) == seen.kinds.count(kind => kind.name == name)
   }
 
-  groups = Groups(seen)
+  found = sums.find(seen)
+  groups = Groups(seen, found)
   sets = [groups.steady] + groups.varying
   terms = terms_of(sets, seen)
   loads = Loads(sets, seen)
-  ties = ties_between(terms, sums.find(seen), seen)
+  ties = ties_between(terms, found, seen)
   rows = rows_of(terms, ties, loads)
   prove every a in 0..seen.kinds.size {
     every b in 0..a {

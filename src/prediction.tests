@@ -182,3 +182,12 @@ test "if requests work and then wait, only a mix that keeps their sum gets one f
     }
   }
 }
+
+test "a mix keeps a sum to within a hundredth, and may leave a part at its measured rate" {
+  model = draw_waiting_server(seed: each(0..4), basket_rate: 5.0, per_basket: 1)
+  basket = predict(model, Mix()).rates.first_where(kind => kind.name == "basket")?.per_second
+    else panic("baskets were measured")
+  factor = each(0.98, 0.992, 1.008, 1.02)
+  mix: List<(Text, Rate)> = [("search", 100.0), ("signin", factor * (100.0 + basket))]
+  expect predict(model, Map.of_pairs(mix)).splits_a_group == ((factor - 1.0).abs() > 0.01)
+}
