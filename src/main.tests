@@ -578,3 +578,23 @@ test "a sign-in check that only half the requests make has its own cost" with sc
     signin         1.50     10.0  10.0 to 10.0  0.0150  0.0150 to 0.0150
     """)
 }
+
+test "points out the kinds that last over half a window" with scenarios {
+  kinds = evenly_working_traffic() + [
+    Traffic { name: "invoice", starts: two_minutes.invoices, length: 750ms, cost: 45ms },
+    Traffic { name: "export", starts: two_minutes.exports, length: 1500ms, cost: 30ms },
+  ]
+  expect_long_report(kinds, report: """
+    Windows: 120 sampled, 120 used, 0 excluded
+    Measured load: 0.180 cores. The requests explain 100.0% of its variance.
+
+    kind     per second  ms each  95% interval    cores        95% interval
+    search         2.00     30.0  30.0 to 30.0   0.0600    0.0600 to 0.0600
+    (idle)                                       0.0500    0.0500 to 0.0500
+    basket         1.00     40.0  40.0 to 40.0   0.0400    0.0400 to 0.0400
+    invoice       0.500     45.0  45.0 to 45.0   0.0225    0.0225 to 0.0225
+    export        0.250     30.0  30.0 to 30.0  0.00750  0.00750 to 0.00750
+
+    * Longer than half a window, so the cost may be low: invoice, export. Try a longer --every.
+    """)
+}
