@@ -1,3 +1,4 @@
+import random
 import ./fixtures { exact_server, log_of, sample, sum_of_traffic, traffic }
 import ./model { KindRate }
 
@@ -62,4 +63,23 @@ test "that warning comes just when over a twentieth of the requests are in the w
   }
 
   expect warns_of_whole_seconds(log, offset, window) == (20 * misplaced > 1009)
+}
+
+// The windows and the requests both vary in length, about means that floats can't hold exactly.
+test "the note on long requests comes just when their mean is over half a window's" (seed: u32) {
+  var rng = random.new(seed), log = ""
+  half = 1us * rng.between(5000, 2_000_000)
+  timeline = Timeline(List.filled_by(31, i => {
+    sample(half * 2 * i + 1us * if i is 0 | 30 { 0 } else { rng.below(4000) }, [])
+  }))
+
+  excess = each(-1000, -1, 0, 1, 1000, 9_000_000)
+  spreads = List.filled_by(rng.below(20), _ => rng.below(4000))
+  for extra in spreads + spreads.map(spread => -spread) + [excess] {
+    start = Moment.epoch() + half * rng.below(50)
+    log += "invoice {start} {start + half + 1us * extra}\n"
+  }
+
+  seen = Observations(timeline, log_of(log))
+  expect costs(Model(seen), seen).contains("the cost may be low: invoice.") == (excess > 0)
 }
