@@ -50,7 +50,12 @@ pub data Observations {
 
 pub fn Observations.total_seconds(self) -> F64 { math.sum(@seconds) }
 
-pub fn Observations.window_seconds(self) -> F64 { @total_seconds() / F64(@seconds.size) }
+pub fn Observations.window_seconds(self) -> F64 {
+  mean_seconds_of(math.sum_of(@seconds, seconds => (1e6 * seconds).round()), @seconds.size)
+}
+
+// Whole microseconds add up exactly, so rounding can't part two means that are equal.
+fn mean_seconds_of(total_micros: F64, count: Size) -> F64 { total_micros / F64(count) / 1e6 }
 
 pub fn Observations.mean_load(self) -> F64 { math.sum(@cpu_seconds) / @total_seconds() }
 
@@ -254,13 +259,13 @@ fn measure(
 
   if used.all(window => tally.by_window[window] == 0) { return none }
 
-  total_seconds = math.sum_of(requests, request => request.span.length().float_seconds())
+  total_micros = math.sum_of(requests, request => F64(request.span.length().micros()))
   Kind {
     name,
     counts: used.map(window => F64(tally.by_window[window]) / F64(one_request)),
     starts: used.map(window => starts[window]),
     soft_starts,
-    mean_seconds: total_seconds / F64(requests.size),
+    mean_seconds: mean_seconds_of(total_micros, requests.size),
   }
 }
 

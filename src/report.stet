@@ -104,10 +104,12 @@ fn cautions(model: Model, seen: Observations) -> List<Text> {
   }
 
   // A request's work is taken to be spread evenly over its length, which matters more if it's long.
-  slow = seen.kinds.filter(kind => kind.mean_seconds > seen.window_seconds())
+  half_window = seen.window_seconds() / 2.0
+  slow = seen.kinds.filter(kind => kind.mean_seconds > half_window).map(kind => kind.name)
   if not slow.is_empty() {
-    names = slow.map(kind => kind.name).join(", ")
-    notes.push("Longer than a window, so the cost may be low: {names}. Try a longer --every.")
+    listed = model.rows.flat_map(row => row.bundle.kinds).map(kind => kind.name)
+    names = listed.filter(name => slow.has(name)).join(", ")
+    notes.push("Longer than half a window, so the cost may be low: {names}. Try a longer --every.")
   }
 
   if model.explained < 0.5 {
