@@ -245,6 +245,8 @@ fn separable_sets(term_count: Size, stands_alone: fn(Int) -> Bool) -> List<List<
       times_listed(other, sets) + tied.count_of(other) == if 0 <= other < term { 1 } else { 0 }
     }
 
+    invariant every other in 0..term { stands_alone(other) or tied.has(other) }
+
     if stands_alone(term) { sets.push([term]) } else { tied.push(term) }
   }
 
@@ -256,7 +258,9 @@ fn separable_sets(term_count: Size, stands_alone: fn(Int) -> Bool) -> List<List<
 // The fit can seem to determine a tied term, since window edges divide long and short requests
 // differently. But that only shows when in a request the work is done, and not which kind does it.
 fn is_separable(term: Int, terms: [Bundle], ties: [Tie], loads: Loads) -> Bool {
-  not ties.any(tie => tie.involves(terms[term])) and loads.determines(selecting([term], terms.size))
+  terms.get(term) is some(bundle)
+    and not ties.any(tie => tie.involves(bundle))
+    and loads.determines(selecting([term], terms.size))
 }
 
 fn row_of(set: [Int], terms: [Bundle], loads: Loads) -> Row {

@@ -120,9 +120,7 @@ fn determined_scales(model: Model, mix: Mix) -> List<Scale> {
 
   // If the mix breaks a tie, each scale allows for all of its row.
   claim if model.ties.any(tie => not keeps(mix, tie)) {
-    every i, scale in result {
-      any row in model.rows { row.terms.has(i) and scale.encloses(row.bundle, mix) }
-    }
+    every i, scale in result { allows_for_row(scale, i, model, mix) }
   }
 
   var scales = model.terms.map(term => scale_of(term, mix))
@@ -131,7 +129,11 @@ fn determined_scales(model: Model, mix: Mix) -> List<Scale> {
     and model.loads.determines(scales.map(scale => scale.most))
   if keeps_sums { return scales }
 
-  for row in model.rows {
+  for done, row in model.rows {
+    invariant every earlier in model.rows[..done] {
+      every i in earlier.terms { allows_for_row(scales[i], i, model, mix) }
+    }
+
     for term in row.terms { scales[term] = scale_of(row.bundle, mix) }
   }
 
@@ -162,6 +164,10 @@ spec fn Scale.encloses(self, bundle: Bundle, mix: Mix) -> Bool {
   not any factor: F64 {
     is_factor_of(factor, bundle, mix) and (factor < @least or factor > @most)
   }
+}
+
+spec fn allows_for_row(scale: Scale, term: Int, model: Model, mix: Mix) -> Bool {
+  any row in model.rows { row.terms.has(term) and scale.encloses(row.bundle, mix) }
 }
 
 spec fn Scale.is_reached_by(self, bundle: Bundle, mix: Mix) -> Bool {
