@@ -223,6 +223,11 @@ fn rows_of(terms: [Bundle], ties: [Tie], loads: Loads) -> List<Row> {
     is_in_one_set(i, sets)
   }
 
+  // A term is in the row that lists its number.
+  prove every i in 0..terms.size {
+    any row in rows { row.bundle.includes(terms[i]) }
+  }
+
   rows.sorted_by(row => -row.load.value)
 }
 
