@@ -115,7 +115,7 @@ test "any recording and log give finite figures, or too few windows" (seed: u32)
   var rng = random.new(seed), at = 0s, cpu = 0s, log = ""
   lengths = [0s, 1us, 10ms, 1s, 1s + 1us, 1h, 100_000h]
   var taken = List<samples.Sample>()
-  for _ in 0..8 + rng.below(30) {
+  for _ in 0..each(8, 45) + rng.below(30) {  // Only the longer ones are searched for sums.
     taken.push(sample(at, [worker(1, cpu)]))
     for visit in ["a", "b c", "a d", "e"] {
       if rng.chance(0.7) { continue }

@@ -1,7 +1,8 @@
 #!/usr/bin/env python3
 """Fits a made-up day of one-second windows, with 50 kinds and about two million requests.
 
-Beside those, each page is followed by two images, up to a second later.
+Beside those, each page is followed by two images, up to a second later, and each search and each
+basket makes a sign-in check.
 """
 import json
 import math
@@ -12,6 +13,7 @@ import subprocess
 WINDOWS = 86_400
 MIDNIGHT = 1_799_280_000  # 2027-01-07
 rng = random.Random(1)
+shoppers = random.Random(2)
 cost_ms = {f"kind{number}": rng.uniform(0.2, 0.9) for number in range(50)}
 kinds = list(cost_ms)
 
@@ -28,11 +30,17 @@ with open("samples.jsonl", "w") as samples, open("requests.log", "w") as log:
             start = MIDNIGHT + second + rng.random()
             cpu_ms += rng.expovariate(1 / cost_ms[kind])
             log.write(f"{kind} {start:.3f} {start + 0.002:.3f}\n")
-            if kind in kinds[:2]:
+            if rng.random() < 0.04:
                 page = MIDNIGHT + second + rng.random()
                 log.write(f"page {page:.3f} {page + 0.4:.3f}\n")
                 for image in [page + rng.random(), page + rng.random()]:
                     log.write(f"image {image:.3f} {image + 0.002:.3f}\n")
+
+        for kind in shoppers.choices(["search", "basket"], k=shoppers.randrange(4)):
+            start = MIDNIGHT + second + shoppers.random()
+            check = start + shoppers.uniform(0, 0.1)
+            log.write(f"{kind} {start:.3f} {start + 0.4:.3f}\n")
+            log.write(f"signin {check:.3f} {check + 0.002:.3f}\n")
 
 fit = [os.environ["PROGRAM"], "fit", "samples.jsonl", "requests.log"]
 report = subprocess.run(fit, stdout=subprocess.PIPE, text=True, check=True).stdout
@@ -43,3 +51,6 @@ assert len(rows) == 50
 assert sum(float(row[3]) <= cost_ms[row[0]] <= float(row[5]) for row in rows) >= 44
 assert all(float(row[5]) - float(row[3]) < 0.2 for row in rows)
 assert "\npage + 2 image " in report
+
+[note] = [line for line in report.splitlines() if "always add up" in line]
+assert sorted(note[2:].split(":")[0].split(" + ")) == ["2 signin", "basket", "search"]
