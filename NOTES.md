@@ -1,22 +1,8 @@
 # Notes
 
 ## Open questions
-- Should rule 5 also cover which windows get excluded? Today a gap's reach and the default silence
-  are judged from all the log's lines during the recording, excluded windows included.
-  So many slow requests in an excluded window can widen a gap, and leave fewer windows to fit. A
-  60-second stall cost 163 of 600 windows, though the costs stayed right. Leaving those requests out
-  would save windows, but would miss lost ones that were as slow.
-- Should a gap reach back by the slowest kind's length? Today a kind that's under 1% of the requests
-  doesn't count, so its lost work can be in used windows. With ten gaps in five minutes, a rare
-  5-second invoice that cost 500 ms read 441 (400 to 483). But if it counted, one hour-long
-  connection could exclude a whole recording.
-- Should kinds that add up to another after a delay share a row? The spec only names proportions, and
-  a sum is found only if it's exact in every window, which a real log's seldom is. If requests work
-  evenly, their separate costs are right. If they work and then wait, they can be far out: a 1 ms
-  sign-in check, made by each 0.3-second search and 0.5-second basket, read 16 (12 to 21). One row
-  would always be safe, but would hide which of them is responsible.
-- Should the recorder read a control group's counter too? That would count the children whose time
-  Linux throws away (README.md), but the server would need a group of its own.
+- Which order should the note on long requests have? The ticket asked for both the order that it had,
+  which was alphabetical, and "invoice, export". It follows the table, which gives the latter.
 
 ## Rules that must always hold
 1. Each request counts as exactly one request, across the windows that it spans and no others.
@@ -24,9 +10,12 @@
 3. Kinds that always occur in the same proportion are reported together, and never given separate
    costs that the data can't support, even when window edges often fall between them.
 4. Kinds that vary independently keep their own costs.
-5. An excluded window never affects a cost, by its processor time or by its requests.
+5. An excluded window never affects a cost, or which kinds share a row, by its processor time or by
+   its requests. This doesn't cover which windows get excluded.
 6. Every window is either used or counted as excluded.
 7. A predicted load never treats a kind that wasn't measured as free.
+8. Kinds that always add up to another are never given separate costs that the data can't support,
+   within the limits that README.md gives.
 
 ## Other rules
 - A gap in the log is a long silence, a damaged line or either end of the log.
@@ -50,8 +39,11 @@
 - A shared row's cost is for one of the rarest kind, with the others that go with it. That kind is
   named first, so an edge of the recording can turn `basket + stock` into `stock + basket`.
 - A kind with a steady rate, such as a health check, is reported with the idle baseline.
-- Kinds that add up to other kinds exactly, in every window, share a row too. If there are several
-  such sums, they all share that one row.
+- Kinds whose shares add up to other kinds' exactly, in every window, share a row however few the
+  windows are.
+- A sum isn't in proportion to one of its parts, however rare the others are.
+- A mix keeps a sum if it's out by no more than the measured rates are, plus a hundredth of the
+  check's proposed rate. If the shares add up exactly in every window, the mix has to be exact too.
 - A shared row's load is the total of its kinds' loads, which needn't be equal.
 - A kind's mean length is that of its requests that reach a used window, each taken whole.
 - A mix that separates things that share a row gets a range, and no single figure.

@@ -14,7 +14,8 @@ longer than requests, and the mix of traffic has to vary between them.
 
 **If a process ignores SIGCHLD, Linux throws away the time of its children as they end,** so requests
 that it forks for look nearly free. `record` warns of this. It can't see the same loss from
-`SA_NOCLDWAIT`, or from a helper that's orphaned before any sample sees it.
+`SA_NOCLDWAIT`, or from a helper that's orphaned before any sample sees it. It doesn't read a control
+group's counter, which would have that time.
 
 The log has a line for each request, with a one-word kind, a start and an end. Times are Unix seconds
 or RFC 3339, by the same machine's clock. Give `-` to read it from standard input. Times in whole
@@ -49,6 +50,13 @@ A window is excluded if any of the server's processes disappears in it, or if th
 gap is a long silence, a damaged line or either end of the log. **A few dropped lines go unnoticed.**
 A damaged line excludes all the time between its two neighbors, so keep a log that has any in order.
 
+A gap reaches back by the length of all but the slowest 1% of requests, so **a rare slow kind may
+read low near gaps.** That reach and the default silence are judged from the whole recording, so
+slow requests in an excluded window can still get more windows excluded.
+
+**A request that does its work and then waits reads low,** by an eighth if it lasts 0.75 of a window.
+The report names each kind whose mean length is over half a window. Make windows ten times as long.
+
 ## Kinds that share a row
 Two kinds share a row if their numbers keep a fixed proportion, either window by window or after
 allowing for a delay. Requests may be slow, and a companion may start up to a window after its
@@ -63,12 +71,33 @@ some of the time. The tool has only the counts to go by, so there are limits:
 - **Nearly always counts as always.** A companion that's missing under one time in twenty usually
   shares the row. One that's missing one time in ten may, unless you record for several minutes. In
   large bursts, so may a delayed one that comes only half the time.
-- **A kind that several others each make,** such as a sign-in check, usually gets its own row. Their
-  costs may then be wrong, unless windows are much longer than requests.
 - **Rare kinds** with a handful of requests can share a row by coincidence. With 60 windows, so does
   about one pair of busier kinds in 20,000.
 - **Requests that come like clockwork,** as from a timer or a fixed-rate load test, have too few ups
   and downs to follow, so a delayed companion may get its own row. Vary the rate.
+
+## Kinds that add up to another
+If each search and each basket makes a sign-in check, the data can't say what the check costs by
+itself. So the three share a row, such as `basket + 2 search + 3 signin`. A mix that keeps the sum
+gets one figure, and one that breaks it gets a range. **Leaving the check's lines out of the log
+charges its cost to the kinds that make it,** and they then get a row each.
+
+A kind is a sum if its starts match those of other kinds, each taken a whole number of times. The
+totals have to agree to a twentieth, and the ups and downs to 15% of the variance that chance would
+give. Requests may be of any length. Other kinds keep their rows, and so does a check that a random
+half of the requests make. These are the limits:
+- **Record 100 used windows or more,** and 40 more than there are kinds. If there are more kinds than
+  that, the rarest aren't considered. With under 43 windows, only an exact sum is found.
+- **The check has to start within a tenth of a window** after its request, or the sum may be missed.
+- **Nearly always counts as always.** Up to a twentieth of the checks may be missing, or come from
+  elsewhere. With more, the kinds keep their rows, and their costs may be wrong if requests wait.
+- **A rare kind may be left out of the sum** if it has only a dozen or so requests, or makes under a
+  thousandth of the checks. Dropped lines make that likelier. Its own cost may then be wrong.
+- **A steady kind that makes the check brings the idle load into the row.** If it comes less than once
+  a window, or many windows are excluded, it may be left out, or the sum missed.
+- **Pairs such as two of one kind for three of another** may hide a sum that they're part of.
+- **If every other window is excluded,** about one sum in 200 is missed in light or bursty traffic.
+- **Several unrelated sums all share one row.** Its total is still right.
 
 ## What's proved
 The proofs are about runs that finish. They don't rule out a crash, and one that refers to a tested
@@ -98,9 +127,10 @@ part, such as the judgment of a pair of kinds, supposes that the part gives an a
 
 **Rows**
 - Each measured kind is in exactly one row, and so is the idle baseline.
-- Two kinds that are judged to keep a proportion share a row. Kinds share one only if a chain of such
-  pairs joins them, they're judged steady, or the data are judged not to fix their loads. Those three
-  judgments are only tested.
+- Two kinds that are judged to keep a proportion share a row, and so do the kinds of a sum that's
+  found. Kinds share one only if a chain of such pairs joins them, they're judged steady, they or
+  their companions are in sums, or the data are judged not to fix their loads. Those judgments, and
+  finding the sums and the kinds in them, are only tested.
 - The solver returns all the loads that it's asked for, and none is negative.
 
 **Predictions**
@@ -111,6 +141,8 @@ part, such as the judgment of a pair of kinds, supposes that the part gives an a
 - For any mix, the interval covers the fit's estimates for a low and a high set of factors. Each
   kind's own is between its two, and both belong to something in its row. That the estimates are near
   the server's true load is only tested.
+- If a mix is judged to break a sum, each kind's two factors allow for everything in its row. That
+  judgment is only tested.
 
 ## What's checked on every run
 No reported cost, load or interval is negative, and each figure is inside its interval. No gap's
@@ -123,13 +155,13 @@ reach is negative.
   compare each row and each prediction with the true load.
 - That a kind's mean length, which is used in judging rows, leaves out requests that reach no used
   window. Drawn runs also check that a whole report ignores what happens in excluded windows.
-- Which kinds keep a proportion. The tests draw light, heavy, bursty and rush-hour traffic, with delays.
+- Which kinds keep a proportion or add up to another. The tests draw light, heavy, bursty and
+  rush-hour traffic, with delays. They also check that the counts behind a sum ignore excluded windows.
 - The intervals. In simulations about 95% hold the truth, and nearer 90% if traffic and background
   work both drift. They can't allow for unlogged work that follows the traffic, or for a saturated
   server, whose load doesn't vary. Nor do they allow for a request that does its work and then waits.
-  If that takes 0.9 of a window, its cost is a fifth too low, so make windows ten times as long.
 - That a fit is refused exactly when the used windows are too few for the kinds in them.
 
 A day of one-second windows with 2 million requests of 50 kinds is fitted in under a second. With
-20 million of 500 kinds, it takes about 40 seconds and 1.6 GB. The time grows at least as the square
+20 million of 500 kinds, it takes about 40 seconds and 2 GB. The time grows at least as the square
 of the number of kinds, so an hour with 2,000 takes about a minute. Leave ids out of their names.
