@@ -62,10 +62,10 @@ fn candidates(seen: Observations) -> List<Int> {
   started.sorted_by(kind => totals[kind]).last_items(max(seen.seconds.size - spare_points, 0))
 }
 
+// This takes the windows singly, since in twos a kind that comes in every other one would be even.
 fn is_even(kind: Kind, seen: Observations) -> Bool {
-  starts = pooled_starts(kind, seen.seconds.size / 2)
-  departure(starts, pooled(seen.seconds, starts.size))
-    <= tolerance * random_variance(math.sum(starts), seen)
+  starts = kind.soft_starts.map(count => F64(count.amount))
+  departure(starts, seen.seconds) <= tolerance * random_variance(math.sum(starts), seen)
 }
 
 // Returns none unless the whole keeps pace with its parts, or with those and a steady rate.
@@ -108,8 +108,8 @@ fn best_delay(overlap: F64, size: F64) -> F64 {
   if size > 0.0 { (overlap / size).clamp(0.0, max_delay) } else { 0.0 }
 }
 
-// The departure that this many random arrivals would have, once their windows are taken in twos.
-// Soft starts vary more in short stretches.
+// The departure that this many random arrivals would have, with the windows in twos. It's a little
+// more if they're taken singly. Soft starts vary more in short stretches.
 fn random_variance(count: F64, seen: Observations) -> F64 {
   0.55 * count * (1.0 + F64(seen.stretches.size) / F64(seen.seconds.size))
 }

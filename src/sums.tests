@@ -58,6 +58,14 @@ test "a steady rate on top of a sum is measured" {
   expect sum.parts == sum_of_first_two(2).parts and fixtures.is_near(sum.steady_rate, 2.0)
 }
 
+test "a kind that comes in a short cycle is a part, and not a steady rate" {
+  var rng = random.new(1)
+  period = each(2..5)
+  polls = List.filled_by(100, i => F64(1 + i % period))
+  searches = arrivals(edit rng, 10.0)
+  expect sums_of([polls, searches, sum_of_traffic(polls, searches)]) == [sum_of_first_two(2)]
+}
+
 test "timers whose rates add up aren't a sum" {
   timers =
     [6, 3, 2].map(period => List.filled_by(600, i => if i % period == 0 { 1.0 } else { 0.0 }))
