@@ -1,11 +1,11 @@
 # Notes
 
 ## Open questions
-- Which order should the note on long requests have? The ticket asked for both the order that it had,
-  which was alphabetical, and "invoice, export". It follows the table, which gives the latter.
+None.
 
 ## Rules that must always hold
-1. Each request counts as exactly one request, across the windows that it spans and no others.
+1. Each request counts as exactly one request, across the windows that it spans and no others,
+   unless a rule for kinds leaves it out.
 2. No cost is negative, and nor is the idle baseline.
 3. Kinds that always occur in the same proportion are reported together, and never given separate
    costs that the data can't support, even when window edges often fall between them.
@@ -16,6 +16,9 @@
 7. A predicted load never treats a kind that wasn't measured as free.
 8. Kinds that always add up to another are never given separate costs that the data can't support,
    within the limits that README.md gives.
+9. An access log gives the same report as a plain log of the same requests.
+10. Each line that isn't blank or a comment counts once: under one kind, as left out, or as damaged.
+11. Rules for kinds never change which windows are used.
 
 ## Other rules
 - A gap in the log is a long silence, a damaged line or either end of the log.
@@ -46,8 +49,21 @@
   check's proposed rate. If the shares add up exactly in every window, the mix has to be exact too.
 - A shared row's load is the total of its kinds' loads, which needn't be equal.
 - A kind's mean length is that of its requests that reach a used window, each taken whole.
+- The note on long requests names its kinds in the table's order.
 - A mix that separates things that share a row gets a range, and no single figure.
 - A fit needs six more usable windows than there are kinds in them.
 - `--for` is rounded up to a whole number of windows.
 - A recording's last line may be incomplete. Any other bad line in it is an error.
+- If a format has a field twice, the first is read. Names of fields are ASCII, and their case matters.
+- The format alone decides which fields are read. A bad `$msec` makes a line damaged even if it has a
+  good `$time_local`, and a malformed `$request` doesn't fall back on `$request_uri`.
+- An access log's lines aren't trimmed, so a stray space at either end can make one damaged.
+- A path or a kind is unprintable if it isn't UTF-8, or has a control character or a mark that
+  changes the direction of text. What follows a path's `?` doesn't matter.
+- A log whose lines all have a bad time or length is refused like one in which no line matches.
+- Only a rule's `-` leaves a request out. Without `--kinds`, a kind or a path of `-` is like any other.
+- A rule may give the kind `other`. Its requests count as matched, and share the unmatched ones' row.
+- A rule that matches no request adds no kind, not even to the note on those that weren't measured.
+- A `#` after a rule's first word is part of the rule, and doesn't start a comment.
+- If every request is left out, the report has just the idle row.
 - The exit code is 2 for a wrong command line, and 1 if the work can't be done.
