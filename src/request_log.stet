@@ -1,5 +1,5 @@
-// Reads a log whose lines are `KIND START END`.
-import time
+// Collects the requests in a log, and the lines that are damaged.
+import ./entries
 import ./spans { Span }
 
 // `kind` is a position in the log's `kind_names`.
@@ -31,11 +31,11 @@ pub fn RequestLog.add_line(edit self, line: [u8]) {
   // A line is skipped, or is one request of the kind that it names, or is noted as damaged.
   claim if line.trim().is_empty() or line.trim().starts_with("#") {
     @requests == old @requests and @damaged_lines == old @damaged_lines
-  } else if parse_line(line.trim()) is some((name, span)) {
+  } else if entries.parse_plain(line) is some(entry) {
     @requests.last() is some(added)
       and @requests == old @requests + [added]
-      and added.span == span
-      and @kind_names()[added.kind] == name
+      and added.span == entry.span
+      and @kind_names()[added.kind] == entry.path
       and @damaged_lines == old @damaged_lines
   } else {
     @damaged_lines.last() is some(added)
@@ -51,38 +51,11 @@ pub fn RequestLog.add_line(edit self, line: [u8]) {
   content = line.trim()
   if content.is_empty() or content.starts_with("#") { return }
 
-  (name, span) = parse_line(content) else {
+  entry = entries.parse_plain(line) else {
     @damaged_lines.push(DamagedLine { line_number: @line_count, position: @requests.size })
     return
   }
 
   next_kind = @kinds.size
-  @requests.push(Request { kind: @kinds.get_or_insert(name, next_kind), span })
-}
-
-// A kind is one word, so two lines that ran together can't pass for a request of a new kind.
-fn parse_line(line: [u8]) -> (Str, Span)? {
-  [kind, start_text, end_text] = line.words().list() else return none
-  name = try kind.utf8()
-  start = try parse_time(start_text)
-  end = try parse_time(end_text)
-  if end < start or name.chars.any(letter => letter.is_unsafe_to_print()) { return none }
-  (name, Span { start, end })
-}
-
-fn parse_time(text: [u8]) -> Moment? { parse_unix_seconds(text) else time.parse(text) }
-
-// A float would round the microseconds. Anything finer than those is dropped.
-fn parse_unix_seconds(text: [u8]) -> Moment? {
-  (whole, fraction) = text.cut('.')
-  seconds = try whole.to_u64()
-  if seconds > time.max_millis / 1000 { return none }  // RFC 3339 also ends with the year 9999.
-
-  var moment = Moment.from_seconds(Int(seconds)), place = 1s
-  for digit in (fraction else return moment) {
-    place /= 10
-    moment += place * (try digit.to_digit(10))
-  }
-
-  moment
+  @requests.push(Request { kind: @kinds.get_or_insert(entry.path, next_kind), span: entry.span })
 }

@@ -32,11 +32,6 @@ test "remembers where a line was damaged" {
   expect log.kind_names() == ["basket"]
 }
 
-test "a time reads back to the microsecond" (seconds: u32, fraction: u32) {
-  micros = Int(fraction) % 1_000_000
-  expect parse_time("{seconds}.{micros.zero_pad(6)}") == Moment.from_seconds(seconds) + 1us * micros
-}
-
 test "any line is a request or is damaged" (position: u8, byte: u8) {
   var line = copy "search 1799000000.25 2027-01-07T20:00:00.5Z".bytes
   line[1 + Int(position) % (line.size - 1)] = byte
