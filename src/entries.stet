@@ -4,6 +4,11 @@ import ./spans { Span }
 
 pub data Entry { method: [u8]? = none, path: Str, span: Span }
 
+pub fn is_blank_or_comment(line: [u8]) -> Bool {
+  content = line.trim()
+  content.is_empty() or content.starts_with("#")
+}
+
 // The logged kind stands for the path. It's one word, so two lines that ran together can't pass for
 // a request of a new kind.
 pub fn parse_plain(line: [u8]) -> Entry? {

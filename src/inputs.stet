@@ -1,11 +1,16 @@
 // Reads the two files that a fit needs.
 import io
 import json
+import ./access_log { AccessFormat }
 import ./request_log { RequestLog }
 import ./samples { Sample }
 import ./windows { Timeline }
 
-pub type InputError = bad_sample(line_number: Int) | too_few_samples | no_requests
+pub type InputError =
+  | bad_sample(line_number: Int)
+  | too_few_samples
+  | no_requests
+  | nothing_in_format
 
 InputError is Shown {
   fn text(self) -> LogLine {
@@ -13,6 +18,7 @@ InputError is Shown {
       :bad_sample(line_number) => "line {line_number} of the recording isn't a sample"
       :too_few_samples => "the recording has fewer than two samples"
       :no_requests => "no line of the log is KIND START END, with times in Unix seconds or RFC 3339"
+      :nothing_in_format => "no line of the log matches --format, with a good time and length"
     }
   }
 }
@@ -34,9 +40,12 @@ pub fn read_timeline(path: Path) -> Timeline {
 }
 
 // Reads standard input if there's no path.
-pub fn read_log(path: Path?) -> RequestLog {
-  var log = RequestLog()
+pub fn read_log(path: Path?, format: AccessFormat?) -> RequestLog {
+  var log = RequestLog(format)
   io.reader_or_stdin(path).each_line(line => log.add_line(line))
-  if log.requests.is_empty() { fail InputError.no_requests }
+  if log.requests.is_empty() {
+    fail if format is none { InputError.no_requests } else { InputError.nothing_in_format }
+  }
+
   log
 }

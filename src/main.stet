@@ -3,8 +3,10 @@ import cli
 import io
 import sockets
 import tasks
+import ./access_log { AccessFormat, MissingFields }
 import ./gaps
 import ./inputs
+import ./layouts { LayoutError }
 import ./model { Model }
 import ./observations { Observations }
 import ./prediction { Mix, Rate, predict }
@@ -50,13 +52,14 @@ data Fit {
   // predict the load with this many requests a second of this kind
   mix: Rates,
   max_silence: Length?,  // a longer silence is a gap (by default, judged from the log's rate)
+  format: Text?,         // the log is nginx's, with this log_format
 }
 
 Command is cli.Cli
 Record is cli.Cli { interval as "--every TIME", length as "--for TIME" }
 
 Fit is cli.Cli {
-  mix as "--mix KIND=RATE", max_silence as "--max-silence TIME"
+  mix as "--mix KIND=RATE", max_silence as "--max-silence TIME", format as "--format TEXT"
 }
 
 // A signal is the usual way to end a recording, so it isn't a failure, whatever it interrupts.
@@ -84,8 +87,9 @@ fn fit(recording: Path, log_path: Path?, options: Fit) {
     last Observations.new returned observed and identical(observed, fitted)
   }
 
+  format = options.format.map(text => AccessFormat(text))
   var timeline = inputs.read_timeline(recording)
-  log = inputs.read_log(log_path)
+  log = inputs.read_log(log_path, format)
   max_silence = options.max_silence else gaps.default_max_silence(log, timeline.span())
   timeline.exclude_all(gaps.find(log, timeline.span(), max_silence), :log_gap)
 
@@ -109,6 +113,12 @@ fn run(command: Command) {
 
 fn main() -> u8 {
   command = cli.read<Command>("reqcost") catch e { return cli.report(e) }
-  run(command) catch e { return io.report(1, "reqcost: {e}") }
+  run(command) catch e {
+    return match e {
+      LayoutError(_) | MissingFields(_) => cli.report(cli.invalid("reqcost", "--format {e}"))
+      else => io.report(1, "reqcost: {e}")
+    }
+  }
+
   0
 }

@@ -598,3 +598,84 @@ test "points out the kinds that last over half a window" with scenarios {
     * Longer than half a window, so the cost may be low: invoice, export. Try a longer --every.
     """)
 }
+
+const combined_format =
+  `$remote_addr - $remote_user [$time_local] "$request" $status $body_bytes_sent`
+    + ` "$http_referer" "$http_user_agent" $msec $request_time`
+
+test "refuses a format that's wrong, before it reads any file" with scenarios {
+  (format, fault) = each(
+    (combined_format.trim_suffix(" $request_time"), "needs a length ($request_time)"),
+    (
+      "$request_time",
+      "needs an end ($msec, $time_iso8601 or $time_local) and a path ($request or $request_uri)",
+    ),
+    ("$msec $request_time $request $", "has a $ without a name"),
+    ("$msec $request_time $status$request", "has two fields that touch: $status and $request"),
+  )
+  scenarios.run(main, autostart: false, () => {
+    outcome = run_command("fit absent absent --format '{format}'")
+    expect outcome.exit_code == 2 and outcome.stdout == ""
+    expect outcome.stderr == "reqcost: --format {fault} (see --help)\n"
+  })
+}
+
+const combined_line =
+  `192.0.2.7 - - [07/Jan/2027:00:59:59 +0100] "GET /search HTTP/1.1" 200 512 "-"`
+    + ` "Mozilla/5.0 (X11; Linux)" 1799279999.000 0.100`
+
+test "says so if no line matches the format" with scenarios {
+  with_pharmacy(0s, () => {
+    log = each(combined_line, "", `1.5 - "GET / HTTP/1.1"`)
+    expect run_command(`fit samples - --format '$msec $request_time "$request"'`, input: log)
+      == CommandResult {
+        exit_code: 1,
+        stderr: "reqcost: no line of the log matches --format, with a good time and length\n",
+      }
+  })
+}
+
+// Writes a drawn minute of requests twice, to `plain` and to `access`. There may be damaged lines,
+// comments, a silence and times in whole seconds.
+fn write_drawn_logs(seed: Int) {
+  var rng = random.new(seed), recording = "", plain = "", access = "", cpu = 0s
+  paths = ["/", "/item/1", "/item/2", "/health", "-", "(malformed)"]
+  silence = rng.below(100)
+  is_coarse = rng.chance(0.2)
+  for second in 10..=70 {
+    recording += sample(1s * second + 500ms, [worker(1, cpu)]).line()
+    cpu += 1ms * rng.below(500)
+    if silence <= second < silence + 12 { continue }
+
+    for _ in 0..rng.below(10) {
+      path = paths[rng.below(paths.size)]
+      end_ms = 1000 * second + if is_coarse { 0 } else { rng.below(1000) }
+      length_ms = rng.below(if path == "/health" { 3000 } else { 300 })
+      request = if path == "(malformed)" { "-" } else { "GET {path}?q={rng.below(9)} HTTP/1.1" }
+      plain += "{path} {Moment.from_ms(end_ms - length_ms)} {Moment.from_ms(end_ms)}\n"
+      access += "\"{request}\" 200 {F64(end_ms) / 1000.0} {F64(length_ms) / 1000.0}\r\n"
+    }
+
+    if rng.chance(0.1) {
+      stray = ["\n", " \t\n", " # a comment\n", "???\n"][rng.below(4)]
+      plain += stray
+      access += stray
+    }
+  }
+
+  write_file("samples", recording)
+  write_file("plain", plain)
+  write_file("access", access)
+}
+
+const drawn_format = `--format '"$request" $status $msec $request_time'`
+
+test "an access log gives the same report as a plain log of the same requests" (seed: u32)
+    with scenarios {
+  scenarios.run(main, autostart: false, () => {
+    write_drawn_logs(seed)
+    expected = run_command("fit samples plain --mix /=9")
+    expect expected.stdout.starts_with("Windows: 60 sampled")
+    expect run_command("fit samples access --mix /=9 {drawn_format}") == expected
+  })
+}
