@@ -1,5 +1,6 @@
 // Helpers that several modules' tests share.
 import random
+import ./kind_rules { Rules }
 import ./observations { Kind, Observations, SoftCount, Stretch }
 import ./request_log { RequestLog }
 import ./samples { Sample, Worker }
@@ -28,6 +29,12 @@ pub fn log_of(text: Str) -> RequestLog {
   var log = RequestLog()
   for line in text.lines() { log.add_line(line) }
   log
+}
+
+pub fn rules_of(text: Str) -> Rules {
+  var rules = Rules()
+  for line in text.lines() { rules.add_line(line) }
+  rules
 }
 
 pub fn worker(pid: Int, cpu: Duration) -> Worker { Worker { pid, started: 0s, cpu } }
