@@ -25,8 +25,8 @@ pub fn span(start: Duration, end: Duration) -> Span {
   Span { start: Moment.epoch() + start, end: Moment.epoch() + end }
 }
 
-pub fn log_of(text: Str) -> RequestLog {
-  var log = RequestLog()
+pub fn log_of(text: Str, take rules: Rules? = none) -> RequestLog {
+  var log = RequestLog(rules: rules)
   for line in text.lines() { log.add_line(line) }
   log
 }

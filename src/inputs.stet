@@ -1,7 +1,8 @@
-// Reads the two files that a fit needs.
+// Reads the files that a fit needs.
 import io
 import json
 import ./access_log { AccessFormat }
+import ./kind_rules { Rules }
 import ./request_log { RequestLog }
 import ./samples { Sample }
 import ./windows { Timeline }
@@ -39,9 +40,15 @@ pub fn read_timeline(path: Path) -> Timeline {
   Timeline(samples)
 }
 
+pub fn read_rules(path: Path) -> Rules {
+  var rules = Rules()
+  io.reader(path).each_line(line => rules.add_line(line))
+  rules
+}
+
 // Reads standard input if there's no path.
-pub fn read_log(path: Path?, format: AccessFormat?) -> RequestLog {
-  var log = RequestLog(format)
+pub fn read_log(path: Path?, format: AccessFormat?, take rules: Rules?) -> RequestLog {
+  var log = RequestLog(format, rules)
   io.reader_or_stdin(path).each_line(line => log.add_line(line))
   if log.requests.is_empty() {
     fail if format is none { InputError.no_requests } else { InputError.nothing_in_format }

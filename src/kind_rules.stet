@@ -54,6 +54,14 @@ pub fn Rules.add_line(edit self, line: [u8]) {
 
 pub type Verdict = matched(kind: Str) | left_out | unmatched
 
+pub fn Verdict.kind_name(self) -> Str? {
+  match self {
+    :matched(kind) => kind
+    :left_out => none
+    :unmatched => "other"
+  }
+}
+
 pub fn Rules.judge(self, entry: Entry) -> Verdict {
   from self
 

@@ -53,13 +53,17 @@ data Fit {
   mix: Rates,
   max_silence: Length?,  // a longer silence is a gap (by default, judged from the log's rate)
   format: Text?,         // the log is nginx's, with this log_format
+  kinds: cli.File?,      // name the kinds by these rules, each KIND [METHOD] PATTERN
 }
 
 Command is cli.Cli
 Record is cli.Cli { interval as "--every TIME", length as "--for TIME" }
 
 Fit is cli.Cli {
-  mix as "--mix KIND=RATE", max_silence as "--max-silence TIME", format as "--format TEXT"
+  mix as "--mix KIND=RATE",
+  max_silence as "--max-silence TIME",
+  format as "--format TEXT",
+  kinds as "--kinds FILE"
 }
 
 // A signal is the usual way to end a recording, so it isn't a failure, whatever it interrupts.
@@ -88,8 +92,9 @@ fn fit(recording: Path, log_path: Path?, options: Fit) {
   }
 
   format = options.format.map(text => AccessFormat(text))
+  rules = options.kinds.map(file => inputs.read_rules(file.path()))
   var timeline = inputs.read_timeline(recording)
-  log = inputs.read_log(log_path, format)
+  log = inputs.read_log(log_path, format, rules)
   max_silence = options.max_silence else gaps.default_max_silence(log, timeline.span())
   timeline.exclude_all(gaps.find(log, timeline.span(), max_silence), :log_gap)
 

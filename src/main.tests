@@ -679,3 +679,80 @@ test "an access log gives the same report as a plain log of the same requests" (
     expect run_command("fit samples access --mix /=9 {drawn_format}") == expected
   })
 }
+
+test "refuses a bad rule before any output" with scenarios {
+  with_pharmacy(0s, () => {
+    write_file("samples", contents("samples") + "\{")
+    write_file("kinds", "# kinds\nsearch /search\nbasket\n")
+    expect run_command("fit samples log --kinds kinds {each("", "--format '{combined_format}'")}")
+      == CommandResult {
+        exit_code: 1,
+        stderr: "reqcost: line 3 of --kinds isn't KIND PATTERN or KIND METHOD PATTERN\n",
+      }
+
+    expect refusal("fit samples log --kinds absent") == `"absent": no such file or folder`
+  })
+}
+
+test "a kind that's left out passes its cost to the one that it goes with" with scenarios {
+  with_pharmacy(0s, () => {
+    write_file("kinds", "- stock\n- refund\nfind s*\nbasket basket")
+    expect run_command("fit samples log --kinds kinds").stdout.ends_with("""
+      kind    per second  ms each  95% interval   cores      95% interval
+      other         10.0     40.0  40.0 to 40.0   0.400    0.400 to 0.400
+      basket        9.84     10.0  10.0 to 10.0  0.0984  0.0984 to 0.0984
+      (idle)                                     0.0500  0.0500 to 0.0500
+      find          10.7     2.00  2.00 to 2.00  0.0214  0.0214 to 0.0214
+
+      """)
+  })
+}
+
+test "if every request is left out, the whole load is idle" with scenarios {
+  with_pharmacy(0s, () => {
+    write_file("kinds", "- *")
+    outcome = run_command("fit samples log --kinds kinds")
+    expect outcome.exit_code == 0 and outcome.stdout.contains("32 used")
+    expect outcome.stdout.lines().first_where(line => line.starts_with("(idle)"))?.words().get(1)
+      == "0.570"
+  })
+}
+
+// The rules have no methods, which a plain log would lack.
+fn write_drawn_rules(seed: Int) {
+  var rng = random.new(seed), rules = ""
+  patterns = ["*", "/", "/item/*", "*1", "/health", "-", "(*)", "/*e*"]
+  for _ in 0..rng.below(6) {
+    rules += "{["-", "-", "a", "b", "other"][rng.below(5)]} {patterns[rng.below(patterns.size)]}\n"
+  }
+
+  write_file("kinds", rules)
+}
+
+test "rules treat an access log as they do a plain one" (seed: u32, rules_seed: u32)
+    with scenarios {
+  scenarios.run(main, autostart: false, () => {
+    write_drawn_logs(seed)
+    write_drawn_rules(rules_seed)
+    expect run_command("fit samples access --kinds kinds {drawn_format}")
+      == run_command("fit samples plain --kinds kinds")
+  })
+}
+
+fn lines_on_windows(arguments: Str) -> Text {
+  output = run_command(arguments).stdout
+  expect output.starts_with("Windows: 60 sampled")
+  output.cut_text("Measured load:").0
+}
+
+test "rules never change what's said of windows, damage or whole seconds" (
+  seed: u32,
+  rules_seed: u32,
+) with scenarios {
+  scenarios.run(main, autostart: false, () => {
+    write_drawn_logs(seed)
+    write_drawn_rules(rules_seed)
+    expect lines_on_windows("fit samples plain --kinds kinds")
+      == lines_on_windows("fit samples plain")
+  })
+}

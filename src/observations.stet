@@ -194,7 +194,7 @@ fn stretches_of(used: [Int]) -> List<Stretch> {
   stretches
 }
 
-// Leaves out the requests that reach none of the spans.
+// Leaves out the requests that have no kind, or reach none of the spans.
 fn requests_by_kind(log: RequestLog, spans: [Span]) -> Map<Int, List<Request>> {
   proved require are_in_order(spans)
   claim every kind, _ in result {
@@ -208,7 +208,8 @@ fn requests_by_kind(log: RequestLog, spans: [Span]) -> Map<Int, List<Request>> {
 
   var by_kind = Map<Int, List<Request>>()
   for request in log.requests {
-    if reaches(request.span, spans) { by_kind.get_or_insert(request.kind, []).push(request) }
+    kind = request.kind else continue
+    if reaches(request.span, spans) { by_kind.get_or_insert(kind, []).push(request) }
   }
 
   by_kind

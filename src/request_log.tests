@@ -1,4 +1,4 @@
-import ./fixtures { log_of, span }
+import ./fixtures { log_of, rules_of, span }
 
 test "reads both forms of time, and skips comments and blank lines" {
   log = log_of("""
@@ -38,4 +38,16 @@ test "any line is a request or is damaged" (position: u8, byte: u8) {
   var log = RequestLog()
   log.add_line(line)
   expect log.requests.size + log.damaged_lines.size == 1
+}
+
+test "rules name the kinds, and a request that's left out keeps its place" {
+  rules = rules_of("never GET *\n- health\nfind search\nfind search?*\nother help")
+  log = log_of("search 1 2\nhealth 1 2\n???\nsearch?a 1 2\nsearches 1 2\nhelp 1 2\n- 1 2", rules)
+  expect log.kind_names() == ["find", "other"]
+  expect log.requests.map(request => request.kind) == [0, none, 0, 1, 1, 1]
+  expect log.damaged_lines == [DamagedLine { line_number: 3, position: 2 }]
+}
+
+test "without rules, a dash is a kind like any other" {
+  expect log_of("- 1 2").kind_names() == ["-"]
 }
