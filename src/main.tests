@@ -742,7 +742,7 @@ test "rules treat an access log as they do a plain one" (seed: u32, rules_seed: 
 fn lines_on_windows(arguments: Str) -> Text {
   output = run_command(arguments).stdout
   expect output.starts_with("Windows: 60 sampled")
-  output.cut_text("Measured load:").0
+  output.cut_text("Requests:").0.cut_text("Measured load:").0
 }
 
 test "rules never change what's said of windows, damage or whole seconds" (
@@ -754,5 +754,38 @@ test "rules never change what's said of windows, damage or whole seconds" (
     write_drawn_rules(rules_seed)
     expect lines_on_windows("fit samples plain --kinds kinds")
       == lines_on_windows("fit samples plain")
+  })
+}
+
+test "counts the whole log's requests, even if the fit is then refused" with scenarios {
+  with_pharmacy(0s, () => {
+    write_file("kinds", "- health\nother help\nsearch search")
+    log = "search 900 901\n???\nhealth 900 901\n# note\nhelp 900 901\nb 900 901\na 900 901\nb 1 2"
+    expect run_command("fit samples - --kinds kinds --max-silence 2s", input: log)
+      == CommandResult {
+        exit_code: 1,
+        stdout: """
+          Windows: 40 sampled, 0 used, 40 excluded
+            a worker disappeared: 1
+            a gap in the log: 39 (its two ends, a damaged line or a silence over 2s)
+          Damaged lines in the log: 1, from line 2
+          Requests: 6 in the log, 2 matched, 1 left out, 3 unmatched
+            left out: their cost falls on the other rows
+            unmatched: b 2, a 1
+
+          """,
+        stderr: "reqcost: too few usable windows: have 0, need 6 (kinds of request: 0)\n",
+      }
+  })
+}
+
+test "the number of windows that are needed goes by the new kinds" with scenarios {
+  with_pharmacy(0s, () => {
+    items = List.filled_by(50, id => "/item/{id} 5.1 5.2\n").join("")
+    write_file("log", contents("log") + items)
+    expect refusal("fit samples log").ends_with("need 60 (kinds of request: 54)")
+
+    write_file("kinds", each("product /item/*", "- /item/*", "# no rules"))
+    expect run_command("fit samples log --kinds kinds").exit_code == 0
   })
 }

@@ -10,6 +10,8 @@ import ./windows { Exclusion, Timeline }
 // Costs are low by about the fraction of requests that are counted in the wrong window.
 const max_misplaced_percent = 5
 
+const max_unmatched_paths = 5
+
 pub fn window_summary(timeline: Timeline, log: RequestLog, max_silence: Duration) -> Text {
   total = timeline.readings.size
   used = timeline.used_count()
@@ -33,6 +35,18 @@ pub fn window_summary(timeline: Timeline, log: RequestLog, max_silence: Duration
     text += "The log's times are whole seconds, so costs may be far too low. Log fractions of a second, or use --every 20s.\n"
   }
 
+  if log.rules is not none { text += request_summary(log) }
+  text
+}
+
+fn request_summary(log: RequestLog) -> Text {
+  coverage = log.coverage
+  var text = "Requests: {log.requests.size} in the log, {coverage.matched} matched, "
+    + "{coverage.left_out} left out, {coverage.unmatched()} unmatched\n"
+  if coverage.left_out > 0 { text += "  left out: their cost falls on the other rows\n" }
+
+  paths = coverage.commonest_unmatched(max_unmatched_paths).map(((path, count)) => "{path} {count}")
+  if not paths.is_empty() { text += "  unmatched: {paths.join(", ")}\n" }
   text
 }
 

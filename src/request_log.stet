@@ -1,5 +1,6 @@
 // Collects the requests in a log, and the lines that are damaged.
 import ./access_log { AccessFormat }
+import ./coverage { Coverage }
 import ./entries { Entry, is_blank_or_comment }
 import ./kind_rules { Rules, Verdict }
 import ./spans { Span }
@@ -16,6 +17,7 @@ pub type RequestLog {
   pub readonly rules: Rules?,  // Without them, a request's kind is its path.
   pub readonly requests: List<Request> = [],
   pub readonly damaged_lines: List<DamagedLine> = [],
+  pub readonly coverage: Coverage = Coverage(),
   kinds: Map<Text, Size> = Map(),
   line_count: Int = 0,
 }
@@ -69,9 +71,12 @@ pub fn RequestLog.add_line(edit self, line: [u8]) {
     return
   }
 
+  verdict = judge(entry, @rules)
+  @coverage.add(verdict, entry.path)
+
   next_kind = @kinds.size
   var kind: Size? = none
-  if judge(entry, @rules).kind_name() is some(name) { kind = @kinds.get_or_insert(name, next_kind) }
+  if verdict.kind_name() is some(name) { kind = @kinds.get_or_insert(name, next_kind) }
   @requests.push(Request { kind, span: entry.span })
 }
 
