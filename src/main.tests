@@ -1,8 +1,11 @@
 // These tests run the real main on a simulated machine.
 import json
 import random
+import time
 import server/scenarios { CommandResult, remove_file, run_command, start_command, wait, write_file }
 import ./fixtures { sample, stat_text, traffic, worker }
+import ./recordings { Recording, Requests }
+import ./spans { Span }
 import ./two_minutes
 import ./windows
 
@@ -787,5 +790,204 @@ test "the number of windows that are needed goes by the new kinds" with scenario
 
     write_file("kinds", each("product /item/*", "- /item/*", "# no rules"))
     expect run_command("fit samples log --kinds kinds").exit_code == 0
+  })
+}
+
+const midnight = Moment.from_seconds(1_799_280_000)  // 2027-01-07
+
+// Writes the recording, and a log in the order that its requests end.
+fn with_recording(recording: Recording, line_of: fn(Str, Span) -> Text, scene: fn()) {
+  var samples_text = ""
+  for second in 0..=recording.cpu_ms.size {
+    at = midnight - Moment.epoch() + recording.offset + 1s * second
+    samples_text += sample(at, [worker(1, 1ms * recording.cpu_ms[..second].sum())]).line()
+  }
+
+  var lines = List<(Moment, Text)>()
+  for requests in recording.traffic {
+    for number, tick in requests.starts {
+      start = midnight + 10ms * tick
+      end = start + requests.length
+      lines.push((end, line_of(requests.text.replace("#", "{number}"), Span { start, end })))
+    }
+  }
+
+  log = lines.sorted().map(((_, line)) => line).join("\n")
+  scenarios.run(main, autostart: false, files: [("samples", samples_text), ("log", log)], scene)
+}
+
+fn in_seconds(length: Duration) -> Text {
+  "{length.ms() / 1000}.{(length.ms() % 1000).zero_pad(3)}"
+}
+
+fn msec(moment: Moment) -> Text { in_seconds(moment - Moment.epoch()) }
+
+// Gives a time in January 2027 on a clock that's ahead of UTC by `offset`.
+fn local_time(moment: Moment, offset: Duration) -> Text {
+  written = time.format(moment + offset)
+  "{written[8..10]}/Jan/2027:{written[11..19]}"
+}
+
+fn combined_line_of(request: Str, span: Span) -> Text {
+  "192.0.2.7 - - [{local_time(span.end, 1h)} +0100] \"{request}\" 200 512 \"-\" "
+    + "\"Mozilla/5.0 (X11; Linux)\" {msec(span.end)} {in_seconds(span.length())}"
+}
+
+test "fits nginx's own log, with kinds that are named by rules" with scenarios {
+  with_recording(recordings.shop, combined_line_of, () => {
+    write_file(
+      "kinds",
+      """
+        # The first rule that matches wins.
+        search   /search
+        basket   POST /basket*
+        basket   PUT /cart/*
+
+        invoice  /item/*/*.pdf
+        product  GET /item/*
+        """,
+    )
+    outcome =
+      run_command("fit samples log --format '{combined_format}' --kinds kinds --mix product=2")
+    expect outcome == CommandResult {
+      stdout: """
+        Windows: 50 sampled, 50 used, 0 excluded
+        Requests: 156 in the log, 142 matched, 0 left out, 14 unmatched
+          unmatched: /basket 4, (malformed) 3, /Search 2, /about 2, /search/ 2
+        Measured load: 0.132 cores. The requests explain 100.0% of its variance.
+
+        kind     per second  ms each  95% interval    cores        95% interval
+        (idle)                                       0.0500    0.0500 to 0.0500
+        invoice       0.300      120    120 to 120   0.0360    0.0360 to 0.0360
+        product       0.800     20.0  20.0 to 20.0   0.0160    0.0160 to 0.0160
+        basket        0.500     30.0  30.0 to 30.0   0.0150    0.0150 to 0.0150
+        search         1.20     10.0  10.0 to 10.0   0.0120    0.0120 to 0.0120
+        other         0.280     10.0  10.0 to 10.0  0.00280  0.00280 to 0.00280
+
+        Proposed requests per second: invoice 0.300, product 2.00, basket 0.500, search 1.20, other 0.280
+        Predicted load: 0.156 cores (95% interval 0.156 to 0.156)
+
+        """,
+    }
+  })
+}
+
+fn json_line_of(request: Str, span: Span) -> Text {
+  (method, some(uri)) = request.cut(' ') else panic("a request has a method")
+  "\{\"time\":\"{time.format(span.end + 1h)[..19]}+01:00\",\"method\":\"{method}\",\"uri\":\"{uri}\","
+    + "\"took\":\"{in_seconds(span.length())}s\",\"at\":{msec(span.end)}}"
+}
+
+test "without rules, the kinds of an access log are its paths" with scenarios {
+  format = `{"time":"$time_iso8601","method":"$request_method","uri":"$request_uri",`
+    + `"took":"${request_time}s","at":$msec}`
+  with_recording(recordings.json_shop, json_line_of, () => {
+    var lines = contents("log").lines().map(line => copy line)
+    lines.insert(45, lines[45].replace("0.100s", "-s"))
+    outcome = run_command("fit samples - --format '{format}'", input: lines.join("\n"))
+    expect outcome == CommandResult {
+      stdout: """
+        Windows: 42 sampled, 41 used, 1 excluded
+          a gap in the log: 1 (its two ends, a damaged line or a silence over 9s)
+        Damaged lines in the log: 1, from line 46
+        Measured load: 0.0949 cores. The requests explain 100.0% of its variance.
+
+        kind     per second  ms each  95% interval   cores      95% interval
+        (idle)                                      0.0400  0.0400 to 0.0400
+        /a%20b        0.476     80.0  80.0 to 80.0  0.0380  0.0380 to 0.0380
+        /search        1.68     10.0  10.0 to 10.0  0.0168  0.0168 to 0.0168
+
+        """,
+    }
+  })
+}
+
+fn coarse_line_of(request: Str, span: Span) -> Text {
+  "192.0.2.7 [{local_time(span.end, -330m)} -0530] \"{request}\" 200 {in_seconds(span.length())}"
+}
+
+test "a log with only $time_local gets the warning on whole seconds" with scenarios {
+  format = `$remote_addr [$time_local] "$request" $status $request_time`
+  with_recording(recordings.coarse_shop, coarse_line_of, () => {
+    write_file("kinds", "search /search\ninvoice /invoice\n")
+    outcome = run_command("fit samples log --format '{format}' --kinds kinds")
+    expect outcome == CommandResult {
+      stdout: """
+        Windows: 40 sampled, 40 used, 0 excluded
+        The log's times are whole seconds, so costs may be far too low. Log fractions of a second, or use --every 20s.
+        Requests: 90 in the log, 90 matched, 0 left out, 0 unmatched
+        Measured load: 0.0790 cores. The requests explain 100.0% of its variance.
+
+        kind     per second  ms each  95% interval   cores      95% interval
+        invoice       0.550     60.0  60.0 to 60.0  0.0330  0.0330 to 0.0330
+        (idle)                                      0.0300  0.0300 to 0.0300
+        search         1.60     10.0  10.0 to 10.0  0.0160  0.0160 to 0.0160
+
+        """,
+    }
+  })
+}
+
+const quiet_shop_report = """
+  Windows: 60 sampled, 60 used, 0 excluded
+  Requests: 454 in the log, 195 matched, 259 left out, 0 unmatched
+    left out: their cost falls on the other rows
+  Measured load: 0.155 cores. The requests explain 100.0% of its variance.
+
+  kind    per second  ms each  95% interval   cores      95% interval
+  search        2.50     30.0  30.0 to 30.0  0.0750  0.0750 to 0.0750
+  (idle)                                     0.0500  0.0500 to 0.0500
+  basket       0.750     40.0  40.0 to 40.0  0.0300  0.0300 to 0.0300
+
+  """
+
+// Each request makes a sign-in check. For half a minute, there's nothing but health checks.
+fn with_quiet_shop(scene: fn()) {
+  var recording = recordings.quiet_shop
+  checks = recording.traffic.flat_map(requests => requests.starts)
+  recording.traffic += [
+    Requests { text: "signin", length: 2ms, starts: checks },
+    Requests { text: "health", length: 10ms, starts: List.filled_by(64, i => 100 * i - 150) },
+  ]
+  with_recording(
+    recording,
+    (kind, span) => "{kind} {msec(span.start)} {msec(span.end)}",
+    () => {
+      write_file(
+        "kinds",
+        """
+          - signin
+          - health
+          never GET *
+          search search
+          search search?page=*
+          basket b*t
+          """,
+      )
+      scene()
+    },
+  )
+}
+
+test "requests that are left out still show that the log was being kept" with scenarios {
+  with_quiet_shop(() => {
+    expect run_command("fit samples log --kinds kinds --mix basket=2") == CommandResult {
+      stdout: """
+        {quiet_shop_report}
+        Proposed requests per second: search 2.50, basket 2.00
+        Predicted load: 0.205 cores (95% interval 0.205 to 0.205)
+
+        """,
+    }
+  })
+}
+
+test "a mix can't name a kind that was left out" with scenarios {
+  with_quiet_shop(() => {
+    expect run_command("fit samples log --kinds kinds --mix signin=1") == CommandResult {
+      exit_code: 1,
+      stdout: quiet_shop_report,
+      stderr: "reqcost: can't predict a load for signin, since no usable window has any\n",
+    }
   })
 }
