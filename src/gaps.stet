@@ -184,3 +184,90 @@ spec fn surrounds(span: Span, line: DamagedLine, requests: [Request]) -> Bool {
     and span.start == min(above.span.end, below.span.end)
     and span.end == max(above.span.end, below.span.end) + 1us
 }
+
+// Kinds play no part in the gaps, so rules for them can't change which windows are used.
+pub proof fn kinds_are_ignored(
+  a: RequestLog,
+  b: RequestLog,
+  recording: Span,
+  max_silence: Duration,
+  gap: Span,
+) {
+  require have_same_spans(a.requests, b.requests), a.damaged_lines == b.damaged_lines
+  require max_silence > 0s
+
+  claim default_max_silence(a, recording) == default_max_silence(b, recording)
+  claim if find(a, recording, max_silence).has(gap)
+      and find(b, recording, max_silence) returns found {
+    found.has(gap)
+  }
+
+  same_spans_during(a.requests, b.requests, recording)
+  spec one = logged_during(recording, a)
+  spec other = logged_during(recording, b)
+  prove have_same_spans(one, other)
+  prove one.map(request => request.span.end) == other.map(request => request.span.end)
+  prove one.map(request => request.span.length()) == other.map(request => request.span.length())
+  prove sorted_ends(one) == sorted_ends(other)
+  prove reach_during(recording, a) == reach_during(recording, b)
+  prove every moment: Moment {
+    has_line_at(moment, a.requests) == has_line_at(moment, b.requests)
+  }
+
+  prove every span: Span {
+    if is_beyond_log(span, a.requests, recording) { is_beyond_log(span, b.requests, recording) }
+  }
+
+  prove every span: Span {
+    if is_long_silence(span, a.requests, max_silence) {
+      is_long_silence(span, b.requests, max_silence)
+    }
+  }
+
+  prove every span: Span {
+    every line in a.damaged_lines {
+      if surrounds(span, line, a.requests) { surrounds(span, line, b.requests) }
+    }
+  }
+
+  prove every span: Span {
+    if is_unlogged(span, a, recording, max_silence) { is_unlogged(span, b, recording, max_silence) }
+  }
+
+  if a.requests.size > 0
+      and find(a, recording, max_silence).has(gap)
+      and find(b, recording, max_silence) returns found {
+    spec reach = reach_during(recording, a)
+    prove any span: Span {
+      is_unlogged(span, a, recording, max_silence) and reaches_back(gap, span, reach)
+    }
+
+    prove any span: Span {
+      is_unlogged(span, b, recording, max_silence) and reaches_back(gap, span, reach)
+    }
+
+    prove every span: Span {
+      if is_unlogged(span, b, recording, max_silence) and reaches_back(gap, span, reach) {
+        found.has(gap)
+      }
+    }
+
+    prove found.has(gap)
+  }
+}
+
+proof fn same_spans_during(a: [Request], b: [Request], recording: Span) {
+  require have_same_spans(a, b)
+  claim have_same_spans(
+    a.filter(request => recording.start <= request.span.end <= recording.end),
+    b.filter(request => recording.start <= request.span.end <= recording.end),
+  )
+
+  if a.size > 0 {
+    same_spans_during(a[..a.size - 1], b[..b.size - 1], recording)
+  }
+}
+
+spec fn have_same_spans(a: [Request], b: [Request]) -> Bool {
+  a.size == b.size and every i in 0..a.size { a[i].span == b[i].span }
+}

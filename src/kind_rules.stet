@@ -65,6 +65,18 @@ pub fn Verdict.kind_name(self) -> Str? {
 pub fn Rules.judge(self, entry: Entry) -> Verdict {
   from self
 
+  // The first rule that matches decides, and only its dash leaves a request out.
+  claim (result is :unmatched) == not any rule in @in_order { rule.matches(entry) }
+  claim every i, rule in @in_order {
+    if rule.matches(entry) and every j in 0..i { not @in_order[j].matches(entry) } {
+      if rule.kind == "-" {
+        result is :left_out
+      } else {
+        result is :matched(kind) and kind == rule.kind
+      }
+    }
+  }
+
   rule = @in_order.first_where(rule => rule.matches(entry)) else return :unmatched
   if rule.kind == "-" { :left_out } else { :matched(rule.kind) }
 }

@@ -50,13 +50,24 @@ pub fn Layout.position_of(self, name: Str) -> Size? {
 pub fn Layout.split(self, line: [u8]) -> List<[u8]>? {
   from line
 
+  // The values and the format's own text make up the whole line.
+  claim if result is some(values) { values.size == @fields.size and line == @filled_in(values) }
+
   var rest = try line.strip_prefix(@opening), values = List<[u8]>()
   values.reserve(@fields.size)
-  for field in @fields {
+  for done, field in @fields {
+    invariant values.size == done and line == @filled_in(values) + rest
+
     size = if field.following.is_empty() { rest.size } else { try rest.find_bytes(field.following) }
     values.push(rest[..size])
     rest = rest[size + field.following.size..]
   }
 
   if rest.is_empty() { values } else { none }
+}
+
+spec fn Layout.filled_in(self, values: [[u8]]) -> [u8] {
+  last = values.last() else return @opening.bytes
+  field = @fields.get(values.size - 1) else return []
+  @filled_in(values[..values.size - 1]) + last + field.following.bytes
 }

@@ -27,6 +27,10 @@ pub type RequestLog {
   }
   claim every position, entry in @kinds.entry_list() { entry.value == position }
 
+  // The summary counts each request once, and calls it left out just if the fit can't see it.
+  claim @coverage.matched + @coverage.left_out + @coverage.unmatched_total() == @requests.size
+  claim @coverage.left_out == @requests.count(request => request.kind is none)
+
 pub fn RequestLog.new(take format: AccessFormat? = none, take rules: Rules? = none) -> RequestLog {
   RequestLog { format, rules }
 }
