@@ -20,6 +20,7 @@ group's counter, which would have that time.
 The log has a line for each request, with a one-word kind, a start and an end. Times are Unix seconds
 or RFC 3339, by the same machine's clock. Give `-` to read it from standard input. Times in whole
 seconds need windows of 20 seconds, or the costs come out too low, and the report warns of that.
+The log can also be [nginx's own](#reading-nginxs-log).
 
     search 1799353200.125 1799353200.131
     invoice 2027-01-07T20:00:00.200Z 2027-01-07T20:00:00.245Z
@@ -57,6 +58,68 @@ slow requests in an excluded window can still get more windows excluded.
 **A request that does its work and then waits reads low,** by an eighth if it lasts 0.75 of a window.
 The report names each kind whose mean length is over half a window. Make windows ten times as long.
 
+## Reading nginx's log
+`--format` reads an access log, and `--kinds` names the kinds by rules. Use either or both. nginx's
+default log doesn't have a request's length, so add one that does to nginx.conf's `http` block:
+
+    log_format timed '$remote_addr [$time_local] "$request" $status $msec $request_time';
+    access_log /var/log/nginx/timed.log timed;
+
+Put the rules in a file such as kinds.txt:
+
+    # The first rule that matches wins.
+    search   /search
+    basket   POST /basket*
+    basket   PUT /cart/*
+    invoice  /item/*.pdf
+    product  /item/*
+    -        /health
+
+Record the processes that do the work, which may be an application behind nginx. Then give the same
+format to `fit`, in single quotes so that the shell leaves it alone:
+
+    out/reqcost record $PID --for 10m > samples.jsonl
+    out/reqcost fit samples.jsonl /var/log/nginx/timed.log --kinds kinds.txt \
+      --format '$remote_addr [$time_local] "$request" $status $msec $request_time'
+
+This report is from a short, made-up recording:
+
+    Windows: 50 sampled, 50 used, 0 excluded
+    Requests: 156 in the log, 142 matched, 2 left out, 12 unmatched
+      left out: their cost falls on the other rows
+      unmatched: /basket 4, (malformed) 3, /Search 2, /search/ 2, /zoo 1
+    Measured load: 0.132 cores. The requests explain 99.9% of its variance.
+
+    kind     per second  ms each  95% interval    cores        95% interval
+    (idle)                                       0.0510    0.0477 to 0.0543
+    invoice       0.300      120    118 to 122   0.0360    0.0355 to 0.0366
+    product       0.800     19.7  18.3 to 21.1   0.0157    0.0146 to 0.0169
+    basket        0.500     29.5  28.2 to 30.7   0.0147    0.0141 to 0.0153
+    search         1.20     10.0  9.07 to 11.0   0.0120    0.0109 to 0.0132
+    other         0.240     9.49  8.52 to 10.5  0.00228  0.00204 to 0.00251
+
+**The format.** `$name` or `${name}` is a field, and two can't touch. All other text has to match
+exactly, and so does the whole line. A field stops at the first occurrence of the text that follows
+it, so put quotes or brackets around one that has spaces. These are needed, and the rest are ignored:
+- **An end,** from `$msec`, or else `$time_iso8601`, or else `$time_local`. The last two are in whole
+  seconds, so log `$msec` if you can.
+- **A length,** from `$request_time`.
+- **A path,** from `$request`, or else `$request_uri` with any `$request_method`. It stops before the
+  first `?`, and isn't decoded. Without `--kinds`, it's the kind.
+
+If `$request` isn't three words, or the path is empty or unprintable, the request has no method and
+the path `(malformed)`. A line that doesn't match, or has a bad time or length, is damaged.
+
+**The rules.** Each line is `KIND PATTERN` or `KIND METHOD PATTERN`, and blank lines and `#` lines are
+skipped. A pattern has to match the whole path. `*` stands for any characters, including none or
+slashes, and all else matches exactly. In a plain log, the logged kind is the path, with any `?`, and
+there's no method.
+- A request that matches no rule has the kind `other`. The summary gives the five commonest paths of
+  those, and its counts are for the whole log.
+- The kind `-` leaves a request out of the fit, so its cost falls on the other rows. **Use that
+  instead of deleting lines,** which can leave false gaps.
+- Rows, notes, `--mix` and the number of windows that are needed all go by the new kinds.
+
 ## Kinds that share a row
 Two kinds share a row if their numbers keep a fixed proportion, either window by window or after
 allowing for a delay. Requests may be slow, and a companion may start up to a window after its
@@ -79,7 +142,7 @@ some of the time. The tool has only the counts to go by, so there are limits:
 ## Kinds that add up to another
 If each search and each basket makes a sign-in check, the data can't say what the check costs by
 itself. So the three share a row, such as `basket + 2 search + 3 signin`. A mix that keeps the sum
-gets one figure, and one that breaks it gets a range. **Leaving the check's lines out of the log
+gets one figure, and one that breaks it gets a range. **Leaving the check out with a `-` rule
 charges its cost to the kinds that make it,** and they then get a row each.
 
 A kind is a sum if its starts match those of other kinds, each taken a whole number of times. The
@@ -111,8 +174,15 @@ part, such as the judgment of a pair of kinds, supposes that the part gives an a
 - The numbers of used and excluded windows add up to the number sampled.
 
 **The log**
-- Each line that isn't blank or a comment becomes one request of its kind, or is noted as damaged.
-  Reading the kind and the times from a line is only tested.
+- Each line that isn't blank or a comment counts once: as a request of one kind, as one that's left
+  out, or as damaged. Reading the path, the method and the times from a line is only tested.
+- A line that's split by a format consists of just the format's text and the fields' values. Reading
+  the format, where each field stops, and that a good line is accepted, are only tested.
+- The first rule that matches decides a request's kind, or leaves it out if it gives `-`. Reading the
+  rules, and whether one matches, are only tested.
+- The numbers of matched, left-out and unmatched requests add up to the number in the log.
+- Rules don't change a request's times, or which lines are damaged. Logs that agree on those have the
+  same default silence and the same gaps, whatever their kinds and whatever is left out.
 - The gaps are the long silences, the damaged lines and the log's two ends, and nothing else. They're
   excluded before the fit. How far a gap reaches back, and how long a silence is allowed, are only
   tested.
@@ -151,6 +221,9 @@ reach is negative.
 ## What's only tested
 - The parts named above, the measured rates, and the report's wording and figures.
 - How the command joins the proved parts, beyond excluding the gaps before the fit.
+- That an access log gives the same report as a plain log of the same requests. Drawn logs, with
+  damage, silences and rules, compare the two. They also check that rules don't change what the
+  summary says of windows, damage or whole seconds.
 - That the fit is the best nonnegative one. Drawn servers with multiples, sums and steady kinds
   compare each row and each prediction with the true load.
 - That a kind's mean length, which is used in judging rows, leaves out requests that reach no used
@@ -164,4 +237,5 @@ reach is negative.
 
 A day of one-second windows with 2 million requests of 50 kinds is fitted in under a second. With
 20 million of 500 kinds, it takes about 40 seconds and 2 GB. The time grows at least as the square
-of the number of kinds, so an hour with 2,000 takes about a minute. Leave ids out of their names.
+of the number of kinds, so an hour with 2,000 takes about a minute. Leave ids out of their names,
+as `--kinds` can. A day of nginx's log, with 2 million lines and 50 rules, takes about 3 seconds.
