@@ -179,7 +179,7 @@ part, such as the judgment of a pair of kinds, supposes that the part gives an a
 - A line that's split by a format consists of just the format's text and the fields' values. Reading
   the format, where each field stops, and that a good line is accepted, are only tested.
 - The first rule that matches decides a request's kind, or leaves it out if it gives `-`. Reading the
-  rules, and whether one matches, are only tested.
+  rules, whether one matches, and passing its kind or `other` on to the log, are only tested.
 - The numbers of matched, left-out and unmatched requests add up to the number in the log.
 - Rules don't change a request's times, or which lines are damaged. Logs that agree on those have the
   same default silence and the same gaps, whatever their kinds and whatever is left out.
