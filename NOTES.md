@@ -1,7 +1,10 @@
 # Notes
 
 ## Open questions
-None.
+- Should `--join` use a window whose trouble doesn't show in its first and last samples, as when a
+  helper starts and exits inside it? The ticket's "as if they'd been recorded that way" would use it.
+  But SPEC.md excludes a window that contains a disappearance, and rule 5 keeps an excluded window
+  from affecting a cost. So it's excluded.
 
 ## Rules that must always hold
 1. Each request counts as exactly one request, across the windows that it spans and no others,
@@ -11,7 +14,7 @@ None.
    costs that the data can't support, even when window edges often fall between them.
 4. Kinds that vary independently keep their own costs.
 5. An excluded window never affects a cost, or which kinds share a row, by its processor time or by
-   its requests. This doesn't cover which windows get excluded.
+   its requests, even when windows are joined. This doesn't cover which windows get excluded.
 6. Every window is either used or counted as excluded.
 7. A predicted load never treats a kind that wasn't measured as free.
 8. Kinds that always add up to another are never given separate costs that the data can't support,
@@ -19,6 +22,8 @@ None.
 9. An access log gives the same report as a plain log of the same requests.
 10. Each line that isn't blank or a comment counts once: under one kind, as left out, or as damaged.
 11. Rules for kinds never change which windows are used.
+12. Each recorded window is in exactly one joined window.
+13. `--join 1` gives the same report as no `--join`.
 
 ## Other rules
 - A gap in the log is a long silence, a damaged line or either end of the log.
@@ -34,6 +39,10 @@ None.
   child that no sample saw is counted through the parent that waits for it.
 - A window is also excluded if the clock was set by over 50 ms, a counter went backward, or an old
   process joined the server. One with several reasons is counted under just one.
+- A joined window is judged by its first and last samples, so small settings of the clock add up. If
+  those give no reason to exclude it, but a recorded window in it has one, it's counted under that.
+  Of several, it gets the one that the summary lists first.
+- `--join` takes any number that fits in 63 bits, and calls a larger one a wrong command line.
 - Kinds keep a proportion after a delay if the difference that builds up between the running totals
   of their starts is under a twentieth of what chance would give, and one explains at least half of
   the other's ups and downs. Totals start afresh every 20 windows, and after an excluded one.
