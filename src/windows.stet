@@ -17,8 +17,15 @@ pub table Exclusion  | phrase: Str {
 
 pub type Reading = cpu(Duration) | excluded(Exclusion)
 
+// How many of the recorded windows go into one.
+pub type JoinSize = Int where it >= 1, "has to be 1 or more"
+
 // Window i runs from edges[i] to edges[i + 1].
-pub type Timeline { pub readonly edges: List<Moment>, pub readonly readings: List<Reading> }
+pub type Timeline {
+  pub readonly edges: List<Moment>,
+  pub readonly readings: List<Reading>,
+  pub readonly joined_from: Size? = none,  // If they were joined, this many windows were recorded.
+}
   claim @edges.size == @readings.size + 1
   claim every j in 0..@edges.size {
     every i in 0..j { @edges[i] <= @edges[j] }
@@ -105,6 +112,35 @@ pub fn Timeline.new(samples: [Sample]) -> Timeline {
   var timeline = Timeline { edges, readings }
   timeline.exclude_all(misdated, :clock_changed)
   timeline
+}
+
+// Joins the recorded windows, `size` at a time.
+pub fn Timeline.joined(samples: [Sample], size: JoinSize) -> Timeline {
+  require samples.size > 1
+
+  recorded = Timeline(samples)
+  if size == 1 { return recorded }
+
+  cuts = cut_points(recorded.readings.size, size)
+  outline = Timeline(cuts.map(cut => samples[cut]))
+  readings = List.filled_by(outline.readings.size, i => {
+    joined_reading(outline.readings[i], parts: recorded.readings[cuts[i]..cuts[i + 1]])
+  })
+
+  Timeline { edges: outline.edges, readings, joined_from: recorded.readings.size }
+}
+
+// Returns the samples at which the joined windows start, and then the one at which the last ends.
+fn cut_points(window_count: Size, size: JoinSize) -> List<Int> {
+  List.filled_by(max(window_count / size, 1), i => i * size) + [window_count]
+}
+
+// A window's two ends don't show what came and went between them, such as a short-lived worker.
+fn joined_reading(by_ends: Reading, parts: [Reading]) -> Reading {
+  if by_ends is :excluded(_) { return by_ends }
+
+  hidden = Exclusion.all.first_where(reason => parts.has(:excluded(reason))) else return by_ends
+  :excluded(hidden)
 }
 
 pub fn Timeline.window(self, index: Int) -> Span {

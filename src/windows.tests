@@ -64,7 +64,8 @@ test "a span excludes the windows that it overlaps, and each is counted once" {
 // Each number picks one of the processes. The first is the parent of the rest, and never exits.
 type Event = work(u8, u8) | fork | exit(u8) | wait_for(u8)
 
-test "a used window has just the work that was done in it" (windows: List<List<Event>>) {
+// Returns the samples of a server that does these things, and what each window should read.
+fn play(windows: [List<Event>]) -> (List<Sample>, List<Reading>) {
   var workers: List<Worker> = [worker(1, 1h), worker(2, 1h)], next_pid = 3
   var taken: List<Sample> = [sample(0s, workers)], expected = List<Reading>()
   for second, events in windows {
@@ -98,5 +99,67 @@ test "a used window has just the work that was done in it" (windows: List<List<E
     expected.push(if is_lost { lost } else { :cpu(work) })
   }
 
+  (taken, expected)
+}
+
+test "a used window has just the work that was done in it" (windows: List<List<Event>>) {
+  (taken, expected) = play(windows)
   expect Timeline(taken).readings == expected
+}
+
+// Window i has 2^i ms of work, so a total says which windows are in it.
+fn doubling_samples(window_count: Size) -> List<Sample> {
+  List.filled_by(window_count + 1, i => sample(1s * i, [worker(1, 1ms * (2.pow(i) - 1))]))
+}
+
+test "windows are joined from the first, and those left over go into the last" {
+  timeline = Timeline.joined(doubling_samples(8), 3)
+  expect timeline.edges == [0, 3, 8].map(Moment.from_seconds)[..]
+  expect timeline.readings == [:cpu(7ms), :cpu(248ms)]
+  expect timeline.joined_from == 8
+}
+
+test "too few windows to join make one" {
+  expect Timeline.joined(doubling_samples(3), each(3, 4, Int.max_value())).readings == [:cpu(7ms)]
+}
+
+test "a worker that comes and goes inside a joined window excludes it" {
+  helper = Worker { pid: 2, started: 500ms, cpu: 0s }
+  taken = List.filled_by(7, i => sample(1s * i, if i == 1 { [helper] } else { [] }))
+  expect Timeline.joined(taken, 3).readings == [lost, idle]
+}
+
+test "so does a counter that goes backward and recovers" {
+  taken = List.filled_by(7, i => sample(1s * i, [worker(1, if i == 4 { 0s } else { 5s })]))
+  expect Timeline.joined(taken, 3).readings == [idle, :excluded(:counters_jumped)]
+}
+
+// The clock is ahead by these numbers of milliseconds.
+fn joined_with_clock(errors_ms: [Int]) -> List<Reading> {
+  taken = List.filled_by(errors_ms.size, i => {
+    Sample { ..sample(1s * i + 1ms * errors_ms[i], []), uptime: 1s * i }
+  })
+
+  Timeline.joined(taken, 3).readings
+}
+
+test "so does a clock that's set and put back, or set by too much in small steps" {
+  expect joined_with_clock([0, 200, 0, 0, 0, 0, 0]) == [misdated, idle]
+  expect joined_with_clock([0, 30, 60, 60, 60, 90, 90]) == [misdated, idle]
+}
+
+test "a joined window has the work of its parts, unless one lost a worker" (
+  first: List<Event>,
+  rest: List<List<Event>>,
+) {
+  size = each(1..=5)
+  (taken, parts) = play([first] + rest)
+  var expected = List<Reading>()
+  for i, part in parts {
+    if i == 0 or (i % size == 0 and i + size <= parts.size) { expected.push(idle) }
+    edit total = expected[expected.size - 1]
+    total = if total is :cpu(sum) and part is :cpu(work) { :cpu(sum + work) } else { lost }
+  }
+
+  expect Timeline.joined(taken, size).readings == expected
 }
