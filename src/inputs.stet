@@ -5,7 +5,7 @@ import ./access_log { AccessFormat }
 import ./kind_rules { Rules }
 import ./request_log { RequestLog }
 import ./samples { Sample }
-import ./windows { Timeline }
+import ./windows { JoinSize, Timeline }
 
 pub type InputError =
   | bad_sample(line_number: Int)
@@ -24,7 +24,7 @@ InputError is Shown {
   }
 }
 
-pub fn read_timeline(path: Path) -> Timeline {
+pub fn read_timeline(path: Path, join: JoinSize) -> Timeline {
   var samples = List<Sample>(), has_bad_line = false
   io.reader(path).each_line(line => {
     // Only the last line may be bad, as it is if the recorder is still writing it.
@@ -37,7 +37,7 @@ pub fn read_timeline(path: Path) -> Timeline {
     Log.line("reqcost: the recording's last line is incomplete, and is left out")
   }
 
-  Timeline(samples)
+  Timeline.joined(samples, join)
 }
 
 pub fn read_rules(path: Path) -> Rules {

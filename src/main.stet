@@ -13,6 +13,7 @@ import ./prediction { Mix, Rate, predict }
 import ./recorder
 import ./report
 import ./samples { Pid }
+import ./windows { JoinSize }
 
 // Works out the processor cost of each kind of request that a server handles.
 type Command =
@@ -54,6 +55,7 @@ data Fit {
   max_silence: Length?,  // a longer silence is a gap (by default, judged from the log's rate)
   format: Text?,         // the log is nginx's, with this log_format
   kinds: cli.File?,      // name the kinds by these rules, each KIND [METHOD] PATTERN
+  join: JoinSize = 1,    // make longer windows, by joining the recorded ones N at a time
 }
 
 Command is cli.Cli
@@ -63,7 +65,8 @@ Fit is cli.Cli {
   mix as "--mix KIND=RATE",
   max_silence as "--max-silence TIME",
   format as "--format TEXT",
-  kinds as "--kinds FILE"
+  kinds as "--kinds FILE",
+  join as "--join N"
 }
 
 // A signal is the usual way to end a recording, so it isn't a failure, whatever it interrupts.
@@ -93,7 +96,7 @@ fn fit(recording: Path, log_path: Path?, options: Fit) {
 
   format = options.format.map(text => AccessFormat(text))
   rules = options.kinds.map(file => inputs.read_rules(file.path()))
-  var timeline = inputs.read_timeline(recording)
+  var timeline = inputs.read_timeline(recording, options.join)
   log = inputs.read_log(log_path, format, rules)
   max_silence = options.max_silence else gaps.default_max_silence(log, timeline.span())
   timeline.exclude_all(gaps.find(log, timeline.span(), max_silence), :log_gap)

@@ -991,3 +991,74 @@ test "a mix can't name a kind that was left out" with scenarios {
     }
   })
 }
+
+test "refuses to join by anything but a whole number from 1 up" with scenarios {
+  scenarios.run(main, autostart: false, () => {
+    outcome =
+      run_command("fit absent absent --join {each("0", "-1", "1.5", "2s", "two", "''", "")}")
+    expect outcome.exit_code == 2 and outcome.stdout == "" and outcome.stderr.contains("--join")
+  })
+}
+
+test "joined windows give the true costs, whatever happened in the excluded ones" with scenarios {
+  with_pharmacy(each(0s, 1h), () => {
+    expect run_command("fit samples log --join 2") == CommandResult {
+      stdout: """
+        Windows: 20 joined from 40 sampled, 14 used, 6 excluded
+          a worker disappeared: 1
+          a gap in the log: 5 (its two ends, a damaged line or a silence over 2s)
+        Measured load: 0.522 cores. The requests explain 100.0% of its variance.
+
+        kind              per second  ms each  95% interval   cores      95% interval
+        invoice                 8.93     40.0  40.0 to 40.0   0.357    0.357 to 0.357
+        basket + 2 stock        9.46     10.0  10.0 to 10.0  0.0946  0.0946 to 0.0946
+        (idle)                                               0.0500  0.0500 to 0.0500
+        search                  10.1     2.00  2.00 to 2.00  0.0202  0.0202 to 0.0202
+
+        * basket + 2 stock: these always come in this proportion, so the cost is for the whole set.
+        * Not measured, since no usable window has any: refund.
+
+        """,
+    }
+  })
+}
+
+test "gives both numbers of windows whenever it's asked to join, even if they're equal"
+    with scenarios {
+  with_pharmacy(0s, () => {
+    write_file("samples", contents("samples").lines().first_items(2).join("\n"))
+    expect run_command("fit samples log --join 2").stdout
+      .starts_with("Windows: 1 joined from 1 sampled, 0 used, 1 excluded\n")
+  })
+}
+
+test "--join 1 gives the same report as no --join" (seed: u32) with scenarios {
+  scenarios.run(main, autostart: false, () => {
+    write_drawn_logs(seed)
+    expect run_command("fit samples plain --mix /=9 --join 1")
+      == run_command("fit samples plain --mix /=9")
+  })
+}
+
+test "joined windows give the report of a recording with just their samples" (
+  seed: u32,
+  rules_seed: u32,
+) with scenarios {
+  size = each(2, 4, 7, 61)
+  options = "access {drawn_format} --kinds kinds --mix other=9 {each("", "--max-silence 3s")}"
+  scenarios.run(main, autostart: false, () => {
+    write_drawn_logs(seed)
+    write_drawn_rules(rules_seed)
+    var sparse = ""
+    for i, line in contents("samples").lines() {
+      if i is 0 | 60 or (i % size == 0 and i + size <= 60) { sparse += "{line}\n" }
+    }
+
+    write_file("sparse", sparse)
+    expected = run_command("fit sparse {options}")
+    expect expected.stdout.starts_with("Windows: ")
+    stdout = expected.stdout.replace(" sampled,", " joined from 60 sampled,")
+    expect run_command("fit samples {options} --join {size}")
+      == CommandResult { ..expected, stdout }
+  })
+}

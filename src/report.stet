@@ -15,7 +15,8 @@ const max_unmatched_paths = 5
 pub fn window_summary(timeline: Timeline, log: RequestLog, max_silence: Duration) -> Text {
   total = timeline.readings.size
   used = timeline.used_count()
-  var text = "Windows: {total} sampled, {used} used, {total - used} excluded\n"
+  origin = if timeline.joined_from is some(recorded) { " joined from {recorded}" } else { "" }
+  var text = "Windows: {total}{origin} sampled, {used} used, {total - used} excluded\n"
   for reason in Exclusion.all {
     count = timeline.excluded_count(reason)
     if count == 0 { continue }
