@@ -598,7 +598,7 @@ test "points out the kinds that last over half a window" with scenarios {
     invoice       0.500     45.0  45.0 to 45.0   0.0225    0.0225 to 0.0225
     export        0.250     30.0  30.0 to 30.0  0.00750  0.00750 to 0.00750
 
-    * Longer than half a window, so the cost may be low: invoice, export. Try a longer --every.
+    * Longer than half a window, so the cost may be low: invoice, export. Try a longer --every, or --join.
     """)
 }
 
@@ -914,7 +914,7 @@ test "a log with only $time_local gets the warning on whole seconds" with scenar
     expect outcome == CommandResult {
       stdout: """
         Windows: 40 sampled, 40 used, 0 excluded
-        The log's times are whole seconds, so costs may be far too low. Log fractions of a second, or use --every 20s.
+        The log's times are whole seconds, so costs may be far too low. Log fractions of a second, or make windows of 20s with --every or --join.
         Requests: 90 in the log, 90 matched, 0 left out, 0 unmatched
         Measured load: 0.0790 cores. The requests explain 100.0% of its variance.
 

@@ -33,7 +33,7 @@ pub fn window_summary(timeline: Timeline, log: RequestLog, max_silence: Duration
   }
 
   if is_too_coarse(log, timeline) {
-    text += "The log's times are whole seconds, so costs may be far too low. Log fractions of a second, or use --every 20s.\n"
+    text += "The log's times are whole seconds, so costs may be far too low. Log fractions of a second, or make windows of 20s with --every or --join.\n"
   }
 
   if log.rules is not none { text += request_summary(log) }
@@ -124,7 +124,9 @@ fn cautions(model: Model, seen: Observations) -> List<Text> {
   if not slow.is_empty() {
     listed = model.rows.flat_map(row => row.bundle.kinds).map(kind => kind.name)
     names = listed.filter(name => slow.has(name)).join(", ")
-    notes.push("Longer than half a window, so the cost may be low: {names}. Try a longer --every.")
+    notes.push(
+      "Longer than half a window, so the cost may be low: {names}. Try a longer --every, or --join."
+    )
   }
 
   if model.explained < 0.5 {
