@@ -822,6 +822,8 @@ fn in_seconds(length: Duration) -> Text {
 
 fn msec(moment: Moment) -> Text { in_seconds(moment - Moment.epoch()) }
 
+fn plain_line_of(kind: Str, span: Span) -> Text { "{kind} {msec(span.start)} {msec(span.end)}" }
+
 // Gives a time in January 2027 on a clock that's ahead of UTC by `offset`.
 fn local_time(moment: Moment, offset: Duration) -> Text {
   written = time.format(moment + offset)
@@ -949,24 +951,20 @@ fn with_quiet_shop(scene: fn()) {
     Requests { text: "signin", length: 2ms, starts: checks },
     Requests { text: "health", length: 10ms, starts: List.filled_by(64, i => 100 * i - 150) },
   ]
-  with_recording(
-    recording,
-    (kind, span) => "{kind} {msec(span.start)} {msec(span.end)}",
-    () => {
-      write_file(
-        "kinds",
-        """
-          - signin
-          - health
-          never GET *
-          search search
-          search search?page=*
-          basket b*t
-          """,
-      )
-      scene()
-    },
-  )
+  with_recording(recording, plain_line_of, () => {
+    write_file(
+      "kinds",
+      """
+        - signin
+        - health
+        never GET *
+        search search
+        search search?page=*
+        basket b*t
+        """,
+    )
+    scene()
+  })
 }
 
 test "requests that are left out still show that the log was being kept" with scenarios {
@@ -1060,5 +1058,123 @@ test "joined windows give the report of a recording with just their samples" (
     stdout = expected.stdout.replace(" sampled,", " joined from 60 sampled,")
     expect run_command("fit samples {options} --join {size}")
       == CommandResult { ..expected, stdout }
+  })
+}
+
+test "a prediction goes by the joined windows" with scenarios {
+  with_recording(recordings.even_shop, plain_line_of, () => {
+    expect run_command("fit samples log --mix search=20 --join 4") == CommandResult {
+      stdout: """
+        Windows: 12 joined from 48 sampled, 12 used, 0 excluded
+        Measured load: 0.160 cores. The requests explain 100.0% of its variance.
+
+        kind     per second  ms each  95% interval   cores      95% interval
+        invoice        1.33     60.0  60.0 to 60.0  0.0800  0.0800 to 0.0800
+        (idle)                                      0.0500  0.0500 to 0.0500
+        search         3.02     10.0  10.0 to 10.0  0.0302  0.0302 to 0.0302
+
+        Proposed requests per second: invoice 1.33, search 20.0
+        Predicted load: 0.330 cores (95% interval 0.330 to 0.330)
+
+        * The busiest window had 0.230 cores, and costs may differ above that.
+
+        """,
+    }
+  })
+}
+
+test "so does the number of windows that are needed" with scenarios {
+  with_recording(recordings.even_shop, plain_line_of, () => {
+    expect run_command("fit samples log --join 7") == CommandResult {
+      exit_code: 1,
+      stdout: "Windows: 6 joined from 48 sampled, 6 used, 0 excluded\n",
+      stderr: "reqcost: too few usable windows: have 6, need 8 (kinds of request: 2)\n",
+    }
+  })
+}
+
+test "windows that are left over are fitted too" with scenarios {
+  with_recording(recordings.odd_shop, plain_line_of, () => {
+    expect run_command("fit samples log --join 5") == CommandResult {
+      stdout: """
+        Windows: 11 joined from 59 sampled, 11 used, 0 excluded
+        Measured load: 0.138 cores. The requests explain 100.0% of its variance.
+
+        kind     per second  ms each  95% interval   cores      95% interval
+        invoice       0.983     60.0  60.0 to 60.0  0.0590  0.0590 to 0.0590
+        (idle)                                      0.0500  0.0500 to 0.0500
+        search         2.90     10.0  10.0 to 10.0  0.0290  0.0290 to 0.0290
+
+        """,
+    }
+
+    expect run_command("fit samples log --join 1000") == CommandResult {
+      exit_code: 1,
+      stdout: "Windows: 1 joined from 59 sampled, 1 used, 0 excluded\n",
+      stderr: "reqcost: too few usable windows: have 1, need 8 (kinds of request: 2)\n",
+    }
+  })
+}
+
+test "joining mends the cost of a slow kind, and ends the note on it" with scenarios {
+  with_recording(recordings.slow_shop, plain_line_of, () => {
+    expect run_command("fit samples log --join 1") == CommandResult {
+      stdout: """
+        Windows: 60 sampled, 60 used, 0 excluded
+        Measured load: 0.145 cores. The requests explain 61.2% of its variance.
+
+        kind     per second  ms each  95% interval   cores      95% interval
+        invoice       0.683     91.2   69.9 to 113  0.0623  0.0478 to 0.0769
+        (idle)                                      0.0466  0.0232 to 0.0701
+        search         2.53     14.4  5.19 to 23.5  0.0364  0.0132 to 0.0596
+
+        * Longer than half a window, so the cost may be low: invoice. Try a longer --every, or --join.
+
+        """,
+    }
+
+    expect run_command("fit samples log --join 5") == CommandResult {
+      stdout: """
+        Windows: 12 joined from 60 sampled, 12 used, 0 excluded
+        Measured load: 0.145 cores. The requests explain 100.0% of its variance.
+
+        kind     per second  ms each  95% interval   cores      95% interval
+        invoice       0.683     80.0  80.0 to 80.0  0.0547  0.0547 to 0.0547
+        search         2.53     20.0  20.0 to 20.0  0.0507  0.0507 to 0.0507
+        (idle)                                      0.0400  0.0400 to 0.0400
+
+        """,
+    }
+  })
+}
+
+fn bare_line_of(request: Str, span: Span) -> Text {
+  "[{local_time(span.end, 1h)} +0100] \"{request}\" {in_seconds(span.length())}"
+}
+
+test "joining ends the warning on whole seconds" with scenarios {
+  with_recording(recordings.long_coarse_shop, bare_line_of, () => {
+    write_file("kinds", "product /item/*\nbasket POST /basket\n- /health\n")
+    fit_log = `fit samples log --format '[$time_local] "$request" $request_time'`
+    expect run_command("{fit_log} --kinds kinds").stdout.contains("times are whole seconds")
+    expect run_command("{fit_log} --kinds kinds --join 20") == CommandResult {
+      stdout: """
+        Windows: 10 joined from 200 sampled, 10 used, 0 excluded
+        Requests: 395 in the log, 191 matched, 204 left out, 0 unmatched
+          left out: their cost falls on the other rows
+        Measured load: 0.0554 cores. The requests explain 100.0% of its variance.
+
+        kind     per second  ms each  95% interval   cores      95% interval
+        (idle)                                      0.0300  0.0300 to 0.0300
+        product       0.745     20.0  20.0 to 20.0  0.0149  0.0149 to 0.0149
+        basket        0.210     50.0  50.0 to 50.0  0.0105  0.0105 to 0.0105
+
+        """,
+    }
+
+    expect run_command("{fit_log} --join 0") == CommandResult {
+      exit_code: 2,
+      stderr: "reqcost: --join: has to be 1 or more (see --help)\n",
+    }
   })
 }

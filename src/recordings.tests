@@ -1,4 +1,4 @@
-// The traffic of four short recordings, for the tests of --format and --kinds.
+// The traffic of some short recordings, for the tests of --format, --kinds and --join.
 
 // Starts are in hundredths of a second from midnight. Each request's own number stands for `#`.
 pub data Requests { text: Text, length: Duration = 100ms, starts: List<Int> }
@@ -165,6 +165,169 @@ pub const quiet_shop = Recording {
         84, 148, 206, 268, 268, 271, 282, 311, 364, 381, 521, 549, 641, 754, 871, 917, 946, 1065,
         1131, 1231, 1317, 1358, 1450, 4569, 4578, 4657, 4716, 4734, 4919, 5040, 5223, 5278, 5425,
         5464, 5548, 5573, 5611, 5722, 5739, 5745, 5753, 5802, 5803, 5827, 5963,
+      ],
+    },
+  ],
+}
+
+// 48 windows, which join by 4 with none left over.
+pub const even_shop = Recording {
+  cpu_ms: [
+    120, 180, 210, 90, 180, 180, 270, 180, 80, 100, 80, 60, 100, 90, 90, 100, 210, 100, 80, 190, 80,
+    270, 60, 80, 260, 270, 130, 260, 270, 270, 180, 190, 90, 260, 80, 270, 60, 220, 200, 180, 120,
+    280, 220, 70, 100, 60, 280, 190,
+  ],
+  traffic: [
+    Requests {
+      text: "search",
+      length: 20ms,
+      starts: [
+        -90, -80, 10, 110, 210, 220, 230, 240, 310, 320, 330, 340, 410, 510, 610, 620, 630, 640,
+        710, 810, 820, 830, 910, 920, 930, 940, 950, 1010, 1020, 1030, 1110, 1210, 1220, 1230, 1240,
+        1250, 1310, 1320, 1330, 1340, 1410, 1420, 1430, 1440, 1510, 1520, 1530, 1540, 1550, 1610,
+        1620, 1630, 1640, 1710, 1720, 1730, 1740, 1750, 1810, 1820, 1830, 1910, 1920, 2010, 2020,
+        2030, 2110, 2120, 2130, 2140, 2210, 2310, 2320, 2330, 2410, 2420, 2430, 2510, 2520, 2530,
+        2540, 2610, 2620, 2710, 2720, 2730, 2810, 2820, 2830, 2840, 2910, 2920, 2930, 2940, 3010,
+        3110, 3120, 3210, 3220, 3230, 3240, 3310, 3320, 3330, 3410, 3420, 3430, 3510, 3520, 3530,
+        3540, 3610, 3710, 3720, 3730, 3740, 3750, 3810, 3820, 3830, 3910, 4010, 4110, 4120, 4130,
+        4140, 4150, 4210, 4220, 4230, 4240, 4250, 4310, 4320, 4410, 4420, 4430, 4440, 4450, 4510,
+        4610, 4620, 4630, 4640, 4650, 4710, 4720, 4810, 4820, 4830, 4840, 4850,
+      ],
+    },
+    Requests {
+      text: "invoice",
+      length: 70ms,
+      starts: [
+        -35, -25, -15, 65, 165, 175, 265, 275, 465, 475, 565, 575, 665, 675, 685, 765, 775, 1665,
+        1675, 1965, 1975, 2165, 2175, 2185, 2465, 2475, 2485, 2565, 2575, 2585, 2665, 2765, 2775,
+        2785, 2865, 2875, 2885, 2965, 2975, 2985, 3065, 3075, 3165, 3175, 3365, 3375, 3385, 3565,
+        3575, 3585, 3765, 3775, 3865, 3875, 3965, 3975, 4065, 4165, 4175, 4185, 4265, 4275, 4665,
+        4675, 4685, 4765, 4775, 4865,
+      ],
+    },
+  ],
+}
+
+// 59 windows, so that some are left over.
+pub const odd_shop = Recording {
+  cpu_ms: [
+    260, 180, 70, 70, 200, 190, 100, 100, 60, 150, 190, 70, 250, 220, 70, 60, 70, 70, 140, 250, 70,
+    190, 80, 200, 70, 80, 140, 280, 240, 80, 140, 200, 80, 210, 70, 80, 200, 240, 150, 270, 180, 60,
+    100, 60, 150, 160, 160, 90, 160, 80, 90, 130, 280, 80, 140, 100, 140, 80, 60,
+  ],
+  traffic: [
+    Requests {
+      text: "search",
+      length: 20ms,
+      starts: [
+        -90, -80, -70, -60, -50, 10, 20, 30, 110, 210, 220, 310, 320, 410, 420, 430, 510, 520, 610,
+        620, 630, 640, 650, 710, 720, 730, 740, 750, 810, 910, 920, 930, 940, 1010, 1020, 1110,
+        1120, 1210, 1220, 1310, 1320, 1330, 1340, 1350, 1410, 1420, 1510, 1610, 1620, 1710, 1720,
+        1810, 1820, 1830, 1910, 1920, 2010, 2020, 2110, 2120, 2210, 2220, 2230, 2310, 2320, 2330,
+        2410, 2420, 2510, 2520, 2530, 2610, 2620, 2630, 2710, 2720, 2730, 2740, 2750, 2810, 2910,
+        2920, 2930, 3010, 3020, 3030, 3110, 3120, 3130, 3210, 3220, 3230, 3310, 3320, 3330, 3340,
+        3410, 3420, 3510, 3520, 3530, 3610, 3620, 3630, 3710, 3810, 3820, 3830, 3840, 3910, 3920,
+        3930, 3940, 4010, 4110, 4210, 4220, 4230, 4240, 4250, 4310, 4410, 4420, 4430, 4440, 4510,
+        4520, 4530, 4540, 4550, 4610, 4620, 4630, 4640, 4650, 4710, 4720, 4730, 4740, 4810, 4820,
+        4830, 4840, 4850, 4910, 4920, 4930, 5010, 5020, 5030, 5040, 5110, 5120, 5210, 5220, 5230,
+        5240, 5250, 5310, 5320, 5330, 5410, 5420, 5430, 5510, 5520, 5530, 5540, 5550, 5610, 5620,
+        5630, 5710, 5720, 5730, 5810, 5910, 5920, 5930,
+      ],
+    },
+    Requests {
+      text: "invoice",
+      length: 70ms,
+      starts: [
+        -35, 65, 75, 85, 165, 175, 465, 475, 565, 575, 965, 1065, 1075, 1265, 1275, 1285, 1365,
+        1375, 1865, 1965, 1975, 1985, 2165, 2175, 2365, 2375, 2665, 2765, 2775, 2785, 2865, 2875,
+        2885, 3065, 3165, 3175, 3365, 3375, 3665, 3675, 3765, 3775, 3785, 3865, 3965, 3975, 3985,
+        4065, 4075, 4465, 4565, 4665, 4865, 5165, 5265, 5275, 5285, 5465, 5665, 5965, 5975,
+      ],
+    },
+  ],
+}
+
+// An invoice lasts longer than a window.
+pub const slow_shop = Recording {
+  cpu_ms: [
+    180, 180, 80, 240, 120, 260, 100, 140, 200, 120, 200, 160, 80, 160, 80, 160, 240, 200, 180, 120,
+    240, 200, 200, 200, 120, 200, 280, 160, 160, 120, 180, 200, 240, 100, 100, 140, 60, 140, 80, 80,
+    180, 80, 120, 140, 100, 160, 60, 60, 60, 60, 180, 160, 80, 120, 80, 80, 140, 140, 260, 60,
+  ],
+  traffic: [
+    Requests {
+      text: "search",
+      length: 20ms,
+      starts: [
+        -260, -160, -60, 40, 50, 60, 140, 150, 160, 240, 250, 340, 350, 440, 450, 460, 470, 540,
+        550, 560, 640, 650, 660, 740, 840, 850, 860, 870, 940, 950, 960, 970, 1040, 1050, 1060,
+        1070, 1140, 1150, 1240, 1250, 1340, 1350, 1440, 1450, 1540, 1550, 1640, 1650, 1740, 1750,
+        1760, 1770, 1840, 1850, 1860, 1940, 1950, 1960, 1970, 2040, 2050, 2140, 2150, 2160, 2170,
+        2240, 2250, 2260, 2270, 2340, 2350, 2360, 2370, 2440, 2450, 2460, 2470, 2540, 2550, 2560,
+        2570, 2640, 2650, 2660, 2670, 2740, 2750, 2840, 2850, 2940, 2950, 2960, 2970, 3040, 3050,
+        3060, 3140, 3150, 3160, 3170, 3240, 3250, 3340, 3350, 3360, 3440, 3450, 3460, 3540, 3640,
+        3740, 3840, 3850, 3940, 3950, 4040, 4050, 4060, 4140, 4150, 4240, 4250, 4260, 4270, 4340,
+        4440, 4450, 4460, 4540, 4550, 4640, 4740, 4840, 4940, 5040, 5050, 5060, 5140, 5150, 5240,
+        5250, 5340, 5350, 5360, 5370, 5440, 5450, 5540, 5550, 5640, 5740, 5840, 5850, 5860, 5940,
+        6040, 6050, 6060, 6140, 6150, 6160, 6170, 6240,
+      ],
+    },
+    Requests {
+      text: "invoice",
+      length: 1600ms,
+      starts: [
+        10, 110, 310, 320, 510, 520, 710, 810, 1010, 1110, 1310, 1510, 1610, 1620, 1710, 1810, 2010,
+        2020, 2110, 2210, 2310, 2510, 2610, 2620, 2710, 2810, 3010, 3110, 3210, 3220, 3510, 3710,
+        4010, 4310, 4510, 5010, 5110, 5610, 5710, 5810, 5820,
+      ],
+    },
+  ],
+}
+
+// Only the second in which each request ends is logged.
+pub const long_coarse_shop = Recording {
+  offset: 500ms,
+  cpu_ms: [
+    30, 30, 30, 70, 30, 70, 50, 30, 80, 30, 70, 120, 70, 80, 30, 70, 70, 70, 50, 30, 30, 30, 70, 50,
+    120, 30, 30, 50, 50, 30, 30, 30, 30, 100, 120, 100, 30, 30, 100, 30, 30, 120, 30, 80, 30, 50,
+    80, 50, 50, 120, 70, 30, 70, 100, 30, 30, 30, 50, 50, 30, 30, 30, 30, 70, 50, 70, 70, 70, 30,
+    30, 30, 50, 80, 80, 30, 50, 100, 70, 70, 30, 30, 70, 50, 30, 50, 30, 80, 80, 70, 30, 30, 70, 50,
+    80, 50, 80, 70, 70, 50, 30, 30, 100, 50, 30, 100, 80, 30, 50, 30, 50, 80, 30, 80, 30, 50, 100,
+    50, 80, 80, 30, 30, 50, 50, 70, 30, 70, 80, 120, 80, 70, 70, 100, 50, 30, 100, 30, 120, 30, 70,
+    30, 30, 30, 30, 30, 30, 30, 30, 30, 70, 70, 30, 50, 30, 120, 80, 30, 50, 30, 70, 30, 30, 120,
+    100, 50, 50, 70, 70, 50, 30, 70, 70, 70, 30, 30, 50, 30, 70, 30, 50, 30, 30, 50, 70, 30, 120,
+    30, 120, 30, 50, 50, 80, 50, 70, 50, 30, 30, 70, 80, 70, 30,
+  ],
+  traffic: [
+    Requests {
+      text: "GET /health HTTP/1.1",
+      length: 5ms,
+      starts: List.filled_by(204, i => 100 * i - 100),
+    },
+    Requests {
+      text: "GET /item/# HTTP/1.1",
+      length: 30ms,
+      starts: [
+        400, 400, 500, 600, 600, 1000, 1000, 1200, 1200, 1200, 1300, 1500, 1500, 1600, 1700, 1700,
+        1800, 1900, 2200, 2300, 2400, 2400, 2500, 2800, 2900, 3400, 3500, 3500, 3600, 3800, 4100,
+        4100, 4600, 4700, 4900, 4900, 5000, 5100, 5100, 5200, 5300, 5400, 5700, 5800, 6300, 6400,
+        6400, 6500, 6500, 6600, 6700, 6700, 6700, 7200, 7600, 7700, 7700, 7800, 7800, 7900, 8100,
+        8200, 8200, 8400, 8800, 8800, 9100, 9100, 9200, 9500, 9600, 9700, 9700, 9800, 9800, 10200,
+        10300, 10400, 10700, 11000, 11400, 11500, 11700, 12200, 12300, 12300, 12400, 12500, 12600,
+        12800, 12800, 12900, 13000, 13100, 13100, 13100, 13300, 13500, 13600, 13700, 13900, 13900,
+        14900, 14900, 14900, 15000, 15200, 15300, 15400, 15700, 15800, 15800, 16100, 16100, 16200,
+        16400, 16400, 16500, 16600, 16600, 16700, 16800, 16900, 17000, 17100, 17100, 17200, 17200,
+        17400, 17600, 17600, 17900, 18200, 18200, 18300, 18500, 18500, 18600, 18600, 18800, 19000,
+        19200, 19300, 19300, 19300, 19600, 19700, 19800, 19800,
+      ],
+    },
+    Requests {
+      text: "POST /basket HTTP/1.1",
+      length: 60ms,
+      starts: [
+        900, 1100, 1300, 2400, 3400, 3500, 3500, 3800, 4200, 4300, 4700, 4900, 5300, 7200, 7300,
+        7600, 8600, 8800, 9300, 9600, 10200, 10400, 10500, 11100, 11200, 11500, 11800, 11800, 12600,
+        12800, 12900, 13100, 13500, 13700, 15300, 15400, 16100, 16300, 18500, 18600, 19100, 19700,
       ],
     },
   ],
