@@ -302,6 +302,23 @@ fn add_soft_start(
   }
 }
 
+// Returns the soft starts that a steady request each second would have. A mark reaches into the
+// windows on each side of its own, so these differ from the lengths wherever those are uneven.
+pub fn Observations.soft_seconds(self) -> List<F64> {
+  var soft = copy @seconds
+  for stretch in @stretches {
+    for later in stretch.first + 1..=stretch.last {
+      // The edge before this window is this far from the earlier one's mark to its own.
+      place = F64(later - stretch.first) / F64(stretch.size())
+      growth = @seconds[later] - @seconds[later - 1]
+      soft[later - 1] += growth * (1.0 - place).powi(2) / 2.0
+      soft[later] -= growth * place.powi(2) / 2.0
+    }
+  }
+
+  soft
+}
+
 // The stretches follow one another through the used windows, and part just where one is skipped.
 spec fn are_stretches_of(stretches: [Stretch], used: [Int]) -> Bool {
   (stretches.first()?.first else 0) == 0

@@ -1,5 +1,5 @@
 import random
-import ./fixtures { idle_timeline, log_of, span }
+import ./fixtures { idle_timeline, log_of, sample, span }
 
 test "a request's share in an excluded window is left out, and isn't moved to another" {
   var timeline = idle_timeline(9)
@@ -119,4 +119,23 @@ test "a soft start's slope says what a delay would do, short of the next mark" {
   second = each(0, 1, 2, 4, 5)
   expect soft_starts_of("{second}").map(count => count.amount + 0.125 * count.slope)
     == soft_amounts_of("{second}.125")
+}
+
+test "a timer's soft starts follow the soft seconds, however uneven the windows are" (seed: u32) {
+  var rng = random.new(seed), taken = List.filled(1, sample(0s, [])), end = 0
+  for _ in 0..12 {
+    end += 1 + rng.below(3)
+    taken.push(sample(1s * end, []))
+  }
+
+  var timeline = Timeline(taken)
+  for _ in 0..rng.below(4) {
+    timeline.exclude_all([timeline.window(rng.below(12))], :log_gap)
+  }
+
+  ticks = List.filled_by(50 * end, i => Moment.from_ms(20 * i + 10))
+  seen = Observations(timeline, log_of(ticks.map(at => "health {at} {at}").join("\n")))
+  for i, seconds in seen.soft_seconds() {
+    expect (F64(seen.kinds[0].soft_starts[i].amount) - 50.0 * seconds).abs() < 0.02
+  }
 }

@@ -41,11 +41,12 @@ pub fn find(seen: Observations) -> List<Sum> {
   kinds = candidates(seen)
   if kinds.size < 2 { return [] }
 
-  var search = Search(kinds, seen), sums = List<Sum>()
+  seconds = seen.soft_seconds()
+  var search = Search(kinds, seconds, seen), sums = List<Sum>()
   for column, whole in kinds {
-    if confirmed(Sum { whole, parts: search.parts_of(column) }, seen) is some(sum) {
+    if confirmed(Sum { whole, parts: search.parts_of(column) }, seconds, seen) is some(sum) {
       sums.push(sum)
-    } else if not is_even(seen.kinds[whole], seen) {
+    } else if not is_even(seen.kinds[whole], seconds, seen) {
       // The fit couldn't choose between a sum and its own parts, or an even kind and time.
       search.allow_as_part(column)
     }
@@ -63,18 +64,18 @@ fn candidates(seen: Observations) -> List<Int> {
 }
 
 // This takes the windows singly, since in twos a kind that comes in every other one would be even.
-fn is_even(kind: Kind, seen: Observations) -> Bool {
+fn is_even(kind: Kind, soft_seconds: [F64], seen: Observations) -> Bool {
   starts = kind.soft_starts.map(count => F64(count.amount))
-  departure(starts, seen.seconds) <= tolerance * random_variance(math.sum(starts), seen)
+  departure(starts, soft_seconds) <= tolerance * random_variance(math.sum(starts), seen)
 }
 
 // Returns none unless the whole keeps pace with its parts, or with those and a steady rate.
-fn confirmed(take sum: Sum, seen: Observations) -> Sum? {
+fn confirmed(take sum: Sum, soft_seconds: [F64], seen: Observations) -> Sum? {
   if sum.parts.is_empty() { return none }
 
   // Taking the windows in twos leaves room for each part to have its own delay.
   point_count = seen.seconds.size / 2
-  time = pooled(seen.seconds, point_count)
+  time = pooled(soft_seconds, point_count)
   whole = pooled_starts(seen.kinds[sum.whole], point_count)
   var rest = copy whole, chance = 0.0
   for part in sum.parts {
@@ -95,7 +96,7 @@ fn confirmed(take sum: Sum, seen: Observations) -> Sum? {
   surplus = math.sum(rest)
   if surplus >= F64(point_count)
       and departure(rest, time) <= tolerance * min(chance, random_variance(surplus, seen)) {
-    return Sum { ..sum, steady_rate: surplus / seen.total_seconds() }
+    return Sum { ..sum, steady_rate: surplus / math.sum(soft_seconds) }
   }
 
   if surplus.abs() > max_surplus * math.sum(whole) { return none }
@@ -130,12 +131,12 @@ type Search {
   uncertainties: List<F64>,  // The variance of each column's multiple, for each unit of noise.
 }
 
-fn Search.new(kinds: [Int], seen: Observations) -> Search {
+fn Search.new(kinds: [Int], soft_seconds: [F64], seen: Observations) -> Search {
   // With fewer points than windows, the fit is quicker and a delay matters less.
   point_count = min(3 * kinds.size + spare_points, seen.seconds.size)
   starts = kinds.map(kind => pooled_starts(seen.kinds[kind], point_count))
   traffic = List.filled_by(point_count, i => math.sum_of(starts, column => column[i]))
-  columns = (starts + [pooled(seen.seconds, point_count)]).map(column => weighted(column, traffic))
+  columns = (starts + [pooled(soft_seconds, point_count)]).map(column => weighted(column, traffic))
   slopes = kinds.map(kind => weighted(pooled_slopes(seen.kinds[kind], point_count), traffic))
   gram = dot_products(columns)
   factor = Cholesky(gram, [kinds.size])

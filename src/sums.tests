@@ -1,7 +1,8 @@
 import random { Rng }
-import ./fixtures { brief_kind, sum_of_traffic }
+import ./fixtures { brief_kind, sample, sum_of_traffic }
 import ./observations { Stretch }
 import ./scenes { Scene, Shape, draw_scene }
+import ./windows { Timeline }
 
 fn sums_of(counts_by_kind: [List<F64>]) -> List<Sum> {
   seconds = List.filled(counts_by_kind[0].size, 1.0)
@@ -107,4 +108,31 @@ test "a delay doesn't hide a sum in heavy traffic that swings, or in large burst
   checks = (baskets + searches).map(start => start + 100ms)
   seen = scene.observe(edit rng, [("basket", baskets), ("search", searches), ("signin", checks)])
   expect find(seen) == [sum_of_first_two(2)]
+}
+
+// Joins 239 seconds into 60 windows, so that the last is nearly twice as long as the others.
+fn joined_scene(edit rng: Rng, rate: F64) -> Scene {
+  timeline = Timeline.joined(List.filled_by(240, i => sample(1s * i, [])), 4)
+  Scene { ..draw_scene(edit rng, :level, rate), timeline, largest_burst: 1 }
+}
+
+const health_checks = List.filled_by(2430, i => 100ms * i - 3s)
+
+test "a long last window doesn't make a busy kind a multiple of a timer" {
+  set_time_limit(120s)
+  var rng = random.new(each(0..3))
+  scene = joined_scene(edit rng, 1500.0)
+  searches = scene.draw_starts(edit rng)
+  expect find(scene.observe(edit rng, [("health", health_checks), ("search", searches)])) == []
+}
+
+test "nor does it hide a timer's part in a sum" {
+  var rng = random.new(each(0..10))
+  scene = joined_scene(edit rng, 2.0)
+  baskets = scene.times(0.5).draw_starts(edit rng)
+  searches = scene.draw_starts(edit rng)
+  checks = baskets + searches + health_checks
+  seen = scene.observe(edit rng, [("basket", baskets), ("search", searches), ("signin", checks)])
+  [sum] = find(seen) else panic("there's one sum")
+  expect sum.parts == sum_of_first_two(2).parts and (sum.steady_rate - 10.0).abs() < 0.01
 }
