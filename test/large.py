@@ -2,7 +2,7 @@
 """Fits a made-up day of one-second windows, with 50 kinds and about two million requests.
 
 Beside those, each page is followed by two images, up to a second later, and each search and each
-basket makes a sign-in check.
+basket makes a sign-in check. The day is then fitted again with its windows joined.
 """
 import json
 import math
@@ -54,3 +54,12 @@ assert "\npage + 2 image " in report
 
 [note] = [line for line in report.splitlines() if "always add up" in line]
 assert sorted(note[2:].split(":")[0].split(" + ")) == ["2 signin", "basket", "search"]
+
+# By sevens, five windows are left over.
+joined = subprocess.run([*fit, "--join", "7"], stdout=subprocess.PIPE, text=True, check=True).stdout
+assert joined.startswith("Windows: 12342 joined from 86399 sampled, ")
+
+rows = [row for row in map(str.split, joined.splitlines()) if row and row[0] in cost_ms]
+assert len(rows) == 50
+assert sum(float(row[3]) <= cost_ms[row[0]] <= float(row[5]) for row in rows) >= 44
+assert "\npage + 2 image " in joined and note in joined
