@@ -52,11 +52,7 @@ pub fn Timeline.new(samples: [Sample]) -> Timeline {
 
   // A window is used exactly when there's no reason to exclude it.
   claim every i in 0..result.readings.size {
-    (result.readings[i] is :cpu(_))
-      == (not loses_worker(samples[i], samples[i + 1])
-        and not counters_jump(samples[i], samples[i + 1])
-        and is_in_order(samples, i)
-        and not is_misdated(samples, i))
+    (result.readings[i] is :cpu(_)) == is_usable(samples, i)
   }
 
   var edges: List<Moment> = [samples[0].at], readings = List<Reading>(), misdated = List<Span>()
@@ -118,6 +114,36 @@ pub fn Timeline.new(samples: [Sample]) -> Timeline {
 pub fn Timeline.joined(samples: [Sample], size: JoinSize) -> Timeline {
   require samples.size > 1
 
+  claim if size == 1 { result == Timeline(samples) }
+  claim if size > 1 { result.joined_from == samples.size - 1 }
+
+  // Joined window i has the recorded ones from bounds[i] up to bounds[i + 1].
+  spec bounds = join_bounds(samples.size - 1, size)
+  claim result.readings.size == bounds.size - 1
+
+  // A used window runs from its first sample to its last, and has what the counters gained.
+  claim every i in 0..result.readings.size {
+    if result.readings[i] is :cpu(time) {
+      result.edges[i] == samples[bounds[i]].at
+        and result.edges[i + 1] == samples[bounds[i + 1]].at
+        and time.micros() == work_micros(samples[bounds[i]], samples[bounds[i + 1]])
+    }
+  }
+
+  // It's used exactly when it would be if it had been recorded that way, and so is each part.
+  claim every i in 0..result.readings.size {
+    (result.readings[i] is :cpu(_))
+      == (is_usable(bounds.map(bound => samples[bound]), i)
+        and every part in bounds[i]..bounds[i + 1] { is_usable(samples, part) })
+  }
+
+  // Joining never hides a worker's disappearance.
+  claim every i in 0..result.readings.size {
+    every part in bounds[i]..bounds[i + 1] {
+      if loses_worker(samples[part], samples[part + 1]) { result.readings[i] is :excluded(_) }
+    }
+  }
+
   recorded = Timeline(samples)
   if size == 1 { return recorded }
 
@@ -132,11 +158,16 @@ pub fn Timeline.joined(samples: [Sample], size: JoinSize) -> Timeline {
 
 // Returns the samples at which the joined windows start, and then the one at which the last ends.
 fn cut_points(window_count: Size, size: JoinSize) -> List<Int> {
+  claim result == join_bounds(window_count, size)
+
   List.filled_by(max(window_count / size, 1), i => i * size) + [window_count]
 }
 
 // A window's two ends don't show what came and went between them, such as a short-lived worker.
 fn joined_reading(by_ends: Reading, parts: [Reading]) -> Reading {
+  claim (result is :cpu(_)) == (by_ends is :cpu(_) and every part in parts { part is :cpu(_) })
+  claim if result is :cpu(_) { result == by_ends }
+
   if by_ends is :excluded(_) { return by_ends }
 
   hidden = Exclusion.all.first_where(reason => parts.has(:excluded(reason))) else return by_ends
@@ -290,6 +321,29 @@ fn misdated_span(before: Sample, after: Sample) -> Span? {
 
   shown = Span.between(before.at, after.at)
   Span { start: min(shown.start, after.at - elapsed), end: max(shown.end, before.at + elapsed) }
+}
+
+// Joined windows start each `size` windows, while there's room for a whole one. The last runs on to
+// the end.
+spec fn join_bounds(window_count: Size, size: JoinSize) -> [Int] {
+  count = if window_count < size { 1 } else { window_count / size }
+  range_list(0, count + 1).map(i => if i < count { i * size } else { window_count })
+}
+
+pub proof fn each_window_is_joined_once(window_count: Size, size: JoinSize, window: Int) {
+  require 0 <= window < window_count
+
+  spec bounds = join_bounds(window_count, size)
+  spec home = min(window / size, bounds.size - 2)
+  claim 0 <= home < bounds.size - 1
+  claim every i in 0..bounds.size - 1 { (bounds[i] <= window < bounds[i + 1]) == (i == home) }
+}
+
+spec fn is_usable(samples: [Sample], window: Int) -> Bool {
+  not loses_worker(samples[window], samples[window + 1])
+    and not counters_jump(samples[window], samples[window + 1])
+    and is_in_order(samples, window)
+    and not is_misdated(samples, window)
 }
 
 spec fn loses_worker(before: Sample, after: Sample) -> Bool {
