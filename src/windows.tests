@@ -134,6 +134,13 @@ test "so does a counter that goes backward and recovers" {
   expect Timeline.joined(taken, 3).readings == [idle, :excluded(:counters_jumped)]
 }
 
+test "a joined window is counted under its ends' reason, or else its parts' first in the summary" {
+  jumped: Reading = :excluded(:counters_jumped)
+  expect joined_reading(misdated, parts: [lost, misdated]) == misdated
+  expect joined_reading(idle, parts: [misdated, jumped, lost]) == lost
+  expect joined_reading(idle, parts: [misdated, jumped, idle]) == jumped
+}
+
 // The clock is ahead by these numbers of milliseconds.
 fn joined_with_clock(errors_ms: [Int]) -> List<Reading> {
   taken = List.filled_by(errors_ms.size, i => {
