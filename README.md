@@ -10,7 +10,8 @@ Build it with `stet release -o out/reqcost`. Then, if the server's main process 
 
 `record` follows the processes that you name and all their descendants. It takes a sample each
 second (`--every`) until the time is up, the server exits or you press Ctrl-C. Windows should be
-longer than requests, and the mix of traffic has to vary between them.
+longer than requests, and the mix of traffic has to vary between them. If they turn out too short,
+[join them](#joining-windows) instead of recording again.
 
 **If a process ignores SIGCHLD, Linux throws away the time of its children as they end,** so requests
 that it forks for look nearly free. `record` warns of this. It can't see the same loss from
@@ -57,6 +58,24 @@ slow requests in an excluded window can still get more windows excluded.
 
 **A request that does its work and then waits reads low,** by an eighth if it lasts 0.75 of a window.
 The report names each kind whose mean length is over half a window. Make windows ten times as long.
+
+## Joining windows
+`--join N` fits with windows N times as long as those that were recorded. Use it if the report says
+that requests are long, or that the log is in whole seconds. It works with all the other options.
+
+    out/reqcost fit samples.jsonl requests.log --join 20
+
+Windows are joined N at a time from the first, and any that are left over go into the last. With
+fewer than N, they make one. The whole report then goes by the joined windows, and begins like this:
+
+    Windows: 30 joined from 600 sampled, 30 used, 0 excluded
+
+- **Fewer windows make shared rows harder to judge.** The numbers of windows that are given below,
+  for [pairs](#kinds-that-share-a-row) and [sums](#kinds-that-add-up-to-another), are of joined ones.
+  So 100 windows of 20 seconds take 34 minutes to record. With around 20 windows, a few unrelated
+  pairs in a hundred share a row, and about twice as many if the last window is much longer.
+- **One excluded window excludes all that it's joined with,** even if it only lost a helper that
+  came and went. A server whose workers often exit may have few joined windows left.
 
 ## Reading nginx's log
 `--format` reads an access log, and `--kinds` names the kinds by rules. Use either or both. nginx's
@@ -130,7 +149,7 @@ some of the time. The tool has only the counts to go by, so there are limits:
 - **Exclusions shorten what can be compared.** If every fifth window is excluded, a delayed pair is
   missed about one time in five. One or two windows between exclusions don't count toward the 20.
 - **A companion that starts over a window later** may get its own row, and both costs may then be
-  wrong. Use a longer `--every`.
+  wrong. Use a longer `--every`, or `--join`.
 - **Nearly always counts as always.** A companion that's missing under one time in twenty usually
   shares the row. One that's missing one time in ten may, unless you record for several minutes. In
   large bursts, so may a delayed one that comes only half the time.
@@ -167,11 +186,15 @@ The proofs are about runs that finish. They don't rule out a crash, and one that
 part, such as the judgment of a pair of kinds, supposes that the part gives an answer.
 
 **Windows**
-- A window is used unless a worker disappeared, the counters jumped, the clock was set or stood
-  still, or it overlaps a gap in the log. In each of those cases it's excluded.
-- A used window runs from one sample to the next, and its processor time is what the workers'
-  counters gained. Reading /proc and the recording is only tested.
-- The numbers of used and excluded windows add up to the number sampled.
+- A recorded window is used unless a worker disappeared, the counters jumped, the clock was set or
+  stood still, or it overlaps a gap in the log. In each of those cases it's excluded.
+- A used window runs from its first sample to its last, and its processor time is what the workers'
+  counters gained between those. Reading /proc and the recording is only tested.
+- Each recorded window is in exactly one joined window, and joining by 1 changes no window.
+- The samples exclude a joined window exactly when they would if it had been recorded that way, or
+  when they exclude a recorded window in it. A gap in the log excludes it as it does any other.
+  Which reason it's counted under is only tested.
+- The numbers of used and excluded windows add up to the number sampled, or the number after joining.
 
 **The log**
 - Each line that isn't blank or a comment counts once: as a request of one kind, as one that's left
@@ -224,6 +247,8 @@ reach is negative.
 - That an access log gives the same report as a plain log of the same requests. Drawn logs, with
   damage, silences and rules, compare the two. They also check that rules don't change what the
   summary says of windows, damage or whole seconds.
+- That `--join 1` gives the same report as no `--join`, and that other numbers give the report of a
+  recording with just the joined windows' samples, if nothing is hidden between those.
 - That the fit is the best nonnegative one. Drawn servers with multiples, sums and steady kinds
   compare each row and each prediction with the true load.
 - That a kind's mean length, which is used in judging rows, leaves out requests that reach no used
