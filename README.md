@@ -182,8 +182,9 @@ half of the requests make. These are the limits:
 - **Several unrelated sums all share one row.** Its total is still right.
 
 ## What's proved
-The proofs are about runs that finish. They don't rule out a crash, and one that refers to a tested
-part, such as the judgment of a pair of kinds, supposes that the part gives an answer.
+The proofs are about runs that finish, so they don't rule out a crash. They cover how windows,
+requests and rows are counted. **That a cost or a prediction is near the truth is only tested,** and
+so is whether a warning comes when it should.
 
 **Windows**
 - A recorded window is used unless a worker disappeared, the counters jumped, the clock was set or
@@ -191,51 +192,54 @@ part, such as the judgment of a pair of kinds, supposes that the part gives an a
 - A used window runs from its first sample to its last, and its processor time is what the workers'
   counters gained between those. Reading /proc and the recording is only tested.
 - Each recorded window is in exactly one joined window, and joining by 1 changes no window.
-- The samples exclude a joined window exactly when they would if it had been recorded that way, or
-  when they exclude a recorded window in it. A gap in the log excludes it as it does any other.
-  Which reason it's counted under is only tested.
+- A joined window is excluded for the same reasons, and no others. Trouble with a worker, a counter
+  or the clock counts whether it shows between the window's two ends or in any recorded window inside
+  it. Which reason the window is counted under is only tested.
 - The numbers of used and excluded windows add up to the number sampled, or the number after joining.
 
 **The log**
 - Each line that isn't blank or a comment counts once: as a request of one kind, as one that's left
   out, or as damaged. Reading the path, the method and the times from a line is only tested.
-- A line that's split by a format consists of just the format's text and the fields' values. Reading
-  the format, where each field stops, and that a good line is accepted, are only tested.
+- `--format` accepts a line only if the whole line matches. Reading the format, where each field
+  stops, and that a good line is accepted, are only tested.
 - The first rule that matches decides a request's kind, or leaves it out if it gives `-`. Reading the
   rules, whether one matches, and passing its kind or `other` on to the log, are only tested.
 - The numbers of matched, left-out and unmatched requests add up to the number in the log.
-- Rules don't change a request's times, or which lines are damaged. Logs that agree on those have the
-  same default silence and the same gaps, whatever their kinds and whatever is left out.
+- Rules don't change a request's times, which lines are damaged, or where the gaps are, even if they
+  leave requests out.
 - The gaps are the long silences, the damaged lines and the log's two ends, and nothing else. They're
   excluded before the fit. How far a gap reaches back, and how long a silence is allowed, are only
   tested.
 
 **What the fit sees**
-- A request adds exactly one request's worth, divided by the time that it spent in each window. Any
-  part from outside the recording is set aside.
+- Each request that isn't left out counts as exactly one, shared among the windows by the time that
+  it spent in each. Any share in an excluded window, or outside the recording, is set aside.
 - The fit gets the used windows and no others. Each has its own length and processor time, and for
   each kind, the sum of its requests' shares there and the number that started there.
 - A kind is measured exactly when it has a share in a used window. The rest are listed as unmeasured.
-- Six more used windows than the log has kinds are never called too few.
+- A fit is never refused for too few windows if it has six more used ones than the log has kinds.
 
 **Rows**
 - Each measured kind is in exactly one row, and so is the idle baseline.
 - Two kinds that are judged to keep a proportion share a row, and so do the kinds of a sum that's
-  found. Kinds share one only if a chain of such pairs joins them, they're judged steady, they or
-  their companions are in sums, or the data are judged not to fix their loads. Those judgments, and
-  finding the sums and the kinds in them, are only tested.
-- The solver returns all the loads that it's asked for, and none is negative.
+  found.
+- Kinds share a row only if they're judged to keep a proportion (directly or through other kinds), to
+  be steady, to be in or go with a sum, or to have loads that the data can't separate.
+- No fitted load is negative.
+
+Those judgments, and finding the sums, are only tested. So it isn't proved that the right kinds share
+a row.
 
 **Predictions**
 - A mix is refused exactly when it names a kind that wasn't measured. Reading it from the command
   line, which refuses a bad rate or a kind that's named twice, is only tested.
-- A kind's factor is its proposed rate over its measured one, and the baseline's is 1. If all the
-  factors in each row are equal, there's one figure: the fit's estimate for those factors.
-- For any mix, the interval covers the fit's estimates for a low and a high set of factors. Each
-  kind's own is between its two, and both belong to something in its row. That the estimates are near
-  the server's true load is only tested.
-- If a mix is judged to break a sum, each kind's two factors allow for everything in its row. That
-  judgment is only tested.
+- A mix that keeps the proportions in every row gets one figure, in which each row's load grows or
+  shrinks with its rate. The idle load stays as it is, so any kinds in its row have to stay too.
+- For any other mix, the interval covers a low case and a high case. Each kind's proposed change is
+  between the two, and neither goes beyond the least or the greatest change in its row.
+- If a mix is judged to break a sum, the two cases scale each whole row by its least change and by its
+  greatest. That judgment is only tested.
+- The prediction is a range exactly when the two cases differ by over 5% of the high one.
 
 ## What's checked on every run
 No reported cost, load or interval is negative, and each figure is inside its interval. No gap's
