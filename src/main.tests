@@ -795,12 +795,16 @@ test "the number of windows that are needed goes by the new kinds" with scenario
 
 const midnight = Moment.from_seconds(1_799_280_000)  // 2027-01-07
 
+fn helper(started: Duration) -> samples.Worker { samples.Worker { pid: 2, started, cpu: 0s } }
+
 // Writes the recording, and a log in the order that its requests end.
 fn with_recording(recording: Recording, line_of: fn(Str, Span) -> Text, scene: fn()) {
   var samples_text = ""
   for second in 0..=recording.cpu_ms.size {
     at = midnight - Moment.epoch() + recording.offset + 1s * second
-    samples_text += sample(at, [worker(1, 1ms * recording.cpu_ms[..second].sum())]).line()
+    var workers = List.filled(1, worker(1, 1ms * recording.cpu_ms[..second].sum()))
+    if recording.helper_samples.has(second) { workers.push(helper(started: at)) }
+    samples_text += sample(at, workers).line()
   }
 
   var lines = List<(Moment, Text)>()
@@ -1175,6 +1179,35 @@ test "joining ends the warning on whole seconds" with scenarios {
     expect run_command("{fit_log} --join 0") == CommandResult {
       exit_code: 2,
       stderr: "reqcost: --join: has to be 1 or more (see --help)\n",
+    }
+  })
+}
+
+test "says which kinds were busier in the excluded windows, with rates for a mix" with scenarios {
+  expected = """
+    Windows: 100 sampled, 80 used, 20 excluded
+      a worker disappeared: 20
+    Measured load: 0.145 cores. The requests explain 100.0% of its variance.
+
+    kind     per second  ms each  95% interval   cores      95% interval
+    invoice       0.250      200    200 to 200  0.0500  0.0500 to 0.0500
+    (idle)                                      0.0400  0.0400 to 0.0400
+    search         3.00     10.0  10.0 to 10.0  0.0300  0.0300 to 0.0300
+    export        0.250     60.0  60.0 to 60.0  0.0150  0.0150 to 0.0150
+    basket        0.500     20.0  20.0 to 20.0  0.0100  0.0100 to 0.0100
+
+    * Busier in the excluded windows, so the loads are too low. Rates over the whole recording, for --mix: invoice 0.550, export 0.450.
+
+    """
+  with_recording(recordings.forking_shop, plain_line_of, () => {
+    expect run_command("fit samples log") == CommandResult { stdout: expected }
+    expect run_command("fit samples log --mix invoice=0.55 --mix export=0.45") == CommandResult {
+      stdout: """
+        {expected}
+        Proposed requests per second: invoice 0.550, search 3.00, export 0.450, basket 0.500
+        Predicted load: 0.217 cores (95% interval 0.217 to 0.217)
+
+        """,
     }
   })
 }

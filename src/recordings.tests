@@ -1,10 +1,14 @@
-// The traffic of some short recordings, for the tests of --format, --kinds and --join.
+// The traffic of some short recordings, for the tests of whole reports.
 
 // Starts are in hundredths of a second from midnight. Each request's own number stands for `#`.
 pub data Requests { text: Text, length: Duration = 100ms, starts: List<Int> }
 
-// `cpu_ms` is the processor time of each one-second window.
-pub data Recording { offset: Duration = 0s, cpu_ms: List<Int>, traffic: List<Requests> }
+pub data Recording {
+  offset: Duration = 0s,
+  helper_samples: List<Int> = [],  // Each of these samples sees a helper, which then exits.
+  cpu_ms: List<Int>,               // The processor time of each one-second window.
+  traffic: List<Requests>,
+}
 
 pub const shop = Recording {
   cpu_ms: [
@@ -328,6 +332,77 @@ pub const long_coarse_shop = Recording {
         900, 1100, 1300, 2400, 3400, 3500, 3500, 3800, 4200, 4300, 4700, 4900, 5300, 7200, 7300,
         7600, 8600, 8800, 9300, 9600, 10200, 10400, 10500, 11100, 11200, 11500, 11800, 11800, 12600,
         12800, 12900, 13100, 13500, 13700, 15300, 15400, 16100, 16300, 18500, 18600, 19100, 19700,
+      ],
+    },
+  ],
+}
+
+// Every fifth window loses a helper, and has more invoices and exports than the others.
+pub const forking_shop = Recording {
+  helper_samples: List.filled_by(20, i => 5 * i + 4),
+  cpu_ms: [
+    130, 110, 300, 130, 570, 270, 100, 100, 250, 670, 200, 150, 50, 110, 520, 110, 310, 80, 90, 340,
+    50, 90, 60, 50, 1030, 150, 360, 270, 260, 230, 60, 60, 110, 270, 810, 290, 260, 320, 70, 560,
+    100, 50, 140, 330, 1250, 60, 120, 180, 110, 620, 80, 70, 60, 270, 340, 60, 140, 90, 120, 100,
+    100, 90, 260, 80, 610, 50, 70, 90, 80, 360, 140, 320, 80, 260, 410, 70, 50, 90, 250, 650, 130,
+    180, 140, 350, 170, 60, 100, 100, 120, 400, 70, 150, 80, 110, 670, 80, 60, 490, 100, 170,
+  ],
+  traffic: [
+    Requests {
+      text: "search",
+      length: 10ms,
+      starts: [
+        -230, -130, -30, 36, 49, 64, 109, 119, 127, 156, 169, 221, 223, 230, 237, 239, 241, 302,
+        303, 322, 329, 336, 337, 344, 348, 360, 404, 406, 417, 437, 459, 530, 535, 544, 609, 618,
+        627, 629, 630, 638, 844, 946, 948, 965, 1007, 1016, 1024, 1066, 1103, 1109, 1129, 1135,
+        1167, 1225, 1351, 1412, 1413, 1424, 1441, 1462, 1469, 1518, 1520, 1520, 1535, 1545, 1546,
+        1550, 1630, 1630, 1640, 1661, 1665, 1741, 1742, 1846, 1925, 1960, 2002, 2116, 2132, 2152,
+        2204, 2213, 2314, 2413, 2450, 2454, 2519, 2524, 2539, 2541, 2548, 2616, 2649, 2662, 2665,
+        2717, 2734, 2751, 2830, 2850, 2915, 2927, 2930, 3028, 3046, 3123, 3132, 3214, 3229, 3239,
+        3306, 3325, 3339, 3412, 3417, 3425, 3448, 3452, 3548, 3552, 3558, 3569, 3569, 3637, 3654,
+        3716, 3754, 3821, 3831, 3868, 3906, 3923, 3924, 3935, 3935, 3945, 4004, 4020, 4065, 4067,
+        4111, 4211, 4251, 4259, 4262, 4309, 4311, 4323, 4420, 4426, 4439, 4445, 4459, 4503, 4554,
+        4612, 4613, 4623, 4642, 4651, 4666, 4713, 4768, 4808, 4926, 4928, 4940, 4951, 5005, 5029,
+        5037, 5055, 5108, 5146, 5152, 5255, 5266, 5311, 5311, 5322, 5416, 5446, 5522, 5527, 5625,
+        5646, 5709, 5727, 5752, 5809, 5832, 5916, 5916, 5936, 5953, 6008, 6020, 6050, 6062, 6127,
+        6129, 6132, 6234, 6254, 6308, 6339, 6417, 6452, 6465, 6511, 6616, 6618, 6632, 6706, 6720,
+        6750, 6854, 6855, 6932, 6937, 6953, 6955, 7046, 7060, 7109, 7125, 7137, 7144, 7211, 7225,
+        7227, 7255, 7413, 7440, 7453, 7455, 7462, 7511, 7515, 7560, 7630, 7713, 7733, 7767, 7846,
+        7921, 8022, 8024, 8038, 8039, 8046, 8061, 8062, 8111, 8113, 8120, 8132, 8155, 8161, 8241,
+        8251, 8316, 8416, 8420, 8430, 8459, 8460, 8523, 8545, 8602, 8651, 8657, 8666, 8719, 8722,
+        8732, 8755, 8764, 8768, 8804, 8859, 8902, 8916, 8924, 8938, 8941, 8942, 8956, 8967, 9024,
+        9042, 9049, 9130, 9133, 9151, 9159, 9162, 9218, 9228, 9237, 9251, 9320, 9435, 9509, 9530,
+        9640, 9665, 9731, 9737, 9753, 9754, 9754, 9818, 9847, 9850, 9862, 9909, 9923, 9945, 9947,
+        9960, 10030, 10130, 10230,
+      ],
+    },
+    Requests {
+      text: "basket",
+      length: 20ms,
+      starts: [
+        12, 26, 62, 150, 438, 1446, 1604, 1759, 1820, 1852, 1968, 2108, 2443, 2458, 2641, 2908,
+        2943, 3227, 3251, 3958, 4062, 4445, 4447, 4662, 4850, 4853, 4864, 4958, 5457, 5669, 5748,
+        5925, 6035, 6153, 6332, 6425, 6737, 6846, 6962, 7065, 7116, 7132, 7355, 7739, 8034, 8119,
+        8238, 8319, 8330, 8405, 8633, 8928, 9129, 9136, 9146, 9467, 9566, 9861, 9902,
+      ],
+    },
+    Requests {
+      text: "invoice",
+      length: 200ms,
+      starts: [
+        269, 402, 436, 546, 855, 948, 949, 954, 1405, 1443, 1622, 1920, 2404, 2405, 2461, 2468,
+        2622, 2710, 2805, 3362, 3404, 3441, 3460, 3537, 3646, 3727, 3923, 4312, 4412, 4413, 4425,
+        4431, 4462, 4902, 4919, 5360, 5458, 6230, 6416, 6453, 6909, 7135, 7351, 7436, 7810, 7930,
+        7954, 7958, 8366, 8906, 9417, 9435, 9436, 9741, 9763,
+      ],
+    },
+    Requests {
+      text: "export",
+      length: 60ms,
+      starts: [
+        457, 716, 1033, 1060, 1164, 1337, 1965, 2413, 2455, 2563, 2646, 2944, 2953, 3408, 3465,
+        3731, 3925, 3925, 3937, 3960, 4207, 4355, 4442, 4456, 4720, 4760, 4907, 4969, 5465, 5656,
+        5843, 6423, 6430, 6969, 7003, 7434, 7453, 8151, 8260, 8320, 8416, 8825, 8937, 9339, 9965,
       ],
     },
   ],
