@@ -1211,3 +1211,93 @@ test "says which kinds were busier in the excluded windows, with rates for a mix
     }
   })
 }
+
+// Fits windows between these edges. Each of those in `lost` loses a helper.
+fn report_on(edges: [Duration], lost: [Int], log: Str, options: Str = "") -> Text {
+  var recording = ""
+  for window, at in edges {
+    recording += sample(at, if lost.has(window) { [helper(started: at)] } else { [] }).line()
+  }
+
+  write_file("samples", recording)
+  write_file("log", "early 0 0\n{log}late 9000 9000")
+  outcome = run_command("fit samples log --max-silence 3h {options}")
+  expect outcome.exit_code == 0
+  outcome.stdout
+}
+
+// Returns what a note lists, or nothing if the report doesn't have that note.
+fn listed_after(opening: Str, output: Str) -> List<Text> {
+  rest = output.cut_text(opening).1 else return []
+  rest.cut('\n').0.cut_text(". ").0.trim_suffix(".").split_text(", ").map(item => copy item)
+}
+
+fn in_table_order(names: [Str], output: Str) -> List<Text> {
+  output.cut_text("\n* ").0.words().filter(word => names.has(word)).map(word => copy word)
+}
+
+test "that note comes just when its rule says, whatever is excluded or joined" (seed: u32)
+    with scenarios {
+  // Times are in ticks of half a second, and shares are in eighths of a request.
+  var rng = random.new(seed), edges: List<Int> = [20], log = ""
+  for window in 0..40 { edges.push(edges[window] + 1 + rng.below(3)) }
+
+  join = 1 + rng.below(2)
+  lost = List.filled_by(rng.below(10), _ => rng.below(40))
+  var used_ticks = List<Int>()
+  for window in 0..40 {
+    if lost.any(other => other / join == window / join) { continue }
+    for tick in edges[window]..edges[window + 1] { used_ticks.push(tick) }
+  }
+
+  names: List<Str> = ["basket", "export", "search"]
+  var rates = Map<Text, F64>()
+  for name in names {
+    (usual, otherwise) = (1 + rng.below(6), 1 + rng.below(12))
+    var in_all = 0, in_used = 0
+    for start in 10..edges[40] + 5 {
+      for _ in 0..rng.below(if used_ticks.has(start) { usual } else { otherwise }) {
+        ticks = [0, 1, 2, 8][rng.below(min(usual, 4))]
+        log += "{name} {F64(start) / 2.0} {F64(start + ticks) / 2.0}\n"
+        for tick in start..start + max(ticks, 1) {
+          if edges[0] <= tick < edges[40] { in_all += 8 / max(ticks, 1) }
+          if used_ticks.has(tick) { in_used += 8 / max(ticks, 1) }
+        }
+      }
+    }
+
+    // These are the two rates, each times both lengths.
+    all_ticks = edges[40] - edges[0]
+    (overall, measured) = (in_all * used_ticks.size, in_used * all_ticks)
+    if 10 * overall > 11 * measured and overall - measured > 80 * used_ticks.size {
+      rates[name] = F64(in_all) / 8.0 / (F64(all_ticks) / 2.0)
+    }
+  }
+
+  scenarios.run(main, autostart: false, () => {
+    output = report_on(edges.map(tick => 500ms * tick), lost, log, "--join {join}")
+    listed = listed_after("for --mix: ", output)
+    expected = in_table_order(names, output).filter(name => rates.has(name))
+    expect listed.map(item => copy item.cut(' ').0) == expected
+    for item in listed {
+      (name, figure) = item.cut(' ')
+      expect figure?.to_float() is some(shown)
+        and rates.get(name) is some(rate)
+        and (shown - rate).abs() <= 0.005 * rate
+    }
+  })
+}
+
+test "just a tenth more, or just ten requests more, isn't busier" with scenarios {
+  window = each(100ms, 300ms, 1s, 1001ms)
+  (in_used, in_excluded) = each((30, 40), (70, 84), (300, 360))
+  excess = each(0, 1)
+  edges = List.filled_by(21, i => 1s + window * i)
+  (first, last) = (Moment.epoch() + edges[0], Moment.epoch() + edges[19])
+  log = "search {first} {first}\n".repeat(in_excluded + excess)
+    + "search {last} {last}\n".repeat(in_used)
+  scenarios.run(main, autostart: false, () => {
+    output = report_on(edges, lost: List.filled_by(10, i => i), log: log)
+    expect listed_after("for --mix: ", output).size == excess
+  })
+}
