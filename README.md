@@ -56,6 +56,10 @@ A gap reaches back by the length of all but the slowest 1% of requests, so **a r
 read low near gaps.** That reach and the default silence are judged from the whole recording, so
 slow requests in an excluded window can still get more windows excluded.
 
+**If the excluded windows are the busy ones, the loads are too low,** as when a kind forks a helper.
+The report then gives each such kind's rate over the whole recording, to pass to `--mix`. It names a
+kind if that's over 1.1 times its measured rate, and the difference comes to over ten requests.
+
 **A request that does its work and then waits reads low,** by an eighth if it lasts 0.75 of a window.
 The report names each kind whose mean length is over half a window. Make windows ten times as long.
 

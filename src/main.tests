@@ -553,6 +553,7 @@ test "stray sign-in checks in an excluded window don't break the sum" with scena
     Windows: 121 sampled, 120 used, 1 excluded
       a worker disappeared: 1
     {sign_in_costs}
+    * Busier in the excluded windows, so the loads are too low. Rates over the whole recording, for --mix: signin 3.31.
     """)
 }
 

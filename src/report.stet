@@ -67,13 +67,14 @@ fn time_until_whole_second(moment: Moment) -> Duration {
   1us * (-moment.micros()).floor_mod(1_000_000)
 }
 
-pub fn costs(model: Model, seen: Observations) -> Text {
+// `busier` has the overall rates of the kinds that were busier in the excluded windows.
+pub fn costs(model: Model, seen: Observations, busier: Map<Text, F64>) -> Text {
   heading: List<Text> = ["kind", "per second", "ms each", "95% interval", "cores", "95% interval"]
   rows = [heading] + model.rows.map(cells)
   percent = (100.0 * model.explained).to_fixed(1)
   "Measured load: {figure(seen.mean_load())} cores. The requests explain {percent}% of its variance.\n\n"
     + unicode.format_table(rows, [:left, :right, :right, :right, :right, :right])
-    + as_notes(model.rows.filter_map(grouping_note) + cautions(model, seen))
+    + as_notes(model.rows.filter_map(grouping_note) + cautions(model, seen, busier))
 }
 
 fn cells(row: Row) -> List<Text> {
@@ -112,17 +113,25 @@ fn grouping_note(row: Row) -> Text? {
   }
 }
 
-fn cautions(model: Model, seen: Observations) -> List<Text> {
+fn cautions(model: Model, seen: Observations, busier: Map<Text, F64>) -> List<Text> {
   var notes = List<Text>()
   if not seen.unmeasured.is_empty() {
     notes.push("Not measured, since no usable window has any: {seen.unmeasured.join(", ")}.")
+  }
+
+  listed = model.rows.flat_map(row => row.bundle.kinds).map(kind => kind.name)
+  rates = listed.filter_map(name => busier.get(name).map(rate => "{name} {figure(rate)}"))
+  if not rates.is_empty() {
+    notes.push(
+      "Busier in the excluded windows, so the loads are too low. "
+        + "Rates over the whole recording, for --mix: {rates.join(", ")}."
+    )
   }
 
   // A request's work is taken to be spread evenly over its length, which matters more if it's long.
   half_window = seen.window_seconds() / 2.0
   slow = seen.kinds.filter(kind => kind.mean_seconds > half_window).map(kind => kind.name)
   if not slow.is_empty() {
-    listed = model.rows.flat_map(row => row.bundle.kinds).map(kind => kind.name)
     names = listed.filter(name => slow.has(name)).join(", ")
     notes.push(
       "Longer than half a window, so the cost may be low: {names}. Try a longer --every, or --join."

@@ -30,7 +30,7 @@ test "says why kinds share a row" {
     ("auth", 0.001, sum_of_traffic(traffic(1), traffic(2))),
     ("health", 0.01, List.filled(40, 2.0)),
   ])
-  expect costs(Model(seen), seen).ends_with("""
+  expect costs(Model(seen), seen, busier: Map()).ends_with("""
     * search + basket + 2 auth: some of these always add up to the others, so only their total is known.
     * (idle) + health: requests at a steady rate can't be told from the idle load.
 
@@ -81,5 +81,6 @@ test "the note on long requests comes just when their mean is over half a window
   }
 
   seen = Observations(timeline, log_of(log))
-  expect costs(Model(seen), seen).contains("the cost may be low: invoice.") == (excess > 0)
+  expect costs(Model(seen), seen, busier: Map()).contains("the cost may be low: invoice.")
+    == (excess > 0)
 }

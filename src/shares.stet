@@ -59,6 +59,13 @@ fn share_before(moment: Moment, request: Span) -> Int {
     else never
 }
 
+// Returns the part of a request that ran in a span.
+pub fn share_during(span: Span, request: Span) -> Int {
+  claim result == share_in(span, request)
+
+  share_before(span.end, request) - share_before(span.start, request)
+}
+
 // The part of a request that ran in a window.
 pub spec fn share_in(window: Span, request: Span) -> Int {
   claim result >= 0
