@@ -1302,3 +1302,23 @@ test "just a tenth more, or just ten requests more, isn't busier" with scenarios
     expect listed_after("for --mix: ", output).size == excess
   })
 }
+
+test "points out the kinds that often queue for over half a window" with scenarios {
+  with_recording(recordings.queueing_shop, plain_line_of, () => {
+    expect run_command("fit samples log") == CommandResult {
+      stdout: """
+        Windows: 100 sampled, 100 used, 0 excluded
+        Measured load: 0.200 cores. The requests explain 100.0% of its variance.
+
+        kind     per second  ms each  95% interval   cores      95% interval
+        invoice       0.500      200    200 to 200   0.100    0.100 to 0.100
+        (idle)                                      0.0500  0.0500 to 0.0500
+        basket         1.00     30.0  30.0 to 30.0  0.0300  0.0300 to 0.0300
+        search         2.00     10.0  10.0 to 10.0  0.0200  0.0200 to 0.0200
+
+        * Longer than half a window, so the cost may be low: invoice, search. Try a longer --every, or --join.
+
+        """,
+    }
+  })
+}

@@ -407,3 +407,76 @@ pub const forking_shop = Recording {
     },
   ],
 }
+
+// Some requests wait: 15 of 50 invoices, 21 of 200 searches and just a tenth of the baskets.
+pub const queueing_shop = Recording {
+  cpu_ms: [
+    90, 320, 120, 350, 110, 50, 90, 290, 80, 100, 110, 100, 290, 100, 300, 70, 100, 490, 80, 60, 70,
+    120, 340, 300, 110, 60, 70, 490, 60, 290, 80, 110, 70, 70, 280, 90, 70, 300, 50, 270, 120, 670,
+    350, 270, 330, 900, 350, 500, 490, 150, 310, 520, 100, 100, 100, 70, 340, 70, 120, 170, 260,
+    330, 140, 320, 330, 220, 320, 170, 290, 100, 70, 340, 90, 80, 70, 130, 260, 50, 130, 70, 260,
+    290, 110, 90, 90, 140, 180, 120, 290, 60, 140, 540, 330, 270, 70, 100, 280, 120, 50, 70,
+  ],
+  traffic: [
+    Requests {
+      text: "search",
+      length: 10ms,
+      starts: [
+        -230, -130, -30, 36, 118, 218, 241, 262, 264, 305, 309, 348, 402, 404, 453, 639, 709, 734,
+        738, 753, 902, 924, 1034, 1054, 1056, 1123, 1160, 1304, 1310, 1320, 1329, 1369, 1407, 1453,
+        1512, 1524, 1616, 1616, 1769, 1904, 2011, 2110, 2151, 2156, 2167, 2213, 2223, 2230, 2310,
+        2341, 2562, 2606, 2667, 2755, 2869, 2904, 2947, 2957, 2962, 3115, 3122, 3162, 3204, 3255,
+        3355, 3369, 3423, 3444, 3454, 3548, 3604, 3632, 3763, 3928, 3941, 4035, 4114, 4164, 4259,
+        4325, 4366, 4437, 4456, 4534, 4603, 4617, 4624, 4643, 4647, 4654, 4662, 4724, 4729, 4729,
+        4737, 4820, 4938, 5066, 5157, 5210, 5229, 5360, 5367, 5448, 5465, 5539, 5558, 5713, 5716,
+        5829, 5845, 5858, 5920, 5932, 5960, 6021, 6204, 6218, 6226, 6247, 6247, 6346, 6425, 6460,
+        6503, 6533, 6534, 6547, 6566, 6612, 6613, 6653, 6663, 6723, 6753, 6769, 6859, 6941, 7055,
+        7113, 7148, 7166, 7266, 7454, 7505, 7556, 7834, 7854, 7908, 7965, 8068, 8145, 8306, 8421,
+        8442, 8444, 8506, 8529, 8543, 8651, 8716, 8730, 8739, 8769, 9004, 9015, 9046, 9141, 9143,
+        9167, 9208, 9303, 9320, 9405, 9418, 9511, 9511, 9602, 9622, 9637, 9704, 9937, 10030, 10130,
+        10230,
+      ],
+    },
+    Requests {
+      text: "basket",
+      length: 30ms,
+      starts: [
+        34, 127, 156, 237, 309, 355, 449, 616, 869, 1069, 1162, 1236, 1415, 1627, 1744, 1843, 2116,
+        2210, 2243, 2337, 2437, 2445, 2767, 3037, 3165, 3568, 3715, 4043, 4248, 4265, 4402, 4417,
+        4569, 4651, 4852, 4920, 4922, 4967, 5124, 5124, 5265, 5307, 5410, 5617, 5620, 5666, 5825,
+        5960, 5962, 5965, 6124, 6126, 6249, 6335, 6360, 6442, 6506, 6524, 6552, 6727, 6765, 6857,
+        6969, 7119, 7143, 7255, 7367, 7545, 7553, 7813, 7869, 8102, 8204, 8244, 8535, 8560, 8629,
+        8631, 8640, 8658, 8731, 8849, 9061, 9067, 9120, 9213, 9221, 9560, 9708, 9769,
+      ],
+    },
+    Requests {
+      text: "invoice",
+      length: 700ms,
+      starts: [
+        125, 306, 2213, 2316, 4112, 4409, 4504, 4521, 4715, 4807, 5023, 6105, 6804, 7618, 9320,
+      ],
+    },
+    Requests {
+      text: "search",
+      length: 600ms,
+      starts: [
+        329, 1204, 2023, 3717, 4509, 4713, 5011, 5011, 5808, 6120, 6125, 6214, 6908, 7020, 7427,
+        7613, 8423, 8806, 8905, 9223, 9903,
+      ],
+    },
+    Requests {
+      text: "invoice",
+      length: 200ms,
+      starts: [
+        711, 1223, 1462, 1722, 1765, 2725, 2730, 2942, 3451, 3743, 3905, 4116, 4168, 4242, 4326,
+        4508, 4513, 4616, 4718, 4834, 5168, 5169, 5658, 6018, 6341, 6453, 6626, 7122, 8069, 8135,
+        8867, 9127, 9165, 9255, 9662,
+      ],
+    },
+    Requests {
+      text: "basket",
+      length: 600ms,
+      starts: [913, 4015, 4215, 5028, 6405, 6511, 6605, 6708, 8319, 9115],
+    },
+  ],
+}
