@@ -1322,3 +1322,36 @@ test "points out the kinds that often queue for over half a window" with scenari
     }
   })
 }
+
+test "the note on long requests names a kind just if its mean is long, or over a tenth are" (
+  seed: u32,
+) with scenarios {
+  // Windows of 0.2 and 0.4 seconds alternate, and one of each is excluded.
+  var rng = random.new(seed), log = "", slow = List<Str>()
+  edges = List.filled_by(41, i => 5s + 300ms * i - 100ms * (i % 2))
+  join = 1 + rng.below(2)
+  half = 150ms * join
+  for name in ["basket", "export", "search"] {
+    long_count = rng.below(4)
+    count = max(10 * long_count + rng.below(5) - 2, 1)
+    (short, long) = ([0s, half / 2, half][rng.below(3)], half + [1us, 100ms, 9s][rng.below(3)])
+    for i in 0..count {
+      start = Moment.epoch() + edges[rng.below(20)]
+      log += "{name} {start} {start + if i < long_count { long } else { short }}\n"
+    }
+
+    // These reach no used window.
+    for _ in 0..rng.below(5) {
+      start = Moment.epoch() + [1s, edges[20], edges[40]][rng.below(3)]
+      log += "{name} {start} {start + 600ms * rng.below(2)}\n"
+    }
+
+    total = long * long_count + short * (count - long_count)
+    if total > half * count or 10 * long_count > count { slow.push(name) }
+  }
+
+  scenarios.run(main, autostart: false, () => {
+    output = report_on(edges, [20, 21], log, "--join {join}")
+    expect listed_after("the cost may be low: ", output) == in_table_order(slow, output)
+  })
+}
