@@ -24,7 +24,7 @@
 11. Rules for kinds never change which windows are used.
 12. Each recorded window is in exactly one joined window.
 13. `--join 1` gives the same report as no `--join`.
-14. The note on busier excluded windows comes exactly when its rule in README.md says.
+14. The notes on busier excluded windows and long requests come exactly when README.md says.
 
 ## Other rules
 - A gap in the log is a long silence, a damaged line or either end of the log.
@@ -58,7 +58,8 @@
 - A mix keeps a sum if it's out by no more than the measured rates are, plus a hundredth of the
   check's proposed rate. If the shares add up exactly in every window, the mix has to be exact too.
 - A shared row's load is the total of its kinds' loads, which needn't be equal.
-- A kind's mean length is that of its requests that reach a used window, each taken whole.
+- A kind's mean length is that of its requests that reach a used window, each taken whole. The same
+  requests count toward the tenth that may be long. Half a window is half the used ones' mean length.
 - The note on busier excluded windows comes just before the one on long requests. Both name their
   kinds singly, in the table's order, and leave out those that weren't measured.
 - A rate over the whole recording goes by the wall clock, even across a window in which that was set.

@@ -61,7 +61,12 @@ The report then gives each such kind's rate over the whole recording, to pass to
 kind if that's over 1.1 times its measured rate, and the difference comes to over ten requests.
 
 **A request that does its work and then waits reads low,** by an eighth if it lasts 0.75 of a window.
-The report names each kind whose mean length is over half a window. Make windows ten times as long.
+The report names a kind if its mean length is over half a window, or if over a tenth of its requests
+are longer than that. Make windows ten times as long.
+
+**Queues shift cost from heavy kinds to light ones,** since a logged length includes the wait. With
+one worker that was 80% busy, a 200 ms invoice read 151, and a 5 ms search 7.40. That got the note on
+long requests, but **a milder queue shifts cost with no note.** Longer windows help with both.
 
 ## Joining windows
 `--join N` fits with windows N times as long as those that were recorded. Use it if the report says

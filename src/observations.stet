@@ -24,6 +24,7 @@ pub data Kind {
   starts: List<u32>,             // Each request is in the window where it began.
   soft_starts: List<SoftCount>,  // Each start is divided between the two nearest windows.
   mean_seconds: F64,
+  long_fraction: F64 = 0.0,  // This many of its requests are longer than half a window.
 }
 
 pub fn Kind.total(self) -> F64 { math.sum(@counts) }
@@ -133,6 +134,7 @@ pub fn Observations.new(timeline: Timeline, log: RequestLog) -> Observations {
   }
 
   names = log.kind_names()
+  half_window = seen.window_seconds() / 2.0
   for number, name in names {
     invariant every kind in seen.kinds { is_measured_from(kind, log, timeline) }
 
@@ -143,7 +145,7 @@ pub fn Observations.new(timeline: Timeline, log: RequestLog) -> Observations {
 
     requests = by_kind.get(number) else []
     proof unused_requests_add_nothing(requests, number, log, timeline, used_times)
-    if measure(name, requests, timeline, used, seen.stretches) is some(kind) {
+    if measure(name, requests, timeline, used, seen.stretches, half_window) is some(kind) {
       seen.kinds.push(kind)
     } else {
       seen.unmeasured.push(name)
@@ -230,6 +232,7 @@ fn measure(
   timeline: Timeline,
   used: [Int],
   stretches: [Stretch],
+  half_window: F64,
 ) -> Kind? {
   proved require used == timeline.used_windows()
   claim (result is not none) == occurs(requests, timeline)
@@ -261,12 +264,14 @@ fn measure(
   if used.all(window => tally.by_window[window] == 0) { return none }
 
   total_micros = math.sum_of(requests, request => F64(request.span.length().micros()))
+  long_count = requests.count(request => request.span.length().float_seconds() > half_window)
   Kind {
     name,
     counts: used.map(window => F64(tally.by_window[window]) / F64(one_request)),
     starts: used.map(window => starts[window]),
     soft_starts,
     mean_seconds: mean_seconds_of(total_micros, requests.size),
+    long_fraction: F64(long_count) / F64(requests.size),
   }
 }
 

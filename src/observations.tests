@@ -13,6 +13,7 @@ test "a request's share in an excluded window is left out, and isn't moved to an
       starts: [1, 0, 0, 0, 0, 0, 0, 0],
       soft_starts: [SoftCount { amount: 2.0, slope: -4.0 }] + List.filled(7, SoftCount {}),
       mean_seconds: 2.0,
+      long_fraction: 1.0,
     },
   ]
   expect seen.stretches == [Stretch { first: 0, last: 0 }, Stretch { first: 1, last: 7 }]

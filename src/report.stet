@@ -1,7 +1,7 @@
 // Words the results for the developer who reads them.
 import unicode
 import ./model { Bundle, Model, Row }
-import ./observations { Observations }
+import ./observations { Kind, Observations }
 import ./prediction { Prediction }
 import ./regression { Estimate }
 import ./request_log { RequestLog }
@@ -9,6 +9,8 @@ import ./windows { Exclusion, Timeline }
 
 // Costs are low by about the fraction of requests that are counted in the wrong window.
 const max_misplaced_percent = 5
+
+const max_long_fraction = 0.1
 
 const max_unmatched_paths = 5
 
@@ -128,9 +130,8 @@ fn cautions(model: Model, seen: Observations, busier: Map<Text, F64>) -> List<Te
     )
   }
 
-  // A request's work is taken to be spread evenly over its length, which matters more if it's long.
   half_window = seen.window_seconds() / 2.0
-  slow = seen.kinds.filter(kind => kind.mean_seconds > half_window).map(kind => kind.name)
+  slow = seen.kinds.filter(kind => is_slow(kind, half_window)).map(kind => kind.name)
   if not slow.is_empty() {
     names = listed.filter(name => slow.has(name)).join(", ")
     notes.push(
@@ -143,6 +144,12 @@ fn cautions(model: Model, seen: Observations, busier: Map<Text, F64>) -> List<Te
   }
 
   notes
+}
+
+// A request's work is taken to be spread evenly over its length, which matters more if it's long.
+// A queue makes some requests long, though their mean may stay short.
+fn is_slow(kind: Kind, half_window: F64) -> Bool {
+  kind.mean_seconds > half_window or kind.long_fraction > max_long_fraction
 }
 
 pub fn proposal(predicted: Prediction, seen: Observations) -> Text {

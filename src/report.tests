@@ -66,7 +66,9 @@ test "that warning comes just when over a twentieth of the requests are in the w
 }
 
 // The windows and the requests both vary in length, about means that floats can't hold exactly.
-test "the note on long requests comes just when their mean is over half a window's" (seed: u32) {
+test "if few requests are long, their note comes just when the mean is over half a window's" (
+  seed: u32,
+) {
   var rng = random.new(seed), log = ""
   half = 1us * rng.between(5000, 2_000_000)
   timeline = Timeline(List.filled_by(31, i => {
@@ -75,7 +77,8 @@ test "the note on long requests comes just when their mean is over half a window
 
   excess = each(-1000, -1, 0, 1, 1000, 9_000_000)
   spreads = List.filled_by(rng.below(20), _ => rng.below(4000))
-  for extra in spreads + spreads.map(spread => -spread) + [excess] {
+  extras = spreads.flat_map(spread => List.filled(9, -spread) + [9 * spread])
+  for extra in extras + List.filled(9, 0) + [excess] {
     start = Moment.epoch() + half * rng.below(50)
     log += "invoice {start} {start + half + 1us * extra}\n"
   }
