@@ -1355,3 +1355,45 @@ test "the note on long requests names a kind just if its mean is long, or over a
     expect listed_after("the cost may be low: ", output) == in_table_order(slow, output)
   })
 }
+
+fn path_line_of(path: Str, span: Span) -> Text {
+  "[{local_time(span.end, 0s)} +0000] {path} {in_seconds(span.length())}"
+}
+
+test "warns of whole seconds though each sample is just before one" with scenarios {
+  with_recording(recordings.late_sampled_shop, path_line_of, () => {
+    outcome = run_command("fit samples log --format '[$time_local] $request_uri $request_time'")
+    expect outcome == CommandResult {
+      stdout: """
+        Windows: 40 sampled, 40 used, 0 excluded
+        The log's times are whole seconds, so costs may be far too low. Log fractions of a second, or make windows of 20s with --every or --join.
+        Measured load: 0.0440 cores. The requests explain 100.0% of its variance.
+
+        kind      per second  ms each  95% interval    cores        95% interval
+        (idle)                                        0.0300    0.0300 to 0.0300
+        /search         2.00     5.00  5.00 to 5.00   0.0100    0.0100 to 0.0100
+        /invoice       0.500     8.00  8.00 to 8.00  0.00400  0.00400 to 0.00400
+
+        """,
+    }
+  })
+}
+
+test "warns of whole seconds though a line from hours later has fractions" with scenarios {
+  with_recording(recordings.whole_second_shop, plain_line_of, () => {
+    write_file("log", contents("log") + "\nsearch 1799289000.125 1799289000.130")
+    expect run_command("fit samples log") == CommandResult {
+      stdout: """
+        Windows: 40 sampled, 40 used, 0 excluded
+        The log's times are whole seconds, so costs may be far too low. Log fractions of a second, or make windows of 20s with --every or --join.
+        Measured load: 0.100 cores. The requests explain 100.0% of its variance.
+
+        kind     per second  ms each  95% interval   cores      95% interval
+        invoice       0.500      100    100 to 100  0.0500  0.0500 to 0.0500
+        (idle)                                      0.0300  0.0300 to 0.0300
+        search         2.00     10.0  10.0 to 10.0  0.0200  0.0200 to 0.0200
+
+        """,
+    }
+  })
+}

@@ -480,3 +480,65 @@ pub const queueing_shop = Recording {
     },
   ],
 }
+
+// Each sample is just before a whole second.
+pub const late_sampled_shop = Recording {
+  offset: 990ms,
+  cpu_ms: [
+    35, 48, 48, 43, 40, 58, 48, 38, 30, 40, 40, 53, 58, 35, 48, 53, 45, 63, 66, 55, 43, 48, 43, 40,
+    35, 40, 40, 45, 40, 43, 45, 30, 40, 40, 40, 48, 35, 43, 40, 38,
+  ],
+  traffic: [
+    Requests {
+      text: "/search",
+      length: 5ms,
+      starts: [
+        -200, -100, 0, 100, 200, 200, 300, 300, 400, 500, 500, 600, 600, 600, 600, 700, 700, 1000,
+        1000, 1100, 1100, 1200, 1200, 1200, 1300, 1300, 1300, 1300, 1400, 1500, 1500, 1600, 1600,
+        1600, 1700, 1700, 1700, 1800, 1800, 1800, 1800, 1800, 1900, 1900, 1900, 1900, 2000, 2000,
+        2000, 2000, 2000, 2100, 2200, 2200, 2300, 2400, 2400, 2500, 2600, 2600, 2700, 2700, 2800,
+        2800, 2800, 2900, 2900, 3000, 3100, 3100, 3100, 3300, 3300, 3400, 3400, 3500, 3500, 3600,
+        3600, 3700, 3800, 3900, 3900, 4100, 4200, 4300,
+      ],
+    },
+    Requests {
+      text: "/invoice",
+      length: 8ms,
+      starts: [
+        200, 300, 400, 600, 700, 800, 1200, 1300, 1500, 1600, 1800, 1900, 1900, 2100, 2200, 2300,
+        3000, 3600, 3800, 4000,
+      ],
+    },
+  ],
+}
+
+// Both the starts and the ends are in whole seconds.
+pub const whole_second_shop = Recording {
+  offset: 200ms,
+  cpu_ms: [
+    40, 150, 150, 140, 50, 170, 150, 130, 30, 50, 50, 160, 170, 40, 150, 160, 60, 180, 270, 80, 140,
+    150, 140, 50, 40, 50, 50, 60, 50, 140, 60, 30, 50, 50, 50, 150, 40, 140, 50, 130,
+  ],
+  traffic: [
+    Requests {
+      text: "search",
+      length: 0ms,
+      starts: [
+        -200, -100, 0, 100, 200, 200, 300, 300, 400, 500, 500, 600, 600, 600, 600, 700, 700, 1000,
+        1000, 1100, 1100, 1200, 1200, 1200, 1300, 1300, 1300, 1300, 1400, 1500, 1500, 1600, 1600,
+        1600, 1700, 1700, 1700, 1800, 1800, 1800, 1800, 1800, 1900, 1900, 1900, 1900, 2000, 2000,
+        2000, 2000, 2000, 2100, 2200, 2200, 2300, 2400, 2400, 2500, 2600, 2600, 2700, 2700, 2800,
+        2800, 2800, 2900, 2900, 3000, 3100, 3100, 3100, 3300, 3300, 3400, 3400, 3500, 3500, 3600,
+        3600, 3700, 3800, 3900, 3900, 4100, 4200, 4300,
+      ],
+    },
+    Requests {
+      text: "invoice",
+      length: 0ms,
+      starts: [
+        200, 300, 400, 600, 700, 800, 1200, 1300, 1500, 1600, 1800, 1900, 1900, 2100, 2200, 2300,
+        3000, 3600, 3800, 4000,
+      ],
+    },
+  ],
+}
