@@ -1,5 +1,5 @@
 import random
-import ./fixtures { exact_server, log_of, sample, sum_of_traffic, traffic }
+import ./fixtures { exact_server, log_of, sample, sum_of_traffic, traffic, worker }
 import ./model { KindRate }
 
 test "a row gives its cost and its load, each with its own interval" {
@@ -46,23 +46,32 @@ test "warns of a log that's in whole seconds" {
   expect warns_of_whole_seconds("search 1 1\ninvoice 2 3", first_sample: 800ms, window: 1s)
 }
 
-test "that warning comes just when over a twentieth of the requests are in the wrong window" {
-  offset = each(0s, 2ms, 300ms, 800ms, 990ms)
-  window = each(250ms, 1s, 1500ms, 5s, 60s)
-  (cuts_start, cuts_end) = (each(false, true), each(false, true))
-  var log = "", misplaced = 0
-  for i in 0..1009 {
-    at = offset + window * 12 * i / 1009
-    cut = at.round_down(1s)
-    start = Moment.epoch() + if cuts_start { cut } else { at }
-    end = Moment.epoch() + 1s + if cuts_end { cut } else { at }
-    log += "search {start} {end}\n"
-    if (cuts_start or cuts_end) and cut < offset + (at - offset).round_down(window) {
-      misplaced += 1
-    }
+test "that warning comes just when its rule says, wherever the samples fall" (seed: u32) {
+  var rng = random.new(seed), log = "", during = List<(Duration, Duration)>()
+  lengths = List.filled_by(1 + rng.below(6), _ => [1s, 19.5s - 1us, 19.5s, 1h][rng.below(4)])
+  first = 10s + [0s, 2ms, 500ms, 990ms][rng.below(4)]
+
+  // Each window is joined from two, and some lose a worker.
+  var last = first, taken = List.filled(1, sample(first, []))
+  for length in lengths {
+    taken.push(sample(last + length / 2, List.filled(rng.below(2), worker(1, 0s))))
+    last += length
+    taken.push(sample(last, []))
   }
 
-  expect warns_of_whole_seconds(log, offset, window) == (20 * misplaced > 1009)
+  for _ in 0..=rng.below(4) {
+    near = [first - 1us, first, first + 1s, last, last + 1us, last + 3h][rng.below(6)]
+    end = if rng.chance(0.6) { near.round_down(1s) } else { near }
+    start = if rng.chance(0.6) { end.round_down(1s) - 1s * rng.below(3) } else { end - 5ms }
+    log += "search {Moment.epoch() + start} {Moment.epoch() + end}\n"
+    if first <= end <= last { during.push((start, end)) }
+  }
+
+  is_coarse = during.all(((start, _)) => start == start.round_down(1s))
+    or during.all(((_, end)) => end == end.round_down(1s))
+  is_short = lengths.count(length => length < 19.5s) > lengths.count(length => length >= 19.5s)
+  expect window_summary(Timeline.joined(taken, 2), log_of(log), 2s).contains("whole seconds")
+    == (during.size > 0 and is_coarse and is_short)
 }
 
 // The windows and the requests both vary in length, about means that floats can't hold exactly.
