@@ -24,7 +24,8 @@
 11. Rules for kinds never change which windows are used.
 12. Each recorded window is in exactly one joined window.
 13. `--join 1` gives the same report as no `--join`.
-14. The notes on busier excluded windows and long requests come exactly when README.md says.
+14. The notes on busier excluded windows and long requests, and the warning on whole seconds, come
+    exactly when README.md says.
 
 ## Other rules
 - A gap in the log is a long silence, a damaged line or either end of the log.
@@ -63,6 +64,8 @@
 - The note on busier excluded windows comes just before the one on long requests. Both name their
   kinds singly, in the table's order, and leave out those that weren't measured.
 - A rate over the whole recording goes by the wall clock, even across a window in which that was set.
+- The warning on whole seconds counts excluded windows too, and requests that a rule leaves out. A
+  request that ends at the first or the last sample ends during the recording.
 - A mix that separates things that share a row gets a range, and no single figure.
 - A fit needs six more usable windows than there are kinds in them.
 - `--for` is rounded up to a whole number of windows.

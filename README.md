@@ -20,7 +20,9 @@ group's counter, which would have that time.
 
 The log has a line for each request, with a one-word kind, a start and an end. Times are Unix seconds
 or RFC 3339, by the same machine's clock. Give `-` to read it from standard input. Times in whole
-seconds need windows of 20 seconds, or the costs come out too low, and the report warns of that.
+seconds need windows of 20 seconds, or the costs come out too low. The report warns of that if some
+requests end during the recording, those all start or all end on a whole second, and over half of the
+windows, after any joining, are shorter than 19.5 seconds.
 The log can also be [nginx's own](#reading-nginxs-log).
 
     search 1799353200.125 1799353200.131

@@ -33,7 +33,7 @@ fn usual_spacing(ends: [Moment]) -> Duration {
 }
 
 fn logged_during(recording: Span, log: RequestLog) -> List<Request> {
-  log.requests.filter(request => recording.start <= request.span.end <= recording.end)
+  log.requests.filter(request => request.ends_during(recording))
 }
 
 pub fn find(log: RequestLog, recording: Span, max_silence: Duration) -> List<Span> {

@@ -773,6 +773,7 @@ test "counts the whole log's requests, even if the fit is then refused" with sce
             a worker disappeared: 1
             a gap in the log: 39 (its two ends, a damaged line or a silence over 2s)
           Damaged lines in the log: 1, from line 2
+          The log's times are whole seconds, so costs may be far too low. Log fractions of a second, or make windows of 20s with --every or --join.
           Requests: 6 in the log, 2 matched, 1 left out, 3 unmatched
             left out: their cost falls on the other rows
             unmatched: b 2, a 1

@@ -7,8 +7,8 @@ import ./regression { Estimate }
 import ./request_log { RequestLog }
 import ./windows { Exclusion, Timeline }
 
-// Costs are low by about the fraction of requests that are counted in the wrong window.
-const max_misplaced_percent = 5
+// A log in whole seconds needs windows of 20 seconds, which a late sample may shorten a little.
+const min_coarse_window = 19.5s
 
 const max_long_fraction = 0.1
 
@@ -53,21 +53,23 @@ fn request_summary(log: RequestLog) -> Text {
   text
 }
 
-// A request that comes after an edge, but in the same second, is logged as coming before it.
+// A time that's cut to a whole second can put its request in the wrong window.
 fn is_too_coarse(log: RequestLog, timeline: Timeline) -> Bool {
-  is_in_whole_seconds = log.requests.all(
-    request => time_until_whole_second(request.span.start) == 0s
-  ) or log.requests.all(request => time_until_whole_second(request.span.end) == 0s)
-  if not is_in_whole_seconds { return false }
+  var has_requests = false, are_starts_whole = true, are_ends_whole = true
+  for request in log.requests {
+    if not request.ends_during(timeline.span()) { continue }
+    has_requests = true
+    if not is_whole_second(request.span.start) { are_starts_whole = false }
+    if not is_whole_second(request.span.end) { are_ends_whole = false }
+  }
 
-  var misplaced = 0s
-  for edge in timeline.edges[1..] { misplaced += time_until_whole_second(edge) }
-  misplaced > timeline.span().length() * max_misplaced_percent / 100
+  lengths = List.filled_by(timeline.readings.size, i => timeline.window(i).length())
+  has_requests
+    and (are_starts_whole or are_ends_whole)
+    and 2 * lengths.count(length => length < min_coarse_window) > lengths.size
 }
 
-fn time_until_whole_second(moment: Moment) -> Duration {
-  1us * (-moment.micros()).floor_mod(1_000_000)
-}
+fn is_whole_second(moment: Moment) -> Bool { moment.micros() % 1_000_000 == 0 }
 
 // `busier` has the overall rates of the kinds that were busier in the excluded windows.
 pub fn costs(model: Model, seen: Observations, busier: Map<Text, F64>) -> Text {

@@ -9,6 +9,10 @@ import ./spans { Span }
 // fit. Such a request still shows that the log was being kept.
 pub data Request { kind: Size?, span: Span }
 
+pub fn Request.ends_during(self, recording: Span) -> Bool {
+  recording.start <= @span.end <= recording.end
+}
+
 // A line that couldn't be read. `position` is the number of requests above it.
 pub data DamagedLine { line_number: Int, position: Size }
 
