@@ -803,7 +803,8 @@ fn helper(started: Duration) -> samples.Worker { samples.Worker { pid: 2, starte
 fn with_recording(recording: Recording, line_of: fn(Str, Span) -> Text, scene: fn()) {
   var samples_text = ""
   for second in 0..=recording.cpu_ms.size {
-    at = midnight - Moment.epoch() + recording.offset + 1s * second
+    var at = midnight - Moment.epoch() + recording.offset + 1s * second
+    if recording.long_window is some((window, length)) and second > window { at += length - 1s }
     var workers = List.filled(1, worker(1, 1ms * recording.cpu_ms[..second].sum()))
     if recording.helper_samples.has(second) { workers.push(helper(started: at)) }
     samples_text += sample(at, workers).line()
@@ -1393,6 +1394,26 @@ test "warns of whole seconds though a line from hours later has fractions" with 
         invoice       0.500      100    100 to 100  0.0500  0.0500 to 0.0500
         (idle)                                      0.0300  0.0300 to 0.0300
         search         2.00     10.0  10.0 to 10.0  0.0200  0.0200 to 0.0200
+
+        """,
+    }
+  })
+}
+
+test "kinds keep their costs if two recordings are in one file" with scenarios {
+  with_recording(recordings.twice_recorded_shop, plain_line_of, () => {
+    expect run_command("fit samples log --mix search=3") == CommandResult {
+      stdout: """
+        Windows: 121 sampled, 121 used, 0 excluded
+        Measured load: 0.0800 cores. The requests explain 100.0% of its variance.
+
+        kind    per second  ms each  95% interval   cores      95% interval
+        (idle)                                     0.0500  0.0500 to 0.0500
+        basket       0.500     40.0  40.0 to 40.0  0.0200  0.0200 to 0.0200
+        search        1.00     10.0  10.0 to 10.0  0.0100  0.0100 to 0.0100
+
+        Proposed requests per second: basket 0.500, search 3.00
+        Predicted load: 0.100 cores (95% interval 0.100 to 0.100)
 
         """,
     }

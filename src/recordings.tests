@@ -5,8 +5,9 @@ pub data Requests { text: Text, length: Duration = 100ms, starts: List<Int> }
 
 pub data Recording {
   offset: Duration = 0s,
-  helper_samples: List<Int> = [],  // Each of these samples sees a helper, which then exits.
-  cpu_ms: List<Int>,               // The processor time of each one-second window.
+  long_window: (Int, Duration)? = none,  // Its position and length. The others are one second.
+  helper_samples: List<Int> = [],        // Each of these samples sees a helper, which then exits.
+  cpu_ms: List<Int>,                     // The processor time of each window.
   traffic: List<Requests>,
 }
 
@@ -538,6 +539,50 @@ pub const whole_second_shop = Recording {
       starts: [
         200, 300, 400, 600, 700, 800, 1200, 1300, 1500, 1600, 1800, 1900, 1900, 2100, 2200, 2300,
         3000, 3600, 3800, 4000,
+      ],
+    },
+  ],
+}
+
+// Two recordings of a minute, half an hour apart.
+pub const twice_recorded_shop = Recording {
+  long_window: (60, 30m),
+  cpu_ms: [
+    60, 50, 110, 100, 120, 50, 60, 150, 60, 50, 50, 60, 50, 80, 70, 60, 190, 100, 50, 60, 110, 150,
+    110, 120, 50, 190, 100, 50, 90, 90, 50, 110, 60, 60, 130, 50, 50, 80, 100, 150, 70, 50, 70, 70,
+    110, 80, 120, 50, 100, 50, 50, 100, 100, 60, 50, 60, 90, 60, 70, 50, 144000, 60, 80, 190, 50,
+    130, 60, 60, 90, 90, 60, 50, 50, 100, 90, 60, 60, 70, 50, 60, 80, 120, 50, 50, 70, 60, 50, 50,
+    50, 60, 50, 80, 50, 180, 150, 70, 60, 50, 100, 50, 60, 110, 60, 60, 130, 100, 100, 90, 100, 60,
+    140, 60, 70, 60, 90, 90, 60, 50, 60, 110, 60,
+  ],
+  traffic: [
+    Requests { text: "search", length: 10ms, starts: List.filled_by(1800, i => 6020 + 100 * i) },
+    Requests {
+      text: "search",
+      length: 10ms,
+      starts: [
+        -230, -130, -30, 2, 251, 268, 343, 423, 440, 446, 609, 724, 758, 829, 1120, 1316, 1353,
+        1354, 1434, 1435, 1569, 1613, 1667, 1757, 1906, 2066, 2069, 2114, 2116, 2209, 2258, 2309,
+        2336, 2363, 2536, 2550, 2620, 3102, 3143, 3243, 3307, 3714, 3730, 3744, 3803, 3944, 3962,
+        4018, 4029, 4220, 4228, 4326, 4347, 4424, 4447, 4529, 4537, 4548, 4607, 4635, 4639, 4850,
+        5114, 5226, 5314, 5534, 5705, 5857, 5860, 186023, 186126, 186144, 186164, 186225, 186263,
+        186551, 186642, 186909, 187213, 187402, 187502, 187649, 187662, 187834, 187919, 187924,
+        187941, 188015, 188020, 188038, 188306, 188348, 188404, 188854, 189017, 189018, 189032,
+        189263, 189320, 189330, 189433, 189455, 189534, 189729, 189923, 190033, 190039, 190163,
+        190208, 190455, 190549, 190767, 190839, 190916, 191027, 191132, 191146, 191262, 191516,
+        191714, 191837, 191864, 191946, 192030, 192130, 192230,
+      ],
+    },
+    Requests { text: "basket", length: 40ms, starts: List.filled_by(900, i => 6020 + 200 * i) },
+    Requests {
+      text: "basket",
+      length: 40ms,
+      starts: [
+        269, 332, 459, 741, 758, 1621, 1627, 1632, 1768, 2069, 2119, 2123, 2212, 2355, 2518, 2525,
+        2567, 2614, 2854, 2919, 3153, 3445, 3456, 3836, 3949, 3959, 4468, 4637, 4846, 5143, 5205,
+        5665, 186225, 186242, 186246, 186421, 186463, 186718, 186839, 187209, 187355, 188028,
+        189209, 189222, 189256, 189310, 189327, 189751, 190002, 190314, 190326, 190431, 190569,
+        190618, 190753, 190918, 190920, 191306, 191430, 191859,
       ],
     },
   ],
