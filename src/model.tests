@@ -217,12 +217,10 @@ test "a check keeps its own row unless it's the sum of other kinds" {
     ("search", searches),
     ("basket", baskets),
     ("signin", draw_checks(edit rng, makers)),
-    ("health", health_checks()),
+    ("health", scene.health_checks()),
   ]
   expect scene.rows(edit rng, kinds) == ["basket", "health", "search", "signin"]
 }
-
-fn health_checks() -> List<Duration> { List.filled_by(244, second => 1s * second - 2700ms) }
 
 test "a sum that has a steady kind in it shares the baseline's row" {
   var rng = random.new(each(0..8))
@@ -230,8 +228,8 @@ test "a sum that has a steady kind in it shares the baseline's row" {
   searches = scene.draw_starts(edit rng)
   kinds: List<(Str, List<Duration>)> = [
     ("search", searches),
-    ("health", health_checks()),
-    ("signin", draw_checks(edit rng, searches + health_checks())),
+    ("health", scene.health_checks()),
+    ("signin", draw_checks(edit rng, searches + scene.health_checks())),
     ("invoice", scene.draw_starts(edit rng)),
   ]
   expect scene.rows(edit rng, kinds) == ["health search signin", "invoice"]
@@ -268,4 +266,62 @@ test "no request in an excluded window changes what the rows are judged by" (
 
   expect Observations(scene.timeline, log_of(log + stray_log))
     == Observations(scene.timeline, log_of(log))
+}
+
+// Between the recordings, traffic is lighter, the same or heavier.
+fn each_split_scene() -> (Scene, Rng) {
+  shape = each(Shape.all)
+  rate = each(1.0, 9.0)
+  (count, pause, factor) = each((2, 10s, 1.0), (2, 1h, 0.1), (2, 30m, 1.0), (3, 3m, 3.0))
+  var rng = random.new(Int(shape) + 10 * pause.seconds())
+  scene = draw_scene(edit rng, shape, rate).split(count, pause, factor * rate)
+  (scene, rng)
+}
+
+test "long windows neither make nor hide a timer, a pair or a sum" {
+  set_time_limit(120s)
+  var (scene, rng) = each_split_scene()
+  pages = scene.draw_starts(edit rng)
+  var kinds = draw_shop(edit rng, scene)
+  kinds.append([
+    ("page", pages),
+    ("image", draw_companions(edit rng, pages, 1)),
+    ("advert", draw_companions(edit rng, pages.filter(_ => rng.chance(0.5)), 1)),
+    ("health", scene.health_checks()),
+  ])
+  expect scene.rows(edit rng, kinds)
+    == ["advert", "basket search signin", "health", "image page", "invoice"]
+}
+
+test "nor do they hide a timer's part in a sum" {
+  set_time_limit(120s)
+  var (scene, rng) = each_split_scene()
+  searches = scene.draw_starts(edit rng)
+  kinds: List<(Str, List<Duration>)> = [
+    ("search", searches),
+    ("health", scene.health_checks()),
+    ("signin", draw_checks(edit rng, searches + scene.health_checks())),
+  ]
+  expect scene.rows(edit rng, kinds) == ["health search signin"]
+}
+
+test "a kind that comes by itself in a long window has its own row, whatever it does elsewhere" {
+  set_time_limit(120s)
+  var rng = random.new(each(0..3))
+  scene = draw_scene(edit rng, :level, 3.0).split(2, 30m, 3.0)
+  searches = scene.draw_starts(edit rng)
+  baskets = scene.draw_starts(edit rng)
+  (elsewhere, batch_size): (List<Duration>, Size) = match each(0..4) {
+    0 => ([], each(1, 50))
+    1 => (scene.health_checks(), 2000)
+    2 => (baskets, 2000)
+    else => (searches + baskets, 2000)
+  }
+
+  kinds: List<(Str, List<Duration>)> = [
+    ("search", searches),
+    ("basket", baskets),
+    ("stock", elsewhere + List.filled(batch_size, 15m)),
+  ]
+  expect scene.rows(edit rng, kinds) == ["", "basket", "search", "stock"]
 }

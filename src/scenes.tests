@@ -1,9 +1,10 @@
 // Draws whole logs, for the tests of which kinds share a row.
 import random { Rng }
-import ./fixtures { idle_timeline, span }
+import ./fixtures { idle_timeline, sample, span }
 import ./model { Model }
 import ./observations { Observations }
 import ./request_log { RequestLog }
+import ./spans { Span }
 import ./windows { Timeline }
 
 const drawn_seconds = 240
@@ -108,4 +109,31 @@ pub fn Scene.using(self, is_used: fn(Int) -> Bool) -> Scene {
 
 pub fn Scene.times(self, factor: F64) -> Scene {
   Scene { ..self, rates: @rates.map(rate => factor * rate) }
+}
+
+// Returns the same traffic as several recordings in one file. Between each two is a long window,
+// with requests at this rate.
+pub fn Scene.split(self, recording_count: Int, pause: Duration, rate: F64) -> Scene {
+  var edges: List<Duration> = [0s], rates = copy @rates[..3], excluded = List<Span>()
+  for window, reading in @timeline.readings {
+    var at = edges[edges.size - 1]
+    if window > 0 and window % (drawn_seconds / recording_count) == 0 {
+      at += pause
+      edges.push(at)
+      rates.grow_by(pause.seconds(), rate)
+    }
+
+    edges.push(at + 1s)
+    rates.push(@rates[window + 3])
+    if reading is :excluded(_) { excluded.push(span(at, at + 1s)) }
+  }
+
+  var timeline = Timeline(edges.map(at => sample(at, [])))
+  timeline.exclude_all(excluded, :log_gap)
+  Scene { ..self, timeline, rates: rates + @rates.last_items(1) }
+}
+
+// A timer makes one each second.
+pub fn Scene.health_checks(self) -> List<Duration> {
+  List.filled_by(@rates.size, second => 1s * second - 2700ms)
 }
