@@ -12,7 +12,7 @@
 2. No cost is negative, and nor is the idle baseline.
 3. Kinds that always occur in the same proportion are reported together, and never given separate
    costs that the data can't support, even when window edges often fall between them.
-4. Kinds that vary independently keep their own costs.
+4. Kinds that vary independently keep their own costs, even if a window is far longer than the rest.
 5. An excluded window never affects a cost, or which kinds share a row, by its processor time or by
    its requests, even when windows are joined. This doesn't cover which windows get excluded.
 6. Every window is either used or counted as excluded.
@@ -47,9 +47,10 @@
 - `--join` takes any number that fits in 63 bits, and calls a larger one a wrong command line.
 - Kinds keep a proportion after a delay if the difference that builds up between the running totals
   of their starts is under a twentieth of what chance would give, and one explains at least half of
-  the other's ups and downs. Totals start afresh every 20 windows, and after an excluded one.
+  the other's ups and downs. Totals start afresh every 20 windows, and after an excluded or long one.
 - They keep it window by window if they differ by under a fortieth of the variance that unrelated
   arrivals would have, or a tenth if there are too few windows for running totals.
+- The median that a long window is judged by is that of the used windows, after any joining.
 - A shared row's cost is for one of the rarest kind, with the others that go with it. That kind is
   named first, so an edge of the recording can turn `basket + stock` into `stock + basket`.
 - A kind with a steady rate, such as a health check, is reported with the idle baseline.

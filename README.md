@@ -88,6 +88,13 @@ fewer than N, they make one. The whole report then goes by the joined windows, a
 - **One excluded window excludes all that it's joined with,** even if it only lost a helper that
   came and went. A server whose workers often exit may have few joined windows left.
 
+## Several recordings in one file
+`record ... >> samples.jsonl` leaves one long window between two recordings. If the log covers it,
+it's used for the costs and the rates. But it has no more say than any other window in whether a kind
+is steady. Pairs and sums are found from the ordinary windows, and only their totals have to agree in
+the long ones. A window is long if it's over twice the median, and it then doesn't count toward the
+numbers of windows that are given below.
+
 ## Reading nginx's log
 `--format` reads an access log, and `--kinds` names the kinds by rules. Use either or both. nginx's
 default log doesn't have a request's length, so add one that does to nginx.conf's `http` block:

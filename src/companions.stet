@@ -40,7 +40,7 @@ data Trial { stretches: List<Stretch>, start_count: Int }
 
 pub fn Companions.new(seen: Observations) -> Companions {
   // It takes three windows to see whether a difference lasts.
-  stretches = seen.stretches.filter(stretch => stretch.size() >= 3).flat_map(shortened)
+  stretches = seen.ordinary_stretches().filter(stretch => stretch.size() >= 3).flat_map(shortened)
   window_count = stretches.sum(stretch => stretch.size())
   trials = seen.kinds.map(kind => trial_of(kind, stretches))
   Companions { seen, stretches, window_count, trials }
@@ -81,13 +81,14 @@ fn Companions.keep_pace(self, a: Int, b: Int, stretches: [Stretch], allowed: F64
   other = @seen.kinds[b]
 
   // Each stretch gets about the same say, or a short rush would decide by itself.
-  weights = stretches.map(stretch => {
-    1.0 / F64(1 + one.starts_in(stretch) + other.starts_in(stretch)).sqrt()
-  })
+  long = @seen.long_windows
+  counts = stretches.map(stretch => one.starts_in(stretch) + other.starts_in(stretch))
+    + [long.sum(window => Int(one.starts[window]) + Int(other.starts[window]))]
+  weights = counts.map(count => 1.0 / F64(1 + count).sqrt())
 
-  first = Series(stretches, weights, window => F64(one.starts[window]))
-  second = Series(stretches, weights, window => F64(other.starts[window]))
-  time = Series(stretches, weights, window => @seen.seconds[window])
+  first = Series(stretches, long, weights, window => F64(one.starts[window]))
+  second = Series(stretches, long, weights, window => F64(other.starts[window]))
+  time = Series(stretches, long, weights, window => @seen.seconds[window])
   forward = Balance(leader: first, follower: second, time: time)
   backward = Balance(leader: second, follower: first, time: time)
   balance = if forward.unexplained <= backward.unexplained { forward } else { backward }
@@ -95,14 +96,15 @@ fn Companions.keep_pace(self, a: Int, b: Int, stretches: [Stretch], allowed: F64
 }
 
 // The lists have a number for each window of each stretch. A stretch's numbers are weighted, and
-// are measured from their mean, since nothing is known of what came before it.
+// are measured from their mean, since nothing is known of what came before it. One last number is
+// for all the long windows, which can't show a delay, but do have a say in the proportion.
 data Series {
   amounts: List<F64> = [],
   totals: List<F64> = [],  // The running total of the amounts.
   chance: F64 = 0.0,       // What would build up if each amount were that of random arrivals.
 }
 
-fn Series.new(stretches: [Stretch], weights: [F64], amount: fn(Int) -> F64) -> Series {
+fn Series.new(stretches: [Stretch], long: [Int], weights: [F64], amount: fn(Int) -> F64) -> Series {
   var series = Series {}
   for i, stretch in stretches {
     start = series.totals.size
@@ -118,6 +120,8 @@ fn Series.new(stretches: [Stretch], weights: [F64], amount: fn(Int) -> F64) -> S
     series.chance += growth(stretch) * (total - amount(stretch.first)) * weights[i].powi(2)
   }
 
+  series.amounts.push(0.0)
+  series.totals.push(weights[stretches.size] * math.sum_of(long, window => amount(window)))
   series
 }
 

@@ -24,17 +24,17 @@ pub data Groups {
 }
 
 data Pattern {
-  fractions: List<F64>,  // How much of the kind's total is in each window.
+  fractions: List<F64>,  // How much of the kind's total is in each window, weighted.
   variation: F64,        // The mismatch between that and a perfectly steady rate.
   chance: F64,           // The mismatch that arriving at random would cause.
+  size: F64,             // Its mismatch with no requests at all, once long windows are shrunk.
 }
 
 // Judges which pairs of kinds keep a fixed proportion, and which kinds keep one to time itself.
 pub type Links { patterns: List<Pattern>, companions: Companions, known_sums: [Sum] }
 
 pub fn Links.new(seen: Observations, known_sums: [Sum]) -> Links {
-  patterns = seen.kinds.map(kind => pattern_of(kind, seen))
-  Links { patterns, companions: Companions(seen), known_sums }
+  Links { patterns: patterns_of(seen), companions: Companions(seen), known_sums }
 }
 
 pub fn Links.has(self, a: Int, b: Int) -> Bool {
@@ -117,16 +117,32 @@ pub fn as_fractions(amounts: [F64]) -> List<F64> {
   amounts.map(amount => amount / total)
 }
 
-fn pattern_of(kind: Kind, seen: Observations) -> Pattern {
-  fractions = as_fractions(kind.counts)
+fn patterns_of(seen: Observations) -> List<Pattern> {
+  // These would shrink each long window to the median.
+  var scales = List.filled(seen.seconds.size, 1.0)
+  median = seen.median_seconds()
+  for window in seen.long_windows { scales[window] = median / seen.seconds[window] }
 
-  // Spreading a request over several windows smooths away some of its randomness.
-  windows_spanned = 1.0 + kind.mean_seconds / seen.window_seconds()
-  Pattern {
-    variation: mismatch(fractions, as_fractions(seen.seconds)),
-    chance: 1.0 / (kind.total() * windows_spanned),
-    fractions,
-  }
+  steady = weighted(as_fractions(seen.seconds), scales)
+  window_seconds = math.dot(seen.seconds, scales) / F64(scales.size)
+  seen.kinds.map(kind => {
+    plain = as_fractions(kind.counts)
+    fractions = weighted(plain, scales)
+
+    // Spreading a request over several windows smooths away some of its randomness.
+    windows_spanned = 1.0 + kind.mean_seconds / window_seconds
+    Pattern {
+      variation: mismatch(fractions, steady),
+      chance: math.dot(plain, scales) / (kind.total() * windows_spanned),
+      size: math.sum_of_pairs(plain, scales, (fraction, scale) => (fraction * scale).powi(2)),
+      fractions,
+    }
+  })
+}
+
+// Variance grows with a window's length, so this leaves a long one as much say as any other.
+fn weighted(fractions: [F64], scales: [F64]) -> List<F64> {
+  List.filled_by(fractions.size, i => fractions[i] * scales[i].sqrt())
 }
 
 fn mismatch(a: [F64], b: [F64]) -> F64 { math.sum_of_pairs(a, b, (x, y) => (x - y) * (x - y)) }
@@ -135,8 +151,7 @@ pub fn Links.is_steady(self, kind: Int) -> Bool {
   pattern = @patterns[kind]
 
   // Where only a sliver of one request was seen, chance would excuse any pattern at all.
-  pattern.variation
-    <= tolerance * min(pattern.chance, math.dot(pattern.fractions, pattern.fractions))
+  pattern.variation <= tolerance * min(pattern.chance, pattern.size)
 }
 
 // The variation matters for a kind that's rare but regular, whose chance is large enough to hide

@@ -311,13 +311,14 @@ test "a kind that comes by itself in a long window has its own row, whatever it 
   scene = draw_scene(edit rng, :level, 3.0).split(2, 30m, 3.0)
   searches = scene.draw_starts(edit rng)
   baskets = scene.draw_starts(edit rng)
-  (elsewhere, batch_size): (List<Duration>, Size) = match each(0..4) {
-    0 => ([], each(1, 50))
-    1 => (scene.health_checks(), 2000)
-    2 => (baskets, 2000)
-    else => (searches + baskets, 2000)
+  elsewhere: List<Duration> = match each(0..4) {
+    0 => []
+    1 => scene.health_checks()
+    2 => baskets
+    else => searches + baskets
   }
 
+  batch_size = elsewhere.size / 4 + each(1, 50)
   kinds: List<(Str, List<Duration>)> = [
     ("search", searches),
     ("basket", baskets),

@@ -9,6 +9,9 @@ import ./windows { Timeline }
 // With no more windows than costs, any data fit perfectly. The rest show how uncertain that is.
 const spare_windows = 5
 
+// A window is long if it's over this many times the median. Joining leaves the last one under that.
+const long_window_ratio = 2.0
+
 // A count of starts that a short delay hardly changes. The slope is how fast it would, by the
 // window.
 pub data SoftCount { amount: F32 = 0.0, slope: F32 = 0.0 }
@@ -40,13 +43,14 @@ pub fn Kind.starts_in(self, stretch: Stretch) -> Int {
   @starts[stretch.first..stretch.last + 1].sum(count => Int(count))
 }
 
-// Each list of numbers has one for each window that's used.
+// Each list of seconds has a number for each window that's used.
 pub data Observations {
   seconds: List<F64>,
   cpu_seconds: List<F64>,
   kinds: List<Kind>,
   stretches: List<Stretch>,
-  unmeasured: List<Text> = [],  // These are in the log, but in none of those windows.
+  long_windows: List<Int> = [],  // Their positions. There's one between two recordings in a file.
+  unmeasured: List<Text> = [],   // These are in the log, but in none of those windows.
 }
 
 pub fn Observations.total_seconds(self) -> F64 { math.sum(@seconds) }
@@ -57,6 +61,31 @@ pub fn Observations.window_seconds(self) -> F64 {
 
 // Whole microseconds add up exactly, so rounding can't part two means that are equal.
 fn mean_seconds_of(total_micros: F64, count: Size) -> F64 { total_micros / F64(count) / 1e6 }
+
+pub fn Observations.median_seconds(self) -> F64 { @seconds.sorted()[@seconds.size / 2] }
+
+fn long_windows_of(seen: Observations) -> List<Int> {
+  limit = long_window_ratio * seen.median_seconds()
+  List.filled_by(seen.seconds.size, i => i).filter(i => seen.seconds[i] > limit)
+}
+
+// Returns the stretches with the long windows cut out, since those would drown out the others' ups
+// and downs.
+pub fn Observations.ordinary_stretches(self) -> List<Stretch> {
+  var parts = List<Stretch>(), passed = 0
+  for stretch in @stretches {
+    var first = stretch.first
+    while @long_windows.get(passed) is some(long) and long <= stretch.last {
+      if first < long { parts.push(Stretch { first, last: long - 1 }) }
+      first = long + 1
+      passed += 1
+    }
+
+    if first <= stretch.last { parts.push(Stretch { first, last: stretch.last }) }
+  }
+
+  parts
+}
 
 pub fn Observations.mean_load(self) -> F64 { math.sum(@cpu_seconds) / @total_seconds() }
 
@@ -133,6 +162,8 @@ pub fn Observations.new(timeline: Timeline, log: RequestLog) -> Observations {
     fail TooFewWindows { usable: used.size, needed, kind_count: by_kind.size }
   }
 
+  seen.long_windows = long_windows_of(seen)
+  ordinary = seen.ordinary_stretches()
   names = log.kind_names()
   half_window = seen.window_seconds() / 2.0
   for number, name in names {
@@ -145,7 +176,7 @@ pub fn Observations.new(timeline: Timeline, log: RequestLog) -> Observations {
 
     requests = by_kind.get(number) else []
     proof unused_requests_add_nothing(requests, number, log, timeline, used_times)
-    if measure(name, requests, timeline, used, seen.stretches, half_window) is some(kind) {
+    if measure(name, requests, timeline, used, ordinary, half_window) is some(kind) {
       seen.kinds.push(kind)
     } else {
       seen.unmeasured.push(name)
@@ -278,7 +309,7 @@ fn measure(
 // A short delay can move a whole start across an edge, but moves only a little of a soft start.
 // Each window of a stretch has a mark, and a request counts toward a mark by how near it starts.
 // The marks are evenly spaced between the stretch's ends, where a request counts for nothing, since
-// a delay could have moved it from or to a window that isn't used.
+// a delay could have moved it from or to a window that's excluded or long.
 fn add_soft_start(
   edit soft_starts: [SoftCount],
   window: Int,
@@ -311,7 +342,8 @@ fn add_soft_start(
 // windows on each side of its own, so these differ from the lengths wherever those are uneven.
 pub fn Observations.soft_seconds(self) -> List<F64> {
   var soft = copy @seconds
-  for stretch in @stretches {
+  for window in @long_windows { soft[window] = 0.0 }
+  for stretch in @ordinary_stretches() {
     for later in stretch.first + 1..=stretch.last {
       // The edge before this window is this far from the earlier one's mark to its own.
       place = F64(later - stretch.first) / F64(stretch.size())

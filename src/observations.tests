@@ -140,3 +140,16 @@ test "a timer's soft starts follow the soft seconds, however uneven the windows 
     expect (F64(seen.kinds[0].soft_starts[i].amount) - 50.0 * seconds).abs() < 0.02
   }
 }
+
+test "a window over twice the median is long, and is cut out of its stretch" {
+  lengths = [9s, 1s, 1s, 2s, 1s, 2s + 1us, 1h, 1s, 1h, 1s, 1s, 3s]
+  var timeline = Timeline(List.filled_by(13, i => {
+    sample(1us * lengths[..i].sum(length => length.micros()), [])
+  }))
+
+  timeline.exclude_all([timeline.window(8)], :log_gap)
+  seen = Observations(timeline, log_of("search 1 2"))
+  expect seen.long_windows == [0, 5, 6, 10]
+  expect seen.ordinary_stretches().map(stretch => (stretch.first, stretch.last))
+    == [(1, 4), (7, 7), (8, 9)]
+}

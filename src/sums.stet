@@ -44,7 +44,8 @@ pub fn find(seen: Observations) -> List<Sum> {
   seconds = seen.soft_seconds()
   var search = Search(kinds, seconds, seen), sums = List<Sum>()
   for column, whole in kinds {
-    if confirmed(Sum { whole, parts: search.parts_of(column) }, seconds, seen) is some(sum) {
+    if confirmed(Sum { whole, parts: search.parts_of(column) }, seconds, seen) is some(sum)
+        and holds_in_long_windows(sum, seen) {
       sums.push(sum)
     } else if not is_even(seen.kinds[whole], seconds, seen) {
       // The fit couldn't choose between a sum and its own parts, or an even kind and time.
@@ -60,7 +61,8 @@ pub fn find(seen: Observations) -> List<Sum> {
 fn candidates(seen: Observations) -> List<Int> {
   totals = seen.kinds.map(kind => math.sum_of(kind.soft_starts, count => F64(count.amount)))
   started = List.filled_by(totals.size, kind => kind).filter(kind => totals[kind] > 0.0)
-  started.sorted_by(kind => totals[kind]).last_items(max(seen.seconds.size - spare_points, 0))
+  window_count = seen.seconds.size - seen.long_windows.size
+  started.sorted_by(kind => totals[kind]).last_items(max(window_count - spare_points, 0))
 }
 
 // This takes the windows singly, since in twos a kind that comes in every other one would be even.
@@ -103,6 +105,17 @@ fn confirmed(take sum: Sum, soft_seconds: [F64], seen: Observations) -> Sum? {
   if departure(rest, whole) <= tolerance * chance { sum } else { none }
 }
 
+// Long windows have no soft starts, but the totals have to agree there too.
+fn holds_in_long_windows(sum: Sum, seen: Observations) -> Bool {
+  whole = seen.kinds[sum.whole]
+  surplus = math.sum_of(seen.long_windows, window => {
+    made = math.sum_of(sum.parts, part => part.multiple * F64(seen.kinds[part.kind].starts[window]))
+    F64(whole.starts[window]) - made - sum.steady_rate * seen.seconds[window]
+  })
+
+  surplus.abs() <= max_surplus * whole.total()
+}
+
 // Returns the delay, among those allowed, that best explains a difference. It takes the slopes' dot
 // products with that difference, and with themselves.
 fn best_delay(overlap: F64, size: F64) -> F64 {
@@ -112,7 +125,7 @@ fn best_delay(overlap: F64, size: F64) -> F64 {
 // The departure that this many random arrivals would have, with the windows in twos. It's a little
 // more if they're taken singly. Soft starts vary more in short stretches.
 fn random_variance(count: F64, seen: Observations) -> F64 {
-  0.55 * count * (1.0 + F64(seen.stretches.size) / F64(seen.seconds.size))
+  0.55 * count * (1.0 + F64(seen.ordinary_stretches().size) / F64(seen.seconds.size))
 }
 
 // Says how far the amounts are from being in proportion to `shape`, as a sum of squares.
