@@ -1419,3 +1419,41 @@ test "kinds keep their costs if two recordings are in one file" with scenarios {
     }
   })
 }
+
+test "a check that's logged as two kinds shares a row with the requests that make it"
+    with scenarios {
+  costs = """
+    Windows: 200 sampled, 200 used, 0 excluded
+    Measured load: 0.180 cores. The requests explain 100.0% of its variance.
+
+    kind                                    per second  ms each  95% interval   cores      95% interval
+    basket + 2 cookie + 3 token + 4 search        1.00      110    110 to 110   0.110    0.110 to 0.110
+    (idle)                                                                     0.0500  0.0500 to 0.0500
+    invoice                                      0.500     40.0  40.0 to 40.0  0.0200  0.0200 to 0.0200
+
+    * basket + 2 cookie + 3 token + 4 search: some of these always add up to the others, so only their total is known.
+    """
+  with_recording(recordings.two_check_shop, plain_line_of, () => {
+    expect run_command("fit samples log --mix cookie=0 --mix token=0") == CommandResult {
+      stdout: """
+        {costs}
+
+        Proposed requests per second: basket 1.00, cookie 0, token 0, search 4.00, invoice 0.500
+        Predicted load: 0.0700 to 0.180 cores
+
+        * The mix separates things that were only measured together, so this is a range.
+
+        """,
+    }
+
+    expect run_command("fit samples log --mix search=6 --mix token=5") == CommandResult {
+      stdout: """
+        {costs}
+
+        Proposed requests per second: basket 1.00, cookie 2.00, token 5.00, search 6.00, invoice 0.500
+        Predicted load: 0.220 cores (95% interval 0.220 to 0.220)
+
+        """,
+    }
+  })
+}

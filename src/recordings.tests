@@ -587,3 +587,205 @@ pub const twice_recorded_shop = Recording {
     },
   ],
 }
+
+// Each search and each basket makes one check, by cookie or by token.
+pub const two_check_shop = Recording {
+  offset: 5ms,
+  cpu_ms: [
+    83, 179, 143, 116, 194, 192, 123, 152, 223, 180, 131, 198, 230, 158, 162, 194, 166, 170, 177,
+    220, 185, 115, 142, 184, 297, 227, 156, 298, 214, 232, 357, 213, 169, 109, 192, 186, 117, 183,
+    208, 299, 138, 116, 144, 210, 163, 271, 247, 240, 131, 158, 163, 223, 129, 186, 179, 183, 153,
+    290, 176, 152, 326, 187, 141, 296, 139, 153, 137, 100, 204, 155, 215, 198, 168, 162, 138, 191,
+    214, 231, 91, 246, 221, 188, 261, 165, 122, 207, 243, 300, 327, 170, 181, 157, 170, 224, 219,
+    224, 168, 241, 132, 141, 146, 148, 229, 151, 176, 146, 149, 232, 193, 187, 216, 122, 284, 324,
+    198, 179, 194, 151, 191, 147, 107, 244, 201, 181, 206, 152, 163, 126, 163, 149, 244, 145, 145,
+    151, 206, 269, 184, 231, 199, 221, 136, 206, 200, 108, 197, 257, 141, 95, 207, 307, 173, 105,
+    121, 206, 82, 190, 160, 91, 135, 225, 234, 233, 154, 106, 169, 136, 113, 84, 73, 136, 247, 177,
+    145, 135, 197, 171, 138, 122, 213, 220, 237, 83, 184, 151, 187, 156, 98, 224, 124, 281, 135,
+    164, 178, 204, 247, 83, 81, 112, 104, 93,
+  ],
+  traffic: [
+    Requests { text: "search", length: 10ms, starts: [-230, -130, -30, 20030, 20130, 20230] },
+    Requests {
+      text: "cookie",
+      length: 5ms,
+      starts: [
+        33, 63, 158, 178, 268, 328, 378, 478, 503, 563, 593, 618, 683, 778, 788, 833, 883, 923, 928,
+        983, 1093, 1118, 1183, 1203, 1228, 1243, 1328, 1353, 1413, 1423, 1468, 1553, 1603, 1698,
+        1833, 1868, 1938, 2023, 2143, 2208, 2258, 2313, 2393, 2403, 2403, 2403, 2463, 2483, 2518,
+        2563, 2603, 2698, 2698, 2728, 2738, 2758, 2778, 2823, 2978, 2988, 2988, 3008, 3008, 3013,
+        3018, 3033, 3043, 3163, 3248, 3288, 3303, 3318, 3458, 3493, 3513, 3518, 3663, 3673, 3678,
+        3748, 3753, 3763, 4093, 4233, 4303, 4308, 4323, 4383, 4488, 4493, 4503, 4503, 4558, 4598,
+        4603, 4638, 4708, 4718, 4733, 4768, 4803, 4988, 5003, 5018, 5033, 5068, 5123, 5143, 5143,
+        5408, 5548, 5728, 5733, 5798, 5828, 5843, 5873, 5933, 6003, 6063, 6093, 6108, 6133, 6153,
+        6208, 6233, 6343, 6363, 6668, 6688, 6793, 6848, 6993, 7013, 7023, 7068, 7118, 7213, 7268,
+        7293, 7318, 7333, 7543, 7628, 7638, 7678, 7693, 7703, 7773, 7848, 7928, 7983, 8093, 8188,
+        8203, 8233, 8273, 8378, 8488, 8588, 8603, 8608, 8653, 8658, 8713, 8758, 8818, 8828, 8833,
+        8843, 8853, 8863, 8873, 8873, 8908, 8988, 8988, 9038, 9053, 9053, 9088, 9098, 9118, 9148,
+        9223, 9298, 9318, 9358, 9413, 9443, 9448, 9483, 9493, 9508, 9658, 9683, 9698, 9708, 9833,
+        9863, 9893, 9933, 10073, 10078, 10148, 10193, 10208, 10238, 10273, 10408, 10413, 10548,
+        10663, 10693, 10713, 10768, 10818, 10918, 11003, 11043, 11063, 11148, 11228, 11228, 11268,
+        11283, 11358, 11373, 11378, 11398, 11483, 11693, 11778, 11783, 11858, 11873, 11913, 11958,
+        11963, 12113, 12123, 12193, 12198, 12243, 12263, 12283, 12378, 12413, 12423, 12638, 12838,
+        12933, 12943, 12958, 12993, 12998, 13133, 13153, 13168, 13178, 13183, 13253, 13328, 13393,
+        13438, 13443, 13473, 13518, 13523, 13533, 13543, 13583, 13633, 13673, 13743, 13748, 13773,
+        13813, 13888, 13893, 13893, 14098, 14108, 14123, 14133, 14248, 14283, 14418, 14428, 14463,
+        14488, 14558, 14558, 14568, 14568, 14613, 14888, 14948, 14963, 14968, 15023, 15048, 15148,
+        15158, 15208, 15273, 15313, 15388, 15488, 15543, 15583, 15608, 15618, 15643, 15663, 15803,
+        15883, 15918, 15968, 16078, 16088, 16093, 16103, 16183, 16293, 16323, 16378, 16408, 16483,
+        16623, 16853, 17078, 17078, 17113, 17128, 17163, 17238, 17293, 17358, 17388, 17408, 17463,
+        17468, 17553, 17578, 17593, 17853, 17858, 17883, 17883, 17883, 17958, 17963, 17998, 18008,
+        18023, 18053, 18103, 18163, 18233, 18268, 18288, 18303, 18338, 18413, 18428, 18463, 18483,
+        18508, 18533, 18638, 18648, 18728, 18753, 18753, 18858, 18858, 18878, 18933, 18948, 18953,
+        18968, 19018, 19028, 19033, 19068, 19118, 19123, 19148, 19273, 19298, 19343, 19408, 19418,
+        19428, 19453, 19458, 19493, 19668, 19808,
+      ],
+    },
+    Requests {
+      text: "search",
+      length: 400ms,
+      starts: [
+        33, 63, 103, 158, 173, 178, 178, 178, 323, 328, 378, 378, 428, 428, 478, 528, 528, 543, 563,
+        593, 618, 618, 683, 743, 753, 768, 773, 778, 788, 798, 833, 848, 873, 883, 923, 923, 928,
+        958, 968, 968, 983, 1033, 1048, 1063, 1118, 1153, 1183, 1203, 1203, 1213, 1228, 1243, 1313,
+        1328, 1358, 1378, 1398, 1423, 1468, 1468, 1488, 1503, 1548, 1553, 1603, 1673, 1698, 1768,
+        1793, 1823, 1833, 1858, 1868, 1918, 1933, 1933, 1938, 1958, 1968, 1978, 2008, 2053, 2093,
+        2098, 2118, 2143, 2208, 2208, 2248, 2258, 2293, 2298, 2313, 2373, 2393, 2403, 2413, 2463,
+        2473, 2478, 2483, 2518, 2563, 2603, 2603, 2668, 2693, 2698, 2698, 2708, 2728, 2738, 2753,
+        2778, 2788, 2823, 2838, 2848, 2873, 2893, 2898, 2918, 2978, 2983, 2988, 2993, 3008, 3008,
+        3013, 3028, 3043, 3083, 3113, 3118, 3163, 3173, 3198, 3263, 3288, 3303, 3318, 3378, 3408,
+        3443, 3473, 3513, 3518, 3528, 3583, 3618, 3663, 3673, 3678, 3708, 3748, 3753, 3763, 3793,
+        3793, 3803, 3828, 3828, 3888, 3908, 3923, 3928, 3933, 3963, 3978, 4033, 4053, 4093, 4168,
+        4233, 4253, 4308, 4323, 4338, 4383, 4383, 4463, 4503, 4508, 4558, 4558, 4598, 4598, 4603,
+        4638, 4638, 4643, 4668, 4708, 4733, 4753, 4758, 4768, 4768, 4778, 4803, 4853, 4873, 4883,
+        4898, 4948, 4978, 4988, 5003, 5018, 5033, 5068, 5113, 5123, 5128, 5128, 5143, 5143, 5168,
+        5213, 5273, 5273, 5353, 5378, 5393, 5408, 5438, 5543, 5548, 5553, 5603, 5638, 5643, 5688,
+        5768, 5798, 5833, 5873, 5923, 5933, 5983, 5988, 6008, 6013, 6063, 6063, 6068, 6078, 6093,
+        6103, 6108, 6133, 6153, 6153, 6163, 6208, 6213, 6233, 6323, 6343, 6378, 6388, 6458, 6488,
+        6528, 6658, 6668, 6683, 6688, 6748, 6803, 6843, 6848, 6848, 6873, 6928, 6938, 6938, 6993,
+        7023, 7023, 7068, 7073, 7078, 7103, 7118, 7143, 7143, 7183, 7198, 7213, 7223, 7268, 7303,
+        7318, 7333, 7348, 7388, 7408, 7468, 7528, 7528, 7543, 7568, 7568, 7583, 7613, 7628, 7628,
+        7638, 7658, 7663, 7678, 7693, 7703, 7768, 7788, 7848, 7903, 7918, 7928, 7933, 7943, 7973,
+        7983, 8003, 8088, 8093, 8113, 8138, 8143, 8153, 8188, 8203, 8233, 8253, 8273, 8358, 8378,
+        8433, 8458, 8488, 8498, 8538, 8553, 8588, 8588, 8603, 8603, 8608, 8608, 8653, 8653, 8658,
+        8693, 8713, 8718, 8723, 8738, 8758, 8778, 8818, 8828, 8843, 8873, 8873, 8908, 8908, 8963,
+        8988, 8988, 9038, 9053, 9058, 9078, 9088, 9098, 9118, 9148, 9203, 9223, 9243, 9248, 9298,
+        9298, 9318, 9358, 9403, 9413, 9443, 9448, 9483, 9498, 9508, 9518, 9553, 9573, 9618, 9638,
+        9658, 9663, 9683, 9693, 9698, 9708, 9718, 9733, 9748, 9808, 9833, 9833, 9863, 9893, 9898,
+        9933, 9988, 10023, 10078, 10148, 10153, 10193, 10208, 10208, 10218, 10238, 10273, 10373,
+        10398, 10408, 10413, 10448, 10458, 10463, 10478, 10508, 10513, 10573, 10643, 10668, 10673,
+        10693, 10693, 10713, 10743, 10748, 10758, 10768, 10778, 10783, 10788, 10813, 10818, 10918,
+        11003, 11008, 11038, 11043, 11063, 11063, 11073, 11148, 11148, 11163, 11188, 11228, 11228,
+        11253, 11253, 11323, 11323, 11348, 11373, 11378, 11393, 11398, 11453, 11483, 11513, 11548,
+        11573, 11593, 11608, 11698, 11703, 11773, 11778, 11783, 11793, 11858, 11858, 11873, 11888,
+        11888, 11913, 11938, 11958, 11963, 12088, 12093, 12103, 12113, 12123, 12123, 12133, 12163,
+        12183, 12193, 12198, 12208, 12263, 12283, 12308, 12308, 12323, 12373, 12378, 12408, 12413,
+        12418, 12423, 12438, 12453, 12528, 12528, 12553, 12603, 12618, 12633, 12638, 12808, 12828,
+        12838, 12943, 12958, 12993, 12998, 13053, 13058, 13068, 13083, 13133, 13153, 13168, 13168,
+        13178, 13183, 13208, 13243, 13303, 13363, 13368, 13398, 13423, 13438, 13443, 13473, 13488,
+        13523, 13528, 13533, 13533, 13543, 13548, 13573, 13583, 13618, 13633, 13633, 13673, 13673,
+        13703, 13743, 13748, 13768, 13783, 13813, 13838, 13888, 13893, 13893, 13923, 13953, 13988,
+        13993, 14018, 14018, 14053, 14098, 14108, 14108, 14123, 14133, 14158, 14158, 14248, 14323,
+        14343, 14418, 14428, 14488, 14518, 14523, 14528, 14558, 14558, 14568, 14568, 14568, 14573,
+        14613, 14648, 14708, 14753, 14798, 14848, 14888, 14903, 14938, 14938, 14943, 14948, 14963,
+        14968, 14978, 15023, 15023, 15048, 15048, 15158, 15198, 15208, 15243, 15273, 15293, 15308,
+        15313, 15333, 15353, 15363, 15388, 15488, 15488, 15498, 15528, 15543, 15583, 15608, 15618,
+        15643, 15643, 15663, 15703, 15728, 15803, 15858, 15883, 15908, 15918, 15968, 15983, 16048,
+        16073, 16078, 16093, 16103, 16128, 16163, 16183, 16203, 16268, 16278, 16293, 16323, 16378,
+        16408, 16468, 16483, 16503, 16523, 16563, 16573, 16618, 16623, 16633, 16763, 16773, 16853,
+        16903, 16973, 16983, 17078, 17113, 17113, 17128, 17163, 17238, 17263, 17278, 17283, 17293,
+        17358, 17358, 17393, 17413, 17463, 17488, 17493, 17578, 17618, 17653, 17673, 17723, 17793,
+        17838, 17848, 17853, 17883, 17883, 17883, 17958, 17963, 17978, 17998, 17998, 18008, 18013,
+        18053, 18103, 18163, 18213, 18233, 18268, 18288, 18303, 18313, 18338, 18338, 18378, 18413,
+        18423, 18428, 18433, 18443, 18463, 18498, 18533, 18638, 18648, 18753, 18753, 18753, 18753,
+        18753, 18783, 18858, 18878, 18898, 18903, 18933, 18933, 18953, 18958, 18963, 19018, 19028,
+        19033, 19068, 19078, 19118, 19123, 19128, 19138, 19148, 19178, 19213, 19233, 19253, 19273,
+        19283, 19298, 19343, 19363, 19373, 19378, 19388, 19393, 19398, 19408, 19418, 19428, 19453,
+        19458, 19458, 19493, 19548, 19668, 19693, 19758, 19808, 19843, 19868,
+      ],
+    },
+    Requests {
+      text: "token",
+      length: 5ms,
+      starts: [
+        103, 173, 178, 178, 323, 378, 428, 428, 528, 528, 543, 578, 618, 743, 753, 768, 773, 798,
+        828, 848, 853, 873, 923, 958, 968, 968, 1033, 1048, 1063, 1133, 1153, 1203, 1213, 1313,
+        1358, 1378, 1398, 1468, 1488, 1503, 1548, 1568, 1628, 1673, 1748, 1768, 1793, 1823, 1858,
+        1918, 1933, 1933, 1958, 1968, 1978, 2008, 2053, 2093, 2098, 2118, 2208, 2248, 2293, 2298,
+        2298, 2373, 2413, 2463, 2473, 2478, 2603, 2668, 2693, 2708, 2718, 2753, 2788, 2838, 2848,
+        2873, 2878, 2893, 2898, 2918, 2968, 2983, 2993, 3028, 3063, 3083, 3113, 3113, 3118, 3173,
+        3198, 3263, 3378, 3408, 3443, 3473, 3528, 3583, 3618, 3708, 3743, 3793, 3793, 3803, 3818,
+        3828, 3828, 3873, 3888, 3908, 3908, 3923, 3928, 3933, 3963, 3978, 4033, 4033, 4053, 4153,
+        4168, 4208, 4253, 4283, 4338, 4338, 4383, 4463, 4483, 4508, 4558, 4598, 4638, 4638, 4643,
+        4668, 4708, 4753, 4758, 4768, 4778, 4853, 4873, 4883, 4898, 4948, 4978, 5068, 5113, 5118,
+        5128, 5128, 5168, 5213, 5273, 5273, 5273, 5338, 5353, 5378, 5393, 5423, 5438, 5453, 5543,
+        5553, 5558, 5603, 5638, 5643, 5663, 5688, 5758, 5768, 5773, 5833, 5923, 5983, 5988, 6008,
+        6013, 6063, 6063, 6068, 6078, 6103, 6153, 6163, 6213, 6248, 6323, 6343, 6378, 6388, 6458,
+        6488, 6508, 6528, 6548, 6623, 6658, 6683, 6748, 6803, 6843, 6848, 6873, 6883, 6883, 6928,
+        6938, 6938, 7023, 7073, 7078, 7103, 7143, 7143, 7183, 7198, 7223, 7243, 7303, 7348, 7388,
+        7408, 7468, 7528, 7528, 7533, 7568, 7568, 7583, 7613, 7628, 7658, 7663, 7678, 7768, 7788,
+        7903, 7918, 7933, 7933, 7943, 7973, 8003, 8063, 8088, 8093, 8113, 8138, 8143, 8153, 8253,
+        8288, 8323, 8358, 8378, 8433, 8458, 8498, 8518, 8538, 8553, 8588, 8603, 8608, 8623, 8653,
+        8693, 8718, 8723, 8738, 8778, 8793, 8833, 8843, 8908, 8963, 9058, 9078, 9203, 9218, 9243,
+        9248, 9298, 9318, 9363, 9403, 9428, 9498, 9518, 9553, 9568, 9573, 9578, 9618, 9638, 9663,
+        9693, 9718, 9733, 9733, 9748, 9808, 9833, 9898, 9903, 9988, 10023, 10073, 10098, 10153,
+        10208, 10218, 10303, 10373, 10398, 10448, 10458, 10463, 10478, 10508, 10513, 10573, 10643,
+        10668, 10673, 10693, 10743, 10748, 10758, 10778, 10778, 10783, 10788, 10813, 10878, 10948,
+        10968, 11003, 11008, 11038, 11063, 11073, 11148, 11163, 11188, 11253, 11253, 11273, 11323,
+        11323, 11343, 11348, 11393, 11453, 11513, 11548, 11573, 11583, 11593, 11608, 11618, 11698,
+        11703, 11773, 11793, 11858, 11888, 11888, 11938, 12088, 12093, 12103, 12123, 12133, 12163,
+        12183, 12208, 12238, 12308, 12308, 12323, 12333, 12373, 12408, 12418, 12438, 12453, 12468,
+        12503, 12528, 12528, 12553, 12603, 12618, 12633, 12633, 12713, 12808, 12828, 12863, 12878,
+        12993, 13033, 13043, 13053, 13058, 13068, 13083, 13168, 13208, 13243, 13303, 13363, 13368,
+        13398, 13423, 13448, 13488, 13523, 13528, 13533, 13548, 13573, 13618, 13633, 13658, 13673,
+        13703, 13768, 13773, 13783, 13838, 13853, 13868, 13923, 13943, 13953, 13953, 13988, 13993,
+        14018, 14018, 14053, 14108, 14158, 14158, 14188, 14193, 14198, 14323, 14343, 14458, 14518,
+        14523, 14528, 14568, 14573, 14648, 14708, 14753, 14798, 14828, 14848, 14903, 14938, 14938,
+        14943, 14948, 14953, 14963, 14978, 15023, 15048, 15053, 15198, 15243, 15293, 15308, 15328,
+        15333, 15353, 15363, 15488, 15498, 15528, 15538, 15578, 15643, 15703, 15728, 15858, 15878,
+        15883, 15908, 15913, 15923, 15983, 16038, 16048, 16048, 16073, 16128, 16163, 16183, 16188,
+        16203, 16268, 16278, 16398, 16468, 16503, 16523, 16563, 16573, 16618, 16633, 16763, 16773,
+        16903, 16973, 16983, 17028, 17038, 17053, 17098, 17113, 17198, 17263, 17278, 17283, 17358,
+        17393, 17413, 17488, 17493, 17618, 17653, 17673, 17723, 17793, 17813, 17838, 17848, 17933,
+        17978, 17988, 17998, 18013, 18213, 18218, 18313, 18338, 18378, 18423, 18433, 18443, 18498,
+        18578, 18718, 18753, 18753, 18753, 18783, 18898, 18903, 18913, 18933, 18958, 18963, 19078,
+        19128, 19138, 19178, 19213, 19213, 19233, 19253, 19283, 19363, 19373, 19378, 19388, 19393,
+        19398, 19428, 19458, 19548, 19693, 19693, 19758, 19843, 19868,
+      ],
+    },
+    Requests {
+      text: "invoice",
+      length: 40ms,
+      starts: [
+        136, 224, 429, 445, 1138, 1231, 1235, 1557, 1619, 1745, 1812, 1903, 2039, 2313, 2408, 2517,
+        2532, 2537, 2608, 2744, 2864, 2948, 3061, 3124, 3215, 3462, 3548, 3920, 3941, 4417, 4556,
+        4632, 4964, 5327, 5564, 5708, 5752, 5953, 6008, 6029, 6303, 6331, 6364, 6430, 7002, 7129,
+        7447, 7732, 7757, 7931, 8017, 8048, 8227, 8230, 8269, 8550, 8712, 8717, 8759, 8922, 9135,
+        9355, 9425, 9717, 10266, 10268, 10324, 10865, 10910, 11225, 11252, 11309, 11362, 11429,
+        11451, 11552, 11635, 11848, 12051, 12160, 12762, 13748, 14231, 14423, 14511, 14649, 14844,
+        14845, 16067, 16137, 16420, 16915, 17017, 17525, 17734, 17924, 18066, 18220, 19347, 19953,
+      ],
+    },
+    Requests {
+      text: "basket",
+      length: 400ms,
+      starts: [
+        268, 503, 578, 828, 853, 1093, 1133, 1353, 1413, 1568, 1628, 1748, 2023, 2298, 2403, 2403,
+        2463, 2718, 2758, 2878, 2968, 2988, 3018, 3033, 3063, 3113, 3248, 3458, 3493, 3743, 3818,
+        3873, 3908, 4033, 4153, 4208, 4283, 4303, 4338, 4483, 4488, 4493, 4503, 4638, 4708, 4718,
+        5068, 5118, 5273, 5338, 5423, 5453, 5558, 5663, 5728, 5733, 5758, 5773, 5828, 5843, 6003,
+        6063, 6248, 6343, 6363, 6508, 6548, 6623, 6793, 6883, 6883, 7013, 7243, 7293, 7533, 7678,
+        7773, 7933, 8063, 8093, 8288, 8323, 8378, 8518, 8623, 8793, 8833, 8833, 8843, 8853, 8863,
+        9053, 9218, 9318, 9363, 9428, 9493, 9568, 9578, 9733, 9903, 10073, 10073, 10098, 10303,
+        10548, 10663, 10778, 10878, 10948, 10968, 11003, 11268, 11273, 11283, 11343, 11358, 11583,
+        11618, 11693, 12238, 12243, 12333, 12468, 12503, 12633, 12713, 12863, 12878, 12933, 12993,
+        13033, 13043, 13253, 13328, 13393, 13448, 13518, 13523, 13658, 13773, 13773, 13853, 13868,
+        13943, 13953, 14188, 14193, 14198, 14283, 14458, 14463, 14828, 14948, 14953, 14963, 15053,
+        15148, 15328, 15538, 15578, 15878, 15883, 15913, 15923, 16038, 16048, 16088, 16183, 16188,
+        16398, 17028, 17038, 17053, 17078, 17098, 17198, 17388, 17408, 17468, 17553, 17593, 17813,
+        17858, 17933, 17988, 18023, 18218, 18483, 18508, 18578, 18718, 18728, 18858, 18913, 18948,
+        18968, 19213, 19428, 19693,
+      ],
+    },
+  ],
+}
