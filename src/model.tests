@@ -4,7 +4,7 @@ import ./fixtures {
 }
 import ./prediction
 import ./samples
-import ./scenes { Scene, Shape, draw_checks, draw_companions, draw_scene }
+import ./scenes { Scene, Shape, divide, draw_checks, draw_companions, draw_scene }
 import ./windows
 
 fn Row.names(self) -> Text { @bundle.kinds.map(kind => kind.name).join(" ") }
@@ -200,19 +200,28 @@ test "a sum is found among pairs, second checks and sums of sums" {
   expect scene.rows(edit rng, kinds) == expected
 }
 
+// Returns requests that aren't the sum of the searches and the baskets, though they may be near it.
+fn each_false_sum(
+  edit rng: Rng,
+  scene: Scene,
+  searches: [Duration],
+  baskets: [Duration],
+) -> List<Duration> {
+  match each(0..4) {
+    0 => (searches + baskets).filter(_ => rng.chance(0.5))
+    1 => searches + baskets.filter(_ => rng.chance(0.5))
+    2 => searches + baskets + scene.times(0.5).draw_starts(edit rng)
+    else => scene.times(2.0).draw_starts(edit rng)
+  }
+}
+
 test "a check keeps its own row unless it's the sum of other kinds" {
   set_time_limit(120s)
   var (scene, rng) = each_scene()
   scene = scene.using(window => 50 <= window < 150)
   searches = scene.draw_starts(edit rng)
   baskets = scene.draw_starts(edit rng)
-  makers = match each(0..4) {
-    0 => (searches + baskets).filter(_ => rng.chance(0.5))
-    1 => searches + baskets.filter(_ => rng.chance(0.5))
-    2 => searches + baskets + scene.times(0.5).draw_starts(edit rng)
-    else => scene.times(2.0).draw_starts(edit rng)
-  }
-
+  makers = each_false_sum(edit rng, scene, searches, baskets)
   kinds: List<(Str, List<Duration>)> = [
     ("search", searches),
     ("basket", baskets),
@@ -325,4 +334,55 @@ test "a kind that comes by itself in a long window has its own row, whatever it 
     ("stock", elsewhere + List.filled(batch_size, 15m)),
   ]
   expect scene.rows(edit rng, kinds) == ["", "basket", "search", "stock"]
+}
+
+test "kinds that together add up to several others share a row, whichever is the busiest" {
+  set_time_limit(120s)
+  var (scene, rng) = each_scene()
+  scene = match each(0..3) {
+    0 => scene
+    1 => scene.using(window => 50 <= window < 150)
+    else => scene.split(2, 10m, 1.0)
+  }
+
+  var kinds = draw_shop(edit rng, scene)
+  (_, checks) = kinds.remove(2)
+  names: [Str; 3] = ["cookie", "token", "voucher"]
+  weights: List<Size> = List.filled_by(2 + rng.below(2), _ => 1 + rng.below(5))
+  for i, starts in divide(edit rng, checks, weights) { kinds.push((names[i], starts)) }
+  expect scene.rows(edit rng, kinds)
+    == ["", "basket cookie search " + names[1..weights.size].join(" "), "invoice"]
+}
+
+test "two kinds of check keep their own rows unless they add up to other kinds" {
+  set_time_limit(120s)
+  var (scene, rng) = each_scene()
+  scene = scene.using(window => 50 <= window < 150)
+  searches = scene.draw_starts(edit rng)
+  baskets = scene.draw_starts(edit rng)
+  makers = each_false_sum(edit rng, scene, searches, baskets)
+  checks = divide(edit rng, draw_checks(edit rng, makers), [2, 3])
+  kinds: List<(Str, List<Duration>)> = [
+    ("search", searches),
+    ("basket", baskets),
+    ("cookie", checks[0]),
+    ("token", checks[1]),
+  ]
+  expect scene.rows(edit rng, kinds) == ["", "basket", "cookie", "search", "token"]
+}
+
+test "two pairs keep a row each, though together they add up" {
+  set_time_limit(120s)
+  var rng = random.new(each(0..4))
+  scene = Scene { ..draw_scene(edit rng, each(Shape.all), 60.0), largest_burst: 1 }
+  pages = scene.draw_starts(edit rng)
+  baskets = scene.draw_starts(edit rng)
+  delay = 1ms * rng.below(1000)
+  kinds: List<(Str, List<Duration>)> = [
+    ("page", pages),
+    ("image", pages.map(start => start + delay)),
+    ("basket", baskets),
+    ("stock", baskets.map(start => start + delay)),
+  ]
+  expect scene.rows(edit rng, kinds) == ["", "basket stock", "image page"]
 }

@@ -137,3 +137,11 @@ pub fn Scene.split(self, recording_count: Int, pause: Duration, rate: F64) -> Sc
 pub fn Scene.health_checks(self) -> List<Duration> {
   List.filled_by(@rates.size, second => 1s * second - 2700ms)
 }
+
+// Gives each request to one of several kinds at random, in proportion to their weights.
+pub fn divide(edit rng: Rng, starts: [Duration], weights: [Size]) -> List<List<Duration>> {
+  lots = List.filled_by(weights.size, kind => List.filled(weights[kind], kind)).flat_map(lot => lot)
+  var by_kind = List.filled(weights.size, List<Duration>())
+  for start in starts { by_kind[lots[rng.below(lots.size)]].push(start) }
+  by_kind
+}
