@@ -49,8 +49,11 @@ fn Links.look_alike(self, a: Int, b: Int) -> Bool {
 // A sum looks like its main part if the others are rare, but a mix needn't keep that proportion.
 // It's the sum that puts them in one row.
 fn Links.has_more_parts(self, whole: Int, kind: Int) -> Bool {
-  sum = @known_sums.first_where(known => known.whole == whole) else return false
-  0 < sum.parts.count(part => @look_alike(part.kind, kind)) < sum.parts.size
+  @known_sums.any(sum => {
+    kind_count = sum.wholes.size + sum.parts.size
+    sum.wholes.any(known => known.kind == whole)
+      and 0 < sum.parts.count(part => @look_alike(part.kind, kind)) < kind_count - 1
+  })
 }
 
 pub fn Groups.new(seen: Observations, known_sums: [Sum]) -> Groups {

@@ -23,12 +23,12 @@ fn Bundle.new(has_baseline: Bool, kinds: [KindRate]) -> Bundle {
   Bundle { has_baseline, kinds: kinds.sorted_by(kind => kind.per_second) }
 }
 
-// A sum of kinds, by their names. Each part has its multiple.
-pub data Tie { whole: KindRate, parts: List<(F64, KindRate)>, steady_rate: F64 }
+// A sum of kinds, by their names. Each has its multiple.
+pub data Tie { wholes: List<(F64, KindRate)>, parts: List<(F64, KindRate)>, steady_rate: F64 }
 
 fn Tie.new(sum: Sum, seen: Observations) -> Tie {
   Tie {
-    whole: rate_of(sum.whole, seen),
+    wholes: sum.wholes.map(whole => (whole.multiple, rate_of(whole.kind, seen))),
     parts: sum.parts.map(part => (part.multiple, rate_of(part.kind, seen))),
     steady_rate: sum.steady_rate,
   }
@@ -39,7 +39,7 @@ fn Tie.involves(self, term: Bundle) -> Bool {
 }
 
 fn Tie.has(self, name: Str) -> Bool {
-  @whole.name == name or @parts.any(((_, kind)) => kind.name == name)
+  @wholes.any(((_, kind)) => kind.name == name) or @parts.any(((_, kind)) => kind.name == name)
 }
 
 // A line of the results. It has one term, unless several are tied by a sum, as when each search and

@@ -142,12 +142,15 @@ fn determined_scales(model: Model, mix: Mix) -> List<Scale> {
 
 // The measured rates are a little out too, since the recording's ends cut through some requests.
 fn keeps(mix: Mix, tie: Tie) -> Bool {
-  imbalance(tie, mix) <= imbalance(tie, Mix()) + sum_slack * proposed(tie.whole, mix).per_second
+  imbalance(tie, mix) <= imbalance(tie, Mix()) + sum_slack * total_rate(tie.wholes, mix)
 }
 
 fn imbalance(tie: Tie, mix: Mix) -> F64 {
-  made = math.sum_of(tie.parts, ((multiple, kind)) => multiple * proposed(kind, mix).per_second)
-  (made + tie.steady_rate - proposed(tie.whole, mix).per_second).abs()
+  (total_rate(tie.parts, mix) + tie.steady_rate - total_rate(tie.wholes, mix)).abs()
+}
+
+fn total_rate(side: [(F64, KindRate)], mix: Mix) -> F64 {
+  math.sum_of(side, ((multiple, kind)) => multiple * proposed(kind, mix).per_second)
 }
 
 spec fn factor_of(kind: KindRate, mix: Mix) -> F64 {

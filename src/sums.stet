@@ -28,11 +28,11 @@ const min_multiple = 0.35
 // If the fit leaves under this fraction of a kind unexplained, that's only rounding.
 const rounding = 1e-10
 
-// Kinds are given by their positions in the observations.
+// The wholes together add up to the parts. Kinds are given by their positions in the observations.
 pub data Sum {
-  whole: Int,
+  wholes: List<Part>,
   parts: List<Part>,
-  steady_rate: F64 = 0.0,  // The whole has this many more requests each second, as from a timer.
+  steady_rate: F64 = 0.0,  // The wholes have this many more requests each second, as from a timer.
 }
 
 pub data Part { kind: Int, multiple: F64 }
@@ -44,8 +44,8 @@ pub fn find(seen: Observations) -> List<Sum> {
   seconds = seen.soft_seconds()
   var search = Search(kinds, seconds, seen), sums = List<Sum>()
   for column, whole in kinds {
-    if confirmed(Sum { whole, parts: search.parts_of(column) }, seconds, seen) is some(sum)
-        and holds_in_long_windows(sum, seen) {
+    proposal = Sum { wholes: [Part { kind: whole, multiple: 1.0 }], parts: search.parts_of(column) }
+    if confirmed(proposal, seconds, seen) is some(sum) and holds_in_long_windows(sum, seen) {
       sums.push(sum)
     } else if not is_even(seen.kinds[whole], seconds, seen) {
       // The fit couldn't choose between a sum and its own parts, or an even kind and time.
@@ -71,14 +71,14 @@ fn is_even(kind: Kind, soft_seconds: [F64], seen: Observations) -> Bool {
   departure(starts, soft_seconds) <= tolerance * random_variance(math.sum(starts), seen)
 }
 
-// Returns none unless the whole keeps pace with its parts, or with those and a steady rate.
+// Returns none unless the wholes keep pace with the parts, or with those and a steady rate.
 fn confirmed(take sum: Sum, soft_seconds: [F64], seen: Observations) -> Sum? {
   if sum.parts.is_empty() { return none }
 
   // Taking the windows in twos leaves room for each part to have its own delay.
   point_count = seen.seconds.size / 2
   time = pooled(soft_seconds, point_count)
-  whole = pooled_starts(seen.kinds[sum.whole], point_count)
+  whole = added_up(sum.wholes, kind => pooled_starts(seen.kinds[kind], point_count))
   var rest = copy whole, chance = 0.0
   for part in sum.parts {
     starts = pooled_starts(seen.kinds[part.kind], point_count)
@@ -90,7 +90,7 @@ fn confirmed(take sum: Sum, soft_seconds: [F64], seen: Observations) -> Sum? {
   }
 
   // A delay moves a whole burst or rush at once, which chance wouldn't excuse.
-  slopes = pooled_slopes(seen.kinds[sum.whole], point_count)
+  slopes = added_up(sum.wholes, kind => pooled_slopes(seen.kinds[kind], point_count))
   delay = best_delay(math.dot(rest, slopes), math.dot(slopes, slopes))
   for i, slope in slopes { rest[i] -= delay * slope }
 
@@ -105,15 +105,25 @@ fn confirmed(take sum: Sum, soft_seconds: [F64], seen: Observations) -> Sum? {
   if departure(rest, whole) <= tolerance * chance { sum } else { none }
 }
 
+// Adds up one side of a sum, point by point.
+fn added_up(side: [Part], amounts_of: fn(Int) -> List<F64>) -> List<F64> {
+  columns = side.map(part => amounts_of(part.kind).map(amount => part.multiple * amount))
+  List.filled_by(columns[0].size, i => math.sum_of(columns, column => column[i]))
+}
+
 // Long windows have no soft starts, but the totals have to agree there too.
 fn holds_in_long_windows(sum: Sum, seen: Observations) -> Bool {
-  whole = seen.kinds[sum.whole]
   surplus = math.sum_of(seen.long_windows, window => {
-    made = math.sum_of(sum.parts, part => part.multiple * F64(seen.kinds[part.kind].starts[window]))
-    F64(whole.starts[window]) - made - sum.steady_rate * seen.seconds[window]
+    total_of(sum.wholes, kind => F64(seen.kinds[kind].starts[window]))
+      - total_of(sum.parts, kind => F64(seen.kinds[kind].starts[window]))
+      - sum.steady_rate * seen.seconds[window]
   })
 
-  surplus.abs() <= max_surplus * whole.total()
+  surplus.abs() <= max_surplus * total_of(sum.wholes, kind => seen.kinds[kind].total())
+}
+
+fn total_of(side: [Part], amount_of: fn(Int) -> F64) -> F64 {
+  math.sum_of(side, part => part.multiple * amount_of(part.kind))
 }
 
 // Returns the delay, among those allowed, that best explains a difference. It takes the slopes' dot

@@ -17,7 +17,10 @@ fn arrivals(edit rng: Rng, rate: F64, window_count: Size = 100) -> List<F64> {
 }
 
 fn sum_of_first_two(whole: Int, first: F64 = 1.0, second: F64 = 1.0) -> Sum {
-  Sum { whole, parts: [Part { kind: 0, multiple: first }, Part { kind: 1, multiple: second }] }
+  Sum {
+    wholes: [Part { kind: whole, multiple: 1.0 }],
+    parts: [Part { kind: 0, multiple: first }, Part { kind: 1, multiple: second }],
+  }
 }
 
 expect pooled([1.0, 2.0, 4.0], 3) == [1.0, 2.0, 4.0]
