@@ -17,8 +17,8 @@
    its requests, even when windows are joined. This doesn't cover which windows get excluded.
 6. Every window is either used or counted as excluded.
 7. A predicted load never treats a kind that wasn't measured as free.
-8. Kinds that always add up to another are never given separate costs that the data can't support,
-   within the limits that README.md gives.
+8. Kinds that always add up to another, or to several others, are never given separate costs that the
+   data can't support, within the limits that README.md gives.
 9. An access log gives the same report as a plain log of the same requests.
 10. Each line that isn't blank or a comment counts once: under one kind, as left out, or as damaged.
 11. Rules for kinds never change which windows are used.
@@ -58,7 +58,8 @@
   windows are.
 - A sum isn't in proportion to one of its parts, however rare the others are.
 - A mix keeps a sum if it's out by no more than the measured rates are, plus a hundredth of the
-  check's proposed rate. If the shares add up exactly in every window, the mix has to be exact too.
+  proposed total on the side that has the busiest kind. If the shares add up exactly in every window,
+  the mix has to be exact too.
 - A shared row's load is the total of its kinds' loads, which needn't be equal.
 - A kind's mean length is that of its requests that reach a used window, each taken whole. The same
   requests count toward the tenth that may be long. Half a window is half the used ones' mean length.

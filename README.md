@@ -182,7 +182,10 @@ itself. So the three share a row, such as `basket + 2 search + 3 signin`. A mix 
 gets one figure, and one that breaks it gets a range. **Leaving the check out with a `-` rule
 charges its cost to the kinds that make it,** and they then get a row each.
 
-A kind is a sum if its starts match those of other kinds, each taken a whole number of times. The
+The check may be logged as several kinds, as in `basket + 2 cookie + 3 token + 4 search`. A mix then
+has to keep their total, and may divide it as it likes.
+
+Kinds are a sum if their starts match those of other kinds, each taken a whole number of times. The
 totals have to agree to a twentieth, and the ups and downs to 15% of the variance that chance would
 give. Requests may be of any length. Other kinds keep their rows, and so does a check that a random
 half of the requests make. These are the limits:
@@ -192,10 +195,13 @@ half of the requests make. These are the limits:
 - **Nearly always counts as always.** Up to a twentieth of the checks may be missing, or come from
   elsewhere. With more, the kinds keep their rows, and their costs may be wrong if requests wait.
 - **A rare kind may be left out of the sum** if it has only a dozen or so requests, or makes under a
-  thousandth of the checks. Dropped lines make that likelier. Its own cost may then be wrong.
+  thousandth of the checks. Dropped lines make that likelier. Its own cost may then be wrong. With
+  several kinds on each side, one that accounts for under five checks is left out.
 - **A steady kind that makes the check brings the idle load into the row.** If it comes less than once
-  a window, or many windows are excluded, it may be left out, or the sum missed.
-- **Pairs such as two of one kind for three of another** may hide a sum that they're part of.
+  a window, makes only a few of the checks in a hundred, or many windows are excluded, it may be left
+  out, or the sum missed.
+- **Pairs such as two of one kind for three of another** may hide a sum that they're part of. So may
+  a check that's logged twice under one of its kinds, and once under another.
 - **If every other window is excluded,** about one sum in 200 is missed in light or bursty traffic.
 - **Several unrelated sums all share one row.** Its total is still right.
 

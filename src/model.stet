@@ -35,7 +35,7 @@ fn Tie.new(sum: Sum, seen: Observations) -> Tie {
 }
 
 fn Tie.involves(self, term: Bundle) -> Bool {
-  (term.has_baseline and @steady_rate > 0.0) or term.kinds.any(kind => @has(kind.name))
+  (term.has_baseline and @steady_rate != 0.0) or term.kinds.any(kind => @has(kind.name))
 }
 
 fn Tie.has(self, name: Str) -> Bool {

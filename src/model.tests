@@ -251,8 +251,16 @@ test "twenty kinds may make the check, while twenty more don't" {
   names = List.filled_by(40, i => "kind{i.zero_pad(2)}")
   var kinds = List<(Str, List<Duration>)>()
   for name in names { kinds.push((name, scene.draw_starts(edit rng))) }
-  kinds.push(("signin", kinds[..20].flat_map(((_, starts)) => draw_checks(edit rng, starts))))
-  expect scene.rows(edit rng, kinds) == ["", names[..20].join(" ") + " signin"] + names[20..]
+  checks = kinds[..20].flat_map(((_, starts)) => draw_checks(edit rng, starts))
+  if each(false, true) {
+    by_kind = divide(edit rng, checks, [2, 3])
+    kinds.append([("signin", by_kind[0]), ("token", by_kind[1])])
+  } else {
+    kinds.push(("signin", checks))
+  }
+
+  row = (kinds[..20] + kinds[40..]).map(((name, _)) => name).join(" ")
+  expect scene.rows(edit rng, kinds) == ["", row] + names[20..]
 }
 
 test "no request in an excluded window changes what the rows are judged by" (

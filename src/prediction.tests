@@ -1,7 +1,7 @@
 import math
 import random { Rng }
 import ./fixtures { exact_server, is_near, sum_of_traffic, traffic }
-import ./scenes { draw_checks, draw_scene }
+import ./scenes { divide, draw_checks, draw_scene }
 
 fn predicted(kinds: [(Str, F64, List<F64>)], mix: [(Text, Rate)]) -> Prediction {
   predict(Model(exact_server(kinds)), Map.of_pairs(mix))
@@ -190,4 +190,42 @@ test "a mix keeps a sum to within a hundredth, and may leave a part at its measu
   factor = each(0.98, 0.992, 1.008, 1.02)
   mix: List<(Text, Rate)> = [("search", 100.0), ("signin", factor * (100.0 + basket))]
   expect predict(model, Map.of_pairs(mix)).splits_a_group == ((factor - 1.0).abs() > 0.01)
+}
+
+test "with two kinds of check, a mix gets one figure just if it keeps their total" {
+  set_time_limit(120s)
+  var rng = random.new(each(0..6))
+  (basket_rate, cookie_weight) = each((5.0, 1), (0.4, 1), (5.0, 30), (0.2, 50))
+  scene = draw_scene(edit rng, :level, 1.0)
+  searches = scene.times(10.0).draw_starts(edit rng)
+  baskets = scene.times(basket_rate).draw_starts(edit rng)
+  checks = divide(edit rng, draw_checks(edit rng, searches + baskets), [cookie_weight, 1])
+  var seen = scene.observe(edit rng, [
+    ("basket", baskets),
+    ("cookie", checks[0]),
+    ("search", searches),
+    ("token", checks[1]),
+  ])
+
+  seen.cpu_seconds = List.filled_by(seen.seconds.size, window => {
+    starts = seen.kinds.map(kind => F64(kind.starts[window]))
+    true_load(basket: starts[0], search: starts[2], signin: starts[1] + starts[3])
+  })
+
+  model = Model(seen)
+  for (basket, search) in [(basket_rate, 20.0), (2.0 * basket_rate, 5.0)] {
+    for checks_kept in [1.0, 1.008, 0.0, 0.9, 2.0] {
+      signin = checks_kept * (search + basket)
+      mix: List<(Text, Rate)> = [
+        ("basket", basket),
+        ("search", search),
+        ("cookie", 0.8 * signin),
+        ("token", 0.2 * signin),
+      ]
+      prediction = predict(model, Map.of_pairs(mix))
+      truth = true_load(basket, search, signin)
+      expect prediction.splits_a_group == ((checks_kept - 1.0).abs() > 0.01)
+      expect prediction.load.low <= 1.1 * truth and prediction.load.high >= 0.9 * truth
+    }
+  }
 }

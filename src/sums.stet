@@ -1,10 +1,12 @@
-// Finds the kinds that are sums of others, as when each search and each basket makes a sign-in
-// check. It goes by soft starts, so neither the requests' lengths nor a short delay matter.
+// Finds the kinds that add up to others, as when each search and each basket makes a sign-in check,
+// which may itself be logged as several kinds. It goes by soft starts, so neither the requests'
+// lengths nor a short delay matter.
 //
-// There are too many possible sums to try them all. So a least-squares fit proposes one for each
-// kind, and `confirmed` decides whether it holds.
+// There are too many possible sums to try them all. So a least-squares fit of each kind to the
+// rarer ones proposes them, and `confirmed` decides whether one holds.
 import math
 import ./cholesky { Cholesky, Matrix, dot_products }
+import ./companions { Companions }
 import ./observations { Kind, Observations }
 
 // The two sides of a sum may differ by this fraction in all.
@@ -13,17 +15,20 @@ const max_surplus = 0.05
 // Their ups and downs may differ by this fraction of the variance that its parts have by chance.
 const tolerance = 0.15
 
-// A check may start this part of a window after its request.
+// A check may start this part of a window after its request. It may be on either side of its sum.
 const max_delay = 0.1
 
 // The fit has at least this many more points than kinds, to judge its own errors by.
 const spare_points = 40
 
-// A kind is proposed as a part if its multiple is this many standard errors above 0.
+// A kind is proposed for a sum if its multiple is this many standard errors from 0.
 const min_significance = 4.5
 
 // A kind that makes a check just half the time is proposed too, and so gets the sum refused.
 const min_multiple = 0.35
+
+// A kind that accounts for fewer checks than this may only happen to make up for dropped lines.
+const min_checks = 5.0
 
 // If the fit leaves under this fraction of a kind unexplained, that's only rounding.
 const rounding = 1e-10
@@ -32,7 +37,7 @@ const rounding = 1e-10
 pub data Sum {
   wholes: List<Part>,
   parts: List<Part>,
-  steady_rate: F64 = 0.0,  // The wholes have this many more requests each second, as from a timer.
+  steady_rate: F64 = 0.0,  // A timer adds this to the wholes each second. It may be negative.
 }
 
 pub data Part { kind: Int, multiple: F64 }
@@ -42,10 +47,13 @@ pub fn find(seen: Observations) -> List<Sum> {
   if kinds.size < 2 { return [] }
 
   seconds = seen.soft_seconds()
+  companions = Companions(seen)
   var search = Search(kinds, seconds, seen), sums = List<Sum>()
   for column, whole in kinds {
-    proposal = Sum { wholes: [Part { kind: whole, multiple: 1.0 }], parts: search.parts_of(column) }
-    if confirmed(proposal, seconds, seen) is some(sum) and holds_in_long_windows(sum, seen) {
+    fitted = search.multiples_of(column)
+    proposals: List<Sum?> = [two_sided(whole, fitted, companions, seen), one_sided(whole, fitted)]
+    found = proposals.filter_map(proposal => confirmed(try proposal, seconds, seen))
+    if found.first_where(sum => holds_in_long_windows(sum, seen)) is some(sum) {
       sums.push(sum)
     } else if not is_even(seen.kinds[whole], seconds, seen) {
       // The fit couldn't choose between a sum and its own parts, or an even kind and time.
@@ -71,6 +79,39 @@ fn is_even(kind: Kind, soft_seconds: [F64], seen: Observations) -> Bool {
   departure(starts, soft_seconds) <= tolerance * random_variance(math.sum(starts), seen)
 }
 
+fn one_sided(whole: Int, fitted: [Part]) -> Sum {
+  Sum { wholes: [Part { kind: whole, multiple: 1.0 }], parts: rounded(fitted, 1.0) }
+}
+
+// A kind with a negative multiple belongs beside the whole. If the fit says that search is
+// cookie + token - basket, this proposes that search + basket is cookie + token. It returns none
+// if `one_sided` says as much.
+fn two_sided(whole: Int, fitted: [Part], companions: Companions, seen: Observations) -> Sum? {
+  common = fitted.filter(part => part.multiple.abs() * seen.kinds[part.kind].total() >= min_checks)
+
+  // If each search makes two checks, of three kinds, the fit gives half of each.
+  largest = common.max_by(part => part.multiple)?.multiple else 1.0
+  factor = if rounding < largest < 1.0 { (1.0 / largest).round() } else { 1.0 }
+  (beside, parts) = (rounded(common, -factor), rounded(common, factor))
+
+  // A pair adds up by itself, so any sum would still hold with one of it on each side.
+  others = unpaired(beside, parts, companions)
+  if others.is_empty() and factor == 1.0 { return none }
+
+  wholes = [Part { kind: whole, multiple: factor }] + others
+  Sum { wholes, parts: unpaired(parts, beside, companions) }
+}
+
+fn unpaired(side: [Part], opposite: [Part], companions: Companions) -> List<Part> {
+  side.filter(part => not opposite.any(other => companions.has(part.kind, other.kind)))
+}
+
+fn rounded(fitted: [Part], factor: F64) -> List<Part> {
+  fitted
+    .filter(part => factor * part.multiple >= min_multiple)
+    .map(part => Part { ..part, multiple: max((factor * part.multiple).round(), 1.0) })
+}
+
 // Returns none unless the wholes keep pace with the parts, or with those and a steady rate.
 fn confirmed(take sum: Sum, soft_seconds: [F64], seen: Observations) -> Sum? {
   if sum.parts.is_empty() { return none }
@@ -89,20 +130,24 @@ fn confirmed(take sum: Sum, soft_seconds: [F64], seen: Observations) -> Sum? {
     chance += part.multiple.powi(2) * variance
   }
 
-  // A delay moves a whole burst or rush at once, which chance wouldn't excuse.
+  // A delay moves a whole burst or rush at once, which chance wouldn't excuse. A steady surplus
+  // says nothing of it.
   slopes = added_up(sum.wholes, kind => pooled_slopes(seen.kinds[kind], point_count))
-  delay = best_delay(math.dot(rest, slopes), math.dot(slopes, slopes))
+  overlap = math.dot(rest, slopes) - math.sum(rest) / math.sum(time) * math.dot(time, slopes)
+  delay = best_delay(overlap, math.dot(slopes, slopes)).clamp(-max_delay, max_delay)
   for i, slope in slopes { rest[i] -= delay * slope }
 
-  // Anything rarer than a request at each point can't look steady.
+  // Anything rarer than a request at each point can't look steady. If a lone whole falls a little
+  // short, that's dropped lines.
   surplus = math.sum(rest)
-  if surplus >= F64(point_count)
-      and departure(rest, time) <= tolerance * min(chance, random_variance(surplus, seen)) {
+  is_small = surplus.abs() <= max_surplus * math.sum(whole)
+  steady = if is_small and sum.wholes.size == 1 { surplus } else { surplus.abs() }
+  if steady >= F64(point_count)
+      and departure(rest, time) <= tolerance * min(chance, random_variance(steady, seen)) {
     return Sum { ..sum, steady_rate: surplus / math.sum(soft_seconds) }
   }
 
-  if surplus.abs() > max_surplus * math.sum(whole) { return none }
-  if departure(rest, whole) <= tolerance * chance { sum } else { none }
+  if is_small and departure(rest, whole) <= tolerance * chance { sum } else { none }
 }
 
 // Adds up one side of a sum, point by point.
@@ -126,10 +171,10 @@ fn total_of(side: [Part], amount_of: fn(Int) -> F64) -> F64 {
   math.sum_of(side, part => part.multiple * amount_of(part.kind))
 }
 
-// Returns the delay, among those allowed, that best explains a difference. It takes the slopes' dot
-// products with that difference, and with themselves.
+// Returns the delay that best explains a difference. It takes the slopes' dot products with that
+// difference, and with themselves.
 fn best_delay(overlap: F64, size: F64) -> F64 {
-  if size > 0.0 { (overlap / size).clamp(0.0, max_delay) } else { 0.0 }
+  if size > 0.0 { overlap / size } else { 0.0 }
 }
 
 // The departure that this many random arrivals would have, with the windows in twos. It's a little
@@ -171,8 +216,8 @@ fn weighted(column: [F64], traffic: [F64]) -> List<F64> {
   List.filled_by(column.size, i => column[i] / (1.0 + traffic[i]).sqrt())
 }
 
-// This fits the kind's delay along with its parts' multiples.
-fn Search.parts_of(self, column: Int) -> List<Part> {
+// Returns the multiples that are significant. It fits the kind's delay along with them.
+fn Search.multiples_of(self, column: Int) -> List<Part> {
   slopes = @slopes[column]
   var overlaps = List.filled(@columns.size, 0.0)
   for other in @factor.variables + [column] { overlaps[other] = math.dot(@columns[other], slopes) }
@@ -188,9 +233,8 @@ fn Search.parts_of(self, column: Int) -> List<Part> {
   var parts = List<Part>()
   for other in 0..column {
     multiple = for_starts[other] - delay * for_slopes[other]
-    is_significant = (multiple / min_significance).powi(2) >= noise * @uncertainties[other]
-    if is_significant and multiple >= min_multiple {
-      parts.push(Part { kind: @kinds[other], multiple: max(multiple.round(), 1.0) })
+    if (multiple / min_significance).powi(2) >= noise * @uncertainties[other] {
+      parts.push(Part { kind: @kinds[other], multiple })
     }
   }
 

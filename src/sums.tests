@@ -1,7 +1,7 @@
 import random { Rng }
 import ./fixtures { brief_kind, sample, sum_of_traffic }
 import ./observations { Stretch }
-import ./scenes { Scene, Shape, draw_scene }
+import ./scenes { Scene, Shape, divide, draw_scene }
 import ./windows { Timeline }
 
 fn sums_of(counts_by_kind: [List<F64>]) -> List<Sum> {
@@ -18,7 +18,7 @@ fn arrivals(edit rng: Rng, rate: F64, window_count: Size = 100) -> List<F64> {
 
 fn sum_of_first_two(whole: Int, first: F64 = 1.0, second: F64 = 1.0) -> Sum {
   Sum {
-    wholes: [Part { kind: whole, multiple: 1.0 }],
+    wholes: [once(whole)],
     parts: [Part { kind: 0, multiple: first }, Part { kind: 1, multiple: second }],
   }
 }
@@ -138,4 +138,59 @@ test "nor does it hide a timer's part in a sum" {
   seen = scene.observe(edit rng, [("basket", baskets), ("search", searches), ("signin", checks)])
   [sum] = find(seen) else panic("there's one sum")
   expect sum.parts == sum_of_first_two(2).parts and (sum.steady_rate - 10.0).abs() < 0.01
+}
+
+test "a delay doesn't hide a sum whose checks are the rarer kinds" {
+  set_time_limit(120s)
+  var rng = random.new(1)
+  (rate, largest_burst) = each((200.0, 1), (1.0, 20))
+  scene = Scene { ..draw_scene(edit rng, each(Shape.all), rate), largest_burst }
+  baskets = scene.times(0.5).draw_starts(edit rng)
+  searches = scene.draw_starts(edit rng)
+  checks = divide(edit rng, (baskets + searches).map(start => start + 100ms), [4, 5])
+  seen = scene.observe(edit rng, [
+    ("by_cookie", checks[0]),
+    ("by_token", checks[1]),
+    ("cart", baskets),
+    ("search", searches),
+  ])
+
+  expect find(seen) == [Sum { ..sum_of_first_two(3), wholes: [once(3), once(2)] }]
+}
+
+fn once(kind: Int) -> Part { Part { kind, multiple: 1.0 } }
+
+// Returns the counts of two kinds that share these at random.
+fn halves(edit rng: Rng, counts: [F64]) -> List<List<F64>> {
+  first = counts.map(
+    count => (0.45 * count + 0.5 * count.sqrt() * rng.normal()).round().clamp(0.0, count)
+  )
+  [first, List.filled_by(counts.size, i => counts[i] - first[i])]
+}
+
+test "a timer may add to the parts too" {
+  var rng = random.new(1)
+  baskets = arrivals(edit rng, 10.0)
+  searches = arrivals(edit rng, 50.0)
+  rate = each(1.0, 10.0)
+  checks = halves(edit rng, sum_of_traffic(baskets, searches).map(count => count + rate))
+  [sum] = sums_of(checks + [baskets, searches]) else panic("there's one sum")
+  expect sum.wholes == [once(3), once(2)] and fixtures.is_near(sum.steady_rate, -rate)
+}
+
+test "a rare kind isn't taken for the check whose line was dropped" {
+  var rng = random.new(1), exports = List.filled(100, 0.0)
+  baskets = arrivals(edit rng, 5.0)
+  searches = arrivals(edit rng, 10.0)
+  var checks = sum_of_traffic(baskets, searches)
+  checks[50] -= 1.0
+  exports[50] += 1.0
+  expect sums_of([baskets, searches, checks, exports]) == [sum_of_first_two(2)]
+}
+
+test "a kind with a single request can still be a part" {
+  var rng = random.new(1), exports = List.filled(100, 0.0)
+  exports[50] = 1.0
+  searches = arrivals(edit rng, 10.0)
+  expect sums_of([exports, searches, sum_of_traffic(exports, searches)]) == [sum_of_first_two(2)]
 }
