@@ -61,12 +61,11 @@ fn is_too_coarse(log: RequestLog, timeline: Timeline) -> Bool {
     has_requests = true
     if not is_whole_second(request.span.start) { are_starts_whole = false }
     if not is_whole_second(request.span.end) { are_ends_whole = false }
+    if not are_starts_whole and not are_ends_whole { return false }
   }
 
   lengths = List.filled_by(timeline.readings.size, i => timeline.window(i).length())
-  has_requests
-    and (are_starts_whole or are_ends_whole)
-    and 2 * lengths.count(length => length < min_coarse_window) > lengths.size
+  has_requests and 2 * lengths.count(length => length < min_coarse_window) > lengths.size
 }
 
 fn is_whole_second(moment: Moment) -> Bool { moment.micros() % 1_000_000 == 0 }
