@@ -1,10 +1,9 @@
 # Notes
 
 ## Open questions
-- Should `--join` use a window whose trouble doesn't show in its first and last samples, as when a
-  helper starts and exits inside it? The ticket's "as if they'd been recorded that way" would use it.
-  But SPEC.md excludes a window that contains a disappearance, and rule 5 keeps an excluded window
-  from affecting a cost. So it's excluded.
+- Should "half a window", in the note on long requests, go by the median window? It has always gone by
+  the mean, and the ticket doesn't change that. But an hour between two recordings of two minutes
+  raises the mean to 16 seconds, so a kind that either recording would name may go unnamed.
 
 ## Rules that must always hold
 1. Each request counts as exactly one request, across the windows that it spans and no others,
@@ -41,9 +40,9 @@
   child that no sample saw is counted through the parent that waits for it.
 - A window is also excluded if the clock was set by over 50 ms, a counter went backward, or an old
   process joined the server. One with several reasons is counted under just one.
-- A joined window is judged by its first and last samples, so small settings of the clock add up. If
-  those give no reason to exclude it, but a recorded window in it has one, it's counted under that.
-  Of several, it gets the one that the summary lists first.
+- A joined window is excluded if any recorded window in it is. It's also judged by its first and last
+  samples, so small settings of the clock add up. If those give no reason, it's counted under its
+  recorded windows' reason. Of several, it gets the one that the summary lists first.
 - `--join` takes any number that fits in 63 bits, and calls a larger one a wrong command line.
 - Kinds keep a proportion after a delay if the difference that builds up between the running totals
   of their starts is under a twentieth of what chance would give, and one explains at least half of
@@ -68,7 +67,7 @@
 - A rate over the whole recording goes by the wall clock, even across a window in which that was set.
 - The warning on whole seconds counts excluded windows too, and requests that a rule leaves out. A
   request that ends at the first or the last sample ends during the recording.
-- A mix that separates things that share a row gets a range, and no single figure.
+- A mix that separates things that share a row gets a range, or one figure if that range is within 5%.
 - A fit needs six more usable windows than there are kinds in them.
 - `--for` is rounded up to a whole number of windows.
 - A recording's last line may be incomplete. Any other bad line in it is an error.

@@ -48,7 +48,8 @@ core is one second of processor time each second.
     Predicted load: 0.834 cores (95% interval 0.819 to 0.850)
 
 Repeat `--mix KIND=RATE` for each rate that you want to change. **The other kinds keep their measured
-rates.** If the server really does go quiet at times, raise `--max-silence` to use those windows.
+rates.** A mix that separates kinds that share a row gets a range, or one figure if that range is
+within 5%. If the server really does go quiet at times, raise `--max-silence` to use those windows.
 
 A window is excluded if any of the server's processes disappears in it, or if the log has a gap. A
 gap is a long silence, a damaged line or either end of the log. **A few dropped lines go unnoticed.**
@@ -280,9 +281,13 @@ reach is negative.
 - That the fit is the best nonnegative one. Drawn servers with multiples, sums and steady kinds
   compare each row and each prediction with the true load.
 - That a kind's mean length, which is used in judging rows, leaves out requests that reach no used
-  window. Drawn runs also check that a whole report ignores what happens in excluded windows.
+  window. Drawn runs also check that a whole report ignores what happens in excluded windows, short
+  of the note that those were busier.
+- That the notes on busier excluded windows and long requests, and the warning on whole seconds, come
+  exactly when their rules say. Drawn runs compare each with a plain count, at its thresholds too.
 - Which kinds keep a proportion or add up to another. The tests draw light, heavy, bursty and
-  rush-hour traffic, with delays. They also check that the counts behind a sum ignore excluded windows.
+  rush-hour traffic, with delays and long windows. They also check that the counts behind a sum ignore
+  excluded windows.
 - The intervals. In simulations about 95% hold the truth, and nearer 90% if traffic and background
   work both drift. They can't allow for unlogged work that follows the traffic, or for a saturated
   server, whose load doesn't vary. Nor do they allow for a request that does its work and then waits.

@@ -1,4 +1,6 @@
 # Reviews
+The bugs in these two reviews are closed. Six were dealt with as the ticket "Five reports that mislead"
+asks, and the owner kept the single figure for a range within 5%.
 
 ## 2027-01-08, after `--join`
 I tried `record` on real processes; `--join` at its edges and against thinned recordings; files that
@@ -63,7 +65,7 @@ README.md names all of these but the last. Each could hurt a user.
   read 7.94 (6.59 to 9.29), with no note.
 - **`SA_NOCLDWAIT` hides forked work.** Children that used 400 ms were recorded as 0, with no warning.
 - **A helper that comes and goes every 20 seconds leaves `--join 20` no windows.** Without it, 570 of
-  600 were used. This is the open question in NOTES.md.
+  600 were used. The owner has since chosen to keep this.
 - **One damaged line can exclude everything,** if it's where two logs were put together newest first.
 - **A log that's there twice halves every cost,** with no warning, as overlapping copies would.
 
