@@ -67,7 +67,7 @@
 - A rate over the whole recording goes by the wall clock, even across a window in which that was set.
 - The warning on whole seconds counts excluded windows too, and requests that a rule leaves out. A
   request that ends at the first or the last sample ends during the recording.
-- A mix that separates things that share a row gets a range, or one figure if that range is within 5%.
+- A mix that separates things that share a row gets a range, or one figure if that is within 5%.
 - A fit needs six more usable windows than there are kinds in them.
 - `--for` is rounded up to a whole number of windows.
 - A recording's last line may be incomplete. Any other bad line in it is an error.
