@@ -1,10 +1,5 @@
 # Notes
 
-## Open questions
-- Should "half a window", in the note on long requests, go by the median window? It has always gone by
-  the mean, and the ticket doesn't change that. But an hour between two recordings of two minutes
-  raises the mean to 16 seconds, so a kind that either recording would name may go unnamed.
-
 ## Rules that must always hold
 1. Each request counts as exactly one request, across the windows that it spans and no others,
    unless a rule for kinds leaves it out.
@@ -61,7 +56,7 @@
   the mix has to be exact too.
 - A shared row's load is the total of its kinds' loads, which needn't be equal.
 - A kind's mean length is that of its requests that reach a used window, each taken whole. The same
-  requests count toward the tenth that may be long. Half a window is half the used ones' mean length.
+  requests count toward the tenth that may be long.
 - The note on busier excluded windows comes just before the one on long requests. Both name their
   kinds singly, in the table's order, and leave out those that weren't measured.
 - A rate over the whole recording goes by the wall clock, even across a window in which that was set.

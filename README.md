@@ -65,7 +65,8 @@ kind if that's over 1.1 times its measured rate, and the difference comes to ove
 
 **A request that does its work and then waits reads low,** by an eighth if it lasts 0.75 of a window.
 The report names a kind if its mean length is over half a window, or if over a tenth of its requests
-are longer than that. Make windows ten times as long.
+are longer than that. Make windows ten times as long. Half a window goes by the mean length of the used
+windows, so one long window can hide this note. Fitting each recording alone shows it.
 
 **Queues shift cost from heavy kinds to light ones,** since a logged length includes the wait. With
 one worker that was 80% busy, a 200 ms invoice read 151, and a 5 ms search 7.40. That got the note on
