@@ -4,7 +4,19 @@ import random
 import time
 import server/scenarios { CommandResult, remove_file, run_command, start_command, wait, write_file }
 import ./fixtures { sample, stat_text, traffic, worker }
-import ./recordings { Recording, Requests }
+import ./end_to_end/recordings {
+  Recording, Requests, in_seconds, local_time, plain_line_of, unix_seconds,
+}
+import ./end_to_end/shops/access_logs as access_logs_shops { json_shop, shop }
+import ./end_to_end/shops/inputs as inputs_shops { twice_recorded_shop }
+import ./end_to_end/shops/joining as joining_shops {
+  even_shop, long_coarse_shop, odd_shop, slow_shop,
+}
+import ./end_to_end/shops/kinds as kinds_shops { quiet_shop }
+import ./end_to_end/shops/notes as notes_shops {
+  coarse_shop, forking_shop, late_sampled_shop, queueing_shop, whole_second_shop,
+}
+import ./end_to_end/shops/sums as sums_shops { two_check_shop }
 import ./spans { Span }
 import ./two_minutes
 import ./windows
@@ -795,55 +807,30 @@ test "the number of windows that are needed goes by the new kinds" with scenario
   })
 }
 
-const midnight = Moment.from_seconds(1_799_280_000)  // 2027-01-07
-
 fn helper(started: Duration) -> samples.Worker { samples.Worker { pid: 2, started, cpu: 0s } }
 
-// Writes the recording, and a log in the order that its requests end.
-fn with_recording(recording: Recording, line_of: fn(Str, Span) -> Text, scene: fn()) {
-  var samples_text = ""
-  for second in 0..=recording.cpu_ms.size {
-    var at = midnight - Moment.epoch() + recording.offset + 1s * second
-    if recording.long_window is some((window, length)) and second > window { at += length - 1s }
-    var workers = List.filled(1, worker(1, 1ms * recording.cpu_ms[..second].sum()))
-    if recording.helper_samples.has(second) { workers.push(helper(started: at)) }
-    samples_text += sample(at, workers).line()
-  }
-
-  var lines = List<(Moment, Text)>()
-  for requests in recording.traffic {
-    for number, tick in requests.starts {
-      start = midnight + 10ms * tick
-      end = start + requests.length
-      lines.push((end, line_of(requests.text.replace("#", "{number}"), Span { start, end })))
-    }
-  }
-
-  log = lines.sorted().map(((_, line)) => line).join("\n")
-  scenarios.run(main, autostart: false, files: [("samples", samples_text), ("log", log)], scene)
-}
-
-fn in_seconds(length: Duration) -> Text {
-  "{length.ms() / 1000}.{(length.ms() % 1000).zero_pad(3)}"
-}
-
-fn msec(moment: Moment) -> Text { in_seconds(moment - Moment.epoch()) }
-
-fn plain_line_of(kind: Str, span: Span) -> Text { "{kind} {msec(span.start)} {msec(span.end)}" }
-
-// Gives a time in January 2027 on a clock that's ahead of UTC by `offset`.
-fn local_time(moment: Moment, offset: Duration) -> Text {
-  written = time.format(moment + offset)
-  "{written[8..10]}/Jan/2027:{written[11..19]}"
+// Runs a scene on a machine that has the recording in `samples`, and its requests in `log`.
+pub fn with_recording(
+  recording: Recording,
+  line_of: fn(Str, Span) -> Text = plain_line_of,
+  scene: fn(),
+) {
+  log = recording.log_lines(line_of).join("\n")
+  scenarios.run(
+    main,
+    autostart: false,
+    files: [("samples", recording.samples_text()), ("log", log)],
+    scene,
+  )
 }
 
 fn combined_line_of(request: Str, span: Span) -> Text {
   "192.0.2.7 - - [{local_time(span.end, 1h)} +0100] \"{request}\" 200 512 \"-\" "
-    + "\"Mozilla/5.0 (X11; Linux)\" {msec(span.end)} {in_seconds(span.length())}"
+    + "\"Mozilla/5.0 (X11; Linux)\" {unix_seconds(span.end)} {in_seconds(span.length())}"
 }
 
 test "fits nginx's own log, with kinds that are named by rules" with scenarios {
-  with_recording(recordings.shop, combined_line_of, () => {
+  with_recording(shop, combined_line_of, () => {
     write_file(
       "kinds",
       """
@@ -884,13 +871,13 @@ test "fits nginx's own log, with kinds that are named by rules" with scenarios {
 fn json_line_of(request: Str, span: Span) -> Text {
   (method, some(uri)) = request.cut(' ') else panic("a request has a method")
   "\{\"time\":\"{time.format(span.end + 1h)[..19]}+01:00\",\"method\":\"{method}\",\"uri\":\"{uri}\","
-    + "\"took\":\"{in_seconds(span.length())}s\",\"at\":{msec(span.end)}}"
+    + "\"took\":\"{in_seconds(span.length())}s\",\"at\":{unix_seconds(span.end)}}"
 }
 
 test "without rules, the kinds of an access log are its paths" with scenarios {
   format = `{"time":"$time_iso8601","method":"$request_method","uri":"$request_uri",`
     + `"took":"${request_time}s","at":$msec}`
-  with_recording(recordings.json_shop, json_line_of, () => {
+  with_recording(json_shop, json_line_of, () => {
     var lines = contents("log").lines().map(line => copy line)
     lines.insert(45, lines[45].replace("0.100s", "-s"))
     outcome = run_command("fit samples - --format '{format}'", input: lines.join("\n"))
@@ -917,7 +904,7 @@ fn coarse_line_of(request: Str, span: Span) -> Text {
 
 test "a log with only $time_local gets the warning on whole seconds" with scenarios {
   format = `$remote_addr [$time_local] "$request" $status $request_time`
-  with_recording(recordings.coarse_shop, coarse_line_of, () => {
+  with_recording(coarse_shop, coarse_line_of, () => {
     write_file("kinds", "search /search\ninvoice /invoice\n")
     outcome = run_command("fit samples log --format '{format}' --kinds kinds")
     expect outcome == CommandResult {
@@ -952,13 +939,13 @@ const quiet_shop_report = """
 
 // Each request makes a sign-in check. For half a minute, there's nothing but health checks.
 fn with_quiet_shop(scene: fn()) {
-  var recording = recordings.quiet_shop
-  checks = recording.traffic.flat_map(requests => requests.starts)
+  var recording = quiet_shop
+  checks = recording.traffic.flat_map(requests => requests.starts_ms)
   recording.traffic += [
-    Requests { text: "signin", length: 2ms, starts: checks },
-    Requests { text: "health", length: 10ms, starts: List.filled_by(64, i => 100 * i - 150) },
+    Requests { text: "signin", length: 2ms, starts_ms: checks },
+    Requests { text: "health", length: 10ms, starts_ms: List.filled_by(64, i => 1000 * i - 1500) },
   ]
-  with_recording(recording, plain_line_of, () => {
+  with_recording(recording, () => {
     write_file(
       "kinds",
       """
@@ -1069,7 +1056,7 @@ test "joined windows give the report of a recording with just their samples" (
 }
 
 test "a prediction goes by the joined windows" with scenarios {
-  with_recording(recordings.even_shop, plain_line_of, () => {
+  with_recording(even_shop, () => {
     expect run_command("fit samples log --mix search=20 --join 4") == CommandResult {
       stdout: """
         Windows: 12 joined from 48 sampled, 12 used, 0 excluded
@@ -1091,7 +1078,7 @@ test "a prediction goes by the joined windows" with scenarios {
 }
 
 test "so does the number of windows that are needed" with scenarios {
-  with_recording(recordings.even_shop, plain_line_of, () => {
+  with_recording(even_shop, () => {
     expect run_command("fit samples log --join 7") == CommandResult {
       exit_code: 1,
       stdout: "Windows: 6 joined from 48 sampled, 6 used, 0 excluded\n",
@@ -1101,7 +1088,7 @@ test "so does the number of windows that are needed" with scenarios {
 }
 
 test "windows that are left over are fitted too" with scenarios {
-  with_recording(recordings.odd_shop, plain_line_of, () => {
+  with_recording(odd_shop, () => {
     expect run_command("fit samples log --join 5") == CommandResult {
       stdout: """
         Windows: 11 joined from 59 sampled, 11 used, 0 excluded
@@ -1124,7 +1111,7 @@ test "windows that are left over are fitted too" with scenarios {
 }
 
 test "joining mends the cost of a slow kind, and ends the note on it" with scenarios {
-  with_recording(recordings.slow_shop, plain_line_of, () => {
+  with_recording(slow_shop, () => {
     expect run_command("fit samples log --join 1") == CommandResult {
       stdout: """
         Windows: 60 sampled, 60 used, 0 excluded
@@ -1160,7 +1147,7 @@ fn bare_line_of(request: Str, span: Span) -> Text {
 }
 
 test "joining ends the warning on whole seconds" with scenarios {
-  with_recording(recordings.long_coarse_shop, bare_line_of, () => {
+  with_recording(long_coarse_shop, bare_line_of, () => {
     write_file("kinds", "product /item/*\nbasket POST /basket\n- /health\n")
     fit_log = `fit samples log --format '[$time_local] "$request" $request_time'`
     expect run_command("{fit_log} --kinds kinds").stdout.contains("times are whole seconds")
@@ -1202,7 +1189,7 @@ test "says which kinds were busier in the excluded windows, with rates for a mix
     * Busier in the excluded windows, so the loads are too low. Rates over the whole recording, for --mix: invoice 0.550, export 0.450.
 
     """
-  with_recording(recordings.forking_shop, plain_line_of, () => {
+  with_recording(forking_shop, () => {
     expect run_command("fit samples log") == CommandResult { stdout: expected }
     expect run_command("fit samples log --mix invoice=0.55 --mix export=0.45") == CommandResult {
       stdout: """
@@ -1306,7 +1293,7 @@ test "just a tenth more, or just ten requests more, isn't busier" with scenarios
 }
 
 test "points out the kinds that often queue for over half a window" with scenarios {
-  with_recording(recordings.queueing_shop, plain_line_of, () => {
+  with_recording(queueing_shop, () => {
     expect run_command("fit samples log") == CommandResult {
       stdout: """
         Windows: 100 sampled, 100 used, 0 excluded
@@ -1363,7 +1350,7 @@ fn path_line_of(path: Str, span: Span) -> Text {
 }
 
 test "warns of whole seconds though each sample is just before one" with scenarios {
-  with_recording(recordings.late_sampled_shop, path_line_of, () => {
+  with_recording(late_sampled_shop, path_line_of, () => {
     outcome = run_command("fit samples log --format '[$time_local] $request_uri $request_time'")
     expect outcome == CommandResult {
       stdout: """
@@ -1382,7 +1369,7 @@ test "warns of whole seconds though each sample is just before one" with scenari
 }
 
 test "warns of whole seconds though a line from hours later has fractions" with scenarios {
-  with_recording(recordings.whole_second_shop, plain_line_of, () => {
+  with_recording(whole_second_shop, () => {
     write_file("log", contents("log") + "\nsearch 1799289000.125 1799289000.130")
     expect run_command("fit samples log") == CommandResult {
       stdout: """
@@ -1401,7 +1388,7 @@ test "warns of whole seconds though a line from hours later has fractions" with 
 }
 
 test "kinds keep their costs if two recordings are in one file" with scenarios {
-  with_recording(recordings.twice_recorded_shop, plain_line_of, () => {
+  with_recording(twice_recorded_shop, () => {
     expect run_command("fit samples log --mix search=3") == CommandResult {
       stdout: """
         Windows: 121 sampled, 121 used, 0 excluded
@@ -1433,7 +1420,7 @@ test "a check that's logged as two kinds shares a row with the requests that mak
 
     * basket + 2 cookie + 3 token + 4 search: some of these always add up to the others, so only their total is known.
     """
-  with_recording(recordings.two_check_shop, plain_line_of, () => {
+  with_recording(two_check_shop, () => {
     expect run_command("fit samples log --mix cookie=0 --mix token=0") == CommandResult {
       stdout: """
         {costs}
