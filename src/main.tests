@@ -1,9 +1,8 @@
 // These tests run the real main on a simulated machine.
-import json
 import random
 import time
-import server/scenarios { CommandResult, remove_file, run_command, start_command, wait, write_file }
-import ./fixtures { sample, stat_text, traffic, worker }
+import server/scenarios { CommandResult, run_command, write_file }
+import ./fixtures { sample, traffic, worker }
 import ./end_to_end/recordings {
   Recording, Requests, in_seconds, local_time, plain_line_of, unix_seconds,
 }
@@ -19,93 +18,20 @@ import ./end_to_end/shops/notes as notes_shops {
 import ./end_to_end/shops/sums as sums_shops { two_check_shop }
 import ./spans { Span }
 import ./two_minutes
-import ./windows
 
-fn with_server(scene: fn()) {
-  stat = stat_text(10, parent: 1, ticks: 7)
-  scenarios.run(main, autostart: false, files: [("/proc/10/stat", stat)], scene)
+// Runs a scene on a machine that has reqcost and these files.
+pub fn with_files(files: [(Str, [u8])], scene: fn()) {
+  scenarios.run(main, autostart: false, files: files, scene)
 }
 
-fn printed_samples(output: Str) -> List<samples.Sample> {
-  output.lines().map(line => json.decode<samples.Sample>(line))
-}
-
-test "records a sample at each interval" with scenarios {
-  with_server(() => {
-    tool = start_command("record 10 --every 2s --for 4s")
-    wait(3s)
-    write_file("/proc/10/stat", stat_text(10, parent: 1, ticks: 50))
-    expect tool.wait_for_exit(2s) == 0
-
-    taken = printed_samples(tool.stdout())
-    expect taken.map(sample => sample.workers[0].cpu) == [70ms, 70ms, 500ms]
-    expect taken.map(sample => (sample.at - taken[0].at).seconds()) == [0, 2, 4]
-    expect windows.Timeline(taken).readings == [:cpu(0s), :cpu(430ms)]
-  })
-}
-
-test "a signal ends a recording cleanly" with scenarios {
-  with_server(() => {
-    tool = start_command("record 10")
-    wait(2500ms)
-    tool.signal(:int)
-    expect tool.wait_for_exit(100ms) == 0
-    expect printed_samples(tool.stdout()).size == 3
-  })
-}
-
-test "a recording ends when the server does" with scenarios {
-  with_server(() => {
-    tool = start_command("record 10")
-    wait(500ms)
-    remove_file("/proc/10/stat")
-    expect tool.wait_for_exit(1s) == 0
-    expect printed_samples(tool.stdout()).map(sample => sample.workers.size) == [1, 0]
-    expect tool.stderr().contains("the server has exited")
-  })
-}
-
-fn lost_children_warning(pid: Int) -> Text {
-  "reqcost: process {pid} ignores SIGCHLD, so the work of any short-lived children isn't counted\n"
-}
-
-test "warns of a server whose children's time Linux throws away" with scenarios {
-  with_server(() => {
-    write_file("/proc/10/stat", stat_text(10, parent: 1, ticks: 7, ignored_signals: 16_846_848))
-    outcome = run_command("record 10 --for 3s")
-    expect outcome.exit_code == 0 and outcome.stderr == lost_children_warning(10)
-  })
-}
-
-test "warns once, just if some process of the server's ever ignores SIGCHLD" (seed: u32)
-    with scenarios {
-  var rng = random.new(seed), ignored_signals: u32 = 0
-  numbers = List.filled_by(rng.below(40), _ => 1 + rng.below(31))
-  for number in numbers { ignored_signals |= u32(1) << (number - 1) }
-
-  // The process is the server, its child or a stranger.
-  (pid, parent) = [(10, 1), (11, 10), (12, 1)][rng.below(3)]
-  with_server(() => {
-    tool = start_command("record 10 --for 4s")
-    wait(500ms + 1s * rng.below(4))
-    write_file("/proc/{pid}/stat", stat_text(pid, parent, 7, ignored_signals: ignored_signals))
-    expect tool.wait_for_exit(5s) == 0
-    expect tool.stderr()
-      == if numbers.has(17) and pid != 12 { lost_children_warning(pid) } else { "" }
-  })
-}
-
-test "refuses a missing process and wrong options" with scenarios {
-  with_server(() => {
-    expect run_command("record 10 11") == CommandResult {
-      exit_code: 1,
-      stderr: "reqcost: there's no process 11 that this user can see\n",
-    }
-
-    for arguments in ["record", "record 0", "record 10 --every 1ms", "record 10 --for 0s"] {
-      expect run_command(arguments).exit_code == 2
-    }
-  })
+// Runs a scene on a machine that has the recording in `samples`, and its requests in `log`.
+pub fn with_recording(
+  recording: Recording,
+  line_of: fn(Str, Span) -> Text = plain_line_of,
+  scene: fn(),
+) {
+  log = recording.log_lines(line_of).join("\n")
+  with_files([("samples", recording.samples_text()), ("log", log)], scene)
 }
 
 // Forty seconds at a pharmacy that idles at 0.05 cores. A search costs 2 ms, an invoice 40 ms, and
@@ -808,21 +734,6 @@ test "the number of windows that are needed goes by the new kinds" with scenario
 }
 
 fn helper(started: Duration) -> samples.Worker { samples.Worker { pid: 2, started, cpu: 0s } }
-
-// Runs a scene on a machine that has the recording in `samples`, and its requests in `log`.
-pub fn with_recording(
-  recording: Recording,
-  line_of: fn(Str, Span) -> Text = plain_line_of,
-  scene: fn(),
-) {
-  log = recording.log_lines(line_of).join("\n")
-  scenarios.run(
-    main,
-    autostart: false,
-    files: [("samples", recording.samples_text()), ("log", log)],
-    scene,
-  )
-}
 
 fn combined_line_of(request: Str, span: Span) -> Text {
   "192.0.2.7 - - [{local_time(span.end, 1h)} +0100] \"{request}\" 200 512 \"-\" "
