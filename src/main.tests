@@ -34,6 +34,18 @@ pub fn with_recording(
   with_files([("samples", recording.samples_text()), ("log", log)], scene)
 }
 
+// Returns what `fit` prints for a plain log. It has to succeed, with no message.
+pub fn report_on(recording: Recording, options: Str = "") -> Text {
+  var outcome = CommandResult {}
+  with_recording(recording, () => { outcome = run_command("fit samples log {options}") })
+  expect outcome.exit_code == 0 and outcome.stderr == ""
+  outcome.stdout
+}
+
+pub fn expect_report(recording: Recording, options: Str = "", report: Str) {
+  expect report_on(recording, options) == "{report}\n"
+}
+
 // Forty seconds at a pharmacy that idles at 0.05 cores. A search costs 2 ms, an invoice 40 ms, and
 // a basket with its two stock checks 10 ms. A worker dies in window 10, and the log loses windows
 // 20 to 22. Those four windows get `stray` processor time as well.
@@ -214,169 +226,7 @@ test "nothing that happens in an excluded window changes a report" (seed: u32) w
   })
 }
 
-// Eighty seconds of light traffic. Times are in eighths of a second.
-const searches: List<Int> = [
-  1, 3, 5, 9, 13, 18, 22, 23, 29, 37, 47, 53, 58, 66, 67, 73, 80, 93, 94, 104, 110, 115, 121,
-  129, 135, 142, 149, 151, 160, 163, 169, 169, 170, 180, 181, 185, 186, 186, 189, 201, 201, 203,
-  209, 213, 214, 220, 221, 251, 252, 255, 255, 256, 261, 262, 270, 282, 286, 296, 302, 305, 308,
-  313, 313, 317, 319, 321, 323, 324, 339, 346, 348, 348, 352, 363, 363, 366, 367, 369, 371, 374,
-  376, 380, 385, 389, 392, 398, 413, 417, 424, 428, 443, 455, 463, 473, 473, 476, 480, 483, 492,
-  492, 524, 525, 537, 542, 552, 556, 558, 562, 587, 592, 600, 603, 610, 617, 625, 632, 632, 637,
-  638, 646,
-]
-
-const baskets: List<Int> = [
-  11, 32, 33, 35, 49, 57, 60, 64, 82, 91, 109, 115, 133, 135, 144, 149, 150, 152, 152, 165, 172,
-  173, 182, 183, 184, 212, 243, 256, 256, 271, 278, 280, 287, 298, 300, 301, 313, 316, 325, 333,
-  342, 346, 348, 352, 364, 369, 372, 381, 386, 413, 415, 423, 430, 431, 444, 464, 464, 466, 481,
-  485, 490, 495, 497, 499, 503, 505, 511, 514, 527, 534, 544, 546, 560, 561, 572, 577, 594, 601,
-  608, 615,
-]
-
-const half_of_baskets: List<Int> = [
-  57, 109, 152, 152, 165, 173, 182, 183, 212, 243, 278, 298, 301, 313, 316, 333, 342, 348, 364,
-  369, 372, 413, 423, 430, 431, 444, 466, 485, 490, 497, 503, 505, 511, 514, 544, 560, 561, 572,
-  608, 615,
-]
-
-const unrelated_times: List<Int> = [
-  0, 0, 28, 36, 36, 42, 55, 73, 93, 97, 110, 113, 117, 132, 136, 136, 144, 145, 160, 163, 169,
-  184, 185, 185, 198, 200, 203, 209, 224, 231, 243, 285, 300, 302, 308, 324, 333, 333, 347, 358,
-  359, 359, 360, 378, 382, 382, 389, 391, 391, 415, 419, 419, 425, 429, 451, 476, 478, 482, 488,
-  494, 524, 551, 552, 558, 560, 561, 563, 577, 577, 577, 579, 594, 600, 604, 610, 623, 626, 628,
-  629, 639,
-]
-
 data Traffic { name: Str, starts: List<Int>, length: Duration = 10ms, cost: Duration }
-
-// Fits a server that idles at 0.05 cores, and has searches of 10 ms beside this traffic. If it
-// loses a worker, that's in window 30, which gets stray processor time.
-fn expect_report(kinds: [Traffic], options: Str = "", loses_worker: Bool = false, report: Str) {
-  var log = "search 0 0\n", work = List.filled(82, 50ms)
-  work[0] += 10ms  // The log's first line keeps the first window from being a gap.
-  for kind in [Traffic { name: "search", starts: searches, cost: 10ms }] + kinds {
-    eighths = kind.length.ms().ceil_div(125)
-    for start in kind.starts {
-      at = Moment.epoch() + 125ms * start
-      log += "{kind.name} {at} {at + kind.length}\n"
-      for eighth in start..start + eighths { work[eighth / 8] += kind.cost / eighths }
-    }
-  }
-
-  if loses_worker { work[30] += 900ms }
-  var recording = "", cpu = 0s
-  for second in 0..=80 {
-    workers = [worker(1, cpu), worker(2, 0s)]
-    recording += sample(1s * second, workers[..if loses_worker and second > 30 { 1 } else { 2 }])
-      .line()
-    cpu += work[second]
-  }
-
-  scenarios.run(main, autostart: false, files: [("samples", recording), ("log", log)], () => {
-    expect run_command("fit samples log {options}") == CommandResult { stdout: "{report}\n" }
-  })
-}
-
-fn slow_baskets() -> Traffic {
-  Traffic { name: "basket", starts: baskets, length: 500ms, cost: 40ms }
-}
-
-fn stock_checks(take starts: List<Int>, cost: Duration = 40ms) -> Traffic {
-  Traffic { name: "stock", starts, cost }
-}
-
-const basket_report = """
-  Windows: 80 sampled, 80 used, 0 excluded
-  Measured load: 0.145 cores. The requests explain 100.0% of its variance.
-
-  kind            per second  ms each  95% interval   cores      95% interval
-  basket + stock        1.00     80.0  80.0 to 80.0  0.0800  0.0800 to 0.0800
-  (idle)                                             0.0500  0.0500 to 0.0500
-  search                1.50     10.0  10.0 to 10.0  0.0150  0.0150 to 0.0150
-
-  * basket + stock: these always come in this proportion, so the cost is for the whole set.
-  """
-
-test "a slow basket shares a row with its quick stock check" with scenarios {
-  expect_report([slow_baskets(), stock_checks(baskets)], report: basket_report)
-}
-
-test "a mix treats that row as any shared row" with scenarios {
-  kinds = [slow_baskets(), stock_checks(baskets)]
-  expect_report(kinds, "--mix basket=2 --mix stock=2", report: """
-    {basket_report}
-
-    Proposed requests per second: basket 2.00, stock 2.00, search 1.50
-    Predicted load: 0.225 cores (95% interval 0.225 to 0.225)
-    """)
-  expect_report(kinds, "--mix basket=3", report: """
-    {basket_report}
-
-    Proposed requests per second: basket 3.00, stock 1.00, search 1.50
-    Predicted load: 0.145 to 0.305 cores
-
-    * The mix separates things that were only measured together, so this is a range.
-    """)
-}
-
-test "a page shares a row with the two images that follow it" with scenarios {
-  kinds = [
-    Traffic { name: "page", starts: baskets, cost: 40ms },
-    Traffic { name: "image", starts: baskets.flat_map(at => [at + 2, at + 3]), cost: 20ms },
-  ]
-  expect_report(kinds, report: """
-    Windows: 80 sampled, 80 used, 0 excluded
-    Measured load: 0.145 cores. The requests explain 100.0% of its variance.
-
-    kind            per second  ms each  95% interval   cores      95% interval
-    page + 2 image        1.00     80.0  80.0 to 80.0  0.0800  0.0800 to 0.0800
-    (idle)                                             0.0500  0.0500 to 0.0500
-    search                1.50     10.0  10.0 to 10.0  0.0150  0.0150 to 0.0150
-
-    * page + 2 image: these always come in this proportion, so the cost is for the whole set.
-    """)
-}
-
-test "an excluded window doesn't part a basket from its stock check" with scenarios {
-  expect_report([slow_baskets(), stock_checks(baskets)], loses_worker: true, report: """
-    Windows: 80 sampled, 79 used, 1 excluded
-      a worker disappeared: 1
-    Measured load: 0.145 cores. The requests explain 100.0% of its variance.
-
-    kind            per second  ms each  95% interval   cores      95% interval
-    basket + stock        1.00     80.0  80.0 to 80.0  0.0800  0.0800 to 0.0800
-    (idle)                                             0.0500  0.0500 to 0.0500
-    search                1.52     10.0  10.0 to 10.0  0.0152  0.0152 to 0.0152
-
-    * basket + stock: these always come in this proportion, so the cost is for the whole set.
-    """)
-}
-
-test "a stock check that only half the baskets make has its own cost" with scenarios {
-  expect_report([slow_baskets(), stock_checks(half_of_baskets)], report: """
-    Windows: 80 sampled, 80 used, 0 excluded
-    Measured load: 0.125 cores. The requests explain 100.0% of its variance.
-
-    kind    per second  ms each  95% interval   cores      95% interval
-    (idle)                                     0.0500  0.0500 to 0.0500
-    basket        1.00     40.0  40.0 to 40.0  0.0400  0.0400 to 0.0400
-    stock        0.500     40.0  40.0 to 40.0  0.0200  0.0200 to 0.0200
-    search        1.50     10.0  10.0 to 10.0  0.0150  0.0150 to 0.0150
-    """)
-}
-
-test "unrelated kinds with equal totals have their own costs" with scenarios {
-  expect_report([slow_baskets(), stock_checks(unrelated_times, 20ms)], report: """
-    Windows: 80 sampled, 80 used, 0 excluded
-    Measured load: 0.125 cores. The requests explain 100.0% of its variance.
-
-    kind    per second  ms each  95% interval   cores      95% interval
-    (idle)                                     0.0500  0.0500 to 0.0500
-    basket        1.00     40.0  40.0 to 40.0  0.0400  0.0400 to 0.0400
-    stock         1.00     20.0  20.0 to 20.0  0.0200  0.0200 to 0.0200
-    search        1.50     10.0  10.0 to 10.0  0.0150  0.0150 to 0.0150
-    """)
-}
 
 // Fits two minutes of a server that idles at 0.05 cores. Starts are in twentieths of a second. If
 // it loses a worker, that's in an extra window halfway, with stray checks and processor time.
@@ -1114,7 +964,7 @@ test "says which kinds were busier in the excluded windows, with rates for a mix
 }
 
 // Fits windows between these edges. Each of those in `lost` loses a helper.
-fn report_on(edges: [Duration], lost: [Int], log: Str, options: Str = "") -> Text {
+fn report_on_edges(edges: [Duration], lost: [Int], log: Str, options: Str = "") -> Text {
   var recording = ""
   for window, at in edges {
     recording += sample(at, if lost.has(window) { [helper(started: at)] } else { [] }).line()
@@ -1176,7 +1026,7 @@ test "that note comes just when its rule says, whatever is excluded or joined" (
   }
 
   scenarios.run(main, autostart: false, () => {
-    output = report_on(edges.map(tick => 500ms * tick), lost, log, "--join {join}")
+    output = report_on_edges(edges.map(tick => 500ms * tick), lost, log, "--join {join}")
     listed = listed_after("for --mix: ", output)
     expected = in_table_order(names, output).filter(name => rates.has(name))
     expect listed.map(item => copy item.cut(' ').0) == expected
@@ -1198,7 +1048,7 @@ test "just a tenth more, or just ten requests more, isn't busier" with scenarios
   log = "search {first} {first}\n".repeat(in_excluded + excess)
     + "search {last} {last}\n".repeat(in_used)
   scenarios.run(main, autostart: false, () => {
-    output = report_on(edges, lost: List.filled_by(10, i => i), log: log)
+    output = report_on_edges(edges, lost: List.filled_by(10, i => i), log: log)
     expect listed_after("for --mix: ", output).size == excess
   })
 }
@@ -1251,7 +1101,7 @@ test "the note on long requests names a kind just if its mean is long, or over a
   }
 
   scenarios.run(main, autostart: false, () => {
-    output = report_on(edges, [20, 21], log, "--join {join}")
+    output = report_on_edges(edges, [20, 21], log, "--join {join}")
     expect listed_after("the cost may be low: ", output) == in_table_order(slow, output)
   })
 }
