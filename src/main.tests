@@ -6,7 +6,7 @@ import ./fixtures { sample, traffic, worker }
 import ./end_to_end/recordings {
   Recording, Requests, in_seconds, local_time, plain_line_of, unix_seconds,
 }
-import ./end_to_end/shops/access_logs as access_logs_shops { json_shop, shop }
+import ./end_to_end/shops/access_logs as access_logs_shops { json_shop, nginx_shop }
 import ./end_to_end/shops/inputs as inputs_shops { twice_recorded_shop }
 import ./end_to_end/shops/joining as joining_shops {
   even_shop, long_coarse_shop, odd_shop, slow_shop,
@@ -15,9 +15,8 @@ import ./end_to_end/shops/kinds as kinds_shops { quiet_shop }
 import ./end_to_end/shops/notes as notes_shops {
   coarse_shop, forking_shop, late_sampled_shop, queueing_shop, whole_second_shop,
 }
-import ./end_to_end/shops/sums as sums_shops { two_check_shop }
+import ./end_to_end/shops/sums as sums_shops { evenly_working_shop, exports, invoices }
 import ./spans { Span }
-import ./two_minutes
 
 // Runs a scene on a machine that has reqcost and these files.
 pub fn with_files(files: [(Str, [u8])], scene: fn()) {
@@ -226,157 +225,12 @@ test "nothing that happens in an excluded window changes a report" (seed: u32) w
   })
 }
 
-data Traffic { name: Str, starts: List<Int>, length: Duration = 10ms, cost: Duration }
-
-// Fits two minutes of a server that idles at 0.05 cores. Starts are in twentieths of a second. If
-// it loses a worker, that's in an extra window halfway, with stray checks and processor time.
-fn expect_long_report(
-  kinds: [Traffic],
-  options: Str = "",
-  loses_worker: Bool = false,
-  report: Str,
-) {
-  window_count = if loses_worker { 121 } else { 120 }
-  var work = List.filled(window_count + 1, 50ms)
-  var log = "invoice 9.9 9.91\n"
-  for kind in kinds {
-    ticks = kind.length.ms().ceil_div(50)
-    for planned in kind.starts {
-      start = if loses_worker and planned >= 1200 { planned + 20 } else { planned }
-      at = Moment.from_seconds(10) + 50ms * start
-      log += "{kind.name} {at} {at + kind.length}\n"
-      for tick in start..start + ticks { work[tick / 20] += kind.cost / ticks }
-    }
-  }
-
-  log += "invoice {window_count + 10}.1 {window_count + 10}.11\n"
-  log += "invoice {window_count + 11}.6 {window_count + 11}.61\n"
-  if loses_worker {
-    work[60] += 700ms
-    for stray in 0..40 {
-      at = Moment.from_ms(70_100 + 20 * stray)
-      log += "signin {at} {at + 2ms}\n"
-    }
-  }
-
-  var recording = "", cpu = 0s
-  for second in 0..=window_count {
-    workers = [worker(1, cpu), worker(2, 0s)]
-    worker_count = if loses_worker and second <= 60 { 2 } else { 1 }
-    recording += sample(10s + 1s * second, workers[..worker_count]).line()
-    cpu += work[second]
-  }
-
-  scenarios.run(main, autostart: false, files: [("samples", recording), ("log", log)], () => {
-    expect run_command("fit samples log {options}") == CommandResult { stdout: "{report}\n" }
-  })
-}
-
-// Searches and baskets do all their work while their checks run, and then wait.
-fn waiting_traffic(take checks: List<Int>) -> List<Traffic> {
-  [
-    Traffic { name: "search", starts: two_minutes.searches, length: 300ms, cost: 0s },
-    Traffic { name: "basket", starts: two_minutes.baskets, length: 500ms, cost: 0s },
-    Traffic { name: "signin", starts: checks, length: 2ms, cost: 30ms },
-    Traffic { name: "invoice", starts: two_minutes.invoices, length: 40ms, cost: 40ms },
-  ]
-}
-
-const one_check_each: List<Int> = two_minutes.searches + two_minutes.baskets
-
-const sign_in_costs = """
-  Measured load: 0.160 cores. The requests explain 100.0% of its variance.
-
-  kind                          per second  ms each  95% interval   cores      95% interval
-  basket + 2 search + 3 signin        1.00     90.0  90.0 to 90.0  0.0900  0.0900 to 0.0900
-  (idle)                                                           0.0500  0.0500 to 0.0500
-  invoice                            0.500     40.0  40.0 to 40.0  0.0200  0.0200 to 0.0200
-
-  * basket + 2 search + 3 signin: some of these always add up to the others, so only their total is known.
-  """
-
-const sign_in_report = "Windows: 120 sampled, 120 used, 0 excluded\n{sign_in_costs}"
-
-test "a sign-in check shares a row with the slow requests that make it" with scenarios {
-  delay = each(0, 1)
-  kinds = waiting_traffic(one_check_each.map(start => start + delay))
-  expect_long_report(kinds, report: sign_in_report)
-}
-
-test "a mix that keeps the sign-in checks gets a figure, and one that drops them a range"
-    with scenarios {
-  kinds = waiting_traffic(one_check_each)
-  expect_long_report(kinds, "--mix search=4 --mix signin=5", report: """
-    {sign_in_report}
-
-    Proposed requests per second: basket 1.00, search 4.00, signin 5.00, invoice 0.500
-    Predicted load: 0.220 cores (95% interval 0.220 to 0.220)
-    """)
-  expect_long_report(kinds, "--mix signin=0", report: """
-    {sign_in_report}
-
-    Proposed requests per second: basket 1.00, search 2.00, signin 0, invoice 0.500
-    Predicted load: 0.0700 to 0.160 cores
-
-    * The mix separates things that were only measured together, so this is a range.
-    """)
-}
-
-test "a basket may make two sign-in checks" with scenarios {
-  expect_long_report(waiting_traffic(one_check_each + two_minutes.baskets), report: """
-    Windows: 120 sampled, 120 used, 0 excluded
-    Measured load: 0.190 cores. The requests explain 100.0% of its variance.
-
-    kind                          per second  ms each  95% interval   cores      95% interval
-    basket + 2 search + 4 signin        1.00      120    120 to 120   0.120    0.120 to 0.120
-    (idle)                                                           0.0500  0.0500 to 0.0500
-    invoice                            0.500     40.0  40.0 to 40.0  0.0200  0.0200 to 0.0200
-
-    * basket + 2 search + 4 signin: some of these always add up to the others, so only their total is known.
-    """)
-}
-
-test "stray sign-in checks in an excluded window don't break the sum" with scenarios {
-  expect_long_report(waiting_traffic(one_check_each), loses_worker: true, report: """
-    Windows: 121 sampled, 120 used, 1 excluded
-      a worker disappeared: 1
-    {sign_in_costs}
-    * Busier in the excluded windows, so the loads are too low. Rates over the whole recording, for --mix: signin 3.31.
-    """)
-}
-
-fn evenly_working_traffic() -> List<Traffic> {
-  [
-    Traffic { name: "search", starts: two_minutes.searches, length: 300ms, cost: 30ms },
-    Traffic { name: "basket", starts: two_minutes.baskets, length: 500ms, cost: 40ms },
-  ]
-}
-
-test "a sign-in check that only half the requests make has its own cost" with scenarios {
-  checks = two_minutes.half_of_searches_and_baskets
-  kinds = evenly_working_traffic() + [
-    Traffic { name: "signin", starts: checks, length: 2ms, cost: 10ms },
-    Traffic { name: "invoice", starts: two_minutes.invoices, length: 40ms, cost: 40ms },
-  ]
-  expect_long_report(kinds, report: """
-    Windows: 120 sampled, 120 used, 0 excluded
-    Measured load: 0.185 cores. The requests explain 100.0% of its variance.
-
-    kind     per second  ms each  95% interval   cores      95% interval
-    search         2.00     30.0  30.0 to 30.0  0.0600  0.0600 to 0.0600
-    (idle)                                      0.0500  0.0500 to 0.0500
-    basket         1.00     40.0  40.0 to 40.0  0.0400  0.0400 to 0.0400
-    invoice       0.500     40.0  40.0 to 40.0  0.0200  0.0200 to 0.0200
-    signin         1.50     10.0  10.0 to 10.0  0.0150  0.0150 to 0.0150
-    """)
-}
-
 test "points out the kinds that last over half a window" with scenarios {
-  kinds = evenly_working_traffic() + [
-    Traffic { name: "invoice", starts: two_minutes.invoices, length: 750ms, cost: 45ms },
-    Traffic { name: "export", starts: two_minutes.exports, length: 1500ms, cost: 30ms },
-  ]
-  expect_long_report(kinds, report: """
+  shop = evenly_working_shop.adding([
+    Requests { text: "invoice", length: 750ms, cost: 45ms, starts_ms: invoices },
+    Requests { text: "export", length: 1500ms, cost: 30ms, starts_ms: exports },
+  ])
+  expect_report(shop, report: """
     Windows: 120 sampled, 120 used, 0 excluded
     Measured load: 0.180 cores. The requests explain 100.0% of its variance.
 
@@ -591,7 +445,7 @@ fn combined_line_of(request: Str, span: Span) -> Text {
 }
 
 test "fits nginx's own log, with kinds that are named by rules" with scenarios {
-  with_recording(shop, combined_line_of, () => {
+  with_recording(nginx_shop, combined_line_of, () => {
     write_file(
       "kinds",
       """
@@ -1162,44 +1016,6 @@ test "kinds keep their costs if two recordings are in one file" with scenarios {
 
         Proposed requests per second: basket 0.500, search 3.00
         Predicted load: 0.100 cores (95% interval 0.100 to 0.100)
-
-        """,
-    }
-  })
-}
-
-test "a check that's logged as two kinds shares a row with the requests that make it"
-    with scenarios {
-  costs = """
-    Windows: 200 sampled, 200 used, 0 excluded
-    Measured load: 0.180 cores. The requests explain 100.0% of its variance.
-
-    kind                                    per second  ms each  95% interval   cores      95% interval
-    basket + 2 cookie + 3 token + 4 search        1.00      110    110 to 110   0.110    0.110 to 0.110
-    (idle)                                                                     0.0500  0.0500 to 0.0500
-    invoice                                      0.500     40.0  40.0 to 40.0  0.0200  0.0200 to 0.0200
-
-    * basket + 2 cookie + 3 token + 4 search: some of these always add up to the others, so only their total is known.
-    """
-  with_recording(two_check_shop, () => {
-    expect run_command("fit samples log --mix cookie=0 --mix token=0") == CommandResult {
-      stdout: """
-        {costs}
-
-        Proposed requests per second: basket 1.00, cookie 0, token 0, search 4.00, invoice 0.500
-        Predicted load: 0.0700 to 0.180 cores
-
-        * The mix separates things that were only measured together, so this is a range.
-
-        """,
-    }
-
-    expect run_command("fit samples log --mix search=6 --mix token=5") == CommandResult {
-      stdout: """
-        {costs}
-
-        Proposed requests per second: basket 1.00, cookie 2.00, token 5.00, search 6.00, invoice 0.500
-        Predicted load: 0.220 cores (95% interval 0.220 to 0.220)
 
         """,
     }

@@ -1,7 +1,7 @@
 // The made-up traffic for ../access_logs.tests.
 import ../recordings { Recording, Requests, each_second }
 
-pub const shop = Recording {
+pub const nginx_shop = Recording {
   edges: each_second(50),
   idle_ms: 50,
   traffic: [

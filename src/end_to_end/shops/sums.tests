@@ -1,6 +1,97 @@
 // The made-up traffic for ../sums.tests.
 import ../recordings { Recording, Requests, each_second }
 
+// Two minutes of light traffic. Invoices on each side keep the log's ends from being gaps.
+fn two_minutes_of(traffic: [Requests]) -> Recording {
+  outside = Requests { text: "invoice", length: 10ms, starts_ms: [-100, 120_100, 121_600] }
+  Recording {
+    edges: each_second(120),
+    idle_ms: 50,
+    traffic: traffic + [outside],
+    is_log_sorted: false,
+  }
+}
+
+// Searches and baskets do all their work while their sign-in checks run, and then wait.
+pub fn waiting_shop(take checks: List<Int>) -> Recording {
+  two_minutes_of([
+    Requests { text: "search", length: 300ms, starts_ms: searches },
+    Requests { text: "basket", length: 500ms, starts_ms: baskets },
+    Requests { text: "signin", length: 2ms, cost: 30ms, starts_ms: checks },
+    Requests { text: "invoice", length: 40ms, cost: 40ms, starts_ms: invoices },
+  ])
+}
+
+pub const evenly_working_shop = two_minutes_of([
+  Requests { text: "search", length: 300ms, cost: 30ms, starts_ms: searches },
+  Requests { text: "basket", length: 500ms, cost: 40ms, starts_ms: baskets },
+])
+
+pub const one_check_each: List<Int> = searches + baskets
+
+const searches: List<Int> = [
+  950, 1450, 2300, 2650, 2650, 3100, 4050, 4100, 4100, 4350, 4500, 5500, 5850, 6350, 6400, 6600,
+  6900, 7150, 7250, 7300, 7350, 8650, 8750, 9050, 9200, 9200, 10100, 10900, 12300, 12400, 12950,
+  13100, 13400, 13600, 13900, 15750, 16350, 17500, 18100, 19850, 19950, 20850, 21000, 21300, 21450,
+  22100, 23250, 24350, 24550, 24700, 24750, 25450, 25650, 26550, 26700, 26900, 27250, 27450, 27800,
+  28300, 30800, 30850, 31050, 31900, 31950, 32600, 33400, 34650, 35150, 36300, 37550, 37900, 38350,
+  39050, 39250, 40400, 40600, 40850, 43200, 44400, 44650, 45450, 45550, 45950, 46050, 46550, 47450,
+  47550, 47950, 48300, 48650, 48700, 48850, 48950, 50050, 51400, 51700, 52800, 52850, 53100, 53900,
+  54050, 54650, 55150, 55150, 55400, 55500, 55550, 57050, 57100, 57150, 57250, 58350, 60150, 61150,
+  61400, 61500, 61650, 61650, 61650, 62050, 63400, 63450, 64000, 64250, 64450, 64500, 65500, 65900,
+  66800, 67100, 67750, 68050, 68350, 68950, 68950, 69400, 69550, 69650, 69850, 69900, 70450, 70700,
+  70900, 71850, 72200, 72250, 73750, 74500, 74850, 75600, 75600, 75750, 77100, 77150, 77200, 77350,
+  77350, 79000, 79050, 79350, 79850, 80850, 81300, 83450, 83500, 83850, 84050, 84600, 84700, 85000,
+  85000, 85350, 85950, 86250, 86250, 87400, 87450, 88000, 88300, 88950, 89100, 89300, 89550, 89750,
+  91050, 92350, 93450, 93500, 94250, 95150, 95450, 96050, 96300, 96800, 97050, 97550, 97750, 98500,
+  98700, 99000, 100250, 101350, 102400, 103050, 103500, 103800, 103850, 104450, 104900, 106150,
+  106250, 106500, 106700, 107100, 107500, 108450, 109350, 109650, 109950, 110750, 110950, 111350,
+  111450, 112300, 112550, 112800, 112800, 114450, 114500, 116350, 116400, 116550, 116550, 117100,
+  117450, 117550, 117700, 118150, 118150,
+]
+
+pub const baskets: List<Int> = [
+  350, 700, 1000, 1500, 3650, 4800, 5200, 5750, 6750, 8750, 8850, 9050, 9450, 10200, 10200, 10400,
+  10850, 11200, 12550, 14000, 14650, 14650, 16350, 17600, 18800, 20300, 21100, 22200, 23550, 24400,
+  24800, 24850, 25000, 25200, 25300, 25500, 25950, 26100, 26300, 26650, 29350, 32150, 35050, 36550,
+  36650, 39100, 40400, 44750, 45200, 45950, 48300, 49000, 50150, 50800, 53650, 54250, 55000, 55300,
+  55550, 56050, 58250, 61300, 62250, 64400, 64500, 64650, 65200, 66150, 66650, 67300, 69900, 71900,
+  72050, 73850, 76250, 76400, 76600, 76950, 77050, 77850, 77850, 79000, 79600, 79750, 81950, 85650,
+  86100, 86600, 87000, 87200, 87750, 88350, 94350, 94350, 95050, 96800, 96950, 97700, 98650, 98850,
+  99800, 100350, 101600, 102800, 105550, 106400, 107950, 107950, 108550, 108900, 109450, 109700,
+  110750, 110850, 113750, 114450, 115450, 115550, 116050, 116900,
+]
+
+pub const invoices: List<Int> = [
+  7400, 12500, 15800, 17050, 18150, 19600, 20450, 21850, 27900, 30000, 30550, 31950, 32850, 33250,
+  36800, 36950, 38100, 40750, 44550, 47550, 48150, 48800, 49550, 51150, 51750, 54700, 54750, 60550,
+  62900, 64450, 66400, 71700, 75250, 76850, 80600, 81200, 82100, 84500, 84600, 85000, 85650, 90700,
+  93000, 99000, 99050, 101950, 102450, 104700, 105550, 105900, 105900, 108300, 110150, 112650,
+  113300, 113550, 113950, 115400, 115500, 116400,
+]
+
+pub const exports: List<Int> = [
+  450, 6150, 6150, 7550, 22000, 35450, 39000, 39600, 40700, 41350, 43350, 47850, 51200, 60000,
+  61300, 63400, 64700, 75650, 78450, 83400, 91100, 94300, 99100, 100700, 101950, 102450, 107200,
+  108350, 108450, 113150,
+]
+
+pub const half_of_searches_and_baskets: List<Int> = [
+  350, 2650, 4500, 4800, 5200, 5500, 5750, 6350, 6400, 6600, 6750, 7150, 7250, 8850, 9050, 9200,
+  9450, 10200, 10850, 10900, 12300, 12950, 13400, 13900, 14650, 15750, 16350, 17500, 17600, 18100,
+  19850, 21300, 22100, 23250, 23550, 24350, 24400, 24550, 24700, 24800, 25000, 25500, 25950, 26100,
+  26300, 26650, 26700, 26900, 27450, 27800, 30800, 30850, 31900, 31950, 32150, 35150, 36300, 36550,
+  37550, 38350, 39050, 39100, 40600, 44400, 46550, 47450, 47950, 48650, 48700, 48950, 49000, 50800,
+  51400, 52800, 52850, 53900, 54050, 54650, 55000, 55150, 55300, 55400, 55500, 55550, 56050, 57250,
+  58250, 61150, 61300, 61650, 62050, 63450, 64000, 64650, 65200, 65500, 65900, 66800, 67100, 67750,
+  68050, 68950, 69550, 69650, 69850, 69900, 69900, 70450, 71850, 71900, 72200, 73750, 73850, 74850,
+  75600, 75600, 76250, 76600, 77050, 77100, 77200, 79000, 79350, 81300, 83450, 83500, 84700, 85000,
+  85350, 85950, 86250, 86600, 87000, 88000, 88350, 88950, 89300, 89550, 89750, 92350, 93500, 94250,
+  94350, 95050, 95150, 95450, 96300, 96800, 96800, 96950, 97050, 97550, 97700, 97750, 98650, 98700,
+  99000, 101600, 102800, 103050, 103850, 106150, 107100, 107500, 108450, 109700, 110750, 110950,
+  111350, 111450, 112300, 112550, 115550, 116350, 116400, 116550, 116550, 117450, 117700, 118150,
+]
+
 // Each search and each basket makes one check, by cookie or by token.
 pub const two_check_shop = Recording {
   edges: each_second(200, from: 5ms),
