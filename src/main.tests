@@ -2,9 +2,9 @@
 import random
 import time
 import server/scenarios { CommandResult, run_command, write_file }
-import ./fixtures { sample, traffic, worker }
+import ./fixtures { sample, worker }
 import ./end_to_end/recordings {
-  Recording, Requests, in_seconds, local_time, plain_line_of, unix_seconds,
+  Recording, Requests, each_second, in_seconds, local_time, plain_line_of, unix_seconds,
 }
 import ./end_to_end/shops/access_logs as access_logs_shops { json_shop, nginx_shop }
 import ./end_to_end/shops/inputs as inputs_shops { twice_recorded_shop }
@@ -16,6 +16,7 @@ import ./end_to_end/shops/notes as notes_shops {
   coarse_shop, forking_shop, late_sampled_shop, queueing_shop, whole_second_shop,
 }
 import ./end_to_end/shops/sums as sums_shops { evenly_working_shop, exports, invoices }
+import ./end_to_end/shops/pharmacy as pharmacy_shop { pharmacy, pharmacy_report }
 import ./spans { Span }
 
 // Runs a scene on a machine that has reqcost and these files.
@@ -45,44 +46,14 @@ pub fn expect_report(recording: Recording, options: Str = "", report: Str) {
   expect report_on(recording, options) == "{report}\n"
 }
 
-// Forty seconds at a pharmacy that idles at 0.05 cores. A search costs 2 ms, an invoice 40 ms, and
-// a basket with its two stock checks 10 ms. A worker dies in window 10, and the log loses windows
-// 20 to 22. Those four windows get `stray` processor time as well.
-fn with_pharmacy(stray: Duration, scene: fn()) {
-  kinds: List<(Str, Duration, List<F64>)> = [
-    ("search", 2ms, traffic(1).map(count => count + 1.0)),
-    ("invoice", 40ms, traffic(2)),
-    ("basket", 8ms, traffic(3)),
-    ("stock", 1ms, traffic(3).map(count => 2.0 * count)),
-  ]
-  var recording = sample(0s, [worker(1, 0s), worker(2, 0s)]).line(), log = "", cpu = 0s
-  for second in 0..40 {
-    is_lost = 20 <= second <= 22
-    cpu += if is_lost or second == 10 { 50ms + stray } else { 50ms }
-    for (name, cost, counts) in kinds {
-      count = counts[second].to_int() else panic("a count is whole")
-      cpu += cost * count
-      if not is_lost { log += "{name} {second}.5 {second}.51\n".repeat(count) }
-    }
-
-    if second == 10 { log += "refund 10.6 10.61\n" }
-    workers = [worker(1, cpu), worker(2, 0s)]
-    recording += sample(1s * (second + 1), workers[..if second < 10 { 2 } else { 1 }]).line()
-  }
-
-  scenarios.run(main, autostart: false, files: [("samples", recording), ("log", log)], scene)
-}
-
-const pharmacy_report: Str = embed "../test/pharmacy.txt"
-
 test "reports the true costs, whatever happened in the excluded windows" with scenarios {
-  with_pharmacy(each(0s, 1h), () => {
+  with_recording(pharmacy(stray: each(0s, 1h)), () => {
     expect run_command("fit samples log") == CommandResult { stdout: pharmacy_report }
   })
 }
 
 test "takes a log in any order, from standard input" with scenarios {
-  with_pharmacy(0s, () => {
+  with_recording(pharmacy(), () => {
     backward = contents("log").lines().reversed().join("\n")
     expect run_command("fit samples -", input: backward).stdout == pharmacy_report
   })
@@ -91,15 +62,15 @@ test "takes a log in any order, from standard input" with scenarios {
 fn contents(name: Str) -> Text { scenarios.read_file(name) else panic("the file exists") }
 
 test "a silence that's allowed is used, and spoils the fit if it was really a gap" with scenarios {
-  with_pharmacy(1h, () => {
+  with_recording(pharmacy(stray: 1h), () => {
     output = run_command("fit samples log --max-silence 10s").stdout
     expect output.contains("37 used") and output.contains("The fit is poor")
   })
 }
 
 test "points out damaged lines and slow kinds" with scenarios {
-  with_pharmacy(0s, () => {
-    write_file("log", "# top\n???\nexport 2 6\n" + contents("log"))
+  with_recording(pharmacy(), () => {
+    write_file("log", "# top\n???\nexport 1799280002 1799280006\n" + contents("log"))
     output = run_command("fit samples log").stdout
     expect output.contains("Damaged lines in the log: 1, from line 2")
     expect output.contains("the cost may be low: export.")
@@ -107,7 +78,7 @@ test "points out damaged lines and slow kinds" with scenarios {
 }
 
 test "a recording may be cut short, but not damaged in the middle" with scenarios {
-  with_pharmacy(0s, () => {
+  with_recording(pharmacy(), () => {
     whole = contents("samples")
     write_file("samples", whole + whole[..20])
     expect run_command("fit samples log") == CommandResult {
@@ -127,12 +98,12 @@ fn refusal(arguments: Str, input: Str = "") -> Text {
 }
 
 test "says why it can't fit" with scenarios {
-  with_pharmacy(0s, () => {
+  with_recording(pharmacy(), () => {
     write_file("empty", "")
     expect refusal("fit empty log") == "the recording has fewer than two samples"
     expect refusal("fit samples empty").starts_with("no line of the log is KIND START END")
     expect refusal("fit samples absent") == `"absent": no such file or folder`
-    expect refusal("fit samples -", input: "search 900 901")
+    expect refusal("fit samples -", input: "search 1799280900 1799280901")
       == "too few usable windows: have 0, need 6 (kinds of request: 0)"
   })
 }
@@ -143,7 +114,7 @@ fn proposal_lines(options: Str) -> List<Text> {
 }
 
 test "predicts the load of a proposed mix" with scenarios {
-  with_pharmacy(0s, () => {
+  with_recording(pharmacy(), () => {
     expect proposal_lines("--mix search=500 --mix invoice=5 --mix basket=20 --mix stock=40") == [
       "Proposed requests per second: invoice 5.00, basket 20.0, stock 40.0, search 500",
       "Predicted load: 1.45 cores (95% interval 1.45 to 1.45)",
@@ -156,7 +127,7 @@ test "predicts the load of a proposed mix" with scenarios {
 }
 
 fn expect_mix_can_name(name: Str) {
-  with_pharmacy(0s, () => {
+  with_recording(pharmacy(), () => {
     write_file("log", contents("log").replace("search", name))
     outcome = run_command("fit samples log --mix={name}=100")
     expect outcome.stderr == "" and outcome.stdout.contains("Predicted load: 0.748 cores")
@@ -175,7 +146,7 @@ test "a mix can name any kind that a log can" (seed: u32) with scenarios {
 }
 
 test "refuses a mix that it can't predict" with scenarios {
-  with_pharmacy(0s, () => {
+  with_recording(pharmacy(), () => {
     expect refusal("fit samples log --mix refund=1")
       == "can't predict a load for refund, since no usable window has any"
     for mix in [
@@ -191,38 +162,43 @@ test "refuses a mix that it can't predict" with scenarios {
   })
 }
 
-// Draws a noisy minute, and returns its report. Window 10 loses a worker, and window 20's counter
-// goes backward. Whatever `stray_seed` draws is in just those two.
-fn noisy_report(seed: Int, stray_seed: Int) -> Text {
+// Draws a noisy minute. Window 10 loses a worker, and window 20's counter goes backward. Whatever
+// `stray_seed` draws is in just those two, and is too little to make them count as busier.
+fn noisy_shop(seed: Int, stray_seed: Int) -> Recording {
   var rng = random.new(seed), stray_rng = random.new(stray_seed)
-  var recording = "", log = "", cpu = 1h
+  var traffic = List<Requests>(), work_ms = List.filled(61, 0)
   for second in 0..=60 {
-    workers = [worker(1, cpu), worker(2, 0s)]
-    recording += sample(1s * second, workers[..if second > 10 { 1 } else { 2 }]).line()
     edit source = if second is 10 | 20 { stray_rng } else { rng }
-    log += "health {second}.5 {second}.51\n"
+    traffic.push(Requests { text: "health", length: 10ms, starts_ms: [1000 * second + 500] })
     for visit in ["search", "invoice", "basket stock"] {
       for _ in 0..source.below(9) {
-        at = Moment.from_seconds(second) + 1ms * source.below(990)
-        for name in visit.words() { log += "{name} {at} {at + 10ms}\n" }
-        cpu += 1ms * source.below(40)
+        start = 1000 * second + source.below(990)
+        for text in visit.words() {
+          traffic.push(Requests { text, length: 10ms, starts_ms: [start] })
+        }
+
+        work_ms[second] += source.below(40)
       }
     }
-
-    if second == 20 { cpu -= 1m }
   }
 
-  write_file("samples", recording)
-  write_file("log", log)
-  outcome = run_command("fit samples log --mix search=50 --mix basket=9")
-  expect outcome.exit_code == 0 and outcome.stdout.contains("57 used")
-  outcome.stdout
+  work_ms[20] -= 60_000
+  Recording {
+    edges: each_second(60),
+    traffic,
+    extra_ms: work_ms[..60],
+    lost_workers: [10],
+    is_log_sorted: false,
+  }
 }
 
-test "nothing that happens in an excluded window changes a report" (seed: u32) with scenarios {
-  scenarios.run(main, autostart: false, () => {
-    expect noisy_report(seed, stray_seed: 1) == noisy_report(seed, stray_seed: 2)
-  })
+test "the work and requests in excluded windows don't change a report, unless those were busier" (
+  seed: u32,
+) with scenarios {
+  options = "--mix search=50 --mix basket=9"
+  output = report_on(noisy_shop(seed, stray_seed: 1), options)
+  expect output.contains("57 used")
+  expect report_on(noisy_shop(seed, stray_seed: 2), options) == output
 }
 
 test "points out the kinds that last over half a window" with scenarios {
@@ -271,7 +247,7 @@ const combined_line =
     + ` "Mozilla/5.0 (X11; Linux)" 1799279999.000 0.100`
 
 test "says so if no line matches the format" with scenarios {
-  with_pharmacy(0s, () => {
+  with_recording(pharmacy(), () => {
     log = each(combined_line, "", `1.5 - "GET / HTTP/1.1"`)
     expect run_command(`fit samples - --format '$msec $request_time "$request"'`, input: log)
       == CommandResult {
@@ -327,7 +303,7 @@ test "an access log gives the same report as a plain log of the same requests" (
 }
 
 test "refuses a bad rule before any output" with scenarios {
-  with_pharmacy(0s, () => {
+  with_recording(pharmacy(), () => {
     write_file("samples", contents("samples") + "\{")
     write_file("kinds", "# kinds\nsearch /search\nbasket\n")
     expect run_command("fit samples log --kinds kinds {each("", "--format '{combined_format}'")}")
@@ -341,7 +317,7 @@ test "refuses a bad rule before any output" with scenarios {
 }
 
 test "a kind that's left out passes its cost to the one that it goes with" with scenarios {
-  with_pharmacy(0s, () => {
+  with_recording(pharmacy(), () => {
     write_file("kinds", "- stock\n- refund\nfind s*\nbasket basket")
     expect run_command("fit samples log --kinds kinds").stdout.ends_with("""
       kind    per second  ms each  95% interval   cores      95% interval
@@ -355,7 +331,7 @@ test "a kind that's left out passes its cost to the one that it goes with" with 
 }
 
 test "if every request is left out, the whole load is idle" with scenarios {
-  with_pharmacy(0s, () => {
+  with_recording(pharmacy(), () => {
     write_file("kinds", "- *")
     outcome = run_command("fit samples log --kinds kinds")
     expect outcome.exit_code == 0 and outcome.stdout.contains("32 used")
@@ -404,9 +380,11 @@ test "rules never change what's said of windows, damage or whole seconds" (
 }
 
 test "counts the whole log's requests, even if the fit is then refused" with scenarios {
-  with_pharmacy(0s, () => {
+  with_recording(pharmacy(), () => {
     write_file("kinds", "- health\nother help\nsearch search")
-    log = "search 900 901\n???\nhealth 900 901\n# note\nhelp 900 901\nb 900 901\na 900 901\nb 1 2"
+    (during, after) = ("1799280001 1799280002", "1799280900 1799280901")
+    log =
+      "search {after}\n???\nhealth {after}\n# note\nhelp {after}\nb {after}\na {after}\nb {during}"
     expect run_command("fit samples - --kinds kinds --max-silence 2s", input: log)
       == CommandResult {
         exit_code: 1,
@@ -427,9 +405,8 @@ test "counts the whole log's requests, even if the fit is then refused" with sce
 }
 
 test "the number of windows that are needed goes by the new kinds" with scenarios {
-  with_pharmacy(0s, () => {
-    items = List.filled_by(50, id => "/item/{id} 5.1 5.2\n").join("")
-    write_file("log", contents("log") + items)
+  items = Requests { text: "/item/#", starts_ms: List.filled(50, 5100) }
+  with_recording(pharmacy().adding([items]), () => {
     expect refusal("fit samples log").ends_with("need 60 (kinds of request: 54)")
 
     write_file("kinds", each("product /item/*", "- /item/*", "# no rules"))
@@ -608,7 +585,7 @@ test "refuses to join by anything but a whole number from 1 up" with scenarios {
 }
 
 test "joined windows give the true costs, whatever happened in the excluded ones" with scenarios {
-  with_pharmacy(each(0s, 1h), () => {
+  with_recording(pharmacy(stray: each(0s, 1h)), () => {
     expect run_command("fit samples log --join 2") == CommandResult {
       stdout: """
         Windows: 20 joined from 40 sampled, 14 used, 6 excluded
@@ -632,7 +609,7 @@ test "joined windows give the true costs, whatever happened in the excluded ones
 
 test "gives both numbers of windows whenever it's asked to join, even if they're equal"
     with scenarios {
-  with_pharmacy(0s, () => {
+  with_recording(pharmacy(), () => {
     write_file("samples", contents("samples").lines().first_items(2).join("\n"))
     expect run_command("fit samples log --join 2").stdout
       .starts_with("Windows: 1 joined from 1 sampled, 0 used, 1 excluded\n")
