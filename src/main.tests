@@ -2,7 +2,6 @@
 import random
 import time
 import server/scenarios { CommandResult, run_command, write_file }
-import ./fixtures { sample, worker }
 import ./end_to_end/recordings {
   Recording, Requests, each_second, in_seconds, local_time, plain_line_of, unix_seconds,
 }
@@ -17,6 +16,7 @@ import ./end_to_end/shops/notes as notes_shops {
 }
 import ./end_to_end/shops/sums as sums_shops { evenly_working_shop, exports, invoices }
 import ./end_to_end/shops/pharmacy as pharmacy_shop { pharmacy, pharmacy_report }
+import ./end_to_end/shops/drawn { drawn_format, with_drawn_shop }
 import ./spans { Span }
 
 // Runs a scene on a machine that has reqcost and these files.
@@ -235,7 +235,7 @@ test "refuses a format that's wrong, before it reads any file" with scenarios {
     ("$msec $request_time $request $", "has a $ without a name"),
     ("$msec $request_time $status$request", "has two fields that touch: $status and $request"),
   )
-  scenarios.run(main, autostart: false, () => {
+  with_files([], () => {
     outcome = run_command("fit absent absent --format '{format}'")
     expect outcome.exit_code == 2 and outcome.stdout == ""
     expect outcome.stderr == "reqcost: --format {fault} (see --help)\n"
@@ -257,46 +257,10 @@ test "says so if no line matches the format" with scenarios {
   })
 }
 
-// Writes a drawn minute of requests twice, to `plain` and to `access`. There may be damaged lines,
-// comments, a silence and times in whole seconds.
-fn write_drawn_logs(seed: Int) {
-  var rng = random.new(seed), recording = "", plain = "", access = "", cpu = 0s
-  paths = ["/", "/item/1", "/item/2", "/health", "-", "(malformed)"]
-  silence = rng.below(100)
-  is_coarse = rng.chance(0.2)
-  for second in 10..=70 {
-    recording += sample(1s * second + 500ms, [worker(1, cpu)]).line()
-    cpu += 1ms * rng.below(500)
-    if silence <= second < silence + 12 { continue }
-
-    for _ in 0..rng.below(10) {
-      path = paths[rng.below(paths.size)]
-      end_ms = 1000 * second + if is_coarse { 0 } else { rng.below(1000) }
-      length_ms = rng.below(if path == "/health" { 3000 } else { 300 })
-      request = if path == "(malformed)" { "-" } else { "GET {path}?q={rng.below(9)} HTTP/1.1" }
-      plain += "{path} {Moment.from_ms(end_ms - length_ms)} {Moment.from_ms(end_ms)}\n"
-      access += "\"{request}\" 200 {F64(end_ms) / 1000.0} {F64(length_ms) / 1000.0}\r\n"
-    }
-
-    if rng.chance(0.1) {
-      stray = ["\n", " \t\n", " # a comment\n", "???\n"][rng.below(4)]
-      plain += stray
-      access += stray
-    }
-  }
-
-  write_file("samples", recording)
-  write_file("plain", plain)
-  write_file("access", access)
-}
-
-const drawn_format = `--format '"$request" $status $msec $request_time'`
-
 test "an access log gives the same report as a plain log of the same requests" (seed: u32)
     with scenarios {
-  scenarios.run(main, autostart: false, () => {
-    write_drawn_logs(seed)
-    expected = run_command("fit samples plain --mix /=9")
+  with_drawn_shop(seed, () => {
+    expected = run_command("fit samples log --mix /=9")
     expect expected.stdout.starts_with("Windows: 60 sampled")
     expect run_command("fit samples access --mix /=9 {drawn_format}") == expected
   })
@@ -340,24 +304,11 @@ test "if every request is left out, the whole load is idle" with scenarios {
   })
 }
 
-// The rules have no methods, which a plain log would lack.
-fn write_drawn_rules(seed: Int) {
-  var rng = random.new(seed), rules = ""
-  patterns = ["*", "/", "/item/*", "*1", "/health", "-", "(*)", "/*e*"]
-  for _ in 0..rng.below(6) {
-    rules += "{["-", "-", "a", "b", "other"][rng.below(5)]} {patterns[rng.below(patterns.size)]}\n"
-  }
-
-  write_file("kinds", rules)
-}
-
 test "rules treat an access log as they do a plain one" (seed: u32, rules_seed: u32)
     with scenarios {
-  scenarios.run(main, autostart: false, () => {
-    write_drawn_logs(seed)
-    write_drawn_rules(rules_seed)
+  with_drawn_shop(seed, rules_seed, () => {
     expect run_command("fit samples access --kinds kinds {drawn_format}")
-      == run_command("fit samples plain --kinds kinds")
+      == run_command("fit samples log --kinds kinds")
   })
 }
 
@@ -371,11 +322,8 @@ test "rules never change what's said of windows, damage or whole seconds" (
   seed: u32,
   rules_seed: u32,
 ) with scenarios {
-  scenarios.run(main, autostart: false, () => {
-    write_drawn_logs(seed)
-    write_drawn_rules(rules_seed)
-    expect lines_on_windows("fit samples plain --kinds kinds")
-      == lines_on_windows("fit samples plain")
+  with_drawn_shop(seed, rules_seed, () => {
+    expect lines_on_windows("fit samples log --kinds kinds") == lines_on_windows("fit samples log")
   })
 }
 
@@ -413,8 +361,6 @@ test "the number of windows that are needed goes by the new kinds" with scenario
     expect run_command("fit samples log --kinds kinds").exit_code == 0
   })
 }
-
-fn helper(started: Duration) -> samples.Worker { samples.Worker { pid: 2, started, cpu: 0s } }
 
 fn combined_line_of(request: Str, span: Span) -> Text {
   "192.0.2.7 - - [{local_time(span.end, 1h)} +0100] \"{request}\" 200 512 \"-\" "
@@ -577,7 +523,7 @@ test "a mix can't name a kind that was left out" with scenarios {
 }
 
 test "refuses to join by anything but a whole number from 1 up" with scenarios {
-  scenarios.run(main, autostart: false, () => {
+  with_files([], () => {
     outcome =
       run_command("fit absent absent --join {each("0", "-1", "1.5", "2s", "two", "''", "")}")
     expect outcome.exit_code == 2 and outcome.stdout == "" and outcome.stderr.contains("--join")
@@ -617,10 +563,9 @@ test "gives both numbers of windows whenever it's asked to join, even if they're
 }
 
 test "--join 1 gives the same report as no --join" (seed: u32) with scenarios {
-  scenarios.run(main, autostart: false, () => {
-    write_drawn_logs(seed)
-    expect run_command("fit samples plain --mix /=9 --join 1")
-      == run_command("fit samples plain --mix /=9")
+  with_drawn_shop(seed, () => {
+    expect run_command("fit samples log --mix /=9 --join 1")
+      == run_command("fit samples log --mix /=9")
   })
 }
 
@@ -630,9 +575,7 @@ test "joined windows give the report of a recording with just their samples" (
 ) with scenarios {
   size = each(2, 4, 7, 61)
   options = "access {drawn_format} --kinds kinds --mix other=9 {each("", "--max-silence 3s")}"
-  scenarios.run(main, autostart: false, () => {
-    write_drawn_logs(seed)
-    write_drawn_rules(rules_seed)
+  with_drawn_shop(seed, rules_seed, () => {
     var sparse = ""
     for i, line in contents("samples").lines() {
       if i is 0 | 60 or (i % size == 0 and i + size <= 60) { sparse += "{line}\n" }
@@ -669,7 +612,7 @@ test "a prediction goes by the joined windows" with scenarios {
   })
 }
 
-test "so does the number of windows that are needed" with scenarios {
+test "the number of windows that are needed goes by the joined ones" with scenarios {
   with_recording(even_shop, () => {
     expect run_command("fit samples log --join 7") == CommandResult {
       exit_code: 1,
@@ -794,18 +737,11 @@ test "says which kinds were busier in the excluded windows, with rates for a mix
   })
 }
 
-// Fits windows between these edges. Each of those in `lost` loses a helper.
-fn report_on_edges(edges: [Duration], lost: [Int], log: Str, options: Str = "") -> Text {
-  var recording = ""
-  for window, at in edges {
-    recording += sample(at, if lost.has(window) { [helper(started: at)] } else { [] }).line()
-  }
-
-  write_file("samples", recording)
-  write_file("log", "early 0 0\n{log}late 9000 9000")
-  outcome = run_command("fit samples log --max-silence 3h {options}")
-  expect outcome.exit_code == 0
-  outcome.stdout
+// Fits a recording whose log is taken to have no gaps.
+fn report_without_gaps(recording: Recording, join: Int = 1) -> Text {
+  outside = Requests { text: "outside", length: 0s, starts_ms: [0, 9_000_000] }
+  shop = Recording { ..recording.adding([outside]), is_log_sorted: false }
+  report_on(shop, "--max-silence 3h --join {join}")
 }
 
 // Returns what a note lists, or nothing if the report doesn't have that note.
@@ -818,10 +754,11 @@ fn in_table_order(names: [Str], output: Str) -> List<Text> {
   output.cut_text("\n* ").0.words().filter(word => names.has(word)).map(word => copy word)
 }
 
-test "that note comes just when its rule says, whatever is excluded or joined" (seed: u32)
-    with scenarios {
+test "the note on busier windows comes just when its rule says, whatever is excluded or joined" (
+  seed: u32,
+) with scenarios {
   // Times are in ticks of half a second, and shares are in eighths of a request.
-  var rng = random.new(seed), edges: List<Int> = [20], log = ""
+  var rng = random.new(seed), edges: List<Int> = [20], traffic = List<Requests>()
   for window in 0..40 { edges.push(edges[window] + 1 + rng.below(3)) }
 
   join = 1 + rng.below(2)
@@ -840,7 +777,7 @@ test "that note comes just when its rule says, whatever is excluded or joined" (
     for start in 10..edges[40] + 5 {
       for _ in 0..rng.below(if used_ticks.has(start) { usual } else { otherwise }) {
         ticks = [0, 1, 2, 8][rng.below(min(usual, 4))]
-        log += "{name} {F64(start) / 2.0} {F64(start + ticks) / 2.0}\n"
+        traffic.push(Requests { text: name, length: 500ms * ticks, starts_ms: [500 * start] })
         for tick in start..start + max(ticks, 1) {
           if edges[0] <= tick < edges[40] { in_all += 8 / max(ticks, 1) }
           if used_ticks.has(tick) { in_used += 8 / max(ticks, 1) }
@@ -856,18 +793,17 @@ test "that note comes just when its rule says, whatever is excluded or joined" (
     }
   }
 
-  scenarios.run(main, autostart: false, () => {
-    output = report_on_edges(edges.map(tick => 500ms * tick), lost, log, "--join {join}")
-    listed = listed_after("for --mix: ", output)
-    expected = in_table_order(names, output).filter(name => rates.has(name))
-    expect listed.map(item => copy item.cut(' ').0) == expected
-    for item in listed {
-      (name, figure) = item.cut(' ')
-      expect figure?.to_float() is some(shown)
-        and rates.get(name) is some(rate)
-        and (shown - rate).abs() <= 0.005 * rate
-    }
-  })
+  shop = Recording { edges: edges.map(tick => 500ms * tick), traffic, lost_workers: lost }
+  output = report_without_gaps(shop, join)
+  listed = listed_after("for --mix: ", output)
+  expected = in_table_order(names, output).filter(name => rates.has(name))
+  expect listed.map(item => copy item.cut(' ').0) == expected
+  for item in listed {
+    (name, figure) = item.cut(' ')
+    expect figure?.to_float() is some(shown)
+      and rates.get(name) is some(rate)
+      and (shown - rate).abs() <= 0.005 * rate
+  }
 }
 
 test "just a tenth more, or just ten requests more, isn't busier" with scenarios {
@@ -875,13 +811,15 @@ test "just a tenth more, or just ten requests more, isn't busier" with scenarios
   (in_used, in_excluded) = each((30, 40), (70, 84), (300, 360))
   excess = each(0, 1)
   edges = List.filled_by(21, i => 1s + window * i)
-  (first, last) = (Moment.epoch() + edges[0], Moment.epoch() + edges[19])
-  log = "search {first} {first}\n".repeat(in_excluded + excess)
-    + "search {last} {last}\n".repeat(in_used)
-  scenarios.run(main, autostart: false, () => {
-    output = report_on_edges(edges, lost: List.filled_by(10, i => i), log: log)
-    expect listed_after("for --mix: ", output).size == excess
+  starts_ms =
+    List.filled(in_excluded + excess, edges[0].ms()) + List.filled(in_used, edges[19].ms())
+  output = report_without_gaps(Recording {
+    edges,
+    traffic: [Requests { text: "search", length: 0s, starts_ms }],
+    lost_workers: List.filled_by(10, i => i),
   })
+
+  expect listed_after("for --mix: ", output).size == excess
 }
 
 test "points out the kinds that often queue for over half a window" with scenarios {
@@ -908,7 +846,7 @@ test "the note on long requests names a kind just if its mean is long, or over a
   seed: u32,
 ) with scenarios {
   // Windows of 0.2 and 0.4 seconds alternate, and one of each is excluded.
-  var rng = random.new(seed), log = "", slow = List<Str>()
+  var rng = random.new(seed), traffic = List<Requests>(), slow = List<Str>()
   edges = List.filled_by(41, i => 5s + 300ms * i - 100ms * (i % 2))
   join = 1 + rng.below(2)
   half = 150ms * join
@@ -917,24 +855,22 @@ test "the note on long requests names a kind just if its mean is long, or over a
     count = max(10 * long_count + rng.below(5) - 2, 1)
     (short, long) = ([0s, half / 2, half][rng.below(3)], half + [1us, 100ms, 9s][rng.below(3)])
     for i in 0..count {
-      start = Moment.epoch() + edges[rng.below(20)]
-      log += "{name} {start} {start + if i < long_count { long } else { short }}\n"
+      length = if i < long_count { long } else { short }
+      traffic.push(Requests { text: name, length, starts_ms: [edges[rng.below(20)].ms()] })
     }
 
     // These reach no used window.
     for _ in 0..rng.below(5) {
-      start = Moment.epoch() + [1s, edges[20], edges[40]][rng.below(3)]
-      log += "{name} {start} {start + 600ms * rng.below(2)}\n"
+      start = [1s, edges[20], edges[40]][rng.below(3)]
+      traffic.push(Requests { text: name, length: 600ms * rng.below(2), starts_ms: [start.ms()] })
     }
 
     total = long * long_count + short * (count - long_count)
     if total > half * count or 10 * long_count > count { slow.push(name) }
   }
 
-  scenarios.run(main, autostart: false, () => {
-    output = report_on_edges(edges, [20, 21], log, "--join {join}")
-    expect listed_after("the cost may be low: ", output) == in_table_order(slow, output)
-  })
+  output = report_without_gaps(Recording { edges, traffic, lost_workers: [20, 21] }, join)
+  expect listed_after("the cost may be low: ", output) == in_table_order(slow, output)
 }
 
 fn path_line_of(path: Str, span: Span) -> Text {

@@ -22,6 +22,7 @@ pub data Recording {
   extra_ms: List<Int> = [],  // Any other work in each window, from the first.
   lost_workers: List<Int> = [],  // Each of these windows loses a short-lived worker.
   clock_step: (Int, Duration)? = none,  // In this window, the clock is set ahead by this much.
+  stray_lines: List<(Size, Text)> = [],  // Each goes into the log after this many requests.
   is_log_sorted: Bool = true,  // If not, its lines are in the order of `traffic`.
 }
 
@@ -89,7 +90,9 @@ pub fn Recording.log_lines(self, line_of: fn(Str, Span) -> Text) -> List<Text> {
   }
 
   if @is_log_sorted { lines.sort() }
-  lines.map(((_, line)) => line)
+  var log = lines.map(((_, line)) => line)
+  for (position, stray) in reverse @stray_lines { log.insert(position, stray) }
+  log
 }
 
 pub fn plain_line_of(kind: Str, span: Span) -> Text {
