@@ -6,7 +6,6 @@ import ./end_to_end/recordings {
   Recording, Requests, each_second, in_seconds, local_time, plain_line_of, unix_seconds,
 }
 import ./end_to_end/shops/access_logs as access_logs_shops { json_shop, nginx_shop }
-import ./end_to_end/shops/inputs as inputs_shops { twice_recorded_shop }
 import ./end_to_end/shops/joining as joining_shops {
   even_shop, long_coarse_shop, odd_shop, slow_shop,
 }
@@ -44,161 +43,6 @@ pub fn report_on(recording: Recording, options: Str = "") -> Text {
 
 pub fn expect_report(recording: Recording, options: Str = "", report: Str) {
   expect report_on(recording, options) == "{report}\n"
-}
-
-test "reports the true costs, whatever happened in the excluded windows" with scenarios {
-  with_recording(pharmacy(stray: each(0s, 1h)), () => {
-    expect run_command("fit samples log") == CommandResult { stdout: pharmacy_report }
-  })
-}
-
-test "takes a log in any order, from standard input" with scenarios {
-  with_recording(pharmacy(), () => {
-    backward = contents("log").lines().reversed().join("\n")
-    expect run_command("fit samples -", input: backward).stdout == pharmacy_report
-  })
-}
-
-fn contents(name: Str) -> Text { scenarios.read_file(name) else panic("the file exists") }
-
-test "a silence that's allowed is used, and spoils the fit if it was really a gap" with scenarios {
-  with_recording(pharmacy(stray: 1h), () => {
-    output = run_command("fit samples log --max-silence 10s").stdout
-    expect output.contains("37 used") and output.contains("The fit is poor")
-  })
-}
-
-test "points out damaged lines and slow kinds" with scenarios {
-  with_recording(pharmacy(), () => {
-    write_file("log", "# top\n???\nexport 1799280002 1799280006\n" + contents("log"))
-    output = run_command("fit samples log").stdout
-    expect output.contains("Damaged lines in the log: 1, from line 2")
-    expect output.contains("the cost may be low: export.")
-  })
-}
-
-test "a recording may be cut short, but not damaged in the middle" with scenarios {
-  with_recording(pharmacy(), () => {
-    whole = contents("samples")
-    write_file("samples", whole + whole[..20])
-    expect run_command("fit samples log") == CommandResult {
-      stdout: pharmacy_report,
-      stderr: "reqcost: the recording's last line is incomplete, and is left out\n",
-    }
-
-    write_file("samples", whole + whole[..20] + whole)
-    expect refusal("fit samples log") == "line 42 of the recording isn't a sample"
-  })
-}
-
-fn refusal(arguments: Str, input: Str = "") -> Text {
-  outcome = run_command(arguments, input: input)
-  expect outcome.exit_code == 1
-  outcome.stderr.trim_prefix("reqcost: ").trim()
-}
-
-test "says why it can't fit" with scenarios {
-  with_recording(pharmacy(), () => {
-    write_file("empty", "")
-    expect refusal("fit empty log") == "the recording has fewer than two samples"
-    expect refusal("fit samples empty").starts_with("no line of the log is KIND START END")
-    expect refusal("fit samples absent") == `"absent": no such file or folder`
-    expect refusal("fit samples -", input: "search 1799280900 1799280901")
-      == "too few usable windows: have 0, need 6 (kinds of request: 0)"
-  })
-}
-
-fn proposal_lines(options: Str) -> List<Text> {
-  output = run_command("fit samples log {options}").stdout
-  output.trim_prefix(pharmacy_report).trim().lines().map(line => copy line)
-}
-
-test "predicts the load of a proposed mix" with scenarios {
-  with_recording(pharmacy(), () => {
-    expect proposal_lines("--mix search=500 --mix invoice=5 --mix basket=20 --mix stock=40") == [
-      "Proposed requests per second: invoice 5.00, basket 20.0, stock 40.0, search 500",
-      "Predicted load: 1.45 cores (95% interval 1.45 to 1.45)",
-      "",
-      "* The busiest window had 1.09 cores, and costs may differ above that.",
-    ]
-    expect proposal_lines("--mix search=0 --mix invoice=0 --mix basket=20 --mix stock=0")[1]
-      == "Predicted load: 0.0500 to 0.250 cores"
-  })
-}
-
-fn expect_mix_can_name(name: Str) {
-  with_recording(pharmacy(), () => {
-    write_file("log", contents("log").replace("search", name))
-    outcome = run_command("fit samples log --mix={name}=100")
-    expect outcome.stderr == "" and outcome.stdout.contains("Predicted load: 0.748 cores")
-  })
-}
-
-test "a mix can name a kind that has an equals sign" with scenarios {
-  expect_mix_can_name("/index.php?page=search")
-}
-
-test "a mix can name any kind that a log can" (seed: u32) with scenarios {
-  var rng = random.new(seed), name = ""
-  letters = "aZ1é=,:;/?&%+-.@()[]".char_list()
-  for _ in 0..=rng.below(8) { name.push_char(letters[rng.below(letters.size)]) }
-  expect_mix_can_name(name)
-}
-
-test "refuses a mix that it can't predict" with scenarios {
-  with_recording(pharmacy(), () => {
-    expect refusal("fit samples log --mix refund=1")
-      == "can't predict a load for refund, since no usable window has any"
-    for mix in [
-      "search",
-      "=1",
-      "search=-1",
-      "search=nan",
-      "search=1e300",
-      "search=1 --mix search=2",
-    ] {
-      expect run_command("fit samples log --mix {mix}").exit_code == 2
-    }
-  })
-}
-
-// Draws a noisy minute. Window 10 loses a worker, and window 20's counter goes backward. Whatever
-// `stray_seed` draws is in just those two, and is too little to make them count as busier.
-fn noisy_shop(seed: Int, stray_seed: Int) -> Recording {
-  var rng = random.new(seed), stray_rng = random.new(stray_seed)
-  var traffic = List<Requests>(), work_ms = List.filled(61, 0)
-  for second in 0..=60 {
-    edit source = if second is 10 | 20 { stray_rng } else { rng }
-    traffic.push(Requests { text: "health", length: 10ms, starts_ms: [1000 * second + 500] })
-    for visit in ["search", "invoice", "basket stock"] {
-      for _ in 0..source.below(9) {
-        start = 1000 * second + source.below(990)
-        for text in visit.words() {
-          traffic.push(Requests { text, length: 10ms, starts_ms: [start] })
-        }
-
-        work_ms[second] += source.below(40)
-      }
-    }
-  }
-
-  work_ms[20] -= 60_000
-  Recording {
-    edges: each_second(60),
-    traffic,
-    extra_ms: work_ms[..60],
-    lost_workers: [10],
-    is_log_sorted: false,
-  }
-}
-
-test "the work and requests in excluded windows don't change a report, unless those were busier" (
-  seed: u32,
-) with scenarios {
-  options = "--mix search=50 --mix basket=9"
-  output = report_on(noisy_shop(seed, stray_seed: 1), options)
-  expect output.contains("57 used")
-  expect report_on(noisy_shop(seed, stray_seed: 2), options) == output
 }
 
 test "points out the kinds that last over half a window" with scenarios {
@@ -915,22 +759,11 @@ test "warns of whole seconds though a line from hours later has fractions" with 
   })
 }
 
-test "kinds keep their costs if two recordings are in one file" with scenarios {
-  with_recording(twice_recorded_shop, () => {
-    expect run_command("fit samples log --mix search=3") == CommandResult {
-      stdout: """
-        Windows: 121 sampled, 121 used, 0 excluded
-        Measured load: 0.0800 cores. The requests explain 100.0% of its variance.
+pub fn contents(name: Str) -> Text { scenarios.read_file(name) else panic("the file exists") }
 
-        kind    per second  ms each  95% interval   cores      95% interval
-        (idle)                                     0.0500  0.0500 to 0.0500
-        basket       0.500     40.0  40.0 to 40.0  0.0200  0.0200 to 0.0200
-        search        1.00     10.0  10.0 to 10.0  0.0100  0.0100 to 0.0100
-
-        Proposed requests per second: basket 0.500, search 3.00
-        Predicted load: 0.100 cores (95% interval 0.100 to 0.100)
-
-        """,
-    }
-  })
+// Returns the message of a command that can't do its work.
+pub fn refusal(arguments: Str, input: Str = "") -> Text {
+  outcome = run_command(arguments, input: input)
+  expect outcome.exit_code == 1
+  outcome.stderr.trim_prefix("reqcost: ").trim()
 }

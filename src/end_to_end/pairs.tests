@@ -2,7 +2,7 @@
 import server/scenarios
 import ../main { expect_report }
 import ./recordings { Requests }
-import ./shops/pairs as shops {
+import ./shops/pairs {
   baskets, half_of_baskets, shop_with, slow_baskets, stock_checks, unrelated_times,
 }
 

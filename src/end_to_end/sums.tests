@@ -1,8 +1,8 @@
 // Tests the reports on kinds that add up to others.
-import server/scenarios { CommandResult, run_command }
-import ../main { expect_report, with_recording }
+import server/scenarios
+import ../main { expect_report }
 import ./recordings { Requests, each_second }
-import ./shops/sums as shops {
+import ./shops/sums {
   baskets, evenly_working_shop, half_of_searches_and_baskets, invoices, one_check_each,
   two_check_shop, waiting_shop,
 }
@@ -111,27 +111,18 @@ test "a check that's logged as two kinds shares a row with the requests that mak
 
     * basket + 2 cookie + 3 token + 4 search: some of these always add up to the others, so only their total is known.
     """
-  with_recording(two_check_shop, () => {
-    expect run_command("fit samples log --mix cookie=0 --mix token=0") == CommandResult {
-      stdout: """
-        {costs}
+  expect_report(two_check_shop, "--mix cookie=0 --mix token=0", report: """
+    {costs}
 
-        Proposed requests per second: basket 1.00, cookie 0, token 0, search 4.00, invoice 0.500
-        Predicted load: 0.0700 to 0.180 cores
+    Proposed requests per second: basket 1.00, cookie 0, token 0, search 4.00, invoice 0.500
+    Predicted load: 0.0700 to 0.180 cores
 
-        * The mix separates things that were only measured together, so this is a range.
+    * The mix separates things that were only measured together, so this is a range.
+    """)
+  expect_report(two_check_shop, "--mix search=6 --mix token=5", report: """
+    {costs}
 
-        """,
-    }
-
-    expect run_command("fit samples log --mix search=6 --mix token=5") == CommandResult {
-      stdout: """
-        {costs}
-
-        Proposed requests per second: basket 1.00, cookie 2.00, token 5.00, search 6.00, invoice 0.500
-        Predicted load: 0.220 cores (95% interval 0.220 to 0.220)
-
-        """,
-    }
-  })
+    Proposed requests per second: basket 1.00, cookie 2.00, token 5.00, search 6.00, invoice 0.500
+    Predicted load: 0.220 cores (95% interval 0.220 to 0.220)
+    """)
 }
