@@ -1,15 +1,12 @@
 // These tests run the real main on a simulated machine.
 import random
-import time
 import server/scenarios { CommandResult, run_command, write_file }
 import ./end_to_end/recordings {
   Recording, Requests, each_second, in_seconds, local_time, plain_line_of, unix_seconds,
 }
-import ./end_to_end/shops/access_logs as access_logs_shops { json_shop, nginx_shop }
 import ./end_to_end/shops/joining as joining_shops {
   even_shop, long_coarse_shop, odd_shop, slow_shop,
 }
-import ./end_to_end/shops/kinds as kinds_shops { quiet_shop }
 import ./end_to_end/shops/notes as notes_shops {
   coarse_shop, forking_shop, late_sampled_shop, queueing_shop, whole_second_shop,
 }
@@ -65,221 +62,6 @@ test "points out the kinds that last over half a window" with scenarios {
     """)
 }
 
-const combined_format =
-  `$remote_addr - $remote_user [$time_local] "$request" $status $body_bytes_sent`
-    + ` "$http_referer" "$http_user_agent" $msec $request_time`
-
-test "refuses a format that's wrong, before it reads any file" with scenarios {
-  (format, fault) = each(
-    (combined_format.trim_suffix(" $request_time"), "needs a length ($request_time)"),
-    (
-      "$request_time",
-      "needs an end ($msec, $time_iso8601 or $time_local) and a path ($request or $request_uri)",
-    ),
-    ("$msec $request_time $request $", "has a $ without a name"),
-    ("$msec $request_time $status$request", "has two fields that touch: $status and $request"),
-  )
-  with_files([], () => {
-    outcome = run_command("fit absent absent --format '{format}'")
-    expect outcome.exit_code == 2 and outcome.stdout == ""
-    expect outcome.stderr == "reqcost: --format {fault} (see --help)\n"
-  })
-}
-
-const combined_line =
-  `192.0.2.7 - - [07/Jan/2027:00:59:59 +0100] "GET /search HTTP/1.1" 200 512 "-"`
-    + ` "Mozilla/5.0 (X11; Linux)" 1799279999.000 0.100`
-
-test "says so if no line matches the format" with scenarios {
-  with_recording(pharmacy(), () => {
-    log = each(combined_line, "", `1.5 - "GET / HTTP/1.1"`)
-    expect run_command(`fit samples - --format '$msec $request_time "$request"'`, input: log)
-      == CommandResult {
-        exit_code: 1,
-        stderr: "reqcost: no line of the log matches --format, with a good time and length\n",
-      }
-  })
-}
-
-test "an access log gives the same report as a plain log of the same requests" (seed: u32)
-    with scenarios {
-  with_drawn_shop(seed, () => {
-    expected = run_command("fit samples log --mix /=9")
-    expect expected.stdout.starts_with("Windows: 60 sampled")
-    expect run_command("fit samples access --mix /=9 {drawn_format}") == expected
-  })
-}
-
-test "refuses a bad rule before any output" with scenarios {
-  with_recording(pharmacy(), () => {
-    write_file("samples", contents("samples") + "\{")
-    write_file("kinds", "# kinds\nsearch /search\nbasket\n")
-    expect run_command("fit samples log --kinds kinds {each("", "--format '{combined_format}'")}")
-      == CommandResult {
-        exit_code: 1,
-        stderr: "reqcost: line 3 of --kinds isn't KIND PATTERN or KIND METHOD PATTERN\n",
-      }
-
-    expect refusal("fit samples log --kinds absent") == `"absent": no such file or folder`
-  })
-}
-
-test "a kind that's left out passes its cost to the one that it goes with" with scenarios {
-  with_recording(pharmacy(), () => {
-    write_file("kinds", "- stock\n- refund\nfind s*\nbasket basket")
-    expect run_command("fit samples log --kinds kinds").stdout.ends_with("""
-      kind    per second  ms each  95% interval   cores      95% interval
-      other         10.0     40.0  40.0 to 40.0   0.400    0.400 to 0.400
-      basket        9.84     10.0  10.0 to 10.0  0.0984  0.0984 to 0.0984
-      (idle)                                     0.0500  0.0500 to 0.0500
-      find          10.7     2.00  2.00 to 2.00  0.0214  0.0214 to 0.0214
-
-      """)
-  })
-}
-
-test "if every request is left out, the whole load is idle" with scenarios {
-  with_recording(pharmacy(), () => {
-    write_file("kinds", "- *")
-    outcome = run_command("fit samples log --kinds kinds")
-    expect outcome.exit_code == 0 and outcome.stdout.contains("32 used")
-    expect outcome.stdout.lines().first_where(line => line.starts_with("(idle)"))?.words().get(1)
-      == "0.570"
-  })
-}
-
-test "rules treat an access log as they do a plain one" (seed: u32, rules_seed: u32)
-    with scenarios {
-  with_drawn_shop(seed, rules_seed, () => {
-    expect run_command("fit samples access --kinds kinds {drawn_format}")
-      == run_command("fit samples log --kinds kinds")
-  })
-}
-
-fn lines_on_windows(arguments: Str) -> Text {
-  output = run_command(arguments).stdout
-  expect output.starts_with("Windows: 60 sampled")
-  output.cut_text("Requests:").0.cut_text("Measured load:").0
-}
-
-test "rules never change what's said of windows, damage or whole seconds" (
-  seed: u32,
-  rules_seed: u32,
-) with scenarios {
-  with_drawn_shop(seed, rules_seed, () => {
-    expect lines_on_windows("fit samples log --kinds kinds") == lines_on_windows("fit samples log")
-  })
-}
-
-test "counts the whole log's requests, even if the fit is then refused" with scenarios {
-  with_recording(pharmacy(), () => {
-    write_file("kinds", "- health\nother help\nsearch search")
-    (during, after) = ("1799280001 1799280002", "1799280900 1799280901")
-    log =
-      "search {after}\n???\nhealth {after}\n# note\nhelp {after}\nb {after}\na {after}\nb {during}"
-    expect run_command("fit samples - --kinds kinds --max-silence 2s", input: log)
-      == CommandResult {
-        exit_code: 1,
-        stdout: """
-          Windows: 40 sampled, 0 used, 40 excluded
-            a worker disappeared: 1
-            a gap in the log: 39 (its two ends, a damaged line or a silence over 2s)
-          Damaged lines in the log: 1, from line 2
-          The log's times are whole seconds, so costs may be far too low. Log fractions of a second, or make windows of 20s with --every or --join.
-          Requests: 6 in the log, 2 matched, 1 left out, 3 unmatched
-            left out: their cost falls on the other rows
-            unmatched: b 2, a 1
-
-          """,
-        stderr: "reqcost: too few usable windows: have 0, need 6 (kinds of request: 0)\n",
-      }
-  })
-}
-
-test "the number of windows that are needed goes by the new kinds" with scenarios {
-  items = Requests { text: "/item/#", starts_ms: List.filled(50, 5100) }
-  with_recording(pharmacy().adding([items]), () => {
-    expect refusal("fit samples log").ends_with("need 60 (kinds of request: 54)")
-
-    write_file("kinds", each("product /item/*", "- /item/*", "# no rules"))
-    expect run_command("fit samples log --kinds kinds").exit_code == 0
-  })
-}
-
-fn combined_line_of(request: Str, span: Span) -> Text {
-  "192.0.2.7 - - [{local_time(span.end, 1h)} +0100] \"{request}\" 200 512 \"-\" "
-    + "\"Mozilla/5.0 (X11; Linux)\" {unix_seconds(span.end)} {in_seconds(span.length())}"
-}
-
-test "fits nginx's own log, with kinds that are named by rules" with scenarios {
-  with_recording(nginx_shop, combined_line_of, () => {
-    write_file(
-      "kinds",
-      """
-        # The first rule that matches wins.
-        search   /search
-        basket   POST /basket*
-        basket   PUT /cart/*
-
-        invoice  /item/*/*.pdf
-        product  GET /item/*
-        """,
-    )
-    outcome =
-      run_command("fit samples log --format '{combined_format}' --kinds kinds --mix product=2")
-    expect outcome == CommandResult {
-      stdout: """
-        Windows: 50 sampled, 50 used, 0 excluded
-        Requests: 156 in the log, 142 matched, 0 left out, 14 unmatched
-          unmatched: /basket 4, (malformed) 3, /Search 2, /about 2, /search/ 2
-        Measured load: 0.132 cores. The requests explain 100.0% of its variance.
-
-        kind     per second  ms each  95% interval    cores        95% interval
-        (idle)                                       0.0500    0.0500 to 0.0500
-        invoice       0.300      120    120 to 120   0.0360    0.0360 to 0.0360
-        product       0.800     20.0  20.0 to 20.0   0.0160    0.0160 to 0.0160
-        basket        0.500     30.0  30.0 to 30.0   0.0150    0.0150 to 0.0150
-        search         1.20     10.0  10.0 to 10.0   0.0120    0.0120 to 0.0120
-        other         0.280     10.0  10.0 to 10.0  0.00280  0.00280 to 0.00280
-
-        Proposed requests per second: invoice 0.300, product 2.00, basket 0.500, search 1.20, other 0.280
-        Predicted load: 0.156 cores (95% interval 0.156 to 0.156)
-
-        """,
-    }
-  })
-}
-
-fn json_line_of(request: Str, span: Span) -> Text {
-  (method, some(uri)) = request.cut(' ') else panic("a request has a method")
-  "\{\"time\":\"{time.format(span.end + 1h)[..19]}+01:00\",\"method\":\"{method}\",\"uri\":\"{uri}\","
-    + "\"took\":\"{in_seconds(span.length())}s\",\"at\":{unix_seconds(span.end)}}"
-}
-
-test "without rules, the kinds of an access log are its paths" with scenarios {
-  format = `{"time":"$time_iso8601","method":"$request_method","uri":"$request_uri",`
-    + `"took":"${request_time}s","at":$msec}`
-  with_recording(json_shop, json_line_of, () => {
-    var lines = contents("log").lines().map(line => copy line)
-    lines.insert(45, lines[45].replace("0.100s", "-s"))
-    outcome = run_command("fit samples - --format '{format}'", input: lines.join("\n"))
-    expect outcome == CommandResult {
-      stdout: """
-        Windows: 42 sampled, 41 used, 1 excluded
-          a gap in the log: 1 (its two ends, a damaged line or a silence over 9s)
-        Damaged lines in the log: 1, from line 46
-        Measured load: 0.0949 cores. The requests explain 100.0% of its variance.
-
-        kind     per second  ms each  95% interval   cores      95% interval
-        (idle)                                      0.0400  0.0400 to 0.0400
-        /a%20b        0.476     80.0  80.0 to 80.0  0.0380  0.0380 to 0.0380
-        /search        1.68     10.0  10.0 to 10.0  0.0168  0.0168 to 0.0168
-
-        """,
-    }
-  })
-}
-
 fn coarse_line_of(request: Str, span: Span) -> Text {
   "192.0.2.7 [{local_time(span.end, -330m)} -0530] \"{request}\" 200 {in_seconds(span.length())}"
 }
@@ -302,66 +84,6 @@ test "a log with only $time_local gets the warning on whole seconds" with scenar
         search         1.60     10.0  10.0 to 10.0  0.0160  0.0160 to 0.0160
 
         """,
-    }
-  })
-}
-
-const quiet_shop_report = """
-  Windows: 60 sampled, 60 used, 0 excluded
-  Requests: 454 in the log, 195 matched, 259 left out, 0 unmatched
-    left out: their cost falls on the other rows
-  Measured load: 0.155 cores. The requests explain 100.0% of its variance.
-
-  kind    per second  ms each  95% interval   cores      95% interval
-  search        2.50     30.0  30.0 to 30.0  0.0750  0.0750 to 0.0750
-  (idle)                                     0.0500  0.0500 to 0.0500
-  basket       0.750     40.0  40.0 to 40.0  0.0300  0.0300 to 0.0300
-
-  """
-
-// Each request makes a sign-in check. For half a minute, there's nothing but health checks.
-fn with_quiet_shop(scene: fn()) {
-  var recording = quiet_shop
-  checks = recording.traffic.flat_map(requests => requests.starts_ms)
-  recording.traffic += [
-    Requests { text: "signin", length: 2ms, starts_ms: checks },
-    Requests { text: "health", length: 10ms, starts_ms: List.filled_by(64, i => 1000 * i - 1500) },
-  ]
-  with_recording(recording, () => {
-    write_file(
-      "kinds",
-      """
-        - signin
-        - health
-        never GET *
-        search search
-        search search?page=*
-        basket b*t
-        """,
-    )
-    scene()
-  })
-}
-
-test "requests that are left out still show that the log was being kept" with scenarios {
-  with_quiet_shop(() => {
-    expect run_command("fit samples log --kinds kinds --mix basket=2") == CommandResult {
-      stdout: """
-        {quiet_shop_report}
-        Proposed requests per second: search 2.50, basket 2.00
-        Predicted load: 0.205 cores (95% interval 0.205 to 0.205)
-
-        """,
-    }
-  })
-}
-
-test "a mix can't name a kind that was left out" with scenarios {
-  with_quiet_shop(() => {
-    expect run_command("fit samples log --kinds kinds --mix signin=1") == CommandResult {
-      exit_code: 1,
-      stdout: quiet_shop_report,
-      stderr: "reqcost: can't predict a load for signin, since no usable window has any\n",
     }
   })
 }

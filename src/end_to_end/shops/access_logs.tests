@@ -102,3 +102,7 @@ pub const json_shop = Recording {
     },
   ],
 }
+
+pub const combined_format =
+  `$remote_addr - $remote_user [$time_local] "$request" $status $body_bytes_sent`
+    + ` "$http_referer" "$http_user_agent" $msec $request_time`
