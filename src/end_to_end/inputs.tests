@@ -1,7 +1,8 @@
 // Tests how `fit` reads a recording and a plain log.
 import server/scenarios { CommandResult, run_command, write_file }
 import ../main { contents, expect_report, refusal, with_recording }
-import ./shops/inputs { twice_recorded_shop }
+import ../spans { Span }
+import ./shops/inputs { brief_shop, twice_recorded_shop }
 import ./shops/pharmacy as pharmacy_shop { pharmacy, pharmacy_report }
 
 test "takes a log in any order, from standard input" with scenarios {
@@ -57,5 +58,30 @@ test "says why it can't fit" with scenarios {
     expect refusal("fit samples absent") == `"absent": no such file or folder`
     expect refusal("fit samples -", input: "search 1799280900 1799280901")
       == "too few usable windows: have 0, need 6 (kinds of request: 0)"
+  })
+}
+
+fn zoned_line_of(kind: Str, span: Span) -> Text {
+  times = [span.start, span.end].map(at => "{at + 1h}".replace("Z", "+01:00"))
+  "{kind} {times.join(" ")}"
+}
+
+test "fits a recording that was cut short to a log in RFC 3339, newest first" with scenarios {
+  expected = """
+    Windows: 30 sampled, 30 used, 0 excluded
+    Measured load: 0.130 cores. The requests explain 100.0% of its variance.
+
+    kind     per second  ms each  95% interval   cores      95% interval
+    invoice       0.500      120    120 to 120  0.0600  0.0600 to 0.0600
+    (idle)                                      0.0500  0.0500 to 0.0500
+    search         2.00     10.0  10.0 to 10.0  0.0200  0.0200 to 0.0200
+    """
+  with_recording(brief_shop, zoned_line_of, () => {
+    write_file("samples", contents("samples") + contents("samples")[..30])
+    backward = contents("log").lines().reversed().join("\n")
+    expect run_command("fit samples -", input: "# newest first\n\n{backward}\n") == CommandResult {
+      stdout: "{expected}\n",
+      stderr: "reqcost: the recording's last line is incomplete, and is left out\n",
+    }
   })
 }

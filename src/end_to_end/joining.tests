@@ -4,7 +4,7 @@ import ../main { contents, expect_report, with_files, with_recording }
 import ../spans { Span }
 import ./recordings { Requests, in_seconds, local_time }
 import ./shops/drawn { drawn_format, with_drawn_shop }
-import ./shops/joining { even_shop, long_coarse_shop, odd_shop, slow_shop }
+import ./shops/joining { even_shop, helped_shop, long_coarse_shop, odd_shop, slow_shop }
 import ./shops/pharmacy as pharmacy_shop { pharmacy }
 
 test "joined windows give the true costs, whatever happened in the excluded ones" with scenarios {
@@ -172,4 +172,17 @@ test "refuses to join by anything but a whole number from 1 up" with scenarios {
       run_command("fit absent absent --join {each("0", "-1", "1.5", "2s", "two", "''", "")}")
     expect outcome.exit_code == 2 and outcome.stdout == "" and outcome.stderr.contains("--join")
   })
+}
+
+test "a helper that comes and goes inside a joined window gets it excluded" with scenarios {
+  expect_report(helped_shop, "--join 4", report: """
+    Windows: 13 joined from 52 sampled, 12 used, 1 excluded
+      a worker disappeared: 1
+    Measured load: 0.160 cores. The requests explain 100.0% of its variance.
+
+    kind     per second  ms each  95% interval   cores      95% interval
+    invoice        1.00     80.0  80.0 to 80.0  0.0800  0.0800 to 0.0800
+    (idle)                                      0.0500  0.0500 to 0.0500
+    search         3.00     10.0  10.0 to 10.0  0.0300  0.0300 to 0.0300
+    """)
 }

@@ -1,7 +1,8 @@
 // Tests `--mix`. Mixes of kinds that share a row are in pairs.tests and sums.tests.
 import random
 import server/scenarios { run_command, write_file }
-import ../main { contents, refusal, with_recording }
+import ../main { contents, expect_report, refusal, with_recording }
+import ./shops/mixes { monitored_shop }
 import ./shops/pharmacy as pharmacy_shop { pharmacy, pharmacy_report }
 
 fn proposal_lines(options: Str) -> List<Text> {
@@ -56,4 +57,23 @@ test "refuses a mix that it can't predict" with scenarios {
       expect run_command("fit samples log --mix {mix}").exit_code == 2
     }
   })
+}
+
+test "a steady kind shares the idle row, so a mix that changes it gets a range" with scenarios {
+  expect_report(monitored_shop, "--mix health=2", report: """
+    Windows: 40 sampled, 40 used, 0 excluded
+    Measured load: 0.170 cores. The requests explain 100.0% of its variance.
+
+    kind             per second  ms each  95% interval   cores      95% interval
+    invoice                1.00     80.0  80.0 to 80.0  0.0800  0.0800 to 0.0800
+    (idle) + health                                     0.0600  0.0600 to 0.0600
+    search                 3.00     10.0  10.0 to 10.0  0.0300  0.0300 to 0.0300
+
+    * (idle) + health: requests at a steady rate can't be told from the idle load.
+
+    Proposed requests per second: invoice 1.00, health 2.00, search 3.00
+    Predicted load: 0.170 to 0.230 cores
+
+    * The mix separates things that were only measured together, so this is a range.
+    """)
 }

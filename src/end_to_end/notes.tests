@@ -3,9 +3,9 @@ import random
 import server/scenarios { CommandResult, run_command, write_file }
 import ../main { contents, expect_report, report_on, with_recording }
 import ../spans { Span }
-import ./recordings { Recording, Requests, in_seconds, local_time }
+import ./recordings { Recording, Requests, each_second, in_seconds, local_time }
 import ./shops/notes {
-  coarse_shop, forking_shop, late_sampled_shop, queueing_shop, whole_second_shop,
+  coarse_shop, forking_shop, late_sampled_shop, queueing_shop, resumed_shop, whole_second_shop,
 }
 import ./shops/sums { evenly_working_shop, exports, invoices }
 
@@ -187,6 +187,23 @@ test "the note on long requests names a kind just if its mean is long, or over a
 
   output = report_without_gaps(Recording { edges, traffic, lost_workers: [20, 21] }, join)
   expect listed_after("the cost may be low: ", output) == in_table_order(slow, output)
+}
+
+test "a long window can hide the note on long requests, which each recording alone gets"
+    with scenarios {
+  expect_report(resumed_shop, report: """
+    Windows: 61 sampled, 61 used, 0 excluded
+    Measured load: 0.130 cores. The requests explain 100.0% of its variance.
+
+    kind     per second  ms each  95% interval   cores      95% interval
+    invoice       0.500      120    120 to 120  0.0600  0.0600 to 0.0600
+    (idle)                                      0.0500  0.0500 to 0.0500
+    search         2.00     10.0  10.0 to 10.0  0.0200  0.0200 to 0.0200
+    """)
+  for start in [0s, 170s] {
+    alone = Recording { ..resumed_shop, edges: each_second(30, from: start) }
+    expect listed_after("the cost may be low: ", report_on(alone)) == ["invoice"]
+  }
 }
 
 fn coarse_line_of(request: Str, span: Span) -> Text {

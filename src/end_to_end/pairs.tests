@@ -3,7 +3,8 @@ import server/scenarios
 import ../main { expect_report }
 import ./recordings { Requests }
 import ./shops/pairs {
-  baskets, half_of_baskets, shop_with, slow_baskets, stock_checks, unrelated_times,
+  baskets, double_check_shop, half_of_baskets, shop_with, slow_baskets, stock_checks,
+  unrelated_times,
 }
 
 const basket_report = """
@@ -99,5 +100,22 @@ test "unrelated kinds with equal totals have their own costs" with scenarios {
     basket        1.00     40.0  40.0 to 40.0  0.0400  0.0400 to 0.0400
     stock         1.00     20.0  20.0 to 20.0  0.0200  0.0200 to 0.0200
     search        1.50     10.0  10.0 to 10.0  0.0150  0.0150 to 0.0150
+    """)
+}
+
+test "a mix that separates a pair still gets one figure if its range is within 5%" with scenarios {
+  expect_report(double_check_shop, "--mix basket=1.05", report: """
+    Windows: 40 sampled, 40 used, 0 excluded
+    Measured load: 0.160 cores. The requests explain 100.0% of its variance.
+
+    kind              per second  ms each  95% interval   cores      95% interval
+    basket + 2 stock        1.00     80.0  80.0 to 80.0  0.0800  0.0800 to 0.0800
+    (idle)                                               0.0500  0.0500 to 0.0500
+    search                  3.00     10.0  10.0 to 10.0  0.0300  0.0300 to 0.0300
+
+    * basket + 2 stock: these always come in this proportion, so the cost is for the whole set.
+
+    Proposed requests per second: basket 1.05, stock 2.00, search 3.00
+    Predicted load: 0.162 cores (95% interval 0.160 to 0.164)
     """)
 }

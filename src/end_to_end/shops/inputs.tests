@@ -51,3 +51,32 @@ pub const twice_recorded_shop = Recording {
     },
   ],
 }
+
+// Half a minute of light traffic.
+pub const brief_shop = Recording {
+  edges: each_second(30),
+  idle_ms: 50,
+  traffic: [
+    Requests {
+      text: "search",
+      length: 20ms,
+      cost: 10ms,
+      starts_ms: [
+        -1500, -300, 513, 612, 910, 1210, 1774, 2192, 2367, 3430, 3637, 4051, 5108, 5199, 5542,
+        5688, 5757, 5834, 6171, 6219, 6442, 6602, 6842, 7063, 7714, 8073, 8116, 9072, 9371, 9542,
+        10358, 11435, 11474, 11888, 12213, 12606, 13336, 14179, 14844, 15302, 15771, 18053, 18911,
+        19311, 19682, 19744, 20259, 20592, 22373, 22396, 23271, 23416, 23417, 24866, 25478, 25757,
+        26667, 26807, 27055, 27220, 27463, 28744, 30200, 31500,
+      ],
+    },
+    Requests {
+      text: "invoice",
+      length: 20ms,
+      cost: 120ms,
+      starts_ms: [
+        1493, 2263, 8844, 10575, 11352, 14160, 14402, 16413, 18816, 19421, 24301, 24866, 28587,
+        29201, 29889,
+      ],
+    },
+  ],
+}

@@ -174,3 +174,43 @@ pub const long_coarse_shop = Recording {
     },
   ],
 }
+
+// A helper comes and goes between samples 20 and 24.
+pub const helped_shop = Recording {
+  edges: each_second(52),
+  idle_ms: 50,
+  extra_ms: List.filled(21, 0) + [900],
+  lost_workers: [21],
+  traffic: [
+    Requests {
+      text: "search",
+      length: 20ms,
+      cost: 10ms,
+      starts_ms: [
+        -1500, -300, 199, 243, 482, 688, 1329, 1600, 1768, 1860, 2652, 4530, 4579, 4694, 5214, 5420,
+        5546, 5667, 5914, 6096, 6247, 6781, 7141, 7307, 7672, 8661, 8745, 9088, 9747, 9788, 10067,
+        10684, 10897, 11068, 11080, 11483, 12208, 12438, 12501, 12577, 12767, 12797, 12814, 12897,
+        13904, 14152, 15666, 16087, 16505, 16564, 16908, 17666, 17678, 18149, 18623, 19433, 19699,
+        19772, 19786, 20090, 20112, 20167, 20739, 21202, 21443, 21710, 21756, 21783, 22328, 23827,
+        23915, 24711, 24838, 26653, 27242, 27420, 27420, 27725, 28346, 28558, 28590, 28761, 28865,
+        29148, 29549, 30137, 30481, 30601, 30874, 31361, 31393, 31532, 32108, 32301, 32387, 32507,
+        32549, 32852, 33381, 33791, 34278, 34553, 34722, 34779, 34827, 34847, 35105, 35760, 35871,
+        35902, 35923, 36079, 36744, 37253, 37310, 37553, 38748, 39180, 39333, 39737, 40164, 40616,
+        40710, 40891, 41113, 41871, 42322, 42375, 42814, 43547, 43683, 43696, 43752, 43842, 43902,
+        44190, 44299, 44420, 44734, 44865, 45390, 45419, 45512, 45539, 46324, 46506, 46650, 46872,
+        47322, 47785, 48146, 48584, 48874, 48874, 50321, 50852, 50862, 51432, 52200, 53500,
+      ],
+    },
+    Requests {
+      text: "invoice",
+      length: 20ms,
+      cost: 80ms,
+      starts_ms: [
+        855, 2103, 2135, 4181, 4211, 4408, 7459, 10825, 11338, 11588, 12828, 13767, 14276, 15598,
+        15885, 17336, 17534, 18418, 18422, 24296, 24925, 25429, 27082, 28588, 28865, 30757, 31401,
+        31504, 32059, 33810, 35704, 36632, 36928, 37081, 39188, 39636, 40445, 41115, 42703, 48627,
+        49137, 49178, 49203, 50742, 51083, 51204, 51227, 51833,
+      ],
+    },
+  ],
+}

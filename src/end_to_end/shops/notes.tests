@@ -245,3 +245,68 @@ pub const whole_second_shop = Recording {
     },
   ],
 }
+
+// Two recordings of half a minute, with a long window between them. Invoices are slow.
+pub const resumed_shop = Recording {
+  edges: each_second(30) + each_second(30, from: 170s),
+  idle_ms: 50,
+  traffic: [
+    Requests {
+      text: "search",
+      length: 20ms,
+      cost: 10ms,
+      starts_ms: [
+        -1500, -300, 747, 1346, 1803, 3087, 3352, 3865, 4805, 5372, 5852, 6256, 7341, 7520, 7686,
+        8085, 8137, 8140, 8827, 9550, 9664, 9905, 11137, 11855, 11882, 12309, 14619, 15083, 15682,
+        16152, 16377, 16445, 16582, 16602, 16838, 17345, 19884, 20325, 20652, 20811, 20897, 21190,
+        21350, 21720, 21929, 22147, 23474, 23816, 24578, 24883, 26538, 27102, 27250, 27266, 27431,
+        27862, 28447, 29788, 30135, 30170, 31161, 32639, 32671, 32786, 32909, 34642, 34830, 35072,
+        35303, 35398, 35469, 35719, 36671, 36900, 37126, 37566, 37642, 37701, 37723, 39440, 39782,
+        39877, 40311, 40832, 41120, 41618, 42729, 43622, 43632, 43711, 43848, 44223, 44723, 44850,
+        45395, 45395, 47366, 47509, 48067, 48164, 49771, 50100, 50168, 50426, 50551, 51395, 51563,
+        51669, 53770, 54374, 54386, 55467, 55632, 56581, 57102, 57106, 57384, 57559, 57697, 58381,
+        58429, 59572, 59792, 59882, 60538, 60917, 61276, 63859, 67365, 68084, 68123, 68746, 69479,
+        70348, 70561, 70697, 70873, 72572, 73620, 73648, 74453, 74456, 75131, 75298, 75346, 75405,
+        75717, 75811, 76169, 77192, 77690, 77705, 79061, 79203, 79260, 79272, 80078, 80294, 80768,
+        81277, 81715, 81925, 82462, 82578, 86290, 86675, 87275, 87906, 88299, 88430, 88661, 89383,
+        91158, 91384, 91591, 91709, 91718, 91852, 91890, 91925, 92301, 92516, 92545, 92784, 93053,
+        93537, 93640, 93898, 95568, 95758, 96160, 96179, 96355, 96649, 96765, 98258, 98724, 98744,
+        99202, 99556, 101169, 101897, 101910, 102309, 102414, 102707, 103141, 103559, 103863,
+        104477, 104760, 105300, 106883, 107164, 108310, 108568, 108627, 108790, 109188, 109433,
+        110502, 110590, 110795, 111213, 111287, 111404, 111642, 111722, 112112, 112399, 112576,
+        112809, 113381, 113785, 114164, 114722, 115713, 116420, 116796, 116911, 117305, 118520,
+        120149, 120636, 121177, 121438, 121859, 121903, 122163, 123824, 124289, 124372, 124428,
+        124514, 125425, 125712, 126565, 127265, 127524, 127715, 127719, 127800, 127849, 128090,
+        128888, 129264, 129325, 129549, 129768, 129815, 129894, 130257, 131346, 132262, 133333,
+        133467, 134418, 134443, 134450, 135569, 136277, 136756, 136857, 139275, 139585, 140479,
+        140750, 140862, 143227, 144144, 144453, 144506, 144777, 144785, 144842, 145487, 146173,
+        146194, 146246, 148180, 148226, 148788, 148877, 149420, 149505, 149733, 152587, 153149,
+        153732, 153782, 154072, 154114, 156073, 156245, 156353, 156406, 156423, 156442, 157219,
+        157344, 158190, 158899, 159252, 159899, 161141, 161642, 162568, 163384, 165250, 165322,
+        165905, 166370, 167134, 167422, 167427, 168123, 169109, 169159, 169253, 169292, 169314,
+        170772, 170827, 171089, 171339, 172487, 173661, 173669, 175317, 175320, 175586, 175804,
+        176064, 176138, 176181, 176795, 177366, 177509, 177761, 178215, 179248, 179266, 179323,
+        180476, 180632, 181202, 181654, 181665, 181728, 181847, 183147, 183532, 183888, 184658,
+        185054, 185142, 185166, 188160, 188194, 188231, 188562, 188914, 189920, 190356, 190428,
+        190582, 190693, 191185, 191253, 192877, 193664, 194070, 195439, 195583, 196188, 196214,
+        196367, 196911, 197720, 199169, 199556, 199590, 200200, 201500,
+      ],
+    },
+    Requests {
+      text: "invoice",
+      length: 700ms,
+      cost: 120ms,
+      starts_ms: [
+        135, 2174, 3230, 4243, 7140, 10199, 13163, 14181, 14223, 15135, 17096, 24163, 26206, 27076,
+        29164, 32149, 40080, 40175, 42179, 43134, 44079, 46097, 48172, 49162, 49174, 50113, 51120,
+        54183, 60163, 60230, 63188, 63191, 63246, 65134, 70068, 70070, 72229, 76090, 78080, 81193,
+        82195, 86190, 88148, 90185, 93072, 95230, 97057, 97170, 101075, 102205, 102209, 105203,
+        106082, 108195, 114135, 114183, 115075, 120162, 121221, 122169, 123198, 124204, 125196,
+        128131, 130228, 133139, 134182, 140057, 140066, 140081, 141096, 145189, 146207, 149245,
+        152078, 155193, 155226, 160065, 161069, 161124, 166066, 166152, 170088, 170164, 170226,
+        171183, 173212, 176083, 176158, 181130, 182226, 183101, 183174, 184096, 186144, 188120,
+        188125, 191141, 196180, 198068,
+      ],
+    },
+  ],
+}

@@ -52,3 +52,51 @@ pub const unrelated_times: List<Int> = [
   61000, 61750, 65500, 68875, 69000, 69750, 70000, 70125, 70375, 72125, 72125, 72125, 72375, 74250,
   75000, 75500, 76250, 77875, 78250, 78500, 78625, 79875,
 ]
+
+// Each basket makes two stock checks at once.
+pub const double_check_shop = Recording {
+  edges: each_second(40),
+  idle_ms: 50,
+  traffic: [
+    Requests {
+      text: "search",
+      length: 20ms,
+      cost: 10ms,
+      starts_ms: [
+        -1500, -300, 199, 540, 630, 1078, 1260, 2734, 3154, 3273, 3517, 4112, 4262, 4832, 5220,
+        5275, 5326, 5762, 5792, 5904, 6282, 6422, 7447, 7555, 7574, 7919, 8757, 8888, 9134, 9154,
+        9599, 9699, 9756, 10162, 10578, 10675, 11204, 11494, 12118, 12539, 12875, 13501, 14062,
+        14254, 14595, 14677, 14724, 15457, 15887, 16248, 16338, 16405, 16540, 16580, 17533, 17773,
+        18182, 19137, 19712, 20398, 21138, 21205, 21259, 21665, 21796, 21808, 22073, 22423, 22658,
+        22798, 22840, 22868, 23221, 23674, 24286, 24734, 25113, 25156, 25458, 25524, 25558, 25807,
+        25811, 26218, 26417, 26597, 27613, 28341, 28344, 28461, 28877, 29120, 29413, 30175, 30251,
+        30545, 30689, 30699, 30763, 31481, 31527, 31643, 31901, 32387, 32682, 33355, 33420, 33554,
+        34077, 34847, 35334, 35451, 35636, 36376, 36747, 37236, 38124, 38402, 38422, 39076, 39435,
+        39910, 40200, 41500,
+      ],
+    },
+    Requests {
+      text: "basket",
+      length: 20ms,
+      cost: 40ms,
+      starts_ms: [
+        3124, 3569, 3683, 3896, 4627, 5494, 6610, 8346, 11155, 11765, 12431, 13088, 13558, 14097,
+        14695, 15133, 15142, 15863, 20204, 20526, 23356, 23646, 25100, 25716, 26121, 26197, 33556,
+        34146, 34170, 34487, 35484, 35885, 35929, 36176, 36357, 36365, 36649, 37113, 37514, 37634,
+      ],
+    },
+    Requests {
+      text: "stock",
+      length: 20ms,
+      cost: 20ms,
+      starts_ms: [
+        3124, 3124, 3569, 3569, 3683, 3683, 3896, 3896, 4627, 4627, 5494, 5494, 6610, 6610, 8346,
+        8346, 11155, 11155, 11765, 11765, 12431, 12431, 13088, 13088, 13558, 13558, 14097, 14097,
+        14695, 14695, 15133, 15133, 15142, 15142, 15863, 15863, 20204, 20204, 20526, 20526, 23356,
+        23356, 23646, 23646, 25100, 25100, 25716, 25716, 26121, 26121, 26197, 26197, 33556, 33556,
+        34146, 34146, 34170, 34170, 34487, 34487, 35484, 35484, 35885, 35885, 35929, 35929, 36176,
+        36176, 36357, 36357, 36365, 36365, 36649, 36649, 37113, 37113, 37514, 37514, 37634, 37634,
+      ],
+    },
+  ],
+}
