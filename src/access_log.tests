@@ -27,7 +27,7 @@ test "a request that isn't three words is malformed, and not damaged" {
   expect shown("$request", request) == "(malformed)"
 }
 
-test "so is one whose path is empty or unprintable, and it has no method" {
+test "a request whose path is empty or unprintable is malformed, and has no method" {
   uris: List<List<u8>> = [
     concat(["?a"]),
     concat(["/\u{1b}[2J"]),

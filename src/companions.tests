@@ -1,16 +1,13 @@
-import random { Rng }
-import ./fixtures { brief_kind }
+import random
+import ./fixtures { arrivals, observations_of, thinned }
 
+// With a run length, an excluded window comes after each run of that many.
 fn are_companions(a: [F64], b: [F64], run_length: Size? = none) -> Bool {
-  length = run_length else a.size
-  seconds = List.filled(a.size, 1.0)
-  seen = Observations {
-    seconds,
-    cpu_seconds: seconds,
-    kinds: [brief_kind("a", a), brief_kind("b", b)],
-    stretches: List.filled_by(a.size / length, run => {
+  var seen = observations_of([a, b])
+  if run_length is some(length) {
+    seen.stretches = List.filled_by(a.size / length, run => {
       Stretch { first: run * length, last: (run + 1) * length - 1 }
-    }),
+    })
   }
 
   companions = Companions(seen)
@@ -18,9 +15,10 @@ fn are_companions(a: [F64], b: [F64], run_length: Size? = none) -> Bool {
   companions.has(0, 1)
 }
 
-fn arrivals(seed: Int, window_count: Size) -> List<F64> {
-  var rng = random.new(seed)
-  List.filled_by(window_count, _ => F64(rng.between(5, 15)))
+// These are the same each time.
+fn shoppers(window_count: Size) -> List<F64> {
+  var rng = random.new(1)
+  arrivals(edit rng, 10.0, window_count)
 }
 
 fn delayed(counts: [F64]) -> List<F64> { [10.0] + counts[..counts.size - 1] }
@@ -28,30 +26,19 @@ fn delayed(counts: [F64]) -> List<F64> { [10.0] + counts[..counts.size - 1] }
 fn repeating(period: Int) -> List<F64> { List.filled_by(120, i => F64(3 + i % period)) }
 
 test "any fixed proportion will do" {
-  visits = arrivals(1, 120)
+  visits = shoppers(120)
   expect are_companions(visits.map(count => 2.0 * count), delayed(visits).map(count => 3.0 * count))
 }
 
 test "a few dropped lines don't part a pair, but one basket in five without a check does" {
   var rng = random.new(1)
-  baskets = arrivals(1, 120)
+  baskets = shoppers(120)
   expect are_companions(baskets, thinned(edit rng, delayed(baskets), 0.01))
   expect not are_companions(baskets, thinned(edit rng, delayed(baskets), 0.2))
 }
 
-fn thinned(edit rng: Rng, counts: [F64], loss: F64) -> List<F64> {
-  counts.map(count => {
-    var kept = 0.0
-    for _ in 0..count.to_int_clamped(0, 100) {
-      if not rng.chance(loss) { kept += 1.0 }
-    }
-
-    kept
-  })
-}
-
 test "a kind that also occurs by itself isn't a companion, even just once in a long recording" {
-  baskets = arrivals(1, 5000)
+  baskets = shoppers(5000)
   var checks = delayed(baskets)
   expect are_companions(baskets, checks)
   for window in 4900..4960 { checks[window] += 30.0 }
@@ -68,7 +55,7 @@ test "timers are companions only if one repeats the other" {
 
 test "steady kinds, and kinds that never start, are nobody's companions" {
   flat = List.filled(120, each(0.0, 3.0))
-  expect not are_companions(flat, flat) and not are_companions(flat, arrivals(1, 120))
+  expect not are_companions(flat, flat) and not are_companions(flat, shoppers(120))
 }
 
 test "single requests are companions only if they're close" {
@@ -82,7 +69,7 @@ fn single(at: Int) -> List<F64> {
 }
 
 test "totals start afresh after an excluded window" {
-  baskets = arrivals(1, 120)
+  baskets = shoppers(120)
   var checks = delayed(baskets)
   for window in 0..120 by 10 { checks[window] = F64(window % 70) }
   expect are_companions(baskets, checks, run_length: 10)
@@ -90,8 +77,8 @@ test "totals start afresh after an excluded window" {
 }
 
 test "it takes 20 windows, in stretches of three or more" {
-  expect are_companions(arrivals(1, 20), delayed(arrivals(1, 20)))
-  expect not are_companions(arrivals(1, 19), delayed(arrivals(1, 19)))
-  expect are_companions(arrivals(1, 120), delayed(arrivals(1, 120)), run_length: 3)
-  expect not are_companions(arrivals(1, 120), delayed(arrivals(1, 120)), run_length: 2)
+  expect are_companions(shoppers(20), delayed(shoppers(20)))
+  expect not are_companions(shoppers(19), delayed(shoppers(19)))
+  expect are_companions(shoppers(120), delayed(shoppers(120)), run_length: 3)
+  expect not are_companions(shoppers(120), delayed(shoppers(120)), run_length: 2)
 }

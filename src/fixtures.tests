@@ -1,5 +1,5 @@
 // Helpers that several modules' tests share.
-import random
+import random { Rng }
 import ./kind_rules { Rules }
 import ./observations { Kind, Observations, SoftCount, Stretch }
 import ./request_log { RequestLog }
@@ -59,24 +59,49 @@ pub fn traffic(seed: Int) -> List<F64> {
 
 pub fn sum_of_traffic(a: [F64], b: [F64]) -> List<F64> { List.filled_by(a.size, i => a[i] + b[i]) }
 
-// A kind whose requests are each within one window.
-pub fn brief_kind(name: Str, counts: [F64]) -> Kind {
+// Counts that vary about as much as random arrivals do.
+pub fn arrivals(edit rng: Rng, rate: F64, window_count: Size = 100) -> List<F64> {
+  List.filled_by(window_count, _ => max(rate + rate.sqrt() * rng.normal(), 0.0).round())
+}
+
+// Drops each request with this chance.
+pub fn thinned(edit rng: Rng, counts: [F64], loss: F64) -> List<F64> {
+  counts.map(count => {
+    var kept = 0.0
+    for _ in 0..count.to_int_clamped(0, 100) {
+      if not rng.chance(loss) { kept += 1.0 }
+    }
+
+    kept
+  })
+}
+
+// Kinds whose requests are each within one window of a second, on a server that does no work. With
+// no kinds, there are as many windows as `traffic` has.
+pub fn observations_of(counts_by_kind: [List<F64>]) -> Observations {
+  window_count = counts_by_kind.first()?.size else 40
+  Observations {
+    seconds: List.filled(window_count, 1.0),
+    cpu_seconds: List.filled(window_count, 0.0),
+    kinds: counts_by_kind.map(counts => brief_kind(counts)),
+    stretches: [Stretch { first: 0, last: window_count - 1 }],
+  }
+}
+
+fn brief_kind(counts: [F64]) -> Kind {
   starts = counts.map(count => u32(count.to_int() else panic("a count is finite")))
   soft_starts = counts.map(count => SoftCount { amount: F32(count) })
-  Kind { name, counts, starts, soft_starts, mean_seconds: 0.01 }
+  Kind { name: "", counts, starts, soft_starts, mean_seconds: 0.01 }
 }
 
 // A server that idles at 0.05 cores. Each kind has a name, a cost in seconds and its counts.
 pub fn exact_server(kinds: [(Str, F64, List<F64>)]) -> Observations {
-  var cpu_seconds = List.filled(40, 0.05)
-  for (_, cost, counts) in kinds {
-    for i, count in counts { cpu_seconds[i] += cost * count }
+  var seen = observations_of(kinds.map(((_, _, counts)) => counts))
+  seen.cpu_seconds = List.filled(40, 0.05)
+  for kind, (name, cost, counts) in kinds {
+    seen.kinds[kind].name = name
+    for i, count in counts { seen.cpu_seconds[i] += cost * count }
   }
 
-  Observations {
-    seconds: List.filled(40, 1.0),
-    cpu_seconds,
-    kinds: kinds.map(((name, _, counts)) => brief_kind(name, counts)),
-    stretches: [Stretch { first: 0, last: 39 }],
-  }
+  seen
 }

@@ -1,29 +1,21 @@
 import random { Rng }
-import ./fixtures { brief_kind, idle_timeline }
+import ./fixtures { arrivals, idle_timeline, observations_of }
 import ./request_log { RequestLog }
 import ./scenes { Shape, draw_companions, draw_scene }
 
 const window_count = 60
 
 fn groups_of(counts_by_kind: [List<F64>]) -> Groups {
-  seconds = List.filled(counts_by_kind[0].size, 1.0)
-  kinds = counts_by_kind.map(counts => brief_kind("", counts))
-  stretches = [observations.Stretch { first: 0, last: seconds.size - 1 }]
-  seen = Observations { seconds, cpu_seconds: seconds, kinds, stretches }
+  seen = observations_of(counts_by_kind)
   Groups(seen, sums.find(seen))
-}
-
-// Counts that vary about as much as random arrivals do.
-fn arrivals(edit rng: Rng, rate: F64) -> List<F64> {
-  List.filled_by(window_count, _ => max(rate + rate.sqrt() * rng.normal(), 0.0).round())
 }
 
 // Groups a kind, an unrelated one and a multiple of the first, in light to heavy traffic.
 fn groups_at_each_rate(seed: Int) -> List<Groups> {
   var rng = random.new(seed)
   [0.5, 20.0, 100_000.0].map(rate => {
-    baskets = arrivals(edit rng, rate)
-    groups_of([baskets, arrivals(edit rng, rate), baskets.map(count => 3.0 * count)])
+    baskets = arrivals(edit rng, rate, window_count)
+    groups_of([baskets, arrivals(edit rng, rate, window_count), baskets.map(count => 3.0 * count)])
   })
 }
 
@@ -45,7 +37,7 @@ test "an unrelated kind is kept apart, but for one coincidence in 15,000 draws" 
 
 test "a pair is grouped though a window's edge sometimes splits it" {
   var rng = random.new(1)
-  baskets = arrivals(edit rng, 4.0).map(count => count + 1.0)
+  baskets = arrivals(edit rng, 4.0, window_count).map(count => count + 1.0)
   var checks = copy baskets
   for window in [5, 25, 40] {
     checks[window] -= 1.0
@@ -85,20 +77,25 @@ test "a long request is grouped with the companions that are spread along it" {
 
 test "kinds that only share a rush hour are kept apart" {
   var rng = random.new(1)
-  rush = List.filled_by(2, _ => arrivals(edit rng, 50.0)[..30] + arrivals(edit rng, 900.0)[30..])
+  rush = List.filled_by(
+    2,
+    _ => arrivals(edit rng, 50.0, window_count)[..30]
+      + arrivals(edit rng, 900.0, window_count)[30..],
+  )
   expect groups_of(rush).varying == [[0], [1]]
 }
 
 test "a regular health check goes with the baseline, and not with a busy kind" {
   var rng = random.new(1)
-  expect groups_of([List.filled(window_count, 1.0), arrivals(edit rng, 5000.0)])
+  expect groups_of([List.filled(window_count, 1.0), arrivals(edit rng, 5000.0, window_count)])
     == Groups { steady: [0], varying: [[1]] }
 }
 
 test "a sliver of one request is in proportion to nothing" {
   var rng = random.new(1), sliver = List.filled(window_count, 0.0)
   sliver[0] = 0.01
-  expect groups_of([sliver, arrivals(edit rng, 50.0)]) == Groups { steady: [], varying: [[0], [1]] }
+  expect groups_of([sliver, arrivals(edit rng, 50.0, window_count)])
+    == Groups { steady: [], varying: [[0], [1]] }
 }
 
 test "a later kind joins two sets that weren't linked to each other" {

@@ -310,7 +310,7 @@ test "long windows neither make nor hide a timer, a pair or a sum" {
     == ["advert", "basket search signin", "health", "image page", "invoice"]
 }
 
-test "nor do they hide a timer's part in a sum" {
+test "long windows don't hide a timer's part in a sum" {
   set_time_limit(120s)
   var (scene, rng) = each_split_scene()
   searches = scene.draw_starts(edit rng)

@@ -40,7 +40,7 @@ test "kinds from outside the recording don't call for more windows" {
   expect seen.kinds.size == 1 and seen.unmeasured == ["export", "refund"]
 }
 
-test "nor do kinds that are only in an excluded window" {
+test "kinds that are only in an excluded window don't call for more windows" {
   var timeline = idle_timeline(8)
   timeline.exclude_all([span(4s, 5s)], :worker_disappeared)
   seen = Observations(timeline, log_of("search 1 2\nprobe 4.5 4.6"))

@@ -145,46 +145,72 @@ test "even with noise, a prediction is the reported baseline plus each cost time
   expect prediction.load.high > prediction.load.value
 }
 
-// Each search makes one sign-in check, and each basket `per_basket`. Every request does its work
-// as it starts, and then waits.
-fn draw_waiting_server(seed: Int, basket_rate: F64, per_basket: Size) -> Model {
+// Each search makes one sign-in check. If they're logged as two kinds, so does each basket.
+type Checks = one_kind(per_basket: Size) | two_kinds(cookies_per_token: Size)
+
+// Every request does its work as it starts, and then waits.
+fn draw_waiting_server(seed: Int, basket_rate: F64, checks: Checks) -> Model {
   var rng = random.new(seed)
   scene = draw_scene(edit rng, :level, 1.0)
   searches = scene.times(10.0).draw_starts(edit rng)
   baskets = scene.times(basket_rate).draw_starts(edit rng)
-  checks = draw_checks(edit rng, searches) + draw_checks(edit rng, baskets, per_basket)
-  var seen =
-    scene.observe(edit rng, [("basket", baskets), ("search", searches), ("signin", checks)])
+  kinds: List<(Str, List<Duration>)> = match checks {
+    :one_kind(per_basket) => {
+      signins = draw_checks(edit rng, searches) + draw_checks(edit rng, baskets, per_basket)
+      [("basket", baskets), ("search", searches), ("signin", signins)]
+    }
+    :two_kinds(cookies_per_token) => {
+      by_kind = divide(edit rng, draw_checks(edit rng, searches + baskets), [cookies_per_token, 1])
+      [("basket", baskets), ("cookie", by_kind[0]), ("search", searches), ("token", by_kind[1])]
+    }
+  }
+
+  var seen = scene.observe(edit rng, kinds)
   seen.cpu_seconds = List.filled_by(seen.seconds.size, window => {
-    starts = seen.kinds.map(kind => F64(kind.starts[window]))
-    true_load(basket: starts[0], search: starts[1], signin: starts[2])
+    true_load(Map.of(seen.kinds, kind => (kind.name, Rate(F64(kind.starts[window])))))
   })
 
   Model(seen)
 }
 
-fn true_load(basket: F64, search: F64, signin: F64) -> F64 {
-  0.05 + 0.03 * basket + 0.02 * search + 0.001 * signin
+table true_cost(kind: Str) -> F64 {
+  "basket" => 0.03
+  "search" => 0.02
+  else     => 0.001
+}
+
+fn true_load(mix: Mix) -> F64 {
+  0.05 + math.sum(mix.map((kind, rate) => true_cost(kind) * rate))
+}
+
+// The interval has to come within a tenth of the true load.
+fn expect_prediction(model: Model, rates: [(Text, Rate)], is_range: Bool) {
+  mix: Mix = Map.of_pairs(rates)
+  prediction = predict(model, mix)
+  truth = true_load(mix)
+  expect prediction.splits_a_group == is_range
+  expect prediction.load.low <= 1.1 * truth and prediction.load.high >= 0.9 * truth
 }
 
 test "if requests work and then wait, only a mix that keeps their sum gets one figure" {
   set_time_limit(120s)
   per_basket = each(1, 2)
-  model = draw_waiting_server(seed: each(0..8), basket_rate: each(5.0, 0.4), per_basket: per_basket)
+  model = draw_waiting_server(
+    seed: each(0..8),
+    basket_rate: each(5.0, 0.4),
+    checks: :one_kind(per_basket),
+  )
   for (basket, search) in [(5.0, 20.0), (5.0, 5.0), (0.0, 10.0)] {
     for checks_kept in [1.0, 0.0, 0.9, 2.0] {
       signin = checks_kept * (search + F64(per_basket) * basket)
       mix: List<(Text, Rate)> = [("basket", basket), ("search", search), ("signin", signin)]
-      prediction = predict(model, Map.of_pairs(mix))
-      truth = true_load(basket, search, signin)
-      expect prediction.splits_a_group == (checks_kept != 1.0)
-      expect prediction.load.low <= 1.1 * truth and prediction.load.high >= 0.9 * truth
+      expect_prediction(model, mix, is_range: checks_kept != 1.0)
     }
   }
 }
 
 test "a mix keeps a sum to within a hundredth, and may leave a part at its measured rate" {
-  model = draw_waiting_server(seed: each(0..4), basket_rate: 5.0, per_basket: 1)
+  model = draw_waiting_server(seed: each(0..4), basket_rate: 5.0, checks: :one_kind(1))
   basket = predict(model, Mix()).rates.first_where(kind => kind.name == "basket")?.per_second
     else panic("baskets were measured")
   factor = each(0.98, 0.992, 1.008, 1.02)
@@ -194,25 +220,8 @@ test "a mix keeps a sum to within a hundredth, and may leave a part at its measu
 
 test "with two kinds of check, a mix gets one figure just if it keeps their total" {
   set_time_limit(120s)
-  var rng = random.new(each(0..6))
-  (basket_rate, cookie_weight) = each((5.0, 1), (0.4, 1), (5.0, 30), (0.2, 50))
-  scene = draw_scene(edit rng, :level, 1.0)
-  searches = scene.times(10.0).draw_starts(edit rng)
-  baskets = scene.times(basket_rate).draw_starts(edit rng)
-  checks = divide(edit rng, draw_checks(edit rng, searches + baskets), [cookie_weight, 1])
-  var seen = scene.observe(edit rng, [
-    ("basket", baskets),
-    ("cookie", checks[0]),
-    ("search", searches),
-    ("token", checks[1]),
-  ])
-
-  seen.cpu_seconds = List.filled_by(seen.seconds.size, window => {
-    starts = seen.kinds.map(kind => F64(kind.starts[window]))
-    true_load(basket: starts[0], search: starts[2], signin: starts[1] + starts[3])
-  })
-
-  model = Model(seen)
+  (basket_rate, cookies_per_token) = each((5.0, 1), (0.4, 1), (5.0, 30), (0.2, 50))
+  model = draw_waiting_server(each(0..6), basket_rate, :two_kinds(cookies_per_token))
   for (basket, search) in [(basket_rate, 20.0), (2.0 * basket_rate, 5.0)] {
     for checks_kept in [1.0, 1.008, 0.0, 0.9, 2.0] {
       signin = checks_kept * (search + basket)
@@ -222,10 +231,7 @@ test "with two kinds of check, a mix gets one figure just if it keeps their tota
         ("cookie", 0.8 * signin),
         ("token", 0.2 * signin),
       ]
-      prediction = predict(model, Map.of_pairs(mix))
-      truth = true_load(basket, search, signin)
-      expect prediction.splits_a_group == ((checks_kept - 1.0).abs() > 0.01)
-      expect prediction.load.low <= 1.1 * truth and prediction.load.high >= 0.9 * truth
+      expect_prediction(model, mix, is_range: (checks_kept - 1.0).abs() > 0.01)
     }
   }
 }

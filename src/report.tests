@@ -46,7 +46,9 @@ test "warns of a log that's in whole seconds" {
   expect warns_of_whole_seconds("search 1 1\ninvoice 2 3", first_sample: 800ms, window: 1s)
 }
 
-test "that warning comes just when its rule says, wherever the samples fall" (seed: u32) {
+test "the warning on whole seconds comes just when its rule says, wherever the samples fall" (
+  seed: u32,
+) {
   var rng = random.new(seed), log = "", during = List<(Duration, Duration)>()
   lengths = List.filled_by(1 + rng.below(6), _ => [1s, 19.5s - 1us, 19.5s, 1h][rng.below(4)])
   first = 10s + [0s, 2ms, 500ms, 990ms][rng.below(4)]

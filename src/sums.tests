@@ -1,20 +1,11 @@
 import random { Rng }
-import ./fixtures { brief_kind, sample, sum_of_traffic }
-import ./observations { Stretch }
+import ./fixtures { arrivals, observations_of, sample, sum_of_traffic, thinned }
 import ./scenes { Scene, Shape, divide, draw_scene }
 import ./windows { Timeline }
 
-fn sums_of(counts_by_kind: [List<F64>]) -> List<Sum> {
-  seconds = List.filled(counts_by_kind[0].size, 1.0)
-  kinds = counts_by_kind.map(counts => brief_kind("", counts))
-  stretches = [Stretch { first: 0, last: seconds.size - 1 }]
-  find(Observations { seconds, cpu_seconds: seconds, kinds, stretches })
-}
+fn sums_of(counts_by_kind: [List<F64>]) -> List<Sum> { find(observations_of(counts_by_kind)) }
 
-// Counts that vary about as much as random arrivals do.
-fn arrivals(edit rng: Rng, rate: F64, window_count: Size = 100) -> List<F64> {
-  List.filled_by(window_count, _ => max(rate + rate.sqrt() * rng.normal(), 0.0).round())
-}
+fn once(kind: Int) -> Part { Part { kind, multiple: 1.0 } }
 
 fn sum_of_first_two(whole: Int, first: F64 = 1.0, second: F64 = 1.0) -> Sum {
   Sum {
@@ -41,14 +32,7 @@ test "a few dropped lines don't hide a sum, but a tenth of the checks missing do
   baskets = arrivals(edit rng, 5.0)
   searches = arrivals(edit rng, 10.0)
   loss = each(0.01, 0.1)
-  checks = sum_of_traffic(baskets, searches).map(count => {
-    math.sum(List.filled_by(count.to_int_clamped(0, 100), _ => if rng.chance(loss) {
-      0.0
-    } else {
-      1.0
-    }))
-  })
-
+  checks = thinned(edit rng, sum_of_traffic(baskets, searches), loss)
   expect sums_of([baskets, searches, checks])
     == if loss < 0.05 { [sum_of_first_two(2)] } else { [] }
 }
@@ -129,7 +113,7 @@ test "a long last window doesn't make a busy kind a multiple of a timer" {
   expect find(scene.observe(edit rng, [("health", health_checks), ("search", searches)])) == []
 }
 
-test "nor does it hide a timer's part in a sum" {
+test "a long last window doesn't hide a timer's part in a sum" {
   var rng = random.new(each(0..10))
   scene = joined_scene(edit rng, 2.0)
   baskets = scene.times(0.5).draw_starts(edit rng)
@@ -158,8 +142,6 @@ test "a delay doesn't hide a sum whose checks are the rarer kinds" {
   expect find(seen) == [Sum { ..sum_of_first_two(3), wholes: [once(3), once(2)] }]
 }
 
-fn once(kind: Int) -> Part { Part { kind, multiple: 1.0 } }
-
 // Returns the counts of two kinds that share these at random.
 fn halves(edit rng: Rng, counts: [F64]) -> List<List<F64>> {
   first = counts.map(
@@ -168,7 +150,7 @@ fn halves(edit rng: Rng, counts: [F64]) -> List<List<F64>> {
   [first, List.filled_by(counts.size, i => counts[i] - first[i])]
 }
 
-test "a timer may add to the parts too" {
+test "a timer may add to either side of a sum" {
   var rng = random.new(1)
   baskets = arrivals(edit rng, 10.0)
   searches = arrivals(edit rng, 50.0)

@@ -129,7 +129,7 @@ test "a worker that comes and goes inside a joined window excludes it" {
   expect Timeline.joined(taken, 3).readings == [lost, idle]
 }
 
-test "so does a counter that goes backward and recovers" {
+test "a counter that goes backward and recovers inside a joined window excludes it" {
   taken = List.filled_by(7, i => sample(1s * i, [worker(1, if i == 4 { 0s } else { 5s })]))
   expect Timeline.joined(taken, 3).readings == [idle, :excluded(:counters_jumped)]
 }
@@ -150,7 +150,7 @@ fn joined_with_clock(errors_ms: [Int]) -> List<Reading> {
   Timeline.joined(taken, 3).readings
 }
 
-test "so does a clock that's set and put back, or set by too much in small steps" {
+test "a joined window is excluded if its clock is set and put back, or by too much in small steps" {
   expect joined_with_clock([0, 200, 0, 0, 0, 0, 0]) == [misdated, idle]
   expect joined_with_clock([0, 30, 60, 60, 60, 90, 90]) == [misdated, idle]
 }
