@@ -24,7 +24,7 @@ pub data Groups {
 }
 
 data Pattern {
-  fractions: List<F64>,  // How much of the kind's total is in each window, weighted.
+  fractions: List<F64>,  // How much of the kind's total is in each window, with equal say.
   variation: F64,        // The mismatch between that and a perfectly steady rate.
   chance: F64,           // The mismatch that arriving at random would cause.
   size: F64,             // Its mismatch with no requests at all, once long windows are shrunk.
@@ -115,7 +115,7 @@ pub fn Groups.new(seen: Observations, known_sums: [Sum]) -> Groups {
   groups
 }
 
-pub fn as_fractions(amounts: [F64]) -> List<F64> {
+fn as_fractions(amounts: [F64]) -> List<F64> {
   total = math.sum(amounts)
   amounts.map(amount => amount / total)
 }
@@ -126,11 +126,11 @@ fn patterns_of(seen: Observations) -> List<Pattern> {
   median = seen.median_seconds()
   for window in seen.long_windows { scales[window] = median / seen.seconds[window] }
 
-  steady = weighted(as_fractions(seen.seconds), scales)
+  steady = with_equal_say(as_fractions(seen.seconds), scales)
   window_seconds = math.dot(seen.seconds, scales) / F64(scales.size)
   seen.kinds.map(kind => {
     plain = as_fractions(kind.counts)
-    fractions = weighted(plain, scales)
+    fractions = with_equal_say(plain, scales)
 
     // Spreading a request over several windows smooths away some of its randomness.
     windows_spanned = 1.0 + kind.mean_seconds / window_seconds
@@ -144,7 +144,7 @@ fn patterns_of(seen: Observations) -> List<Pattern> {
 }
 
 // Variance grows with a window's length, so this leaves a long one as much say as any other.
-fn weighted(fractions: [F64], scales: [F64]) -> List<F64> {
+fn with_equal_say(fractions: [F64], scales: [F64]) -> List<F64> {
   List.filled_by(fractions.size, i => fractions[i] * scales[i].sqrt())
 }
 

@@ -5,7 +5,6 @@
 // would suppose that its kinds share the load equally. They're only nearly in proportion, so the
 // error in that would be put down to any other kind that makes up the difference.
 import math
-import ./groups { as_fractions }
 import ./observations { Observations }
 import ./regression { Estimate, Regression }
 
@@ -23,7 +22,10 @@ pub fn Loads.new(terms: [List<Int>], seen: Observations) -> Loads {
     }
   }
 
-  Loads { regression: Regression(columns, weighted(seen.cpu_seconds, seen)), term_of_column }
+  Loads {
+    regression: Regression(columns, damped_by_length(seen.cpu_seconds, seen)),
+    term_of_column,
+  }
 }
 
 // Says whether the data fix the total load, if each term is scaled by its factor.
@@ -46,13 +48,14 @@ pub fn Loads.explained_fraction(self, seen: Observations) -> F64 {
   if unexplained < variation { 1.0 - unexplained / variation } else { 0.0 }
 }
 
-// Returns how many seconds' worth of the average amount each window had, weighted.
+// Returns how many seconds' worth of the average amount each window had, damped by its length.
 fn column_of(amounts: [F64], seen: Observations) -> List<F64> {
   total_seconds = seen.total_seconds()
-  weighted(as_fractions(amounts).map(fraction => total_seconds * fraction), seen)
+  total = math.sum(amounts)
+  damped_by_length(amounts.map(amount => total_seconds * (amount / total)), seen)
 }
 
 // Noise grows with a window's length. Without this, one late sample would dominate the fit.
-fn weighted(amounts: [F64], seen: Observations) -> List<F64> {
+fn damped_by_length(amounts: [F64], seen: Observations) -> List<F64> {
   List.filled_by(amounts.size, i => amounts[i] / seen.seconds[i].sqrt())
 }

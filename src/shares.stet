@@ -68,6 +68,7 @@ pub fn share_during(span: Span, request: Span) -> Int {
 
 // The part of a request that ran in a window.
 pub spec fn share_in(window: Span, request: Span) -> Int {
+  // No share is negative, and none goes to a window that the request didn't reach.
   claim result >= 0
   claim if not touches(request, window) { result == 0 }
 
@@ -96,12 +97,4 @@ spec fn share_in_first(window_count: Int, request: Span, timeline: Timeline) -> 
   if window_count == 0 { return 0 }
   share_in_first(window_count - 1, request, timeline)
     + share_in(timeline.window(window_count - 1), request)
-}
-
-// No share is negative, and none goes to a window that the request didn't reach.
-pub proof fn shares_stay_within_the_request(window: Span, request: Span) {
-  claim share_before(window.end, request) >= share_before(window.start, request)
-  claim if window.end <= request.start or request.end < window.start {
-    share_before(window.end, request) == share_before(window.start, request)
-  }
 }

@@ -204,15 +204,17 @@ fn Search.new(kinds: [Int], soft_seconds: [F64], seen: Observations) -> Search {
   point_count = min(3 * kinds.size + spare_points, seen.seconds.size)
   starts = kinds.map(kind => pooled_starts(seen.kinds[kind], point_count))
   traffic = List.filled_by(point_count, i => math.sum_of(starts, column => column[i]))
-  columns = (starts + [pooled(soft_seconds, point_count)]).map(column => weighted(column, traffic))
-  slopes = kinds.map(kind => weighted(pooled_slopes(seen.kinds[kind], point_count), traffic))
+  columns =
+    (starts + [pooled(soft_seconds, point_count)]).map(column => damped_by_traffic(column, traffic))
+  slopes =
+    kinds.map(kind => damped_by_traffic(pooled_slopes(seen.kinds[kind], point_count), traffic))
   gram = dot_products(columns)
   factor = Cholesky(gram, [kinds.size])
   Search { kinds, uncertainties: List.filled(gram.size, 0.0), columns, slopes, gram, factor }
 }
 
 // Busier points are noisier, so they get less say.
-fn weighted(column: [F64], traffic: [F64]) -> List<F64> {
+fn damped_by_traffic(column: [F64], traffic: [F64]) -> List<F64> {
   List.filled_by(column.size, i => column[i] / (1.0 + traffic[i]).sqrt())
 }
 
