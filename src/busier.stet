@@ -2,7 +2,7 @@
 // ones. This is kept apart from the observations, so that the fit sees nothing of those windows.
 import ./request_log { RequestLog }
 import ./shares { one_request, share_during }
-import ./spans { Span }
+import ./used_time { UsedTime }
 import ./windows { Timeline }
 
 // The rate over the whole recording has to exceed the measured one by more than both of these.
@@ -15,22 +15,16 @@ data Totals { whole: Int = 0, used: Int = 0 }
 // Returns each such kind's requests a second over the whole recording.
 pub fn overall_rates(timeline: Timeline, log: RequestLog) -> Map<Text, F64> {
   recording = timeline.span()
-  used = used_spans(timeline)
+  used = UsedTime(timeline)
   names = log.kind_names()
   var by_kind = List.filled(names.size, Totals {})
   for request in log.requests {
     kind = request.kind else continue
     by_kind[kind].whole += share_during(recording, request.span)
-    for span in used[used.partition_point(earlier => earlier.end <= request.span.start)..] {
-      if span.start > request.span.end { break }
-      by_kind[kind].used += share_during(span, request.span)
-    }
+    by_kind[kind].used += used.share_of(request.span)
   }
 
-  micros = Totals {
-    whole: recording.length().micros(),
-    used: used.sum(span => span.length().micros()),
-  }
+  micros = Totals { whole: recording.length().micros(), used: used.micros() }
 
   var rates = Map<Text, F64>()
   for kind, totals in by_kind {
@@ -48,20 +42,4 @@ fn is_busier(requests: Totals, micros: Totals) -> Bool {
   excess = i128(requests.whole) * i128(micros.used) - measured
   excess > measured * min_excess_percent / 100
     and excess > i128(micros.used) * min_excess_requests * one_request
-}
-
-// Used windows that are neighbors make one span.
-fn used_spans(timeline: Timeline) -> List<Span> {
-  var used = List<Span>()
-  for index, reading in timeline.readings {
-    if reading is :excluded(_) { continue }
-    window = timeline.window(index)
-    if used.last()?.end == window.start {
-      used[used.size - 1].end = window.end
-    } else {
-      used.push(window)
-    }
-  }
-
-  used
 }

@@ -2,8 +2,9 @@
 // nothing else.
 import math
 import ./request_log { Request, RequestLog }
-import ./shares { Tally, one_request, share_in, touches }
+import ./shares { Tally, one_request, share_in }
 import ./spans { Span }
+import ./used_time { UsedTime }
 import ./windows { Timeline }
 
 // With no more windows than costs, any data fit perfectly. The rest show how uncertain that is.
@@ -154,8 +155,8 @@ pub fn Observations.new(timeline: Timeline, log: RequestLog) -> Observations {
   }
 
   seen.stretches = stretches_of(used)
-  used_times = times_of(seen.stretches, timeline, used)
-  by_kind = requests_by_kind(log, used_times)
+  covered = UsedTime(timeline)
+  by_kind = requests_by_kind(log, covered)
   proof pigeonhole_in_range(by_kind.keys(), kind => kind, 0, log.kind_names().size)
   needed = by_kind.size + 1 + spare_windows
   if used.size < needed {
@@ -175,7 +176,7 @@ pub fn Observations.new(timeline: Timeline, log: RequestLog) -> Observations {
     }
 
     requests = by_kind.get(number) else []
-    proof unused_requests_add_nothing(requests, number, log, timeline, used_times)
+    proof unused_requests_add_nothing(requests, number, log, timeline, covered)
     if measure(name, requests, timeline, used, ordinary, half_window) is some(kind) {
       seen.kinds.push(kind)
     } else {
@@ -186,28 +187,6 @@ pub fn Observations.new(timeline: Timeline, log: RequestLog) -> Observations {
   seen.kinds.sort_by(kind => kind.name[..])
   seen.unmeasured.sort()
   seen
-}
-
-fn times_of(stretches: [Stretch], timeline: Timeline, used: [Int]) -> List<Span> {
-  proved require used == timeline.used_windows(), are_stretches_of(stretches, used)
-  claim are_in_order(result), cover_used_windows(result, timeline)
-
-  prove every n in 0..stretches.size {
-    every i in 0..stretches[n].last + 1 {
-      any stretch in stretches { stretch.first <= i <= stretch.last }
-    }
-  }
-
-  prove every i in 0..used.size {
-    any stretch in stretches {
-      stretch.first <= i <= stretch.last and used[stretch.first] <= used[i] <= used[stretch.last]
-    }
-  }
-
-  stretches.map(stretch => Span {
-    start: timeline.window(used[stretch.first]).start,
-    end: timeline.window(used[stretch.last]).end,
-  })
 }
 
 fn stretches_of(used: [Int]) -> List<Stretch> {
@@ -227,33 +206,24 @@ fn stretches_of(used: [Int]) -> List<Stretch> {
   stretches
 }
 
-// Leaves out the requests that have no kind, or reach none of the spans.
-fn requests_by_kind(log: RequestLog, spans: [Span]) -> Map<Int, List<Request>> {
-  proved require are_in_order(spans)
+// Leaves out the requests that have no kind, or reach no used window.
+fn requests_by_kind(log: RequestLog, used: UsedTime) -> Map<Int, List<Request>> {
   claim every kind, _ in result {
     any request in log.requests { request.kind == kind }
   }
 
   claim every kind: Int {
     (result.get(kind) else [])
-      == log.requests.filter(request => request.kind == kind and touches_any(request.span, spans))
+      == log.requests.filter(request => request.kind == kind and used.touches(request.span))
   }
 
   var by_kind = Map<Int, List<Request>>()
   for request in log.requests {
     kind = request.kind else continue
-    if reaches(request.span, spans) { by_kind.get_or_insert(kind, []).push(request) }
+    if used.is_reached_by(request.span) { by_kind.get_or_insert(kind, []).push(request) }
   }
 
   by_kind
-}
-
-// Says whether any share of the request is in one of the spans, which are in order.
-fn reaches(request: Span, spans: [Span]) -> Bool {
-  claim if are_in_order(spans) { result == touches_any(request, spans) }
-
-  next = spans.get(spans.partition_point(span => span.end <= request.start)) else return false
-  next.start <= request.start or next.start < request.end
 }
 
 // Returns none if no used window has a share of the requests.
@@ -403,34 +373,16 @@ spec fn is_measured_from(kind: Kind, log: RequestLog, timeline: Timeline) -> Boo
   }
 }
 
-spec fn are_in_order(spans: [Span]) -> Bool {
-  every j in 0..spans.size {
-    every i in 0..j { spans[i].end <= spans[j].start }
-  }
-}
-
-spec fn touches_any(request: Span, spans: [Span]) -> Bool {
-  any span in spans { touches(request, span) }
-}
-
-spec fn cover_used_windows(spans: [Span], timeline: Timeline) -> Bool {
-  every window in timeline.used_windows() {
-    any span in spans {
-      span.start <= timeline.edges[window] and timeline.edges[window + 1] <= span.end
-    }
-  }
-}
-
 proof fn unused_requests_add_nothing(
   kept: [Request],
   kind: Int,
   log: RequestLog,
   timeline: Timeline,
-  spans: [Span],
+  used: UsedTime,
 ) {
-  require cover_used_windows(spans, timeline)
+  require used.covers_used_windows(timeline)
   require kept
-    == log.requests.filter(request => request.kind == kind and touches_any(request.span, spans))
+    == log.requests.filter(request => request.kind == kind and used.touches(request.span))
 
   claim every window in timeline.used_windows() {
     total_share(timeline.window(window), kept)
