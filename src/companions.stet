@@ -5,7 +5,8 @@
 // totals, where a delay cancels out and any other difference builds up. It counts requests by
 // their starts, so their lengths don't matter.
 import math
-import ./observations { Kind, Observations, Stretch }
+import ./observations { Kind, Observations }
+import ./stretches { Stretch }
 
 // Totals start afresh after this many windows, so that one lost line can't part them for good.
 const stretch_windows = 20
@@ -40,7 +41,7 @@ data Trial { stretches: List<Stretch>, start_count: Int }
 
 pub fn Companions.new(seen: Observations) -> Companions {
   // It takes three windows to see whether a difference lasts.
-  stretches = seen.ordinary_stretches().filter(stretch => stretch.size() >= 3).flat_map(shortened)
+  stretches = seen.stretches.filter(stretch => stretch.size() >= 3).flat_map(shortened)
   window_count = stretches.sum(stretch => stretch.size())
   trials = seen.kinds.map(kind => trial_of(kind, stretches))
   Companions { seen, stretches, window_count, trials }

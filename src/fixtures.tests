@@ -1,10 +1,11 @@
 // Helpers that several modules' tests share.
 import random { Rng }
 import ./kind_rules { Rules }
-import ./observations { Kind, Observations, SoftCount, Stretch }
+import ./observations { Kind, Observations, SoftCount }
 import ./request_log { RequestLog }
 import ./samples { Sample, Worker }
 import ./spans { Span }
+import ./stretches { Stretch }
 import ./windows { Timeline }
 
 // The text of /proc/PID/stat for a process that has used `ticks` of user time.

@@ -8,6 +8,7 @@ import math
 import ./companions { Companions }
 import ./observations { Kind, Observations }
 import ./partitions { are_together, lists_each_once, times_listed }
+import ./stretches { median_of }
 import ./sums { Sum }
 
 // Kinds are in proportion if their mismatch is at most this fraction of that.
@@ -123,7 +124,7 @@ fn as_fractions(amounts: [F64]) -> List<F64> {
 fn patterns_of(seen: Observations) -> List<Pattern> {
   // These would shrink each long window to the median.
   var scales = List.filled(seen.seconds.size, 1.0)
-  median = seen.median_seconds()
+  median = median_of(seen.seconds)
   for window in seen.long_windows { scales[window] = median / seen.seconds[window] }
 
   steady = with_equal_say(as_fractions(seen.seconds), scales)

@@ -4,14 +4,12 @@ import math
 import ./request_log { Request, RequestLog }
 import ./shares { Tally, one_request, share_in }
 import ./spans { Span }
+import ./stretches { Stretch, are_stretches_of, long_windows_of, stretches_of }
 import ./used_time { UsedTime }
 import ./windows { Timeline }
 
 // With no more windows than costs, any data fit perfectly. The rest show how uncertain that is.
 const spare_windows = 5
-
-// A window is long if it's over this many times the median. Joining leaves the last one under that.
-const long_window_ratio = 2.0
 
 // A count of starts that a short delay hardly changes. The slope is how fast it would, by the
 // window.
@@ -33,13 +31,6 @@ pub data Kind {
 
 pub fn Kind.total(self) -> F64 { math.sum(@counts) }
 
-// Used windows with no excluded one between them. These are positions among the used windows.
-pub data Stretch { first: Size, last: Size } where first <= last
-
-pub fn Stretch.size(self) -> Int { @last - @first + 1 }
-
-fn Stretch.has(self, position: Int) -> Bool { @first <= position <= @last }
-
 pub fn Kind.starts_in(self, stretch: Stretch) -> Int {
   @starts[stretch.first..stretch.last + 1].sum(count => Int(count))
 }
@@ -56,37 +47,14 @@ pub data Observations {
 
 pub fn Observations.total_seconds(self) -> F64 { math.sum(@seconds) }
 
-pub fn Observations.window_seconds(self) -> F64 {
-  mean_seconds_of(math.sum_of(@seconds, seconds => (1e6 * seconds).round()), @seconds.size)
+pub fn Observations.window_seconds(self) -> F64 { window_seconds_of(@seconds) }
+
+fn window_seconds_of(lengths: [F64]) -> F64 {
+  mean_seconds_of(math.sum_of(lengths, seconds => (1e6 * seconds).round()), lengths.size)
 }
 
 // Whole microseconds add up exactly, so rounding can't part two means that are equal.
 fn mean_seconds_of(total_micros: F64, count: Size) -> F64 { total_micros / F64(count) / 1e6 }
-
-pub fn Observations.median_seconds(self) -> F64 { @seconds.sorted()[@seconds.size / 2] }
-
-fn long_windows_of(seen: Observations) -> List<Int> {
-  limit = long_window_ratio * seen.median_seconds()
-  List.filled_by(seen.seconds.size, i => i).filter(i => seen.seconds[i] > limit)
-}
-
-// Returns the stretches with the long windows cut out, since those would drown out the others' ups
-// and downs.
-pub fn Observations.ordinary_stretches(self) -> List<Stretch> {
-  var parts = List<Stretch>(), passed = 0
-  for stretch in @stretches {
-    var first = stretch.first
-    while @long_windows.get(passed) is some(long) and long <= stretch.last {
-      if first < long { parts.push(Stretch { first, last: long - 1 }) }
-      first = long + 1
-      passed += 1
-    }
-
-    if first <= stretch.last { parts.push(Stretch { first, last: stretch.last }) }
-  }
-
-  parts
-}
 
 pub fn Observations.mean_load(self) -> F64 { math.sum(@cpu_seconds) / @total_seconds() }
 
@@ -113,7 +81,7 @@ pub fn Observations.new(timeline: Timeline, log: RequestLog) -> Observations {
     spec windows = timeline.used_windows()
     result.seconds.size == windows.size
       and result.cpu_seconds.size == windows.size
-      and are_stretches_of(result.stretches, windows)
+      and are_stretches_of(result.stretches, windows, result.long_windows)
       and every i, window in windows {
         identical(
           result.seconds[i],
@@ -145,16 +113,14 @@ pub fn Observations.new(timeline: Timeline, log: RequestLog) -> Observations {
     }
   }
 
-  var used = List<Int>()
-  var seen = Observations { seconds: [], cpu_seconds: [], kinds: [], stretches: [] }
+  var used = List<Int>(), seconds = List<F64>(), cpu_seconds = List<F64>()
   for index, reading in timeline.readings {
     :cpu(time) = reading else continue
     used.push(index)
-    seen.seconds.push(timeline.window(index).length().float_seconds())
-    seen.cpu_seconds.push(time.float_seconds())
+    seconds.push(timeline.window(index).length().float_seconds())
+    cpu_seconds.push(time.float_seconds())
   }
 
-  seen.stretches = stretches_of(used)
   covered = UsedTime(timeline)
   by_kind = requests_by_kind(log, covered)
   proof pigeonhole_in_range(by_kind.keys(), kind => kind, 0, log.kind_names().size)
@@ -163,47 +129,31 @@ pub fn Observations.new(timeline: Timeline, log: RequestLog) -> Observations {
     fail TooFewWindows { usable: used.size, needed, kind_count: by_kind.size }
   }
 
-  seen.long_windows = long_windows_of(seen)
-  ordinary = seen.ordinary_stretches()
+  long_windows = long_windows_of(seconds)
+  stretches = stretches_of(used, long_windows)
   names = log.kind_names()
-  half_window = seen.window_seconds() / 2.0
+  half_window = window_seconds_of(seconds) / 2.0
+  var kinds = List<Kind>(), unmeasured = List<Text>()
   for number, name in names {
-    invariant every kind in seen.kinds { is_measured_from(kind, log, timeline) }
+    invariant every kind in kinds { is_measured_from(kind, log, timeline) }
 
     invariant every other: Text {
-      seen.kinds.count(kind => kind.name == other) + seen.unmeasured.count_of(other)
+      kinds.count(kind => kind.name == other) + unmeasured.count_of(other)
         == names[..number].count_of(other)
     }
 
     requests = by_kind.get(number) else []
     proof unused_requests_add_nothing(requests, number, log, timeline, covered)
-    if measure(name, requests, timeline, used, ordinary, half_window) is some(kind) {
-      seen.kinds.push(kind)
+    if measure(name, requests, timeline, used, stretches, half_window) is some(kind) {
+      kinds.push(kind)
     } else {
-      seen.unmeasured.push(name)
+      unmeasured.push(name)
     }
   }
 
-  seen.kinds.sort_by(kind => kind.name[..])
-  seen.unmeasured.sort()
-  seen
-}
-
-fn stretches_of(used: [Int]) -> List<Stretch> {
-  claim are_stretches_of(result, used)
-
-  var stretches = List<Stretch>()
-  for i, window in used {
-    invariant are_stretches_of(stretches, used[..i])
-
-    if i > 0 and used[i - 1] + 1 == window {
-      stretches[stretches.size - 1].last = i
-    } else {
-      stretches.push(Stretch { first: i, last: i })
-    }
-  }
-
-  stretches
+  kinds.sort_by(kind => kind.name[..])
+  unmeasured.sort()
+  Observations { seconds, cpu_seconds, kinds, stretches, long_windows, unmeasured }
 }
 
 // Leaves out the requests that have no kind, or reach no used window.
@@ -313,7 +263,7 @@ fn add_soft_start(
 pub fn Observations.soft_seconds(self) -> List<F64> {
   var soft = copy @seconds
   for window in @long_windows { soft[window] = 0.0 }
-  for stretch in @ordinary_stretches() {
+  for stretch in @stretches {
     for later in stretch.first + 1..=stretch.last {
       // The edge before this window is this far from the earlier one's mark to its own.
       place = F64(later - stretch.first) / F64(stretch.size())
@@ -324,20 +274,6 @@ pub fn Observations.soft_seconds(self) -> List<F64> {
   }
 
   soft
-}
-
-// The stretches follow one another through the used windows, and part just where one is skipped.
-spec fn are_stretches_of(stretches: [Stretch], used: [Int]) -> Bool {
-  (stretches.first()?.first else 0) == 0
-    and (if stretches.last() is some(final) { final.last + 1 } else { 0 }) == used.size
-    and every k, stretch in stretches {
-      stretch.last < used.size
-        and (every i in stretch.first..stretch.last { used[i] + 1 == used[i + 1] })
-        and if k > 0 {
-          stretch.first == stretches[k - 1].last + 1
-            and used[stretch.first - 1] + 1 != used[stretch.first]
-        }
-    }
 }
 
 spec fn has_counts_of(kind: Kind, requests: [Request], timeline: Timeline) -> Bool {

@@ -150,6 +150,5 @@ test "a window over twice the median is long, and is cut out of its stretch" {
   timeline.exclude_all([timeline.window(8)], :log_gap)
   seen = Observations(timeline, log_of("search 1 2"))
   expect seen.long_windows == [0, 5, 6, 10]
-  expect seen.ordinary_stretches().map(stretch => (stretch.first, stretch.last))
-    == [(1, 4), (7, 7), (8, 9)]
+  expect seen.stretches.map(stretch => (stretch.first, stretch.last)) == [(1, 4), (7, 7), (8, 9)]
 }

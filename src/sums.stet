@@ -180,7 +180,7 @@ fn best_delay(overlap: F64, size: F64) -> F64 {
 // The departure that this many random arrivals would have, with the windows in twos. It's a little
 // more if they're taken singly. Soft starts vary more in short stretches.
 fn random_variance(count: F64, seen: Observations) -> F64 {
-  0.55 * count * (1.0 + F64(seen.ordinary_stretches().size) / F64(seen.seconds.size))
+  0.55 * count * (1.0 + F64(seen.stretches.size) / F64(seen.seconds.size))
 }
 
 // Says how far the amounts are from being in proportion to `shape`, as a sum of squares.
