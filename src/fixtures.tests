@@ -1,9 +1,10 @@
 // Helpers that several modules' tests share.
 import random { Rng }
 import ./kind_rules { Rules }
-import ./observations { Kind, Observations, SoftCount }
+import ./observations { Kind, Observations }
 import ./request_log { RequestLog }
 import ./samples { Sample, Worker }
+import ./soft_starts { SoftCount }
 import ./spans { Span }
 import ./stretches { Stretch }
 import ./windows { Timeline }

@@ -3,6 +3,7 @@
 import math
 import ./request_log { Request, RequestLog }
 import ./shares { Tally, one_request, share_in }
+import ./soft_starts { SoftCount, add_soft_start }
 import ./spans { Span }
 import ./stretches { Stretch, are_stretches_of, long_windows_of, stretches_of }
 import ./used_time { UsedTime }
@@ -10,15 +11,6 @@ import ./windows { Timeline }
 
 // With no more windows than costs, any data fit perfectly. The rest show how uncertain that is.
 const spare_windows = 5
-
-// A count of starts that a short delay hardly changes. The slope is how fast it would, by the
-// window.
-pub data SoftCount { amount: F32 = 0.0, slope: F32 = 0.0 }
-
-fn SoftCount.add(edit self, amount: F64, slope: F64) {
-  @amount += F32(amount)
-  @slope += F32(slope)
-}
 
 pub data Kind {
   name: Text,
@@ -224,56 +216,6 @@ fn measure(
     mean_seconds: mean_seconds_of(total_micros, requests.size),
     long_fraction: F64(long_count) / F64(requests.size),
   }
-}
-
-// A short delay can move a whole start across an edge, but moves only a little of a soft start.
-// Each window of a stretch has a mark, and a request counts toward a mark by how near it starts.
-// The marks are evenly spaced between the stretch's ends, where a request counts for nothing, since
-// a delay could have moved it from or to a window that's excluded or long.
-fn add_soft_start(
-  edit soft_starts: [SoftCount],
-  window: Int,
-  fraction: F64,
-  used: [Int],
-  stretches: [Stretch],
-) {
-  stretch =
-    stretches.get(stretches.partition_point(earlier => used[earlier.last] < window)) else return
-  if window < used[stretch.first] { return }
-
-  spaces_per_window = F64(stretch.size() + 1) / F64(stretch.size())
-  place = spaces_per_window * (F64(window - used[stretch.first]) + fraction)
-  marks_passed = place.floor().to_int() else panic("a used window has a length")
-  toward_next = place - F64(marks_passed)
-
-  // The factor makes up for what's lost at the ends, so that an even rate looks even.
-  next = stretch.first + marks_passed
-  slope = spaces_per_window.powi(2)
-  if stretch.has(next - 1) {
-    soft_starts[next - 1].add(spaces_per_window * (1.0 - toward_next), -slope)
-  }
-
-  if stretch.has(next) {
-    soft_starts[next].add(spaces_per_window * toward_next, slope)
-  }
-}
-
-// Returns the soft starts that a steady request each second would have. A mark reaches into the
-// windows on each side of its own, so these differ from the lengths wherever those are uneven.
-pub fn Observations.soft_seconds(self) -> List<F64> {
-  var soft = copy @seconds
-  for window in @long_windows { soft[window] = 0.0 }
-  for stretch in @stretches {
-    for later in stretch.first + 1..=stretch.last {
-      // The edge before this window is this far from the earlier one's mark to its own.
-      place = F64(later - stretch.first) / F64(stretch.size())
-      growth = @seconds[later] - @seconds[later - 1]
-      soft[later - 1] += growth * (1.0 - place).powi(2) / 2.0
-      soft[later] -= growth * place.powi(2) / 2.0
-    }
-  }
-
-  soft
 }
 
 spec fn has_counts_of(kind: Kind, requests: [Request], timeline: Timeline) -> Bool {

@@ -8,6 +8,7 @@ import math
 import ./cholesky { Cholesky, Matrix, dot_products }
 import ./companions { Companions }
 import ./observations { Kind, Observations }
+import ./soft_starts { pooled, soft_seconds_of }
 
 // The two sides of a sum may differ by this fraction in all.
 const max_surplus = 0.05
@@ -46,7 +47,7 @@ pub fn find(seen: Observations) -> List<Sum> {
   kinds = candidates(seen)
   if kinds.size < 2 { return [] }
 
-  seconds = seen.soft_seconds()
+  seconds = soft_seconds_of(seen.seconds, seen.stretches)
   companions = Companions(seen)
   var search = Search(kinds, seconds, seen), sums = List<Sum>()
   for column, whole in kinds {
@@ -266,25 +267,4 @@ fn pooled_starts(kind: Kind, point_count: Size) -> List<F64> {
 
 fn pooled_slopes(kind: Kind, point_count: Size) -> List<F64> {
   pooled(kind.soft_starts.map(count => F64(count.slope)), point_count)
-}
-
-// Divides each window's amount between the two nearest of some evenly spaced points.
-fn pooled(amounts: [F64], point_count: Size) -> List<F64> {
-  require 2 <= point_count <= amounts.size
-
-  steps = amounts.size - 1
-  var points = List.filled(point_count, 0.0), point = 0, beyond = 0
-  for amount in amounts {
-    if beyond > steps {
-      point += 1
-      beyond -= steps
-    }
-
-    passed_on = amount * F64(beyond) / F64(steps)
-    points[point] += amount - passed_on
-    points[point + 1] += passed_on
-    beyond += point_count - 1
-  }
-
-  points
 }

@@ -14,9 +14,6 @@ fn sum_of_first_two(whole: Int, first: F64 = 1.0, second: F64 = 1.0) -> Sum {
   }
 }
 
-expect pooled([1.0, 2.0, 4.0], 3) == [1.0, 2.0, 4.0]
-expect pooled([1.0, 2.0, 4.0, 8.0, 16.0], 3) == [2.0, 9.0, 20.0]
-
 test "finds how many checks each kind makes" (seed: u32, first: u8, second: u8) {
   var rng = random.new(seed)
   (per_basket, per_search) = (F64(first) + 1.0, F64(second) + 1.0)
