@@ -93,7 +93,8 @@ pub fn observations_of(counts_by_kind: [List<F64>]) -> Observations {
 fn brief_kind(counts: [F64]) -> Kind {
   starts = counts.map(count => u32(count.to_int() else panic("a count is finite")))
   soft_starts = counts.map(count => SoftCount { amount: F32(count) })
-  Kind { name: "", counts, starts, soft_starts, mean_seconds: 0.01 }
+  request_count = starts.sum(count => Int(count))
+  Kind { name: "", counts, starts, soft_starts, request_count, mean_seconds: 0.01 }
 }
 
 // A server that idles at 0.05 cores. Each kind has a name, a cost in seconds and its counts.

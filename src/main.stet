@@ -4,7 +4,7 @@ import io
 import sockets
 import tasks
 import ./access_log { AccessFormat, MissingFields }
-import ./busier
+import ./cautions { Cautions }
 import ./gaps
 import ./inputs
 import ./layouts { LayoutError }
@@ -107,7 +107,7 @@ fn fit(recording: Path, log_path: Path?, options: Fit) {
 
   seen = Observations(timeline, log)
   model = Model(seen)
-  io.write_stdout(report.costs(model, seen, busier.overall_rates(timeline, log)))
+  io.write_stdout(report.costs(model, seen, Cautions(model, seen, timeline, log)))
   if not options.mix.is_empty() {
     io.write_stdout(report.proposal(predict(model, mix_of(options.mix)), seen))
   }

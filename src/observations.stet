@@ -17,8 +17,8 @@ pub data Kind {
   counts: List<F64>,             // Each request is spread over the windows that it spans.
   starts: List<u32>,             // Each request is in the window where it began.
   soft_starts: List<SoftCount>,  // Each start is divided between the two nearest windows.
-  mean_seconds: F64,
-  long_fraction: F64 = 0.0,  // This many of its requests are longer than half a window.
+  request_count: Size,           // This many reach a used window.
+  mean_seconds: F64,             // Their mean length, with each taken whole.
 }
 
 pub fn Kind.total(self) -> F64 { math.sum(@counts) }
@@ -39,10 +39,8 @@ pub data Observations {
 
 pub fn Observations.total_seconds(self) -> F64 { math.sum(@seconds) }
 
-pub fn Observations.window_seconds(self) -> F64 { window_seconds_of(@seconds) }
-
-fn window_seconds_of(lengths: [F64]) -> F64 {
-  mean_seconds_of(math.sum_of(lengths, seconds => (1e6 * seconds).round()), lengths.size)
+pub fn Observations.mean_window_seconds(self) -> F64 {
+  mean_seconds_of(math.sum_of(@seconds, seconds => (1e6 * seconds).round()), @seconds.size)
 }
 
 // Whole microseconds add up exactly, so rounding can't part two means that are equal.
@@ -124,7 +122,6 @@ pub fn Observations.new(timeline: Timeline, log: RequestLog) -> Observations {
   long_windows = long_windows_of(seconds)
   stretches = stretches_of(used, long_windows)
   names = log.kind_names()
-  half_window = window_seconds_of(seconds) / 2.0
   var kinds = List<Kind>(), unmeasured = List<Text>()
   for number, name in names {
     invariant every kind in kinds { is_measured_from(kind, log, timeline) }
@@ -136,7 +133,7 @@ pub fn Observations.new(timeline: Timeline, log: RequestLog) -> Observations {
 
     requests = by_kind.get(number) else []
     proof unused_requests_add_nothing(requests, number, log, timeline, covered)
-    if measure(name, requests, timeline, used, stretches, half_window) is some(kind) {
+    if measure(name, requests, timeline, used, stretches) is some(kind) {
       kinds.push(kind)
     } else {
       unmeasured.push(name)
@@ -175,7 +172,6 @@ fn measure(
   timeline: Timeline,
   used: [Int],
   stretches: [Stretch],
-  half_window: F64,
 ) -> Kind? {
   proved require used == timeline.used_windows()
   claim (result is not none) == occurs(requests, timeline)
@@ -207,14 +203,13 @@ fn measure(
   if used.all(window => tally.by_window[window] == 0) { return none }
 
   total_micros = math.sum_of(requests, request => F64(request.span.length().micros()))
-  long_count = requests.count(request => request.span.length().float_seconds() > half_window)
   Kind {
     name,
     counts: used.map(window => F64(tally.by_window[window]) / F64(one_request)),
     starts: used.map(window => starts[window]),
     soft_starts,
+    request_count: requests.size,
     mean_seconds: mean_seconds_of(total_micros, requests.size),
-    long_fraction: F64(long_count) / F64(requests.size),
   }
 }
 

@@ -1,5 +1,7 @@
 import random
+import ./cautions { Cautions }
 import ./fixtures { idle_timeline, log_of, sample, span }
+import ./model { Model }
 
 test "a request's share in an excluded window is left out, and isn't moved to another" {
   var timeline = idle_timeline(9)
@@ -12,8 +14,8 @@ test "a request's share in an excluded window is left out, and isn't moved to an
       counts: [0.25, 0.25, 0.0, 0.0, 0.0, 0.0, 0.0, 0.0],
       starts: [1, 0, 0, 0, 0, 0, 0, 0],
       soft_starts: [SoftCount { amount: 2.0, slope: -4.0 }] + List.filled(7, SoftCount {}),
+      request_count: 1,
       mean_seconds: 2.0,
-      long_fraction: 1.0,
     },
   ]
   expect seen.stretches == [Stretch { first: 0, last: 0 }, Stretch { first: 1, last: 7 }]
@@ -47,7 +49,7 @@ test "kinds that are only in an excluded window don't call for more windows" {
   expect seen.kinds.size == 1 and seen.unmeasured == ["probe"]
 }
 
-test "the fit sees nothing of requests that reach no used window" (
+test "the fit and the note on long requests see nothing of those that reach no used window" (
   excluded: List<u8>,
   requests: List<(u8, u8)>,
 ) {
@@ -72,6 +74,12 @@ test "the fit sees nothing of requests that reach no used window" (
 
   expect Observations(timeline, log_of(whole)).kinds
     == Observations(timeline, log_of(reaching)).kinds
+  expect slow_kinds_of(timeline, log_of(whole)) == slow_kinds_of(timeline, log_of(reaching))
+}
+
+fn slow_kinds_of(timeline: Timeline, log: RequestLog) -> List<Text> {
+  seen = Observations(timeline, log)
+  Cautions(Model(seen), seen, timeline, log).slow_kinds
 }
 
 test "a fit is refused just if its used windows are too few for the kinds in them" (seed: u32) {

@@ -1,16 +1,12 @@
 // Words the results for the developer who reads them.
 import unicode
+import ./cautions { Cautions, is_beyond_peak, is_too_coarse }
 import ./model { Bundle, Model, Row }
-import ./observations { Kind, Observations }
+import ./observations { Observations }
 import ./prediction { Prediction }
 import ./regression { Estimate }
 import ./request_log { RequestLog }
 import ./windows { Exclusion, Timeline }
-
-// A log in whole seconds needs windows of 20 seconds, which a late sample may shorten a little.
-const min_coarse_window = 19.5s
-
-const max_long_fraction = 0.1
 
 const max_unmatched_paths = 5
 
@@ -53,31 +49,13 @@ fn request_summary(log: RequestLog) -> Text {
   text
 }
 
-// A time that's cut to a whole second can put its request in the wrong window.
-fn is_too_coarse(log: RequestLog, timeline: Timeline) -> Bool {
-  var has_requests = false, are_starts_whole = true, are_ends_whole = true
-  for request in log.requests {
-    if not request.ends_during(timeline.span()) { continue }
-    has_requests = true
-    if not is_whole_second(request.span.start) { are_starts_whole = false }
-    if not is_whole_second(request.span.end) { are_ends_whole = false }
-    if not are_starts_whole and not are_ends_whole { return false }
-  }
-
-  lengths = List.filled_by(timeline.readings.size, i => timeline.window(i).length())
-  has_requests and 2 * lengths.count(length => length < min_coarse_window) > lengths.size
-}
-
-fn is_whole_second(moment: Moment) -> Bool { moment.micros() % 1_000_000 == 0 }
-
-// `busier` has the overall rates of the kinds that were busier in the excluded windows.
-pub fn costs(model: Model, seen: Observations, busier: Map<Text, F64>) -> Text {
+pub fn costs(model: Model, seen: Observations, cautions: Cautions) -> Text {
   heading: List<Text> = ["kind", "per second", "ms each", "95% interval", "cores", "95% interval"]
   rows = [heading] + model.rows.map(cells)
   percent = (100.0 * model.explained).to_fixed(1)
   "Measured load: {figure(seen.mean_load())} cores. The requests explain {percent}% of its variance.\n\n"
     + unicode.format_table(rows, [:left, :right, :right, :right, :right, :right])
-    + as_notes(model.rows.filter_map(grouping_note) + cautions(model, seen, busier))
+    + as_notes(model.rows.filter_map(grouping_note) + caution_notes(model, seen, cautions))
 }
 
 fn cells(row: Row) -> List<Text> {
@@ -116,14 +94,15 @@ fn grouping_note(row: Row) -> Text? {
   }
 }
 
-fn cautions(model: Model, seen: Observations, busier: Map<Text, F64>) -> List<Text> {
+fn caution_notes(model: Model, seen: Observations, cautions: Cautions) -> List<Text> {
   var notes = List<Text>()
   if not seen.unmeasured.is_empty() {
     notes.push("Not measured, since no usable window has any: {seen.unmeasured.join(", ")}.")
   }
 
   listed = model.rows.flat_map(row => row.bundle.kinds).map(kind => kind.name)
-  rates = listed.filter_map(name => busier.get(name).map(rate => "{name} {figure(rate)}"))
+  rates =
+    listed.filter_map(name => cautions.busier_kinds.get(name).map(rate => "{name} {figure(rate)}"))
   if not rates.is_empty() {
     notes.push(
       "Busier in the excluded windows, so the loads are too low. "
@@ -131,26 +110,18 @@ fn cautions(model: Model, seen: Observations, busier: Map<Text, F64>) -> List<Te
     )
   }
 
-  half_window = seen.window_seconds() / 2.0
-  slow = seen.kinds.filter(kind => is_slow(kind, half_window)).map(kind => kind.name)
-  if not slow.is_empty() {
-    names = listed.filter(name => slow.has(name)).join(", ")
+  if not cautions.slow_kinds.is_empty() {
+    names = listed.filter(name => cautions.slow_kinds.has(name)).join(", ")
     notes.push(
       "Longer than half a window, so the cost may be low: {names}. Try a longer --every, or --join."
     )
   }
 
-  if model.explained < 0.5 {
+  if cautions.is_fit_poor {
     notes.push("The fit is poor. The server may be saturated, or doing work that isn't logged.")
   }
 
   notes
-}
-
-// A request's work is taken to be spread evenly over its length, which matters more if it's long.
-// A queue makes some requests long, though their mean may stay short.
-fn is_slow(kind: Kind, half_window: F64) -> Bool {
-  kind.mean_seconds > half_window or kind.long_fraction > max_long_fraction
 }
 
 pub fn proposal(predicted: Prediction, seen: Observations) -> Text {
@@ -164,7 +135,7 @@ pub fn proposal(predicted: Prediction, seen: Observations) -> Text {
     text += "Predicted load: {figure(load.value)} cores (95% interval {interval(load)})\n"
   }
 
-  if load.value > seen.peak_load() {
+  if is_beyond_peak(load.value, seen) {
     peak = figure(seen.peak_load())
     notes.push("The busiest window had {peak} cores, and costs may differ above that.")
   }
