@@ -47,13 +47,14 @@ fn Links.look_alike(self, a: Int, b: Int) -> Bool {
   are_in_proportion(@patterns[a], @patterns[b], allowed) or @companions.has(a, b)
 }
 
-// A sum looks like its main part if the others are rare, but a mix needn't keep that proportion.
-// It's the sum that puts them in one row.
-fn Links.has_more_parts(self, whole: Int, kind: Int) -> Bool {
+// A check looks like the main kind that makes it if the others are rare, but a mix needn't keep
+// that proportion. It's the sum that puts them in one row. So this says whether a sum has `kind` on
+// its left, something like `other` on its right, and more besides.
+fn Links.has_more_parts(self, kind: Int, other: Int) -> Bool {
   @known_sums.any(sum => {
-    kind_count = sum.wholes.size + sum.parts.size
-    sum.wholes.any(known => known.kind == whole)
-      and 0 < sum.parts.count(part => @look_alike(part.kind, kind)) < kind_count - 1
+    if not sum.left.any(part => part.kind == kind) { return false }
+    alike_count = sum.right.count(part => @look_alike(part.kind, other))
+    alike_count > 0 and (sum.left.size > 1 or sum.right.size > alike_count)
   })
 }
 

@@ -23,25 +23,6 @@ fn Bundle.new(has_baseline: Bool, kinds: [KindRate]) -> Bundle {
   Bundle { has_baseline, kinds: kinds.sorted_by(kind => kind.per_second) }
 }
 
-// A sum of kinds, by their names. Each has its multiple.
-pub data Tie { wholes: List<(F64, KindRate)>, parts: List<(F64, KindRate)>, steady_rate: F64 }
-
-fn Tie.new(sum: Sum, seen: Observations) -> Tie {
-  Tie {
-    wholes: sum.wholes.map(whole => (whole.multiple, rate_of(whole.kind, seen))),
-    parts: sum.parts.map(part => (part.multiple, rate_of(part.kind, seen))),
-    steady_rate: sum.steady_rate,
-  }
-}
-
-fn Tie.involves(self, term: Bundle) -> Bool {
-  (term.has_baseline and @steady_rate != 0.0) or term.kinds.any(kind => @has(kind.name))
-}
-
-fn Tie.has(self, name: Str) -> Bool {
-  @wholes.any(((_, kind)) => kind.name == name) or @parts.any(((_, kind)) => kind.name == name)
-}
-
 // A line of the results. It has one term, unless several are tied by a sum, as when each search and
 // each basket makes one sign-in check. The data then fix only their total.
 pub data Row { terms: List<Int>, bundle: Bundle, load: Estimate }
@@ -54,11 +35,12 @@ pub fn Row.cost(self) -> Estimate? {
 
 // A term is a group of kinds, and has one load. The first is the baseline's.
 pub type Model {
+  pub readonly kinds: List<KindRate>,  // A sum gives its kinds by their positions here.
   pub readonly terms: List<Bundle>,
-  pub readonly ties: List<Tie>,
+  pub readonly ties: List<Sum>,  // The sums that span several terms.
   pub readonly loads: Loads,
   pub readonly rows: List<Row>,  // The heaviest comes first.
-  pub readonly explained: F64,   // The fraction of the load's variance that the requests explain.
+  pub readonly explained: F64,   // The requests explain this much of the load's variance.
 }
   claim rows_hold_terms(@rows, @terms)
 
@@ -83,11 +65,14 @@ pub fn Model.new(seen: Observations) -> Model {
   }
 
   // Each sum that spans several terms is a tie, and one row has all of the terms that it involves.
-  claim identical(result.ties, ties_between(result.terms, sums.find(seen), seen))
+  spec grouped = Groups(seen, sums.find(seen))
+  spec members = [grouped.steady] + grouped.varying
+  claim identical(result.ties, ties_between(members, sums.find(seen)))
+  claim identical(result.kinds, rates_of(seen))
   claim every tie in result.ties {
-    every a, one in result.terms {
-      every b, other in result.terms {
-        if tie.involves(one) and tie.involves(other) {
+    every a in 0..members.size {
+      every b in 0..members.size {
+        if involves(tie, a, members) and involves(tie, b, members) {
           any row in result.rows { row.terms.has(a) and row.terms.has(b) }
         }
       }
@@ -95,11 +80,10 @@ pub fn Model.new(seen: Observations) -> Model {
   }
 
   // Each term is one of the groups. A row has several only if none of them is separable.
-  spec grouped = Groups(seen, sums.find(seen))
-  claim are_terms_of(result.terms, [grouped.steady] + grouped.varying, seen)
+  claim are_terms_of(result.terms, members, seen)
   claim every row in result.rows {
     row.bundle.is_drawn_from(row.terms, result.terms) and every term in row.terms {
-      row.terms.size == 1 or not is_separable(term, result.terms, result.ties, result.loads)
+      row.terms.size == 1 or not is_separable(term, members, result.ties, result.loads)
     }
   }
 
@@ -113,8 +97,8 @@ pub fn Model.new(seen: Observations) -> Model {
   sets = [groups.steady] + groups.varying
   terms = terms_of(sets, seen)
   loads = Loads(sets, seen)
-  ties = ties_between(terms, found, seen)
-  rows = rows_of(terms, ties, loads)
+  ties = ties_between(sets, found)
+  rows = rows_of(terms, loads, term => is_separable(term, sets, ties, loads))
   prove every a in 0..seen.kinds.size {
     every b in 0..a {
       if are_together(sets, a, b) {
@@ -125,12 +109,25 @@ pub fn Model.new(seen: Observations) -> Model {
     }
   }
 
-  Model { explained: loads.explained_fraction(seen), terms, ties, loads, rows }
+  Model {
+    explained: loads.explained_fraction(seen),
+    kinds: rates_of(seen),
+    terms,
+    ties,
+    loads,
+    rows,
+  }
 }
 
 // A sum that's all in one term says no more than that term's proportion does.
-fn ties_between(terms: [Bundle], found: [Sum], seen: Observations) -> List<Tie> {
-  found.map(sum => Tie(sum, seen)).filter(tie => terms.count(term => tie.involves(term)) > 1)
+fn ties_between(sets: [List<Int>], found: [Sum]) -> List<Sum> {
+  terms = List.filled_by(sets.size, term => term)
+  found.filter(sum => terms.count(term => involves(sum, term, sets)) > 1)
+}
+
+// Each term has one of the sets of kinds. A sum's timer is in the first, with the baseline.
+fn involves(sum: Sum, term: Int, sets: [List<Int>]) -> Bool {
+  (term == 0 and sum.steady_rate != 0.0) or sets[term].any(kind => sum.has(kind))
 }
 
 // The first set of kinds goes with the baseline.
@@ -168,6 +165,10 @@ fn term_of(members: [Int], has_baseline: Bool, seen: Observations) -> Bundle {
   Bundle(has_baseline, members.map(kind => rate_of(kind, seen)))
 }
 
+fn rates_of(seen: Observations) -> List<KindRate> {
+  List.filled_by(seen.kinds.size, kind => rate_of(kind, seen))
+}
+
 fn rate_of(kind: Int, seen: Observations) -> KindRate {
   KindRate {
     name: seen.kinds[kind].name,
@@ -175,7 +176,7 @@ fn rate_of(kind: Int, seen: Observations) -> KindRate {
   }
 }
 
-fn rows_of(terms: [Bundle], ties: [Tie], loads: Loads) -> List<Row> {
+fn rows_of(terms: [Bundle], loads: Loads, stands_alone: fn(Int) -> Bool) -> List<Row> {
   proved require terms.size > 0, every i, term in terms { term.has_baseline == (i == 0) }
   claim result.count(row => row.bundle.has_baseline) == 1
   claim every name: Text {
@@ -188,20 +189,19 @@ fn rows_of(terms: [Bundle], ties: [Tie], loads: Loads) -> List<Row> {
   }
 
   claim every row in result {
-    row.bundle.is_drawn_from(row.terms, terms) and every term in row.terms {
-      row.terms.size == 1 or not is_separable(term, terms, ties, loads)
-    }
+    row.bundle.is_drawn_from(row.terms, terms)
+      and every term in row.terms { row.terms.size == 1 or not stands_alone(term) }
   }
 
   claim every a in 0..terms.size {
     every b in 0..terms.size {
-      if not is_separable(a, terms, ties, loads) and not is_separable(b, terms, ties, loads) {
+      if not stands_alone(a) and not stands_alone(b) {
         any row in result { row.terms.has(a) and row.terms.has(b) }
       }
     }
   }
 
-  sets = separable_sets(terms.size, term => is_separable(term, terms, ties, loads))
+  sets = separable_sets(terms.size, stands_alone)
   rows = sets.map(set => row_of(set, terms, loads))
 
   prove every name: Text {
@@ -262,10 +262,8 @@ fn separable_sets(term_count: Size, stands_alone: fn(Int) -> Bool) -> List<List<
 
 // The fit can seem to determine a tied term, since window edges divide long and short requests
 // differently. But that only shows when in a request the work is done, and not which kind does it.
-fn is_separable(term: Int, terms: [Bundle], ties: [Tie], loads: Loads) -> Bool {
-  terms.get(term) is some(bundle)
-    and not ties.any(tie => tie.involves(bundle))
-    and loads.determines(selecting([term], terms.size))
+fn is_separable(term: Int, sets: [List<Int>], ties: [Sum], loads: Loads) -> Bool {
+  not ties.any(tie => involves(tie, term, sets)) and loads.determines(selecting([term], sets.size))
 }
 
 fn row_of(set: [Int], terms: [Bundle], loads: Loads) -> Row {

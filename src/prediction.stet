@@ -3,9 +3,9 @@
 // Each kind's rate is scaled by some factor. If a group's kinds are all scaled alike, so is its
 // load. If they aren't, nobody knows which of them the load belongs to. But no cost is negative, so
 // it's scaled by something between their least factor and their greatest.
-import math
-import ./model { Bundle, KindRate, Model, Tie }
+import ./model { Bundle, KindRate, Model }
 import ./regression { Estimate }
+import ./sums { Sum, total_of }
 
 // Typed rates never match a measured proportion exactly. A single figure is still given if the
 // mismatch can move the load by no more than this fraction.
@@ -119,12 +119,12 @@ fn determined_scales(model: Model, mix: Mix) -> List<Scale> {
   }
 
   // If the mix breaks a tie, each scale allows for all of its row.
-  claim if model.ties.any(tie => not keeps(mix, tie)) {
+  claim if model.ties.any(tie => not keeps(mix, tie, model.kinds)) {
     every i, scale in result { allows_for_row(scale, i, model, mix) }
   }
 
   var scales = model.terms.map(term => scale_of(term, mix))
-  keeps_sums = model.ties.all(tie => keeps(mix, tie))
+  keeps_sums = model.ties.all(tie => keeps(mix, tie, model.kinds))
     and model.loads.determines(scales.map(scale => scale.least))
     and model.loads.determines(scales.map(scale => scale.most))
   if keeps_sums { return scales }
@@ -141,16 +141,11 @@ fn determined_scales(model: Model, mix: Mix) -> List<Scale> {
 }
 
 // The measured rates are a little out too, since the recording's ends cut through some requests.
-fn keeps(mix: Mix, tie: Tie) -> Bool {
-  imbalance(tie, mix) <= imbalance(tie, Mix()) + sum_slack * total_rate(tie.wholes, mix)
-}
-
-fn imbalance(tie: Tie, mix: Mix) -> F64 {
-  (total_rate(tie.parts, mix) + tie.steady_rate - total_rate(tie.wholes, mix)).abs()
-}
-
-fn total_rate(side: [(F64, KindRate)], mix: Mix) -> F64 {
-  math.sum_of(side, ((multiple, kind)) => multiple * proposed(kind, mix).per_second)
+fn keeps(mix: Mix, sum: Sum, kinds: [KindRate]) -> Bool {
+  measured_surplus = sum.surplus(1.0, kind => kinds[kind].per_second)
+  slack = sum_slack * total_of(sum.left, kind => proposed(kinds[kind], mix).per_second)
+  surplus = sum.surplus(1.0, kind => proposed(kinds[kind], mix).per_second)
+  surplus.abs() <= measured_surplus.abs() + slack
 }
 
 spec fn factor_of(kind: KindRate, mix: Mix) -> F64 {

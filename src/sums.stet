@@ -34,14 +34,29 @@ const min_checks = 5.0
 // If the fit leaves under this fraction of a kind unexplained, that's only rounding.
 const rounding = 1e-10
 
-// The wholes together add up to the parts. Kinds are given by their positions in the observations.
+// The two sides always add up to the same. The busiest kind is first on the left, whether it's a
+// check or a request that makes one.
 pub data Sum {
-  wholes: List<Part>,
-  parts: List<Part>,
-  steady_rate: F64 = 0.0,  // A timer adds this to the wholes each second. It may be negative.
+  left: List<Part>,
+  right: List<Part>,
+  steady_rate: F64 = 0.0,  // A timer adds this to the left each second. It may be negative.
 }
 
+// The kind is given by its position in the observations.
 pub data Part { kind: Int, multiple: F64 }
+
+pub fn Sum.has(self, kind: Int) -> Bool {
+  @left.any(part => part.kind == kind) or @right.any(part => part.kind == kind)
+}
+
+// Returns how far the left exceeds the right and the timer, given each kind's amount in that time.
+pub fn Sum.surplus(self, seconds: F64, amount_of: fn(Int) -> F64) -> F64 {
+  total_of(@left, amount_of) - (total_of(@right, amount_of) + @steady_rate * seconds)
+}
+
+pub fn total_of(side: [Part], amount_of: fn(Int) -> F64) -> F64 {
+  math.sum_of(side, part => part.multiple * amount_of(part.kind))
+}
 
 pub fn find(seen: Observations) -> List<Sum> {
   kinds = candidates(seen)
@@ -81,7 +96,7 @@ fn is_even(kind: Kind, soft_seconds: [F64], seen: Observations) -> Bool {
 }
 
 fn one_sided(whole: Int, fitted: [Part]) -> Sum {
-  Sum { wholes: [Part { kind: whole, multiple: 1.0 }], parts: rounded(fitted, 1.0) }
+  Sum { left: [Part { kind: whole, multiple: 1.0 }], right: rounded(fitted, 1.0) }
 }
 
 // A kind with a negative multiple belongs beside the whole. If the fit says that search is
@@ -99,8 +114,8 @@ fn two_sided(whole: Int, fitted: [Part], companions: Companions, seen: Observati
   others = unpaired(beside, parts, companions)
   if others.is_empty() and factor == 1.0 { return none }
 
-  wholes = [Part { kind: whole, multiple: factor }] + others
-  Sum { wholes, parts: unpaired(parts, beside, companions) }
+  left = [Part { kind: whole, multiple: factor }] + others
+  Sum { left, right: unpaired(parts, beside, companions) }
 }
 
 fn unpaired(side: [Part], opposite: [Part], companions: Companions) -> List<Part> {
@@ -113,16 +128,16 @@ fn rounded(fitted: [Part], factor: F64) -> List<Part> {
     .map(part => Part { ..part, multiple: max((factor * part.multiple).round(), 1.0) })
 }
 
-// Returns none unless the wholes keep pace with the parts, or with those and a steady rate.
+// Returns none unless the left keeps pace with the right, or with that and a steady rate.
 fn confirmed(take sum: Sum, soft_seconds: [F64], seen: Observations) -> Sum? {
-  if sum.parts.is_empty() { return none }
+  if sum.right.is_empty() { return none }
 
   // Taking the windows in twos leaves room for each part to have its own delay.
   point_count = seen.seconds.size / 2
   time = pooled(soft_seconds, point_count)
-  whole = added_up(sum.wholes, kind => pooled_starts(seen.kinds[kind], point_count))
+  whole = added_up(sum.left, kind => pooled_starts(seen.kinds[kind], point_count))
   var rest = copy whole, chance = 0.0
-  for part in sum.parts {
+  for part in sum.right {
     starts = pooled_starts(seen.kinds[part.kind], point_count)
     for i, amount in starts { rest[i] -= part.multiple * amount }
 
@@ -133,7 +148,7 @@ fn confirmed(take sum: Sum, soft_seconds: [F64], seen: Observations) -> Sum? {
 
   // A delay moves a whole burst or rush at once, which chance wouldn't excuse. A steady surplus
   // says nothing of it.
-  slopes = added_up(sum.wholes, kind => pooled_slopes(seen.kinds[kind], point_count))
+  slopes = added_up(sum.left, kind => pooled_slopes(seen.kinds[kind], point_count))
   overlap = math.dot(rest, slopes) - math.sum(rest) / math.sum(time) * math.dot(time, slopes)
   delay = best_delay(overlap, math.dot(slopes, slopes)).clamp(-max_delay, max_delay)
   for i, slope in slopes { rest[i] -= delay * slope }
@@ -142,7 +157,7 @@ fn confirmed(take sum: Sum, soft_seconds: [F64], seen: Observations) -> Sum? {
   // short, that's dropped lines.
   surplus = math.sum(rest)
   is_small = surplus.abs() <= max_surplus * math.sum(whole)
-  steady = if is_small and sum.wholes.size == 1 { surplus } else { surplus.abs() }
+  steady = if is_small and sum.left.size == 1 { surplus } else { surplus.abs() }
   if steady >= F64(point_count)
       and departure(rest, time) <= tolerance * min(chance, random_variance(steady, seen)) {
     return Sum { ..sum, steady_rate: surplus / math.sum(soft_seconds) }
@@ -160,16 +175,10 @@ fn added_up(side: [Part], amounts_of: fn(Int) -> List<F64>) -> List<F64> {
 // Long windows have no soft starts, but the totals have to agree there too.
 fn holds_in_long_windows(sum: Sum, seen: Observations) -> Bool {
   surplus = math.sum_of(seen.long_windows, window => {
-    total_of(sum.wholes, kind => F64(seen.kinds[kind].starts[window]))
-      - total_of(sum.parts, kind => F64(seen.kinds[kind].starts[window]))
-      - sum.steady_rate * seen.seconds[window]
+    sum.surplus(seen.seconds[window], kind => F64(seen.kinds[kind].starts[window]))
   })
 
-  surplus.abs() <= max_surplus * total_of(sum.wholes, kind => seen.kinds[kind].total())
-}
-
-fn total_of(side: [Part], amount_of: fn(Int) -> F64) -> F64 {
-  math.sum_of(side, part => part.multiple * amount_of(part.kind))
+  surplus.abs() <= max_surplus * total_of(sum.left, kind => seen.kinds[kind].total())
 }
 
 // Returns the delay that best explains a difference. It takes the slopes' dot products with that

@@ -7,10 +7,10 @@ fn sums_of(counts_by_kind: [List<F64>]) -> List<Sum> { find(observations_of(coun
 
 fn once(kind: Int) -> Part { Part { kind, multiple: 1.0 } }
 
-fn sum_of_first_two(whole: Int, first: F64 = 1.0, second: F64 = 1.0) -> Sum {
+fn sum_of_first_two(busiest: Int, first: F64 = 1.0, second: F64 = 1.0) -> Sum {
   Sum {
-    wholes: [once(whole)],
-    parts: [Part { kind: 0, multiple: first }, Part { kind: 1, multiple: second }],
+    left: [once(busiest)],
+    right: [Part { kind: 0, multiple: first }, Part { kind: 1, multiple: second }],
   }
 }
 
@@ -40,7 +40,7 @@ test "a steady rate on top of a sum is measured" {
   searches = arrivals(edit rng, 10.0)
   checks = sum_of_traffic(baskets, searches).map(count => count + 2.0)
   [sum] = sums_of([baskets, searches, checks]) else panic("there's one sum")
-  expect sum.parts == sum_of_first_two(2).parts and fixtures.is_near(sum.steady_rate, 2.0)
+  expect sum.right == sum_of_first_two(2).right and fixtures.is_near(sum.steady_rate, 2.0)
 }
 
 test "a kind that comes in a short cycle is a part, and not a steady rate" {
@@ -118,7 +118,7 @@ test "a long last window doesn't hide a timer's part in a sum" {
   checks = baskets + searches + health_checks
   seen = scene.observe(edit rng, [("basket", baskets), ("search", searches), ("signin", checks)])
   [sum] = find(seen) else panic("there's one sum")
-  expect sum.parts == sum_of_first_two(2).parts and (sum.steady_rate - 10.0).abs() < 0.01
+  expect sum.right == sum_of_first_two(2).right and (sum.steady_rate - 10.0).abs() < 0.01
 }
 
 test "a delay doesn't hide a sum whose checks are the rarer kinds" {
@@ -136,7 +136,7 @@ test "a delay doesn't hide a sum whose checks are the rarer kinds" {
     ("search", searches),
   ])
 
-  expect find(seen) == [Sum { ..sum_of_first_two(3), wholes: [once(3), once(2)] }]
+  expect find(seen) == [Sum { ..sum_of_first_two(3), left: [once(3), once(2)] }]
 }
 
 // Returns the counts of two kinds that share these at random.
@@ -154,7 +154,7 @@ test "a timer may add to either side of a sum" {
   rate = each(1.0, 10.0)
   checks = halves(edit rng, sum_of_traffic(baskets, searches).map(count => count + rate))
   [sum] = sums_of(checks + [baskets, searches]) else panic("there's one sum")
-  expect sum.wholes == [once(3), once(2)] and fixtures.is_near(sum.steady_rate, -rate)
+  expect sum.left == [once(3), once(2)] and fixtures.is_near(sum.steady_rate, -rate)
 }
 
 test "a rare kind isn't taken for the check whose line was dropped" {
