@@ -13,8 +13,13 @@ import ./soft_starts { pooled, soft_seconds_of }
 // The two sides of a sum may differ by this fraction in all.
 const max_surplus = 0.05
 
-// Their ups and downs may differ by this fraction of the variance that its parts have by chance.
+// Their ups and downs may differ by this fraction of the variance that the right has by chance.
 const tolerance = 0.15
+
+// Each random arrival adds 1 to the variance of plain counts. Dividing it between two marks leaves
+// two thirds of that, and taking the windows in twos about 0.6. This is a little under both, so
+// chance excuses slightly less than it could.
+const variance_per_arrival = 0.55
 
 // A check may start this part of a window after its request. It may be on either side of its sum.
 const max_delay = 0.1
@@ -65,13 +70,12 @@ pub fn find(seen: Observations) -> List<Sum> {
   seconds = soft_seconds_of(seen.seconds, seen.stretches)
   companions = Companions(seen)
   var search = Search(kinds, seconds, seen), sums = List<Sum>()
-  for column, whole in kinds {
-    fitted = search.multiples_of(column)
-    proposals: List<Sum?> = [two_sided(whole, fitted, companions, seen), one_sided(whole, fitted)]
-    found = proposals.filter_map(proposal => confirmed(try proposal, seconds, seen))
+  for column, kind in kinds {
+    proposed = proposals(kind, search.multiples_of(column), companions, seen)
+    found = proposed.filter_map(sum => confirmed(sum, seconds, seen))
     if found.first_where(sum => holds_in_long_windows(sum, seen)) is some(sum) {
       sums.push(sum)
-    } else if not is_even(seen.kinds[whole], seconds, seen) {
+    } else if not is_even(seen.kinds[kind], seconds, seen) {
       // The fit couldn't choose between a sum and its own parts, or an even kind and time.
       search.allow_as_part(column)
     }
@@ -95,75 +99,117 @@ fn is_even(kind: Kind, soft_seconds: [F64], seen: Observations) -> Bool {
   departure(starts, soft_seconds) <= tolerance * random_variance(math.sum(starts), seen)
 }
 
-fn one_sided(whole: Int, fitted: [Part]) -> Sum {
-  Sum { left: [Part { kind: whole, multiple: 1.0 }], right: rounded(fitted, 1.0) }
-}
-
-// A kind with a negative multiple belongs beside the whole. If the fit says that search is
-// cookie + token - basket, this proposes that search + basket is cookie + token. It returns none
-// if `one_sided` says as much.
-fn two_sided(whole: Int, fitted: [Part], companions: Companions, seen: Observations) -> Sum? {
+// Turns the fit of a kind to the rarer ones into the sums that it may stand for, best first. The
+// last has that kind alone on its left, in case the negative multiples were only noise.
+fn proposals(kind: Int, fitted: [Part], companions: Companions, seen: Observations) -> List<Sum> {
   common = fitted.filter(part => part.multiple.abs() * seen.kinds[part.kind].total() >= min_checks)
+  full = without_pairs(rearranged(kind, common), companions)
+  plain = Sum { left: [Part { kind, multiple: 1.0 }], right: rounded(fitted, 1.0) }
+  if full.left == plain.left { [plain] } else { [full, plain] }
+}
 
+// Makes each multiple a positive whole number. If the fit says that search is
+// cookie + token - basket, this says that search + basket is cookie + token.
+fn rearranged(kind: Int, fitted: [Part]) -> Sum {
   // If each search makes two checks, of three kinds, the fit gives half of each.
-  largest = common.max_by(part => part.multiple)?.multiple else 1.0
+  largest = fitted.max_by(part => part.multiple)?.multiple else 1.0
   factor = if rounding < largest < 1.0 { (1.0 / largest).round() } else { 1.0 }
-  (beside, parts) = (rounded(common, -factor), rounded(common, factor))
-
-  // A pair adds up by itself, so any sum would still hold with one of it on each side.
-  others = unpaired(beside, parts, companions)
-  if others.is_empty() and factor == 1.0 { return none }
-
-  left = [Part { kind: whole, multiple: factor }] + others
-  Sum { left, right: unpaired(parts, beside, companions) }
+  Sum {
+    left: [Part { kind, multiple: factor }] + rounded(fitted, -factor),
+    right: rounded(fitted, factor),
+  }
 }
 
-fn unpaired(side: [Part], opposite: [Part], companions: Companions) -> List<Part> {
-  side.filter(part => not opposite.any(other => companions.has(part.kind, other.kind)))
-}
-
+// Scales the multiples, and keeps those that are then large enough to stand for a whole number.
 fn rounded(fitted: [Part], factor: F64) -> List<Part> {
   fitted
     .filter(part => factor * part.multiple >= min_multiple)
     .map(part => Part { ..part, multiple: max((factor * part.multiple).round(), 1.0) })
 }
 
-// Returns none unless the left keeps pace with the right, or with that and a steady rate.
+// A pair adds up by itself, so any sum would still hold with one of it on each side. The busiest
+// kind always stays.
+fn without_pairs(sum: Sum, companions: Companions) -> Sum {
+  beside = sum.left[1..]
+  Sum {
+    left: [sum.left[0]] + unpaired(beside, sum.right, companions),
+    right: unpaired(sum.right, beside, companions),
+  }
+}
+
+fn unpaired(side: [Part], opposite: [Part], companions: Companions) -> List<Part> {
+  side.filter(part => not opposite.any(other => companions.has(part.kind, other.kind)))
+}
+
+// Returns none unless the sides keep pace. If that takes a timer, the result has its rate.
 fn confirmed(take sum: Sum, soft_seconds: [F64], seen: Observations) -> Sum? {
   if sum.right.is_empty() { return none }
 
-  // Taking the windows in twos leaves room for each part to have its own delay.
+  var surplus = Surplus(sum, soft_seconds, seen)
+  surplus.allow_for_delay(sum, seen)
+  if surplus.is_steady(seen) and not is_only_dropped_lines(surplus, sum) {
+    return Sum { ..sum, steady_rate: surplus.total() / math.sum(soft_seconds) }
+  }
+
+  if surplus.is_small() and surplus.follows_the_left() { sum } else { none }
+}
+
+// A kind that's alone on the left is the check, so if it falls a little short, lines were dropped.
+// With several there, the checks may be on the right, and a timer may be adding to those.
+fn is_only_dropped_lines(surplus: Surplus, sum: Sum) -> Bool {
+  sum.left.size == 1 and surplus.total() < 0.0 and surplus.is_small()
+}
+
+// How far a sum's left side exceeds its right. Each list has a point for every two windows, which
+// leaves room for each part to have its own delay.
+data Surplus {
+  amounts: List<F64>,
+  left_amounts: List<F64>,
+  seconds: List<F64>,
+  chance: F64,  // The departure that the right side has by chance.
+}
+
+fn Surplus.new(sum: Sum, soft_seconds: [F64], seen: Observations) -> Surplus {
   point_count = seen.seconds.size / 2
-  time = pooled(soft_seconds, point_count)
-  whole = added_up(sum.left, kind => pooled_starts(seen.kinds[kind], point_count))
-  var rest = copy whole, chance = 0.0
+  seconds = pooled(soft_seconds, point_count)
+  left_amounts = added_up(sum.left, kind => pooled_starts(seen.kinds[kind], point_count))
+  var amounts = copy left_amounts, chance = 0.0
   for part in sum.right {
     starts = pooled_starts(seen.kinds[part.kind], point_count)
-    for i, amount in starts { rest[i] -= part.multiple * amount }
+    for i, amount in starts { amounts[i] -= part.multiple * amount }
 
     // A timer varies less than random arrivals do, and so excuses less.
-    variance = min(random_variance(math.sum(starts), seen), departure(starts, time))
+    variance = min(random_variance(math.sum(starts), seen), departure(starts, seconds))
     chance += part.multiple.powi(2) * variance
   }
 
-  // A delay moves a whole burst or rush at once, which chance wouldn't excuse. A steady surplus
-  // says nothing of it.
-  slopes = added_up(sum.left, kind => pooled_slopes(seen.kinds[kind], point_count))
-  overlap = math.dot(rest, slopes) - math.sum(rest) / math.sum(time) * math.dot(time, slopes)
+  Surplus { amounts, left_amounts, seconds, chance }
+}
+
+fn Surplus.total(self) -> F64 { math.sum(@amounts) }
+
+// A delay moves a whole burst or rush at once, which chance wouldn't excuse. A steady surplus says
+// nothing of it.
+fn Surplus.allow_for_delay(edit self, sum: Sum, seen: Observations) {
+  slopes = added_up(sum.left, kind => pooled_slopes(seen.kinds[kind], @amounts.size))
+  rate = @total() / math.sum(@seconds)
+  overlap = math.dot(@amounts, slopes) - rate * math.dot(@seconds, slopes)
   delay = best_delay(overlap, math.dot(slopes, slopes)).clamp(-max_delay, max_delay)
-  for i, slope in slopes { rest[i] -= delay * slope }
+  for i, slope in slopes { @amounts[i] -= delay * slope }
+}
 
-  // Anything rarer than a request at each point can't look steady. If a lone whole falls a little
-  // short, that's dropped lines.
-  surplus = math.sum(rest)
-  is_small = surplus.abs() <= max_surplus * math.sum(whole)
-  steady = if is_small and sum.left.size == 1 { surplus } else { surplus.abs() }
-  if steady >= F64(point_count)
-      and departure(rest, time) <= tolerance * min(chance, random_variance(steady, seen)) {
-    return Sum { ..sum, steady_rate: surplus / math.sum(soft_seconds) }
-  }
+// Anything rarer than a request at each point can't look steady.
+fn Surplus.is_steady(self, seen: Observations) -> Bool {
+  count = @total().abs()
+  count >= F64(@amounts.size)
+    and departure(@amounts, @seconds) <= tolerance * min(@chance, random_variance(count, seen))
+}
 
-  if is_small and departure(rest, whole) <= tolerance * chance { sum } else { none }
+fn Surplus.is_small(self) -> Bool { @total().abs() <= max_surplus * math.sum(@left_amounts) }
+
+// It does if an even share of the checks is missing, or comes from elsewhere.
+fn Surplus.follows_the_left(self) -> Bool {
+  departure(@amounts, @left_amounts) <= tolerance * @chance
 }
 
 // Adds up one side of a sum, point by point.
@@ -187,10 +233,10 @@ fn best_delay(overlap: F64, size: F64) -> F64 {
   if size > 0.0 { overlap / size } else { 0.0 }
 }
 
-// The departure that this many random arrivals would have, with the windows in twos. It's a little
-// more if they're taken singly. Soft starts vary more in short stretches.
+// The departure that this many random arrivals would have. Soft starts vary more in short
+// stretches.
 fn random_variance(count: F64, seen: Observations) -> F64 {
-  0.55 * count * (1.0 + F64(seen.stretches.size) / F64(seen.seconds.size))
+  variance_per_arrival * count * (1.0 + F64(seen.stretches.size) / F64(seen.seconds.size))
 }
 
 // Says how far the amounts are from being in proportion to `shape`, as a sum of squares.
