@@ -99,6 +99,12 @@ pub fn Model.new(seen: Observations) -> Model {
   loads = Loads(sets, seen)
   ties = ties_between(sets, found)
   rows = rows_of(terms, loads, term => is_separable(term, sets, ties, loads))
+  prove every tie in ties {
+    every term in 0..sets.size {
+      if involves(tie, term, sets) { not is_separable(term, sets, ties, loads) }
+    }
+  }
+
   prove every a in 0..seen.kinds.size {
     every b in 0..a {
       if are_together(sets, a, b) {
@@ -127,7 +133,8 @@ fn ties_between(sets: [List<Int>], found: [Sum]) -> List<Sum> {
 
 // Each term has one of the sets of kinds. A sum's timer is in the first, with the baseline.
 fn involves(sum: Sum, term: Int, sets: [List<Int>]) -> Bool {
-  (term == 0 and sum.steady_rate != 0.0) or sets[term].any(kind => sum.has(kind))
+  (term == 0 and sum.steady_rate != 0.0)
+    or (sets.get(term) is some(set) and set.any(kind => sum.has(kind)))
 }
 
 // The first set of kinds goes with the baseline.
@@ -214,9 +221,8 @@ fn rows_of(terms: [Bundle], loads: Loads, stands_alone: fn(Int) -> Bool) -> List
   }
 
   prove every i in 0..sets.size { rows[i].bundle.has_baseline == sets[i].has(0) }
-  proof is_in_one_set(0, sets)
+  proof one_row_has_the_baseline(rows, sets)
 
-  prove rows.count(row => row.bundle.has_baseline) == 1
   prove every i in 0..terms.size {
     any row in rows { row.terms.has(i) }
   } by {
@@ -327,4 +333,12 @@ spec fn are_terms_of(terms: [Bundle], sets: [List<Int>], seen: Observations) -> 
 
 spec fn name_marks(seen: Observations, name: Str) -> [Int] {
   seen.kinds.map(kind => if kind.name == name { 1 } else { 0 })
+}
+
+proof fn one_row_has_the_baseline(rows: [Row], sets: [List<Int>]) {
+  require rows.size == sets.size, times_listed(0, sets) == 1
+  require every i in 0..sets.size { rows[i].bundle.has_baseline == sets[i].has(0) }
+  claim rows.count(row => row.bundle.has_baseline) == 1
+
+  is_in_one_set(0, sets)
 }
