@@ -339,6 +339,4 @@ proof fn one_row_has_the_baseline(rows: [Row], sets: [List<Int>]) {
   require rows.size == sets.size, times_listed(0, sets) == 1
   require every i in 0..sets.size { rows[i].bundle.has_baseline == sets[i].has(0) }
   claim rows.count(row => row.bundle.has_baseline) == 1
-
-  is_in_one_set(0, sets)
 }

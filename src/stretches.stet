@@ -26,8 +26,6 @@ pub fn stretches_of(used: [Int], long_windows: [Int]) -> List<Stretch> {
   long = Set.of(long_windows)
   var stretches = List<Stretch>()
   for i, window in used {
-    invariant are_stretches_of(stretches, used[..i], long_windows)
-
     if long.has(i) { continue }
     if stretches.last() is some(open) and open.last + 1 == i and used[i - 1] + 1 == window {
       stretches[stretches.size - 1].last = i

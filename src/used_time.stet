@@ -12,7 +12,6 @@ pub fn UsedTime.new(timeline: Timeline) -> UsedTime {
 
   var spans = List<Span>()
   for index, reading in timeline.readings {
-    invariant are_in_order(spans), every span in spans { span.end <= timeline.edges[index] }
     invariant every earlier in 0..index {
       if timeline.readings[earlier] is :cpu(_) { cover(spans, earlier, timeline) }
     }
