@@ -71,6 +71,7 @@ pub fn Observations.new(timeline: Timeline, log: RequestLog) -> Observations {
     spec windows = timeline.used_windows()
     result.seconds.size == windows.size
       and result.cpu_seconds.size == windows.size
+      and result.long_windows == long_windows_of(result.seconds)
       and are_stretches_of(result.stretches, windows, result.long_windows)
       and every i, window in windows {
         identical(
