@@ -76,7 +76,7 @@ test "totals start afresh after an excluded window" {
   expect not are_companions(baskets, checks)
 }
 
-test "it takes 20 windows, in stretches of three or more" {
+test "finding companions takes 20 windows, in stretches of three or more" {
   expect are_companions(shoppers(20), delayed(shoppers(20)))
   expect not are_companions(shoppers(19), delayed(shoppers(19)))
   expect are_companions(shoppers(120), delayed(shoppers(120)), run_length: 3)

@@ -76,7 +76,7 @@ pub fn find(seen: Observations) -> List<Sum> {
     if found.first_where(sum => holds_in_long_windows(sum, seen)) is some(sum) {
       sums.push(sum)
     } else if not is_even(seen.kinds[kind], seconds, seen) {
-      // The fit couldn't choose between a sum and its own parts, or an even kind and time.
+      // The fit couldn't choose between the two sides of a sum, or an even kind and time.
       search.allow_as_part(column)
     }
   }
@@ -84,8 +84,8 @@ pub fn find(seen: Observations) -> List<Sum> {
   sums
 }
 
-// Returns as many of the busiest kinds as can be fitted. The rarest is first, so that parts come
-// before their sums.
+// Returns as many of the busiest kinds as can be fitted. The rarest is first, so that a sum's
+// busiest kind comes after its others.
 fn candidates(seen: Observations) -> List<Int> {
   totals = seen.kinds.map(kind => math.sum_of(kind.soft_starts, count => F64(count.amount)))
   started = List.filled_by(totals.size, kind => kind).filter(kind => totals[kind] > 0.0)
